@@ -1,0 +1,83 @@
+// Who somebody is, and when two entries are the same person.
+import error
+import json { Json }
+import sql { Row }
+import text_search
+import time { Date }
+import unicode
+
+pub type Name = Text where is_name(it), "must be a name of at most 100 characters"
+pub type Ssn = Text where is_ssn(it), "must be a Social Security number, such as 219-09-9999"
+
+// A person as someone types them in. A newborn has no number yet.
+pub data Details { name: Name, birth_date: Date, ssn: Ssn? = none }
+pub Details is Json
+
+// `name_key` is stored, so that the database compares names just as this module does. `ssn` is nine
+// digits.
+pub data Person { name: Text, name_key: Text, birth_date: Date, ssn: Text? }
+pub Person is Row
+
+pub fn Person.new(details: Details, today: Date) -> Person {
+  if details.birth_date > today {
+    fail error.with_field(error.bad_request("That birth date is in the future."), "birth_date")
+  }
+
+  Person {
+    name: unicode.trim(details.name),
+    name_key: name_key(details.name),
+    birth_date: details.birth_date,
+    ssn: details.ssn.map(ssn => ssn.replace("-", "")),
+  }
+}
+
+// No reply has more of a number than this.
+pub fn Person.ssn_last_four(self) -> Text? { @ssn.map(ssn => copy ssn.last_bytes(4)) }
+
+// This isn't transitive: an entry with no number matches two namesakes whose numbers differ.
+pub fn is_same(a: Person, b: Person) -> Bool {
+  claim result == is_same_person(a, b)
+
+  if a.ssn is some(first) and b.ssn is some(second) { return first == second }
+  are_namesakes(a, b)
+}
+
+pub spec fn is_same_person(a: Person, b: Person) -> Bool {
+  (a.ssn is not none and a.ssn == b.ssn)
+    or ((a.ssn is none or b.ssn is none)
+      and a.name_key == b.name_key
+      and a.birth_date == b.birth_date)
+}
+
+pub fn are_namesakes(a: Person, b: Person) -> Bool {
+  a.birth_date == b.birth_date and a.name_key == b.name_key
+}
+
+// Leaves out what two parents are likely to type differently: case, accents, spaces and
+// punctuation.
+fn name_key(name: Str) -> Text {
+  var key = ""
+  for c in text_search.fold(name).chars {
+    if c.is_space() or unicode.is_punctuation_or_symbol(c) { continue }
+    if not unicode.is_default_ignorable(c) { key.push_char(c) }
+  }
+
+  key
+}
+
+fn is_name(text: Str) -> Bool {
+  text.char_count() <= 100
+    and not text.char_list().any(c => unicode.category(c) is :control)
+    and not name_key(text).is_empty()
+}
+
+// Placeholders are refused, since everyone who was given the same one would count as one person.
+fn is_ssn(text: Str) -> Bool {
+  digits = text.replace("-", "").into_bytes()
+  text.size <= 11
+    and digits.size == 9
+    and digits.all(digit => digit.is_digit())
+    and not digits.all(digit => digit == digits[0])
+    and not digits.starts_with("000")
+    and digits != "123456789".bytes
+}
