@@ -3,7 +3,7 @@ import json { Json }
 import keys
 import sql { Row }
 import server/auth
-import server/http { SignedIn }
+import server/http { SignedIn, Staff }
 import server/tables
 
 // In order of rank, since the library knows a role by its number.
@@ -41,4 +41,15 @@ Accounts is tables.OfMember {
 
 pub fn own_account(caller: SignedIn<Text>) -> sql.Rows<Accounts> {
   Accounts.readable(caller.owner())
+}
+
+pub fn accounts_for_staff(staff: Staff<Text>) -> sql.Writable<Accounts, sql.Everyone> {
+  Accounts.whole().for_staff(staff)
+}
+
+pub type Employees {}
+Employees is tables.Shared { name = "employee" }
+
+pub fn employees_for_staff(_: Staff<Text>) -> sql.Writable<Employees, sql.Everyone> {
+  Employees.rows()
 }

@@ -1,5 +1,5 @@
 import server/scenarios { anonymous }
-import ./scene { admin, with_server, with_token }
+import ./scene { admin, hire, with_server, with_token }
 
 with scenarios
 
@@ -8,5 +8,29 @@ test "only a known token signs in" {
     expect admin().get("/me").body == `{"id":1,"name":"admin","role":"staff"}`
     expect anonymous().get("/me").status() == 401
     expect with_token("stranger", "a guess").get("/me").status() == 401
+  })
+}
+
+test "only staff hand out tokens, and a new token ends the last one" {
+  with_server(() => {
+    ann = hire("Ann")
+    expect ann.client.get("/me").text_at("role") == "employee"
+    expect ann.client.post("/accounts/{ann.id}/token", "").status() == 403
+    expect admin().post("/accounts/{ann.id}/token", "").status() == 201
+    expect ann.client.get("/me").status() == 401
+    expect admin().post("/accounts/99/token", "").status() == 404
+  })
+}
+
+test "staff add staff, who are shut out when their token is revoked" {
+  with_server(() => {
+    expect hire("Ann").client.post("/staff", `{"name":"Sam"}`).status() == 403
+    id = admin().post("/staff", `{"name":"Sam"}`).int_at("id")
+    sam = with_token("Sam", admin().post("/accounts/{id}/token", "").text_at("token"))
+    expect sam.get("/employees").status() == 200
+    expect admin().get("/staff").text_at("items.1.name") == "Sam"
+
+    expect admin().delete("/accounts/{id}/token").status() == 204
+    expect sam.get("/employees").status() == 401
   })
 }

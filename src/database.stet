@@ -19,5 +19,17 @@ pub Migrations is db.Schema {
         insert into account (name, role) values ('admin', 'staff')
         """,
     ),
+    db.step(
+      "create_employee",
+      """
+        create table employee (
+          id bigint primary key references account,
+          name text not null,
+          name_key text not null,
+          birth_date date not null,
+          ssn text not null unique);
+        create index employee_by_name on employee (name_key, birth_date)
+        """,
+    ),
   ]
 }

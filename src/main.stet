@@ -11,12 +11,14 @@ import server/http
 import ./access { Role }
 import ./accounts
 import ./database
+import ./employees
 
 fn add_routes(edit router: http.Router<Text>) {
   // A repeated write changes nothing or is refused as a duplicate, so retries need no keys.
   router.ignore_idempotency_keys()
 
   accounts.add_routes(edit router)
+  employees.add_routes(edit router)
   router.health("/healthz", () => true)
 }
 
