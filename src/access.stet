@@ -53,3 +53,27 @@ Employees is tables.Shared { name = "employee" }
 pub fn employees_for_staff(_: Staff<Text>) -> sql.Writable<Employees, sql.Everyone> {
   Employees.rows()
 }
+
+// Everyone may read what's offered, and only staff may change it.
+pub type Years {}
+Years is tables.Shared { name = "plan_year" }
+
+pub type HealthPlans {}
+HealthPlans is tables.Shared { name = "health_plan" }
+
+pub type LifePlans {}
+LifePlans is tables.Shared { name = "life_plan" }
+
+pub fn years() -> sql.Rows<Years> { Years.rows().read_only() }
+pub fn health_plans() -> sql.Rows<HealthPlans> { HealthPlans.rows().read_only() }
+pub fn life_plans() -> sql.Rows<LifePlans> { LifePlans.rows().read_only() }
+
+pub fn years_for_staff(_: Staff<Text>) -> sql.Writable<Years, sql.Everyone> { Years.rows() }
+
+pub fn health_plans_for_staff(_: Staff<Text>) -> sql.Writable<HealthPlans, sql.Everyone> {
+  HealthPlans.rows()
+}
+
+pub fn life_plans_for_staff(_: Staff<Text>) -> sql.Writable<LifePlans, sql.Everyone> {
+  LifePlans.rows()
+}

@@ -31,5 +31,37 @@ pub Migrations is db.Schema {
         create index employee_by_name on employee (name_key, birth_date)
         """,
     ),
+    db.step(
+      "create_plans",
+      """
+        create table plan_year (
+          year bigint primary key,
+          starts_on date not null,
+          opens_at timestamptz not null,
+          closes_at timestamptz not null,
+          child_age_limit bigint not null,
+          covers_domestic_partners boolean not null,
+          shared_child text not null,
+          redistribution text not null);
+        create sequence plan_ids;
+        create table health_plan (
+          id bigint primary key default nextval('plan_ids'),
+          year bigint not null references plan_year,
+          name text not null,
+          kind text not null,
+          employee_only numeric(12, 2) not null,
+          employee_and_spouse numeric(12, 2) not null,
+          employee_and_children numeric(12, 2) not null,
+          family numeric(12, 2) not null,
+          unique (year, id));
+        create table life_plan (
+          id bigint primary key default nextval('plan_ids'),
+          year bigint not null references plan_year,
+          name text not null,
+          payout numeric(12, 2) not null,
+          monthly_price numeric(12, 2) not null,
+          unique (year, id))
+        """,
+    ),
   ]
 }

@@ -12,6 +12,7 @@ import ./access { Role }
 import ./accounts
 import ./database
 import ./employees
+import ./years
 
 fn add_routes(edit router: http.Router<Text>) {
   // A repeated write changes nothing or is refused as a duplicate, so retries need no keys.
@@ -19,6 +20,7 @@ fn add_routes(edit router: http.Router<Text>) {
 
   accounts.add_routes(edit router)
   employees.add_routes(edit router)
+  years.add_routes(edit router)
   router.health("/healthz", () => true)
 }
 

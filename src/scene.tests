@@ -2,7 +2,7 @@
 // and clock. The clock starts on 2027-03-01.
 import json
 import server/db { Schema }
-import server/scenarios { TestClient, as_user }
+import server/scenarios { Reply, TestClient, as_user }
 import server/test_db
 import ./database
 import ./main
@@ -32,4 +32,34 @@ pub fn hire(name: Str, born: Str = "1985-06-15") -> Employee {
   id = admin().post("/employees", json.encode(entry)).int_at("id")
   token = admin().post("/accounts/{id}/token", "").text_at("token")
   Employee { id, client: with_token(name, token), entry }
+}
+
+// The ids that `open_year` gives its plans.
+pub const ppo = 1
+pub const hmo = 2
+pub const dental = 3
+pub const life = 4
+
+pub const march: Str = `{"opens_at":"2027-03-01T00:00:00Z","closes_at":"2027-04-01T00:00:00Z"}`
+
+// Sets up the plan year that starts on 2027-07-01, whose window is open for March.
+pub fn open_year(rules: Str = `{}`) {
+  year = `{"year":2027,"starts_on":"2027-07-01","window":` + march + `,"rules":` + rules + `}`
+  expect admin().post("/years", year).status() == 201
+  expect add_health_plan("PPO", "medical", 100).int_at("id") == ppo
+  expect add_health_plan("HMO", "medical", 50).int_at("id") == hmo
+  expect add_health_plan("Dental", "dental", 10).int_at("id") == dental
+  life_plan = `{"name":"Life","payout":100000,"monthly_price":7.50}`
+  expect admin().post("/years/2027/life-plans", life_plan).int_at("id") == life
+}
+
+// It costs 3 times `price` with a spouse, twice with children, and 4 times with both.
+pub fn add_health_plan(name: Str, kind: Str, price: Int, year: Int = 2027) -> Reply {
+  prices = json.object()
+    .put("employee_only", price)
+    .put("employee_and_spouse", price * 3)
+    .put("employee_and_children", price * 2)
+    .put("family", price * 4)
+  plan = json.object().put("name", name).put("kind", kind).object("monthly_prices", prices)
+  admin().post("/years/{year}/health-plans", plan.finish())
 }
