@@ -5,6 +5,8 @@ limits src/main.stet
   may listen on ($HOST or 127.0.0.1):($PORT or 8080)
   may connect to $DATABASE_URL
 
-  // One file says which rows a statement can reach. Plain SQL can reach any (stet doc POSTGRES).
-  only src/access may use server/tables
+  // These files say which rows a statement can reach. Plain SQL could reach any.
+  only src/access, src/form_rows may use server/tables
+  only src/form_rows may use src/access.employees_for_forms
+  only src/forms may use src/form_rows.stet
   nobody may use db.unchecked

@@ -1,10 +1,15 @@
 // Who is calling, and which rows they may reach.
+import error
 import json { Json }
 import keys
 import sql { Row }
 import server/auth
-import server/http { SignedIn, Staff }
+import server/db { Tx }
+import server/http { MaybeStaff, SignedIn, Staff }
 import server/tables
+import server/verbs
+import ./offer { Offer }
+import ./years as stored_years
 
 // In order of rank, since the library knows a role by its number.
 pub type Role = employee | staff
@@ -54,6 +59,9 @@ pub fn employees_for_staff(_: Staff<Text>) -> sql.Writable<Employees, sql.Everyo
   Employees.rows()
 }
 
+// A change to one form has to read the employees of others. package.stet limits who calls this.
+pub fn employees_for_forms() -> sql.Rows<Employees> { Employees.rows().read_only() }
+
 // Everyone may read what's offered, and only staff may change it.
 pub type Years {}
 Years is tables.Shared { name = "plan_year" }
@@ -76,4 +84,45 @@ pub fn health_plans_for_staff(_: Staff<Text>) -> sql.Writable<HealthPlans, sql.E
 
 pub fn life_plans_for_staff(_: Staff<Text>) -> sql.Writable<LifePlans, sql.Everyone> {
   LifePlans.rows()
+}
+
+// ## Callers of a form's routes
+
+// Shows that the caller is this form's employee, or is staff.
+pub check FormAccess { pub offered: Offer, pub employee_id: Int, pub is_staff: Bool }
+
+pub fn FormAccess.year(self) -> Int { @offered.terms.year }
+
+data FormPath { year: Int, employee_id: Int }
+
+// Someone else's form gets 404, as if it didn't exist.
+fn reach_form(edit tx: Tx, by: MaybeStaff<Text>, path: FormPath) -> FormAccess {
+  is_staff = by.staff is not none
+  if not is_staff and by.caller.id != "{path.employee_id}" { fail error.not_found() }
+  FormAccess {
+    offered: stored_years.load_offer(edit tx, path.year),
+    employee_id: path.employee_id,
+    is_staff,
+  }
+}
+
+pub check Reader { pub form: FormAccess }
+
+pub Reader is verbs.Caller<Text> {
+  checks = ["the form's employee or staff"]
+  fn admit(take by: MaybeStaff<Text>, given: FormPath, edit tx: Tx) -> Reader {
+    Reader { form: reach_form(edit tx, by, given) }
+  }
+}
+
+// The employee during open enrollment, or staff at any time.
+pub check Editor { pub form: FormAccess }
+
+pub Editor is verbs.Caller<Text> {
+  checks = ["the form's employee or staff", "open window or staff"]
+  fn admit(take by: MaybeStaff<Text>, given: FormPath, edit tx: Tx) -> Editor {
+    form = reach_form(edit tx, by, given)
+    if not form.is_staff { form.offered.terms.window.check_open(Clock.now()) }
+    Editor { form }
+  }
 }

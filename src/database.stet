@@ -63,5 +63,27 @@ pub Migrations is db.Schema {
           unique (year, id))
         """,
     ),
+    db.step(
+      "create_form",
+      """
+        create table form (
+          year bigint not null references plan_year,
+          employee_id bigint not null references employee,
+          revision bigint not null,
+          last_member_id bigint not null,
+          primary key (year, employee_id));
+        create table member (
+          year bigint not null,
+          employee_id bigint not null,
+          id bigint not null,
+          name text not null,
+          name_key text not null,
+          birth_date date not null,
+          ssn text,
+          relationship text not null,
+          primary key (year, employee_id, id),
+          foreign key (year, employee_id) references form on delete cascade)
+        """,
+    ),
   ]
 }

@@ -1,7 +1,6 @@
 // Staff keep the list of employees. An employee's id is also their account's.
 import error
 import json { Json }
-import sql { Row }
 import time { Date }
 import server/db { Page, Tx }
 import server/http { Created, Staff }
@@ -9,24 +8,11 @@ import server/owned
 import server/verbs { Verbs }
 import ./access
 import ./accounts
-import ./person { Details, Name, Person, Ssn }
+import ./person { Details, Employee, EmployeeView, Name, Person, Ssn }
 
 pub fn add_routes(edit router: http.Router<Text>) {
   router.read("GET /employees", list_employees)
   router.change("POST /employees", add_employee)
-}
-
-pub data Employee is Row { id: Int, person: Person }
-
-pub data EmployeeView is Json { id: Int, name: Text, birth_date: Date, ssn_last_four: Text? }
-
-pub fn Employee.view(self) -> EmployeeView {
-  EmployeeView {
-    id: @id,
-    name: @person.name,
-    birth_date: @person.birth_date,
-    ssn_last_four: @person.ssn_last_four(),
-  }
 }
 
 // The number is required and unique, so no two employees are ever the same person.

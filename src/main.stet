@@ -12,6 +12,7 @@ import ./access { Role }
 import ./accounts
 import ./database
 import ./employees
+import ./enrollment
 import ./years
 
 fn add_routes(edit router: http.Router<Text>) {
@@ -21,6 +22,7 @@ fn add_routes(edit router: http.Router<Text>) {
   accounts.add_routes(edit router)
   employees.add_routes(edit router)
   years.add_routes(edit router)
+  enrollment.add_routes(edit router)
   router.health("/healthz", () => true)
 }
 

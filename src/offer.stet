@@ -1,4 +1,5 @@
 // What the employer offers for a plan year: the window for choosing, the rules and the plans.
+import error
 import json { Json }
 import sql { Row }
 import time { Date }
@@ -11,7 +12,11 @@ pub data Window { opens_at: Moment, closes_at: Moment }
 pub Window is Json
 pub Window is Row
 
-pub fn Window.is_open(self, now: Moment) -> Bool { @opens_at <= now < @closes_at }
+pub fn Window.check_open(self, now: Moment) {
+  if now < @opens_at or now >= @closes_at {
+    fail error.conflict("Open enrollment isn't open.", code: "window_closed")
+  }
+}
 
 pub type AgeLimit = Int where 1 <= it <= 150
 

@@ -34,6 +34,21 @@ pub fn Person.new(details: Details, today: Date) -> Person {
 // No reply has more of a number than this.
 pub fn Person.ssn_last_four(self) -> Text? { @ssn.map(ssn => copy ssn.last_bytes(4)) }
 
+pub data Employee { id: Int, person: Person }
+pub Employee is Row
+
+pub data EmployeeView { id: Int, name: Text, birth_date: Date, ssn_last_four: Text? }
+pub EmployeeView is Json
+
+pub fn Employee.view(self) -> EmployeeView {
+  EmployeeView {
+    id: @id,
+    name: @person.name,
+    birth_date: @person.birth_date,
+    ssn_last_four: @person.ssn_last_four(),
+  }
+}
+
 // This isn't transitive: an entry with no number matches two namesakes whose numbers differ.
 pub fn is_same(a: Person, b: Person) -> Bool {
   claim result == is_same_person(a, b)

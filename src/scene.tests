@@ -63,3 +63,31 @@ pub fn add_health_plan(name: Str, kind: Str, price: Int, year: Int = 2027) -> Re
   plan = json.object().put("name", name).put("kind", kind).object("monthly_prices", prices)
   admin().post("/years/{year}/health-plans", plan.finish())
 }
+
+pub fn Employee.form(self) -> Text { "/years/2027/forms/{@id}" }
+
+pub fn Employee.statement(self) -> Reply { @client.get("{@form()}/statement") }
+
+pub fn kid(name: Str, born: Str = "2015-04-02", ssn: Str? = none) -> Entry {
+  Entry { name, birth_date: born, ssn }
+}
+
+pub fn Employee.try_to_list(self, entry: Entry, relationship: Str) -> Reply {
+  var listing = json.object().put("name", entry.name).put("birth_date", entry.birth_date)
+  if entry.ssn is some(ssn) { listing = listing.put("ssn", ssn) }
+  @client.post("{@form()}/family", listing.put("relationship", relationship).finish())
+}
+
+// Returns the new member's id.
+pub fn Employee.list(self, entry: Entry, relationship: Str = "child") -> Int {
+  reply = @try_to_list(entry, relationship)
+  reply.int_at("statement.family.{reply.int_at("statement.family.size") - 1}.member_id")
+}
+
+pub fn Employee.correct(self, member_id: Int, patch: Str) -> Reply {
+  @client.patch("{@form()}/family/{member_id}", patch)
+}
+
+pub fn Employee.remove(self, member_id: Int) -> Reply {
+  @client.delete("{@form()}/family/{member_id}")
+}

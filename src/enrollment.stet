@@ -1,0 +1,66 @@
+// The routes for an employee's form.
+import error
+import json { Json }
+import time { Date }
+import server/db { Tx }
+import server/http { Created }
+import server/verbs { Verbs }
+import ./access { Editor, FormAccess, Reader }
+import ./form { Form, Member, Relationship }
+import ./forms
+import ./person { Details, Name, Person, Ssn }
+import ./statement { Statement }
+
+pub fn add_routes(edit router: http.Router<Text>) {
+  router.query("GET /years/:year/forms/:employee_id/statement", show_statement)
+  router.change("POST /years/:year/forms/:employee_id/family", add_member)
+  router.change("PATCH /years/:year/forms/:employee_id/family/:member_id", correct_member)
+  router.change("DELETE /years/:year/forms/:employee_id/family/:member_id", remove_member)
+}
+
+// The reply to every change.
+data Outcome is Json { statement: Statement }
+
+fn change(edit tx: Tx, to: FormAccess, edit_form: fn(edit Form) fails error.Error) -> Outcome {
+  Outcome { statement: statement.of(forms.change(edit tx, to, edit_form), to.offered) }
+}
+
+fn show_statement(reader: Reader, edit tx: Tx) -> Statement {
+  statement.of(forms.read(edit tx, reader.form), reader.form.offered)
+}
+
+data Listing is Json { name: Name, birth_date: Date, ssn: Ssn? = none, relationship: Relationship }
+
+fn Listing.person(self, today: Date) -> Person {
+  Person(Details { name: @name, birth_date: @birth_date, ssn: @ssn }, today)
+}
+
+// The new member is the last of the statement's family.
+fn add_member(editor: Editor, edit tx: Tx, new: Listing) -> Created<Outcome> {
+  person = new.person(time.date(Clock.now()))
+  Created(change(edit tx, editor.form, form => form.add_member(person, new.relationship)))
+}
+
+fn correct_member(
+  editor: Editor,
+  edit tx: Tx,
+  member_id: Int,
+  patch: http.Patch<Listing>,
+) -> Outcome {
+  today = time.date(Clock.now())
+  change(edit tx, editor.form, form => {
+    Member { person, relationship, .. } = copy form.family[form.position_of(member_id)]
+    corrected = patch.applied_to(Listing {
+      name: person.name,
+      birth_date: person.birth_date,
+      ssn: person.ssn,
+      relationship,
+    })
+
+    form.correct_member(member_id, corrected.person(today), corrected.relationship)
+  })
+}
+
+fn remove_member(editor: Editor, edit tx: Tx, member_id: Int) -> Outcome {
+  change(edit tx, editor.form, form => form.remove_member(member_id))
+}
