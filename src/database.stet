@@ -85,5 +85,25 @@ pub Migrations is db.Schema {
           foreign key (year, employee_id) references form on delete cascade)
         """,
     ),
+    db.step(
+      "create_health_choice",
+      """
+        create table health_choice (
+          year bigint not null,
+          employee_id bigint not null,
+          plan_id bigint not null,
+          primary key (year, employee_id, plan_id),
+          foreign key (year, employee_id) references form on delete cascade,
+          foreign key (year, plan_id) references health_plan (year, id));
+        create table attachment (
+          year bigint not null,
+          employee_id bigint not null,
+          member_id bigint not null,
+          plan_id bigint not null,
+          primary key (year, employee_id, member_id, plan_id),
+          foreign key (year, employee_id, member_id) references member on delete cascade,
+          foreign key (year, employee_id, plan_id) references health_choice on delete cascade)
+        """,
+    ),
   ]
 }

@@ -1,5 +1,6 @@
 // The routes for an employee's form.
 import error
+import format
 import json { Json }
 import time { Date }
 import server/db { Tx }
@@ -16,6 +17,8 @@ pub fn add_routes(edit router: http.Router<Text>) {
   router.change("POST /years/:year/forms/:employee_id/family", add_member)
   router.change("PATCH /years/:year/forms/:employee_id/family/:member_id", correct_member)
   router.change("DELETE /years/:year/forms/:employee_id/family/:member_id", remove_member)
+  router.change("PUT /years/:year/forms/:employee_id/health/:plan_id", choose_health)
+  router.change("DELETE /years/:year/forms/:employee_id/health/:plan_id", drop_health)
 }
 
 // The reply to every change.
@@ -35,10 +38,18 @@ fn Listing.person(self, today: Date) -> Person {
   Person(Details { name: @name, birth_date: @birth_date, ssn: @ssn }, today)
 }
 
+data NewMember is Json { listing: format.Flat<Listing>, health_plans: List<Int> = [] }
+
 // The new member is the last of the statement's family.
-fn add_member(editor: Editor, edit tx: Tx, new: Listing) -> Created<Outcome> {
-  person = new.person(time.date(Clock.now()))
-  Created(change(edit tx, editor.form, form => form.add_member(person, new.relationship)))
+fn add_member(editor: Editor, edit tx: Tx, new: NewMember) -> Created<Outcome> {
+  listing = new.listing.value
+  person = listing.person(time.date(Clock.now()))
+  Created(change(edit tx, editor.form, form => {
+    form.add_member(person, listing.relationship)
+    for plan_id in new.health_plans {
+      form.attach(form.last_member_id, plan_id, editor.form.offered.terms)
+    }
+  }))
 }
 
 fn correct_member(
@@ -49,7 +60,7 @@ fn correct_member(
 ) -> Outcome {
   today = time.date(Clock.now())
   change(edit tx, editor.form, form => {
-    Member { person, relationship, .. } = copy form.family[form.position_of(member_id)]
+    Member { person, relationship, .. } = copy form.member(member_id)
     corrected = patch.applied_to(Listing {
       name: person.name,
       birth_date: person.birth_date,
@@ -57,10 +68,30 @@ fn correct_member(
       relationship,
     })
 
-    form.correct_member(member_id, corrected.person(today), corrected.relationship)
+    form.correct_member(
+      member_id,
+      corrected.person(today),
+      corrected.relationship,
+      editor.form.offered.terms,
+    )
   })
 }
 
 fn remove_member(editor: Editor, edit tx: Tx, member_id: Int) -> Outcome {
   change(edit tx, editor.form, form => form.remove_member(member_id))
+}
+
+data HealthChoice is Json { dependents: List<Int> }
+
+fn choose_health(editor: Editor, edit tx: Tx, plan_id: Int, choice: HealthChoice) -> Outcome {
+  change(
+    edit tx,
+    editor.form,
+    form => form.choose_health(editor.form.offered, plan_id, choice.dependents),
+  )
+}
+
+fn drop_health(editor: Editor, edit tx: Tx, plan_id: Int) -> Outcome {
+  plan = editor.form.offered.health_plan(plan_id)
+  change(edit tx, editor.form, form => form.drop_health(plan.id))
 }

@@ -2,6 +2,7 @@
 import error
 import json { Json }
 import sql { Row }
+import ./offer { HealthPlan, Level, Offer, Year }
 import ./person { Employee, Person }
 
 // `other` is anyone else who may be a beneficiary, such as a parent.
@@ -11,21 +12,46 @@ pub Relationship is Row
 
 pub fn Relationship.is_partner(self) -> Bool { self is :spouse | :domestic_partner }
 
-// `id` is unique within the form, and is never used again.
-pub data Member { id: Int, person: Person, relationship: Relationship }
+pub data Member {
+  id: Int,  // It's unique within the form, and is never used again.
+  person: Person,
+  relationship: Relationship,
+  attached: Set<Int> = Set(),  // The health plans that the employee wants them on.
+}
+
+pub fn Member.why_ineligible(self, terms: Year) -> Literal? {
+  match @relationship {
+    :spouse => none
+    :domestic_partner if terms.rules.covers_domestic_partners => none
+    :domestic_partner => "The employer's health plans don't cover domestic partners."
+    :child if @person.birth_date.months_until(terms.starts_on) < terms.rules.child_age_limit * 12 =>
+      none
+    :child => "A child has to be under the age limit on the day that the plan year starts."
+    :other => "Health plans cover only a spouse, a partner or a child."
+  }
+}
+
+fn Member.detach(edit self, plan_id: Int) { _ = @attached.swap_remove(plan_id) }
 
 pub data Form {
   employee: Employee,
   revision: Int = 0,  // Goes up with each change.
   last_member_id: Int = 0,
   family: List<Member> = [],
+  health_plans: Set<Int> = Set(),  // Those that the employee is enrolled in.
 }
+
+// ## Family
 
 pub const max_members = 50
 
-pub fn Form.position_of(self, member_id: Int) -> Size {
+fn Form.position_of(self, member_id: Int) -> Size {
   @family.find_where(member => member.id == member_id)
     else fail error.not_found("That person isn't on this form.")
+}
+
+pub fn Form.member(self, member_id: Int) -> edit Member fails error.Error {
+  @family[@position_of(member_id)]
 }
 
 pub fn Form.add_member(edit self, person: Person, relationship: Relationship) {
@@ -39,10 +65,21 @@ pub fn Form.add_member(edit self, person: Person, relationship: Relationship) {
   @family.push(member)
 }
 
-pub fn Form.correct_member(edit self, member_id: Int, person: Person, relationship: Relationship) {
+// Someone who is no longer eligible is taken off every health plan.
+pub fn Form.correct_member(
+  edit self,
+  member_id: Int,
+  person: Person,
+  relationship: Relationship,
+  terms: Year,
+) {
   at = @position_of(member_id)
-  corrected = Member { id: member_id, person, relationship }
+  var corrected = Member { ..@family[at], person, relationship }
   @check_fits(corrected)
+  if corrected.why_ineligible(terms) is not none {
+    for plan_id in @health_plans { corrected.detach(plan_id) }
+  }
+
   @family[at] = corrected
 }
 
@@ -58,4 +95,60 @@ fn Form.check_fits(self, new: Member) {
       and @family.any(other => other.id != new.id and other.relationship.is_partner()) {
     fail error.conflict("This form has a spouse or a partner already.", code: "second_partner")
   }
+}
+
+// ## Health plans
+
+// Enrolls the employee with exactly these dependents, in place of any other plan of the same kind.
+pub fn Form.choose_health(edit self, offered: Offer, plan_id: Int, dependents: [Int]) {
+  kind = offered.health_plan(plan_id).kind
+  for other in offered.health_plans {
+    if other.kind == kind and other.id != plan_id { @drop_health(other.id) }
+  }
+
+  @health_plans.add(plan_id)
+  for edit member in @family {
+    if not dependents.has(member.id) { member.detach(plan_id) }
+  }
+
+  for member_id in dependents { @attach(member_id, plan_id, offered.terms) }
+}
+
+pub fn Form.attach(edit self, member_id: Int, plan_id: Int, terms: Year) {
+  if not @health_plans.has(plan_id) {
+    fail error.conflict("The employee isn't enrolled in that health plan.", code: "not_enrolled")
+  }
+
+  edit member = @member(member_id)
+  if member.why_ineligible(terms) is some(reason) {
+    fail error.conflict("Member {member_id} can't be covered. {reason}", code: "not_eligible")
+  }
+
+  member.attached.add(plan_id)
+}
+
+pub fn Form.drop_health(edit self, plan_id: Int) {
+  _ = @health_plans.swap_remove(plan_id)
+  for edit member in @family { member.detach(plan_id) }
+}
+
+// What a form comes to under one health plan. It's never stored, so it can't fall behind.
+pub data Coverage { dependents: List<Member>, level: Level, monthly_price: offer.Amount }
+
+// Returns none if the employee isn't enrolled in the plan.
+pub fn Form.coverage(self, plan: HealthPlan) -> Coverage? {
+  if not @health_plans.has(plan.id) { return none }
+  dependents = @family.filter(member => member.attached.has(plan.id))
+  level = level_for(
+    dependents.any(member => member.relationship.is_partner()),
+    dependents.any(member => member.relationship is :child),
+  )
+  Coverage { dependents, level, monthly_price: plan.monthly_prices.at(level) }
+}
+
+table level_for(has_partner: Bool, has_child: Bool) -> Level {
+  false | false => :employee_only
+  true  | false => :employee_and_spouse
+  false | true  => :employee_and_children
+  true  | true  => :family
 }

@@ -53,6 +53,16 @@ pub type HealthKind = medical | dental | vision
 pub HealthKind is Json
 pub HealthKind is Row
 
+// A domestic partner counts as a spouse.
+pub table Level         | label: Str {
+  employee_only         | "employee only"
+  employee_and_spouse   | "employee and spouse"
+  employee_and_children | "employee and children"
+  family                | "family"
+}
+
+pub Level is Json
+
 // What the employee pays each month, at each coverage level.
 pub data Prices {
   employee_only: Amount,
@@ -64,6 +74,15 @@ pub data Prices {
 pub Prices is Json
 pub Prices is Row
 
+pub fn Prices.at(self, level: Level) -> Amount {
+  match level {
+    :employee_only => @employee_only
+    :employee_and_spouse => @employee_and_spouse
+    :employee_and_children => @employee_and_children
+    :family => @family
+  }
+}
+
 pub data HealthPlan { id: Int, name: Name, kind: HealthKind, monthly_prices: Prices }
 pub HealthPlan is Json
 pub HealthPlan is Row
@@ -74,3 +93,8 @@ pub LifePlan is Row
 
 pub data Offer { terms: Year, health_plans: List<HealthPlan>, life_plans: List<LifePlan> }
 pub Offer is Json
+
+pub fn Offer.health_plan(self, id: Int) -> read HealthPlan {
+  @health_plans.first_where(plan => plan.id == id)
+    else fail error.not_found("That year has no such health plan.")
+}

@@ -91,3 +91,20 @@ pub fn Employee.correct(self, member_id: Int, patch: Str) -> Reply {
 pub fn Employee.remove(self, member_id: Int) -> Reply {
   @client.delete("{@form()}/family/{member_id}")
 }
+
+pub fn Employee.choose(self, plan_id: Int, dependents: [Int] = []) -> Reply {
+  @client.put("{@form()}/health/{plan_id}", json.object().put("dependents", dependents).finish())
+}
+
+pub fn Employee.drop(self, plan_id: Int) -> Reply { @client.delete("{@form()}/health/{plan_id}") }
+
+// Sums up a health plan on the statement, as in "family 400.00 Bo Tim".
+pub fn Employee.coverage(self, at: Int = 0) -> Text {
+  (statement, line) = (@statement(), "health.{at}")
+  var summary = "{statement.text_at("{line}.level")} {statement.json_at("{line}.monthly_price")}"
+  for i in 0..statement.int_at("{line}.covered_dependents.size") {
+    summary.add(" {statement.text_at("{line}.covered_dependents.{i}.name")}")
+  }
+
+  summary
+}
