@@ -17,6 +17,7 @@ pub data Member {
   person: Person,
   relationship: Relationship,
   attached: Set<Int> = Set(),  // The health plans that the employee wants them on.
+  covered: Set<Int> = Set(),  // Those of them that this form covers them under (settle.stet).
 }
 
 pub fn Member.why_ineligible(self, terms: Year) -> Literal? {
@@ -84,6 +85,14 @@ pub fn Form.correct_member(
 }
 
 pub fn Form.remove_member(edit self, member_id: Int) { _ = @family.remove(@position_of(member_id)) }
+
+pub fn Form.partner(self) -> read Member? {
+  @family.first_where(member => member.relationship.is_partner())
+}
+
+pub fn Form.names_as_partner(self, coworker: Form) -> Bool {
+  @partner() is some(partner) and person.is_same(partner.person, coworker.employee.person)
+}
 
 fn Form.check_fits(self, new: Member) {
   if person.is_same(new.person, @employee.person)

@@ -1,0 +1,192 @@
+// Decides who covers each person, when several forms want them on the same health plan. A request
+// that loses is kept, so it takes over if the winner's is withdrawn.
+import ./form { Form, Member }
+import ./offer { SharedChild }
+import ./person { Person, is_same, is_same_person }
+
+// Rule 1. A covered dependent isn't also enrolled as an employee, or covered anywhere else.
+pub spec fn nobody_is_covered_twice(forms: [Form]) -> Bool {
+  every f, form in forms {
+    every m, member in form.family {
+      every plan_id in member.covered {
+        every g, other in forms {
+          not (other.health_plans.has(plan_id)
+              and is_same_person(member.person, other.employee.person))
+            and every n, rival in other.family {
+              if rival.covered.has(plan_id) and is_same_person(member.person, rival.person) {
+                f == g and m == n
+              }
+            }
+        }
+      }
+    }
+  }
+}
+
+// Rule 2. Whoever is attached to a plan has it, through one form or another.
+pub spec fn nobody_is_left_out(forms: [Form]) -> Bool {
+  every form in forms {
+    every member in form.family {
+      every plan_id in member.attached { is_insured(forms, member.person, plan_id) }
+    }
+  }
+}
+
+spec fn is_insured(forms: [Form], person: Person, plan_id: Int) -> Bool {
+  any form in forms {
+    (form.health_plans.has(plan_id) and is_same_person(person, form.employee.person))
+      or any member in form.family {
+        member.covered.has(plan_id) and is_same_person(person, member.person)
+      }
+  }
+}
+
+// Nobody is put on a plan that they weren't attached to, and nothing else is different.
+spec fn differ_only_in_cover(before: [Form], after: [Form]) -> Bool {
+  after.size == before.size and every f, form in after {
+    form == Form { ..before[f], family: form.family }
+      and form.family.size == before[f].family.size
+      and every m, member in form.family {
+        member == Member { ..before[f].family[m], covered: member.covered }
+          and every plan_id in member.covered { member.attached.has(plan_id) }
+      }
+  }
+}
+
+// Returns the forms with each member's `covered` worked out again. `forms` has to include every
+// form that shares a person with one of them. Where nothing else decides, an earlier form wins.
+pub fn settle(forms: [Form], rule: SharedChild) -> List<Form> {
+  claim nobody_is_covered_twice(result)
+  claim nobody_is_left_out(result)
+  claim differ_only_in_cover(forms, result)
+
+  queue = requests(forms).sorted_by(request => rank(forms, request, rule))
+  var settled = without_cover(forms)
+  for done, request in queue {
+    invariant differ_only_in_cover(forms, settled) and nobody_is_covered_twice(settled)
+    invariant every earlier in queue[..done] {
+      is_insured(settled, forms[earlier.form].family[earlier.member].person, earlier.plan_id)
+    }
+
+    cover_unless_insured(edit settled, request)
+  }
+
+  prove every f, form in settled {
+    every m, member in form.family {
+      every plan_id in member.attached {
+        queue.has(Request { form: f, member: m, plan_id })
+          and is_insured(settled, member.person, plan_id)
+      }
+    }
+  }
+
+  settled
+}
+
+fn without_cover(forms: [Form]) -> List<Form> {
+  claim differ_only_in_cover(forms, result)
+  claim every form in result {
+    every member in form.family { member.covered.is_empty() }
+  }
+
+  forms.map(form => Form {
+    ..form,
+    family: form.family.map(member => Member { ..member, covered: Set() }),
+  })
+}
+
+fn cover_unless_insured(edit forms: List<Form>, request: Request) {
+  proved require is_made(forms, request) and nobody_is_covered_twice(forms)
+  claim nobody_is_covered_twice(forms)
+  claim is_insured(forms, (old forms)[request.form].family[request.member].person, request.plan_id)
+  claim every person: Person, plan_id: Int {
+    if is_insured(old forms, person, plan_id) { is_insured(forms, person, plan_id) }
+  }
+
+  if has_plan(forms, forms[request.form].family[request.member].person, request.plan_id) { return }
+  forms[request.form].family[request.member].covered.add(request.plan_id)
+}
+
+fn has_plan(forms: [Form], person: Person, plan_id: Int) -> Bool {
+  claim result == is_insured(forms, person, plan_id)
+
+  forms.any(form => {
+    (form.health_plans.has(plan_id) and is_same(person, form.employee.person))
+      or form.family.any(member => is_same(person, member.person) and member.covered.has(plan_id))
+  })
+}
+
+// One dependent's attachment to one plan. `form` and `member` are positions.
+data Request { form: Size, member: Size, plan_id: Int }
+
+spec fn is_made(forms: [Form], request: Request) -> Bool {
+  request.form < forms.size
+    and request.member < forms[request.form].family.size
+    and forms[request.form].family[request.member].attached.has(request.plan_id)
+}
+
+fn requests(forms: [Form]) -> List<Request> {
+  claim every request: Request { result.has(request) == is_made(forms, request) }
+
+  var found = List<Request>()
+  for f, form in forms {
+    invariant every request: Request {
+      found.has(request) == (is_made(forms, request) and request.form < f)
+    }
+
+    for m, member in form.family {
+      invariant every request: Request {
+        found.has(request)
+          == (is_made(forms, request)
+            and (request.form < f or (request.form == f and request.member < m)))
+      }
+
+      found.append(member.attached.keys().map(plan_id => Request { form: f, member: m, plan_id }))
+    }
+  }
+
+  found
+}
+
+// The lowest goes first. Under the birthday rule a couple share the better of their two places, and
+// the birthdays only decide between them, so the rule never takes a child from a third employee.
+fn rank(forms: [Form], request: Request, rule: SharedChild) -> (Int, Bool, Int) {
+  place = place_of(forms, request)
+  if rule is :earlier_birthday and spouses_request(forms, request) is some(spouses) {
+    yields = birthday(forms[spouses.form]) < birthday(forms[request.form])
+    return (min(place, place_of(forms, spouses)), yields, place)
+  }
+
+  (place, false, place)
+}
+
+// Those who cover someone already come before those who don't.
+fn place_of(forms: [Form], request: Request) -> Int {
+  is_covered = forms[request.form].family[request.member].covered.has(request.plan_id)
+  if is_covered { request.form } else { forms.size + request.form }
+}
+
+fn birthday(form: Form) -> (Int, Int) {
+  born = form.employee.person.birth_date
+  (born.month, born.day)
+}
+
+// Finds the same child and plan on the form of a coworker who is married to this employee. Both
+// have to say so, or anyone could take a child by naming its parent as their spouse.
+fn spouses_request(forms: [Form], request: Request) -> Request? {
+  own = forms[request.form]
+  child = own.family[request.member]
+  if child.relationship is not :child { return none }
+
+  partner = try own.partner()
+  form = try forms.find_where(
+    other => is_same(partner.person, other.employee.person) and other.names_as_partner(own)
+  )
+  member = try forms[form].family.find_where(other => {
+    other.relationship is :child
+      and other.attached.has(request.plan_id)
+      and is_same(other.person, child.person)
+  })
+
+  Request { form, member, plan_id: request.plan_id }
+}

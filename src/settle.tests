@@ -1,0 +1,77 @@
+import ./form { Relationship }
+import ./person { Employee, someone }
+
+const plan = 1
+
+fn enrolled(id: Int, born: Str) -> Form {
+  employee = Employee { id, person: someone("Employee {id}", born, "219-09-000{id}") }
+  Form { employee, health_plans: Set.of([plan]) }
+}
+
+fn attach(edit form: Form, person: Person, relationship: Relationship, is_covered: Bool = false) {
+  form.add_member(person, relationship)
+  edit member = form.member(form.last_member_id)
+  member.attached.add(plan)
+  if is_covered { member.covered.add(plan) }
+}
+
+// The ids of the employees who cover their first family member.
+fn winners(forms: [Form], rule: SharedChild) -> List<Int> {
+  settle(forms, rule).filter(form => form.family[0].covered.has(plan)).map(form => form.employee.id)
+}
+
+fn tim() -> Person { someone("Tim", "2015-04-02") }
+
+test "whoever covers a child keeps them, and otherwise the earlier form wins" {
+  is_covered = each(true, false)
+  var ann = enrolled(1, "1985-01-01"), bo = enrolled(2, "1985-12-01")
+  attach(edit ann, tim(), :child)
+  attach(edit bo, tim(), :child, is_covered)
+  expect winners([ann, bo], each(SharedChild.all)) == [if is_covered { 2 } else { 1 }]
+}
+
+test "an employee's own enrollment comes before being a dependent" {
+  var ann = enrolled(1, "1985-01-01"), bo = enrolled(2, "1985-12-01")
+  attach(edit ann, bo.employee.person, :spouse, is_covered: true)
+  expect settle([ann, bo], :first_attached)[0].family[0].covered.is_empty()
+  bo.drop_health(plan)
+  expect settle([ann, bo], :first_attached)[0].family[0].covered.has(plan)
+}
+
+test "the birthday rule goes by the day and not the age, and needs both to name the other" {
+  var ann = enrolled(1, "1990-02-28"), bo = enrolled(2, "1970-03-01")
+  attach(edit ann, tim(), :child)
+  attach(edit bo, tim(), :child, is_covered: true)
+  ann.add_member(bo.employee.person, :spouse)
+  expect winners([ann, bo], :earlier_birthday) == [2]
+  bo.add_member(ann.employee.person, :spouse)
+  expect winners([ann, bo], :earlier_birthday) == [1]
+    and winners([bo, ann], :earlier_birthday) == [1]
+  expect winners([ann, bo], :first_attached) == [2]
+
+  ann.employee.person.birth_date = person.date("1990-03-01")
+  expect winners([ann, bo], :earlier_birthday) == [2]
+}
+
+test "the birthday rule neither takes a child from a third employee nor loses one to them" {
+  third_has_child = each(true, false)
+  var ann = enrolled(1, "1985-01-01")
+  var bo = enrolled(2, "1985-12-01")
+  var cy = enrolled(3, "1985-06-01")
+  attach(edit ann, tim(), :child)
+  attach(edit bo, tim(), :child, not third_has_child)
+  attach(edit cy, tim(), :child, third_has_child)
+  ann.add_member(bo.employee.person, :spouse)
+  bo.add_member(ann.employee.person, :spouse)
+  expect winners([cy, bo, ann], :earlier_birthday) == [if third_has_child { 3 } else { 1 }]
+}
+
+test "namesakes with different numbers are both covered, and an entry with none isn't" {
+  var ann = enrolled(1, "1985-01-01")
+  var bo = enrolled(2, "1985-12-01")
+  var cy = enrolled(3, "1985-06-01")
+  attach(edit ann, someone("Tim", "2015-04-02", "219-09-9998"), :child)
+  attach(edit bo, tim(), :child)
+  attach(edit cy, someone("Tim", "2015-04-02", "219-09-9999"), :child)
+  expect winners([ann, bo, cy], :first_attached) == [1, 3]
+}
