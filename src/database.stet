@@ -1,5 +1,6 @@
 // The tables. Every statement in the program is checked against them.
 import server/db
+import server/db_rules
 
 pub type Migrations {}
 
@@ -103,6 +104,37 @@ pub Migrations is db.Schema {
           primary key (year, employee_id, member_id, plan_id),
           foreign key (year, employee_id, member_id) references member on delete cascade,
           foreign key (year, employee_id, plan_id) references health_choice on delete cascade)
+        """,
+    ),
+    // Who is covered, with the employee as member 0. It repeats what identifies each person, so
+    // that the database itself can refuse to cover one twice.
+    db.step(
+      "create_coverage",
+      """
+        create table coverage (
+          year bigint not null,
+          employee_id bigint not null,
+          plan_id bigint not null,
+          member_id bigint not null,
+          name_key text not null,
+          birth_date date not null,
+          ssn text,
+          primary key (year, employee_id, plan_id, member_id),
+          foreign key (year, employee_id, plan_id) references health_choice on delete cascade,
+          unique (ssn, plan_id));
+        create index coverage_by_name on coverage (name_key, birth_date, plan_id);
+        create index member_by_name on member (name_key, birth_date, year);
+        create index member_by_ssn on member (ssn, year)
+        """,
+    ),
+    db_rules.always(
+      "unnumbered_person_covered_once",
+      "coverage",
+      """
+        ssn is not null or 1 = (
+          select count(*) from coverage namesake
+          where namesake.name_key = coverage.name_key and namesake.birth_date = coverage.birth_date
+            and namesake.plan_id = coverage.plan_id)
         """,
     ),
   ]

@@ -17,7 +17,7 @@ pub data Member {
   person: Person,
   relationship: Relationship,
   attached: Set<Int> = Set(),  // The health plans that the employee wants them on.
-  covered: Set<Int> = Set(),  // Those of them that this form covers them under (settle.stet).
+  covered: Set<Int> = Set(),   // Those of them that this form covers them under (settle.stet).
 }
 
 pub fn Member.why_ineligible(self, terms: Year) -> Literal? {
@@ -86,6 +86,10 @@ pub fn Form.correct_member(
 
 pub fn Form.remove_member(edit self, member_id: Int) { _ = @family.remove(@position_of(member_id)) }
 
+pub fn Form.people(self) -> List<Person> {
+  [@employee.person] + @family.map(member => member.person)
+}
+
 pub fn Form.partner(self) -> read Member? {
   @family.first_where(member => member.relationship.is_partner())
 }
@@ -147,7 +151,7 @@ pub data Coverage { dependents: List<Member>, level: Level, monthly_price: offer
 // Returns none if the employee isn't enrolled in the plan.
 pub fn Form.coverage(self, plan: HealthPlan) -> Coverage? {
   if not @health_plans.has(plan.id) { return none }
-  dependents = @family.filter(member => member.attached.has(plan.id))
+  dependents = @family.filter(member => member.covered.has(plan.id))
   level = level_for(
     dependents.any(member => member.relationship.is_partner()),
     dependents.any(member => member.relationship is :child),

@@ -1,11 +1,13 @@
 // How forms are kept in tables. Nothing here checks who is asking, so package.stet lets only
 // forms.stet call it.
 import sql { Row }
+import time { Date }
 import server/db { Tx }
 import server/tables
 import ./access
 import ./form { Form, Member, Relationship }
 import ./person { Employee, Person }
+import ./settle
 
 data FormRow is Row { year: Int, employee_id: Int, revision: Int, last_member_id: Int }
 FormRow is tables.Shared { name = "form" }
@@ -25,6 +27,21 @@ HealthRow is tables.Shared { name = "health_choice" }
 
 data AttachmentRow is Row { year: Int, employee_id: Int, member_id: Int, plan_id: Int }
 AttachmentRow is tables.Shared { name = "attachment" }
+
+data CoverageRow is Row {
+  year: Int,
+  employee_id: Int,
+  plan_id: Int,
+  member_id: Int,
+  name_key: Text,
+  birth_date: Date,
+  ssn: Text?,
+}
+
+CoverageRow is tables.Shared { name = "coverage" }
+
+// An employee's `member_id` in their own coverage.
+const the_employee = 0
 
 // Picks out some forms' rows from any of these tables.
 type OfForms {}
@@ -64,20 +81,48 @@ pub fn load(edit tx: Tx, year: Int, employee_ids: [Int]) -> List<Form> {
     member.attached.add(row.plan_id)
   }
 
+  for row in tx.all<CoverageRow>("select * from {CoverageRow.rows()} where {wanted}") {
+    if row.member_id == the_employee { continue }
+    forms[row.employee_id].member(row.member_id).covered.add(row.plan_id)
+  }
+
   forms.values()
 }
 
-// A form is small, so its rows are replaced whole. Deleting its own row deletes the others.
-pub fn save(edit tx: Tx, year: Int, forms: [Form]) {
-  var rows = Rows {}
-  for form in forms { rows.add(year, form) }
+// Returns the employees who have, or who list someone who has, the number of one of these people or
+// their name and birth date.
+pub fn find_forms_naming(edit tx: Tx, year: Int, people: [Person]) -> List<Int> {
+  ssns = people.filter_map(person => person.ssn)
+  name_keys = people.map(person => person.name_key)
+  birth_dates = people.map(person => person.birth_date)
+  (employees, members) = (access.employees_for_forms(), MemberRow.rows().where("year = {year}"))
+  tx.all<Int>("""
+    with wanted (name_key, birth_date) as (
+      select * from unnest({name_keys}::text[], {birth_dates}::date[]))
+    select id from {employees} where ssn = any({ssns})
+    union select id from {employees} join wanted using (name_key, birth_date)
+    union select employee_id from {members} where ssn = any({ssns})
+    union select employee_id from {members} join wanted using (name_key, birth_date)
+    """)
+}
 
-  replaced = of_forms(year, forms.map(form => form.employee.id))
+// Saves the forms that differ from `before`. A form is small, so its rows are replaced whole, and
+// deleting its own row deletes the others.
+pub fn save(edit tx: Tx, year: Int, before: [Form], after: [Form]) {
+  proved require settle.nobody_is_covered_twice(after) and settle.nobody_is_left_out(after)
+
+  var rows = Rows {}
+  for at, form in after {
+    if form != before[at] { rows.add(year, form) }
+  }
+
+  replaced = of_forms(year, rows.forms.map(row => row.employee_id))
   tx.execute("delete from {FormRow.rows()} where {replaced}")
   _ = tx.insert_all(FormRow.rows(), rows.forms)
   _ = tx.insert_all(MemberRow.rows(), rows.members)
   _ = tx.insert_all(HealthRow.rows(), rows.health)
   _ = tx.insert_all(AttachmentRow.rows(), rows.attachments)
+  _ = tx.insert_all(CoverageRow.rows(), rows.coverage)
 }
 
 data Rows {
@@ -85,6 +130,7 @@ data Rows {
   members: List<MemberRow> = [],
   health: List<HealthRow> = [],
   attachments: List<AttachmentRow> = [],
+  coverage: List<CoverageRow> = [],
 }
 
 fn Rows.add(edit self, year: Int, form: Form) {
@@ -96,7 +142,11 @@ fn Rows.add(edit self, year: Int, form: Form) {
     last_member_id: form.last_member_id,
   })
 
-  for plan_id in form.health_plans { @health.push(HealthRow { year, employee_id, plan_id }) }
+  for plan_id in form.health_plans {
+    @health.push(HealthRow { year, employee_id, plan_id })
+    @add_coverage(year, employee_id, plan_id, the_employee, form.employee.person)
+  }
+
   for member in form.family {
     @members.push(MemberRow {
       year,
@@ -109,5 +159,21 @@ fn Rows.add(edit self, year: Int, form: Form) {
     for plan_id in member.attached {
       @attachments.push(AttachmentRow { year, employee_id, member_id: member.id, plan_id })
     }
+
+    for plan_id in member.covered {
+      @add_coverage(year, employee_id, plan_id, member.id, member.person)
+    }
   }
+}
+
+fn Rows.add_coverage(
+  edit self,
+  year: Int,
+  employee_id: Int,
+  plan_id: Int,
+  member_id: Int,
+  person: Person,
+) {
+  Person { name_key, birth_date, ssn, .. } = person
+  @coverage.push(CoverageRow { year, employee_id, plan_id, member_id, name_key, birth_date, ssn })
 }

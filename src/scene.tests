@@ -108,3 +108,14 @@ pub fn Employee.coverage(self, at: Int = 0) -> Text {
 
   summary
 }
+
+// Two coworkers who list each other. Ann's birthday comes first in the year.
+pub fn married_couple() -> (Employee, Employee) {
+  (ann, bo) = (hire("Ann", "1986-02-10"), hire("Bo", "1984-11-05"))
+  _ = ann.list(bo.entry, "spouse")
+  _ = bo.list(ann.entry, "spouse")
+  (ann, bo)
+}
+
+// The member id that each of that couple gives the other.
+pub const spouse = 1

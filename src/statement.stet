@@ -38,6 +38,8 @@ pub data HealthLine {
   level: Level,
   monthly_price: Usd,
   covered_dependents: List<Named>,
+  // They're attached here, but have the plan through another employee, so they aren't charged for.
+  covered_elsewhere: List<Named>,
 }
 
 pub fn of(form: Form, offered: Offer) -> Statement {
@@ -79,5 +81,8 @@ fn health_line(form: Form, plan: HealthPlan) -> HealthLine? {
     level: coverage.level,
     monthly_price: coverage.monthly_price,
     covered_dependents: coverage.dependents.map(member => named(member)),
+    covered_elsewhere: form.family
+      .filter(member => member.attached.has(plan.id) and not member.covered.has(plan.id))
+      .map(member => named(member)),
   }
 }
