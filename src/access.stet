@@ -126,3 +126,15 @@ pub Editor is verbs.Caller<Text> {
     Editor { form }
   }
 }
+
+// Only the employee decides who would receive their payout, and they can at any time.
+pub check Owner { pub form: FormAccess }
+
+pub Owner is verbs.Caller<Text> {
+  checks = ["the form's employee"]
+  fn admit(take by: MaybeStaff<Text>, given: FormPath, edit tx: Tx) -> Owner {
+    form = reach_form(edit tx, by, given)
+    if form.is_staff { fail error.forbidden("Only the employee can do that.") }
+    Owner { form }
+  }
+}

@@ -137,5 +137,39 @@ pub Migrations is db.Schema {
             and namesake.plan_id = coverage.plan_id)
         """,
     ),
+    // A share with no member is the estate's.
+    db.step(
+      "create_life_choice",
+      """
+        create table life_choice (
+          year bigint not null,
+          employee_id bigint not null,
+          plan_id bigint not null,
+          needs_confirmation boolean not null,
+          primary key (year, employee_id, plan_id),
+          foreign key (year, employee_id) references form on delete cascade,
+          foreign key (year, plan_id) references life_plan (year, id));
+        create table share (
+          year bigint not null,
+          employee_id bigint not null,
+          plan_id bigint not null,
+          position bigint not null,
+          member_id bigint,
+          percent numeric(5, 2) not null check (percent > 0),
+          primary key (year, employee_id, plan_id, position),
+          foreign key (year, employee_id, plan_id) references life_choice on delete cascade,
+          foreign key (year, employee_id, member_id) references member on delete cascade)
+        """,
+    ),
+    db_rules.always(
+      "shares_total_100",
+      "life_choice",
+      """
+        100 = (
+          select sum(percent) from share
+          where share.year = life_choice.year and share.employee_id = life_choice.employee_id
+            and share.plan_id = life_choice.plan_id)
+        """,
+    ),
   ]
 }

@@ -6,10 +6,11 @@ import time { Date }
 import server/db { Tx }
 import server/http { Created }
 import server/verbs { Verbs }
-import ./access { Editor, FormAccess, Reader }
+import ./access { Editor, FormAccess, Owner, Reader }
 import ./form { Form, Member, Relationship }
 import ./forms
 import ./person { Details, Name, Person, Ssn }
+import ./shares { Share }
 import ./statement { Statement }
 
 pub fn add_routes(edit router: http.Router<Text>) {
@@ -19,6 +20,10 @@ pub fn add_routes(edit router: http.Router<Text>) {
   router.change("DELETE /years/:year/forms/:employee_id/family/:member_id", remove_member)
   router.change("PUT /years/:year/forms/:employee_id/health/:plan_id", choose_health)
   router.change("DELETE /years/:year/forms/:employee_id/health/:plan_id", drop_health)
+  router.change("PUT /years/:year/forms/:employee_id/life/:plan_id", choose_life)
+  router.change("DELETE /years/:year/forms/:employee_id/life/:plan_id", drop_life)
+  router.change("POST /years/:year/forms/:employee_id/life/:plan_id/beneficiaries", add_beneficiary)
+  router.change("POST /years/:year/forms/:employee_id/life/:plan_id/confirm", confirm_shares)
 }
 
 // The reply to every change.
@@ -74,11 +79,17 @@ fn correct_member(
       corrected.relationship,
       editor.form.offered.terms,
     )
+
+    // Otherwise staff could send a payout to someone else by rewriting a beneficiary's entry.
+    if editor.form.is_staff and form.member(member_id).person != person {
+      form.flag_shares_of(member_id)
+    }
   })
 }
 
 fn remove_member(editor: Editor, edit tx: Tx, member_id: Int) -> Outcome {
-  change(edit tx, editor.form, form => form.remove_member(member_id))
+  rule = editor.form.offered.terms.rules.redistribution
+  change(edit tx, editor.form, form => form.remove_member(member_id, rule))
 }
 
 data HealthChoice is Json { dependents: List<Int> }
@@ -94,4 +105,30 @@ fn choose_health(editor: Editor, edit tx: Tx, plan_id: Int, choice: HealthChoice
 fn drop_health(editor: Editor, edit tx: Tx, plan_id: Int) -> Outcome {
   plan = editor.form.offered.health_plan(plan_id)
   change(edit tx, editor.form, form => form.drop_health(plan.id))
+}
+
+data LifeChoice is Json { beneficiaries: List<Share> }
+
+fn choose_life(owner: Owner, edit tx: Tx, plan_id: Int, choice: LifeChoice) -> Outcome {
+  (plan, now) = (owner.form.offered.life_plan(plan_id), Clock.now())
+  change(edit tx, owner.form, form => {
+    if not form.life_plans.has(plan.id) { owner.form.offered.terms.window.check_open(now) }
+    form.choose_life(plan.id, choice.beneficiaries)
+  })
+}
+
+fn drop_life(owner: Owner, edit tx: Tx, plan_id: Int) -> Outcome {
+  owner.form.offered.terms.window.check_open(Clock.now())
+  plan = owner.form.offered.life_plan(plan_id)
+  change(edit tx, owner.form, form => form.drop_life(plan.id))
+}
+
+fn add_beneficiary(owner: Owner, edit tx: Tx, plan_id: Int, new: Share) -> Outcome {
+  change(edit tx, owner.form, form => form.add_beneficiary(plan_id, new))
+}
+
+data Confirmation is Json { revision: Int }
+
+fn confirm_shares(owner: Owner, edit tx: Tx, plan_id: Int, seen: Confirmation) -> Outcome {
+  change(edit tx, owner.form, form => form.confirm_shares(plan_id, seen.revision))
 }

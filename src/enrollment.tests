@@ -1,6 +1,8 @@
 import json
+import server/db
 import server/scenarios { move_clock }
-import ./scene { admin, dental, hire, hmo, kid, open_year, ppo, with_server }
+import server/test_db
+import ./scene { admin, dental, hire, hmo, kid, life, open_year, ppo, share, with_server }
 
 with scenarios
 
@@ -77,7 +79,7 @@ test "a plan replaces another of its kind, and can't be taken back while it's ch
     ann = hire("Ann")
     tim = ann.list(kid("Tim"))
     for plan_id in [ppo, dental, hmo] { _ = ann.choose(plan_id, [tim]) }
-    expect ann.statement().json_at("declined") == `["PPO"]`
+    expect ann.statement().json_at("declined") == `["PPO","Life"]`
     expect ann.statement().json_at("monthly_total") == "120.00"
     expect admin().delete("/years/2027/health-plans/{hmo}").status() == 409
 
@@ -103,5 +105,84 @@ test "the employer's rules say who can be covered, and a refusal changes nothing
     baby = `{"name":"Al","birth_date":"2027-02-28","relationship":"child","health_plans":[3]}`
     expect ann.client.post("{ann.form()}/family", baby).text_at("code") == "not_enrolled"
     expect ann.statement().body == before
+  })
+}
+
+test "removing a beneficiary moves the shares, which are flagged until they're confirmed" {
+  with_server(() => {
+    open_year()
+    ann = hire("Ann")
+    (bo, tim, zoe) = (ann.list(kid("Bo"), "spouse"), ann.list(kid("Tim")), ann.list(kid("Zoe")))
+    _ = ann.designate([share(bo, "50"), share(tim, "30"), share(zoe, "20")])
+    _ = ann.remove(ann.list(kid("Al")))
+    expect ann.beneficiaries() == "Bo 50.00, Tim 30.00, Zoe 20.00"
+
+    seen = ann.remove(bo)
+    expect seen.json_at("statement.life.0.beneficiaries.0.payout") == "60000.00"
+    expect seen.json_at("statement.monthly_total") == "7.50"
+    expect ann.beneficiaries() == "Tim 60.00, Zoe 40.00, to confirm"
+
+    _ = admin().delete("{ann.form()}/family/{tim}")
+    expect ann.confirm(seen.int_at("statement.revision")).text_at("code") == "stale_revision"
+    expect ann.beneficiaries() == "Zoe 100.00, to confirm"
+    _ = ann.confirm(ann.statement().int_at("revision"))
+    expect ann.beneficiaries() == "Zoe 100.00"
+
+    _ = ann.remove(zoe)
+    expect ann.beneficiaries() == "the estate of Ann 100.00, to confirm"
+  })
+}
+
+test "shares go to listed people and total 100, and a new beneficiary shrinks the others" {
+  with_server(() => {
+    open_year(`{"redistribution":"equal"}`)
+    ann = hire("Ann")
+    (bo, tim, zoe) = (ann.list(kid("Bo"), "other"), ann.list(kid("Tim")), ann.list(kid("Zoe")))
+    expect ann.designate([share(bo, "60"), share(tim, "39.99")]).text_at("code") == "shares_not_100"
+    expect ann.designate([share(bo, "110"), share(tim, "-10")]).status() == 400
+    expect ann.designate([share(bo, "66.667"), share(tim, "33.333")]).status() == 400
+    expect ann.designate([share(99, "100")]).status() == 404
+
+    _ = ann.designate([share(bo, "75"), share(tim, "25")])
+    _ = ann.client.post("{ann.form()}/life/{life}/beneficiaries", share(zoe, "20"))
+    expect ann.beneficiaries() == "Bo 60.00, Tim 20.00, Zoe 20.00, to confirm"
+    _ = ann.remove(zoe)
+    expect ann.beneficiaries() == "Bo 70.00, Tim 30.00, to confirm"
+    _ = ann.designate([share(tim, "90"), `{"payee":"estate","percent":10}`])
+    expect ann.beneficiaries() == "Tim 90.00, the estate of Ann 10.00"
+    expect ann.client.delete("{ann.form()}/life/{life}").json_at("statement.life") == "[]"
+  })
+}
+
+test "only the employee decides on beneficiaries, even after the window has closed" {
+  with_server(() => {
+    open_year()
+    (ann, bo) = (hire("Ann"), hire("Bo"))
+    (tim, zoe) = (ann.list(kid("Tim")), ann.list(kid("Zoe")))
+    _ = ann.designate([share(tim, "100")])
+    move_clock(24h * 31)
+    expect bo.designate([`{"payee":"estate","percent":100}`]).text_at("code") == "window_closed"
+    expect ann.client.delete("{ann.form()}/life/{life}").text_at("code") == "window_closed"
+
+    _ = admin().patch("{ann.form()}/family/{tim}", `{"name":"Sam"}`)
+    expect ann.beneficiaries() == "Sam 100.00, to confirm"
+    revision = json.object().put("revision", ann.statement().int_at("revision")).finish()
+    expect admin().post("{ann.form()}/life/{life}/confirm", revision).status() == 403
+    expect admin().put("{ann.form()}/life/{life}", `{"beneficiaries":[]}`).status() == 403
+    _ = ann.designate([share(zoe, "100")])
+    expect ann.beneficiaries() == "Zoe 100.00"
+  })
+}
+
+test "the database itself refuses shares that don't total 100" {
+  with_server(() => {
+    open_year()
+    ann = hire("Ann")
+    _ = ann.designate([share(ann.list(kid("Tim")), "100")])
+    with db.Pool = db.new_pool(), db.Db = test_db.of_scene() {
+      expect db.execute("update share set percent = 99") fails error.Error { .. }
+      expect db.execute("delete from member") fails error.Error { .. }
+      expect db.execute("update share set percent = 100") == 1
+    }
   })
 }

@@ -2,8 +2,9 @@
 import error
 import json { Json }
 import sql { Row }
-import ./offer { HealthPlan, Level, Offer, Year }
+import ./offer { HealthPlan, Level, Offer, Redistribution, Year }
 import ./person { Employee, Person }
+import ./shares { Payee, Share, Shares }
 
 // `other` is anyone else who may be a beneficiary, such as a parent.
 pub type Relationship = spouse | domestic_partner | child | other
@@ -36,10 +37,11 @@ fn Member.detach(edit self, plan_id: Int) { _ = @attached.swap_remove(plan_id) }
 
 pub data Form {
   employee: Employee,
-  revision: Int = 0,  // Goes up with each change.
+  revision: Int = 0,  // Goes up with each edit.
   last_member_id: Int = 0,
   family: List<Member> = [],
   health_plans: Set<Int> = Set(),  // Those that the employee is enrolled in.
+  life_plans: Map<Int, Shares> = Map(),
 }
 
 // ## Family
@@ -84,7 +86,19 @@ pub fn Form.correct_member(
   @family[at] = corrected
 }
 
-pub fn Form.remove_member(edit self, member_id: Int) { _ = @family.remove(@position_of(member_id)) }
+pub fn Form.remove_member(edit self, member_id: Int, rule: Redistribution) {
+  // They get no payout, no life plan is lost, and any shares that moved are flagged.
+  claim if succeeds {
+    every plan_id, was in old @life_plans {
+      @life_plans.get(plan_id) is some(now)
+        and not now.pays(:member(member_id))
+        and (now == was or now.needs_confirmation)
+    }
+  }
+
+  _ = @family.remove(@position_of(member_id))
+  for _, edit designation in @life_plans { designation.remove(member_id, rule) }
+}
 
 pub fn Form.people(self) -> List<Person> {
   [@employee.person] + @family.map(member => member.person)
@@ -164,4 +178,54 @@ table level_for(has_partner: Bool, has_child: Bool) -> Level {
   true  | false => :employee_and_spouse
   false | true  => :employee_and_children
   true  | true  => :family
+}
+
+// ## Life plans
+
+// Enrolls the employee, or replaces their beneficiaries.
+pub fn Form.choose_life(edit self, plan_id: Int, list: [Share]) {
+  for share in list { @check_payee(share.payee) }
+  @life_plans[plan_id] = Shares(list)
+}
+
+pub fn Form.drop_life(edit self, plan_id: Int) { _ = @life_plans.swap_remove(plan_id) }
+
+pub fn Form.add_beneficiary(edit self, plan_id: Int, new: Share) {
+  @check_payee(new.payee)
+  @shares(plan_id).add(new)
+}
+
+// `revision` is that of the statement that the employee read, so that they can't confirm shares
+// which they haven't seen.
+pub fn Form.confirm_shares(edit self, plan_id: Int, revision: Int) {
+  claim if revision != old @revision { @life_plans == old @life_plans }
+
+  if not @shares(plan_id).needs_confirmation { return }
+  if revision != @revision {
+    fail error.conflict("The form has changed. Read the statement again.", code: "stale_revision")
+  }
+
+  @shares(plan_id).confirm()
+}
+
+pub fn Form.flag_shares_of(edit self, member_id: Int) {
+  for _, edit designation in @life_plans {
+    if designation.pays(:member(member_id)) { designation.flag() }
+  }
+}
+
+fn Form.shares(self, plan_id: Int) -> edit Shares fails error.Error {
+  @life_plans.get(plan_id)
+    else fail error.conflict("The employee isn't enrolled in that life plan.", code: "not_enrolled")
+}
+
+pub fn Form.name_of(self, payee: Payee) -> Text {
+  :member(member_id) = payee else return "the estate of {@employee.person.name}"
+  member = @family.first_where(member => member.id == member_id)
+    else panic("a member's shares are removed with them")
+  member.person.name
+}
+
+fn Form.check_payee(self, payee: Payee) {
+  if payee is :member(member_id) { _ = @position_of(member_id) }
 }

@@ -8,6 +8,7 @@ import ./access
 import ./form { Form, Member, Relationship }
 import ./person { Employee, Person }
 import ./settle
+import ./shares { Portion, Share, Shares }
 
 data FormRow is Row { year: Int, employee_id: Int, revision: Int, last_member_id: Int }
 FormRow is tables.Shared { name = "form" }
@@ -42,6 +43,24 @@ CoverageRow is tables.Shared { name = "coverage" }
 
 // An employee's `member_id` in their own coverage.
 const the_employee = 0
+
+data LifeRow is Row { year: Int, employee_id: Int, plan_id: Int, needs_confirmation: Bool }
+LifeRow is tables.Shared { name = "life_choice" }
+
+data ShareRow is Row {
+  year: Int,
+  employee_id: Int,
+  plan_id: Int,
+  position: Int,
+  member_id: Int?,
+  percent: Portion,
+}
+
+ShareRow is tables.Shared { name = "share" }
+
+fn ShareRow.share(self) -> Share {
+  Share { payee: if @member_id is some(id) { :member(id) } else { :estate }, percent: @percent }
+}
 
 // Picks out some forms' rows from any of these tables.
 type OfForms {}
@@ -86,6 +105,19 @@ pub fn load(edit tx: Tx, year: Int, employee_ids: [Int]) -> List<Form> {
     forms[row.employee_id].member(row.member_id).covered.add(row.plan_id)
   }
 
+  share_rows = tx.all<ShareRow>("select * from {ShareRow.rows()} where {wanted} order by position")
+  for row in tx.all<LifeRow>("select * from {LifeRow.rows()} where {wanted}") {
+    own = share_rows.filter(
+      share => share.employee_id == row.employee_id and share.plan_id == row.plan_id
+    )
+    forms[row.employee_id].life_plans[row.plan_id] = Shares(
+      own.map(share => share.share()),
+      row.needs_confirmation,
+    ) catch _ {
+      panic("the database keeps shares at 100 percent")
+    }
+  }
+
   forms.values()
 }
 
@@ -123,6 +155,8 @@ pub fn save(edit tx: Tx, year: Int, before: [Form], after: [Form]) {
   _ = tx.insert_all(HealthRow.rows(), rows.health)
   _ = tx.insert_all(AttachmentRow.rows(), rows.attachments)
   _ = tx.insert_all(CoverageRow.rows(), rows.coverage)
+  _ = tx.insert_all(LifeRow.rows(), rows.life)
+  _ = tx.insert_all(ShareRow.rows(), rows.shares)
 }
 
 data Rows {
@@ -131,6 +165,8 @@ data Rows {
   health: List<HealthRow> = [],
   attachments: List<AttachmentRow> = [],
   coverage: List<CoverageRow> = [],
+  life: List<LifeRow> = [],
+  shares: List<ShareRow> = [],
 }
 
 fn Rows.add(edit self, year: Int, form: Form) {
@@ -162,6 +198,27 @@ fn Rows.add(edit self, year: Int, form: Form) {
 
     for plan_id in member.covered {
       @add_coverage(year, employee_id, plan_id, member.id, member.person)
+    }
+  }
+
+  for plan_id, designation in form.life_plans {
+    @life.push(LifeRow {
+      year,
+      employee_id,
+      plan_id,
+      needs_confirmation: designation.needs_confirmation,
+    })
+
+    for position, share in designation.list {
+      member_id: Int? = if share.payee is :member(id) { id } else { none }
+      @shares.push(ShareRow {
+        year,
+        employee_id,
+        plan_id,
+        position,
+        member_id,
+        percent: share.percent,
+      })
     }
   }
 }

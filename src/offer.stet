@@ -98,3 +98,8 @@ pub fn Offer.health_plan(self, id: Int) -> read HealthPlan {
   @health_plans.first_where(plan => plan.id == id)
     else fail error.not_found("That year has no such health plan.")
 }
+
+pub fn Offer.life_plan(self, id: Int) -> read LifePlan {
+  @life_plans.first_where(plan => plan.id == id)
+    else fail error.not_found("That year has no such life plan.")
+}

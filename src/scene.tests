@@ -119,3 +119,27 @@ pub fn married_couple() -> (Employee, Employee) {
 
 // The member id that each of that couple gives the other.
 pub const spouse = 1
+
+pub fn share(member_id: Int, percent: Str) -> Text {
+  "\{\"payee\":\{\"member\":{member_id}},\"percent\":{percent}}"
+}
+
+pub fn Employee.designate(self, shares: [Text]) -> Reply {
+  @client.put("{@form()}/life/{life}", `{"beneficiaries":[` + shares.join(",") + `]}`)
+}
+
+pub fn Employee.confirm(self, revision: Int) -> Reply {
+  @client.post("{@form()}/life/{life}/confirm", json.object().put("revision", revision).finish())
+}
+
+// Sums up the life plan on the statement, as in "Bo 60.00, Tim 40.00, to confirm".
+pub fn Employee.beneficiaries(self) -> Text {
+  statement = @statement()
+  var parts = List.filled_by(statement.int_at("life.0.beneficiaries.size"), i => {
+    line = "life.0.beneficiaries.{i}"
+    "{statement.text_at("{line}.name")} {statement.json_at("{line}.percent")}"
+  })
+
+  if statement.json_at("life.0.needs_confirmation") == "true" { parts.push("to confirm") }
+  parts.join(", ")
+}

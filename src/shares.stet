@@ -39,6 +39,8 @@ pub fn Shares.new(list: [Share], needs_confirmation: Bool = false) -> Shares {
 
 pub fn Shares.pays(self, payee: Payee) -> Bool { @list.any(share => share.payee == payee) }
 
+pub fn Shares.flag(edit self) { @needs_confirmation = true }
+
 pub fn Shares.confirm(edit self) {
   claim @list == old @list
 

@@ -2,8 +2,9 @@
 import json { Json }
 import time { Date }
 import ./form { Form, Member, Relationship }
-import ./offer { HealthKind, HealthPlan, Level, Offer, Usd, Window, Year }
+import ./offer { HealthKind, HealthPlan, Level, LifePlan, Offer, Usd, Window, Year }
 import ./person { EmployeeView }
+import ./shares { Payee, Percent, Share }
 
 pub data Statement {
   year: Int,
@@ -13,6 +14,7 @@ pub data Statement {
   employee: EmployeeView,
   family: List<FamilyLine>,
   health: List<HealthLine>,
+  life: List<LifeLine>,
   declined: List<Text>,  // The names of the plans that weren't chosen.
   monthly_total: Usd,
 }
@@ -42,8 +44,20 @@ pub data HealthLine {
   covered_elsewhere: List<Named>,
 }
 
+pub data LifeLine {
+  plan_id: Int,
+  plan: Text,
+  payout: Usd,
+  monthly_price: Usd,
+  beneficiaries: List<BeneficiaryLine>,
+  needs_confirmation: Bool,
+}
+
+pub data BeneficiaryLine { payee: Payee, name: Text, percent: Percent, payout: Usd }
+
 pub fn of(form: Form, offered: Offer) -> Statement {
   health = offered.health_plans.filter_map(plan => health_line(form, plan))
+  life = offered.life_plans.filter_map(plan => life_line(form, plan))
   Statement {
     year: offered.terms.year,
     starts_on: offered.terms.starts_on,
@@ -51,12 +65,17 @@ pub fn of(form: Form, offered: Offer) -> Statement {
     revision: form.revision,
     employee: form.employee.view(),
     family: form.family.map(member => family_line(member, offered.terms)),
-    monthly_total: health.sum(line => line.monthly_price),
+    monthly_total: health.sum(line => line.monthly_price) + life.sum(line => line.monthly_price),
     health,
-    declined: offered.health_plans
-      .filter(plan => not form.health_plans.has(plan.id))
-      .map(plan => copy plan.name),
+    life,
+    declined: declined(form, offered),
   }
+}
+
+fn declined(form: Form, offered: Offer) -> List<Text> {
+  health = offered.health_plans.filter(plan => not form.health_plans.has(plan.id))
+  life = offered.life_plans.filter(plan => not form.life_plans.has(plan.id))
+  health.map(plan => copy plan.name) + life.map(plan => copy plan.name)
 }
 
 fn family_line(member: Member, terms: Year) -> FamilyLine {
@@ -84,5 +103,31 @@ fn health_line(form: Form, plan: HealthPlan) -> HealthLine? {
     covered_elsewhere: form.family
       .filter(member => member.attached.has(plan.id) and not member.covered.has(plan.id))
       .map(member => named(member)),
+  }
+}
+
+fn life_line(form: Form, plan: LifePlan) -> LifeLine? {
+  // Rules 4 and 5, of what the employee is shown.
+  claim (result is not none) == form.life_plans.has(plan.id)
+  claim if result is some(line) {
+    line.beneficiaries.sum(each => each.percent) == 100
+      and line.beneficiaries.sum(each => each.payout) == plan.payout
+      and line.needs_confirmation == form.life_plans[plan.id].needs_confirmation
+  }
+
+  designation = try form.life_plans.get(plan.id)
+  payouts = designation.payouts(plan.payout)
+  beneficiaries = List.filled_by(payouts.size, i => {
+    Share { payee, percent } = designation.list[i]
+    BeneficiaryLine { payee, name: form.name_of(payee), percent, payout: payouts[i] }
+  })
+
+  LifeLine {
+    plan_id: plan.id,
+    plan: plan.name,
+    payout: plan.payout,
+    monthly_price: plan.monthly_price,
+    beneficiaries,
+    needs_confirmation: designation.needs_confirmation,
   }
 }
