@@ -171,5 +171,18 @@ pub Migrations is db.Schema {
             and share.plan_id = life_choice.plan_id)
         """,
     ),
+    db.step(
+      "create_history",
+      """
+        create table history (
+          id bigserial primary key,
+          year bigint not null references plan_year,
+          employee_id bigint not null references employee,
+          at timestamptz not null,
+          cause text not null,
+          consequences jsonb not null);
+        create index history_by_form on history (year, employee_id, id)
+        """,
+    ),
   ]
 }

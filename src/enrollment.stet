@@ -3,21 +3,26 @@ import error
 import format
 import json { Json }
 import time { Date }
-import server/db { Tx }
+import server/db { Page, Tx }
 import server/http { Created }
+import server/owned
 import server/verbs { Verbs }
 import ./access { Editor, FormAccess, Owner, Reader }
+import ./consequences { Consequence }
 import ./form { Form, Member, Relationship }
 import ./forms
+import ./history
 import ./person { Details, Name, Person, Ssn }
 import ./shares { Share }
 import ./statement { Statement }
 
 pub fn add_routes(edit router: http.Router<Text>) {
   router.query("GET /years/:year/forms/:employee_id/statement", show_statement)
+  router.query("GET /years/:year/forms/:employee_id/history", show_history)
   router.change("POST /years/:year/forms/:employee_id/family", add_member)
   router.change("PATCH /years/:year/forms/:employee_id/family/:member_id", correct_member)
   router.change("DELETE /years/:year/forms/:employee_id/family/:member_id", remove_member)
+  router.query("GET /years/:year/forms/:employee_id/family/:member_id/removal", preview_removal)
   router.change("PUT /years/:year/forms/:employee_id/health/:plan_id", choose_health)
   router.change("DELETE /years/:year/forms/:employee_id/health/:plan_id", drop_health)
   router.change("PUT /years/:year/forms/:employee_id/life/:plan_id", choose_life)
@@ -27,14 +32,22 @@ pub fn add_routes(edit router: http.Router<Text>) {
 }
 
 // The reply to every change.
-data Outcome is Json { statement: Statement }
+data Outcome is Json { consequences: List<Consequence>, statement: Statement }
+
+fn Outcome.of(changed: forms.Changed, to: FormAccess) -> Outcome {
+  Outcome { consequences: changed.consequences, statement: statement.of(changed.form, to.offered) }
+}
 
 fn change(edit tx: Tx, to: FormAccess, edit_form: fn(edit Form) fails error.Error) -> Outcome {
-  Outcome { statement: statement.of(forms.change(edit tx, to, edit_form), to.offered) }
+  Outcome.of(forms.change(edit tx, to, edit_form), to)
 }
 
 fn show_statement(reader: Reader, edit tx: Tx) -> Statement {
   statement.of(forms.read(edit tx, reader.form), reader.form.offered)
+}
+
+fn show_history(reader: Reader, edit tx: Tx, paging: owned.Wanted<100>) -> Page<history.Entry> {
+  history.newest_first(edit tx, reader.form, paging.page())
 }
 
 data Listing is Json { name: Name, birth_date: Date, ssn: Ssn? = none, relationship: Relationship }
@@ -90,6 +103,14 @@ fn correct_member(
 fn remove_member(editor: Editor, edit tx: Tx, member_id: Int) -> Outcome {
   rule = editor.form.offered.terms.rules.redistribution
   change(edit tx, editor.form, form => form.remove_member(member_id, rule))
+}
+
+fn preview_removal(reader: Reader, edit tx: Tx, member_id: Int) -> Outcome {
+  rule = reader.form.offered.terms.rules.redistribution
+  Outcome.of(
+    forms.preview(edit tx, reader.form, form => form.remove_member(member_id, rule)),
+    reader.form,
+  )
 }
 
 data HealthChoice is Json { dependents: List<Int> }

@@ -3,28 +3,71 @@
 import error
 import server/db { Tx }
 import ./access { FormAccess }
+import ./consequences { Consequence }
 import ./form { Form }
 import ./form_rows
+import ./history
 import ./settle
 
 pub fn read(edit tx: Tx, to: FormAccess) -> Form {
   error.found(form_rows.load(edit tx, to.year(), [to.employee_id]).first())
 }
 
-// Edits a form, and returns it as it's now saved.
-pub fn change(edit tx: Tx, to: FormAccess, edit_form: fn(edit Form) fails error.Error) -> Form {
+// What a change comes to on the form that was edited. Its effects on other forms are private.
+pub data Changed { form: Form, consequences: List<Consequence> }
+
+pub fn change(edit tx: Tx, to: FormAccess, edit_form: fn(edit Form) fails error.Error) -> Changed {
+  if not to.is_staff { history.check_quota(edit tx, to) }
+  (before, after) = work_out(edit tx, to, edit_form)
+  form_rows.save(edit tx, to.year(), before, after)
+  for at, form in after {
+    if form == before[at] { continue }
+    cause = cause_for(form, to)
+    history.record(
+      edit tx,
+      to.year(),
+      form.employee.id,
+      cause,
+      consequences.between(before[at], form, to.offered),
+    )
+  }
+
+  own_part(before, after, to)
+}
+
+// Returns what `change` would, and saves nothing.
+pub fn preview(edit tx: Tx, to: FormAccess, edit_form: fn(edit Form) fails error.Error) -> Changed {
+  (before, after) = work_out(edit tx, to, edit_form)
+  own_part(before, after, to)
+}
+
+// Returns the linked forms before and after an edit. The edited form is last, so that correcting an
+// entry into someone whom a coworker covers doesn't take that person from them.
+fn work_out(
+  edit tx: Tx,
+  to: FormAccess,
+  edit_form: fn(edit Form) fails error.Error,
+) -> (List<Form>, List<Form>) {
   original = read(edit tx, to)
   var edited = copy original
   edit_form(edit edited)
-  if edited == original { return original }
-  edited.revision += 1
+  if edited != original { edited.revision += 1 }
 
-  // The edited form goes last, so that correcting an entry into someone whom a coworker covers
-  // doesn't take that person from them.
   coworkers = linked_forms(edit tx, to.year(), original, edited)
-  after = settle.settle(coworkers + [edited], to.offered.terms.rules.shared_child)
-  form_rows.save(edit tx, to.year(), coworkers + [original], after)
-  after[coworkers.size]
+  (coworkers + [original], settle.settle(coworkers + [edited], to.offered.terms.rules.shared_child))
+}
+
+fn own_part(before: [Form], after: [Form], to: FormAccess) -> Changed {
+  own = after.size - 1
+  Changed {
+    form: after[own],
+    consequences: consequences.between(before[own], after[own], to.offered),
+  }
+}
+
+fn cause_for(form: Form, to: FormAccess) -> history.Cause {
+  if form.employee.id != to.employee_id { return :repair }
+  if to.is_staff { :staff } else { :employee }
 }
 
 // Returns the other forms that share a person with either version of a form, or with one of those,

@@ -1,0 +1,77 @@
+import server/db
+import server/scenarios { Reply, move_clock }
+import server/test_db
+import ./scene { admin, hire, hmo, kid, married_couple, open_year, ppo, share, spouse, with_server }
+
+with scenarios
+
+fn messages(reply: Reply, path: Str = "consequences") -> List<Text> {
+  List.filled_by(reply.int_at("{path}.size"), i => reply.text_at("{path}.{i}.message"))
+}
+
+test "a preview shows what a removal would do, and the removal does just that" {
+  with_server(() => {
+    open_year()
+    ann = hire("Ann")
+    (bo, tim) = (ann.list(kid("Bo"), "spouse"), ann.list(kid("Tim")))
+    _ = ann.choose(ppo, [bo, tim])
+    _ = ann.designate([share(bo, "70"), share(tim, "30")])
+
+    before = ann.statement().body
+    preview = ann.client.get("{ann.form()}/family/{bo}/removal")
+    expect messages(preview) == [
+      "Bo was removed.",
+      "Bo was taken off PPO.",
+      "PPO changed from family, at $400.00 a month, to employee and children, at $200.00 a month.",
+      "Life now pays 100.00% to Tim. Please confirm that, or change it.",
+    ]
+
+    expect ann.statement().body == before
+    expect ann.remove(bo).body == preview.body
+    expect messages(ann.choose(hmo, [tim])) == [
+      "PPO was dropped, for you and everyone on it.",
+      "You're enrolled in HMO as employee and children, at $100.00 a month.",
+      "You cover Tim under HMO.",
+    ]
+  })
+}
+
+test "the history has each change once, with the repairs that coworkers and staff caused" {
+  with_server(() => {
+    open_year()
+    (ann, bo) = married_couple()
+    _ = ann.choose(ppo, [spouse])
+    expect messages(ann.choose(ppo, [spouse])).is_empty()
+    expect not bo.choose(ppo).contains("300.00")
+    _ = admin().delete("{ann.form()}/health/{ppo}")
+
+    history = ann.client.get("{ann.form()}/history")
+    causes = List.filled_by(history.int_at("items.size"), i => history.text_at("items.{i}.cause"))
+    expect causes == ["staff", "repair", "employee", "employee"]
+    expect messages(history, "items.1.consequences") == [
+      "Bo has PPO through another employee's form, so you don't cover them.",
+      "PPO changed from employee and spouse, at $300.00 a month, to employee only, at $100.00 a month.",
+    ]
+
+    expect bo.client.get("{ann.form()}/history").status() == 404
+  })
+}
+
+test "an employee's own edits have a daily quota, which doesn't stop staff" {
+  with_server(() => {
+    open_year()
+    ann = hire("Ann")
+    with db.Pool = db.new_pool(), db.Db = test_db.of_scene() {
+      _ = db.execute("""
+        insert into history (year, employee_id, at, cause, consequences)
+        select 2027, {ann.id}, now(), 'employee', '[]' from generate_series(2, {max_daily_edits}::int)
+        """)
+    }
+
+    expect ann.choose(ppo).status() == 200
+    expect ann.drop(ppo).text_at("code") == "too_many_edits"
+    expect admin().delete("{ann.form()}/health/{ppo}").status() == 200
+    move_clock(25h)
+    expect ann.choose(ppo).status() == 200
+  })
+}
