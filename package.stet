@@ -6,7 +6,7 @@ limits src/main.stet
   may connect to $DATABASE_URL
 
   // These files say which rows a statement can reach. Plain SQL could reach any.
-  only src/access, src/form_rows, src/history may use server/tables
+  only src/access, src/conflict_rows, src/form_rows, src/history may use server/tables
   only src/form_rows may use src/access.employees_for_forms
   only src/forms may use src/form_rows.stet
   nobody may use db.unchecked

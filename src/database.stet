@@ -184,5 +184,19 @@ pub Migrations is db.Schema {
         create index history_by_form on history (year, employee_id, id)
         """,
     ),
+    // `employee_id` is that of the conflict's first side.
+    db.step(
+      "create_conflict",
+      """
+        create table conflict (
+          id bigserial primary key,
+          year bigint not null references plan_year,
+          employee_id bigint not null references employee,
+          status text not null,
+          conflict jsonb not null);
+        create index conflict_by_form on conflict (year, employee_id);
+        create index conflict_by_status on conflict (year, status, id)
+        """,
+    ),
   ]
 }

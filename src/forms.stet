@@ -3,6 +3,7 @@
 import error
 import server/db { Tx }
 import ./access { FormAccess }
+import ./conflict_rows
 import ./consequences { Consequence }
 import ./form { Form }
 import ./form_rows
@@ -20,6 +21,7 @@ pub fn change(edit tx: Tx, to: FormAccess, edit_form: fn(edit Form) fails error.
   if not to.is_staff { history.check_quota(edit tx, to) }
   (before, after) = work_out(edit tx, to, edit_form)
   form_rows.save(edit tx, to.year(), before, after)
+  conflict_rows.refresh(edit tx, to.year(), after)
   for at, form in after {
     if form == before[at] { continue }
     cause = cause_for(form, to)

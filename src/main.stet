@@ -13,6 +13,7 @@ import ./accounts
 import ./database
 import ./employees
 import ./enrollment
+import ./review
 import ./years
 
 fn add_routes(edit router: http.Router<Text>) {
@@ -23,6 +24,7 @@ fn add_routes(edit router: http.Router<Text>) {
   employees.add_routes(edit router)
   years.add_routes(edit router)
   enrollment.add_routes(edit router)
+  review.add_routes(edit router)
   router.health("/healthz", () => true)
 }
 

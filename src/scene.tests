@@ -143,3 +143,16 @@ pub fn Employee.beneficiaries(self) -> Text {
   if statement.json_at("life.0.needs_confirmation") == "true" { parts.push("to confirm") }
   parts.join(", ")
 }
+
+// Sums up each conflict, as in "open listed_twice Ann/Tim Bo/Tim".
+pub fn conflict_list(query: Str = "") -> List<Text> {
+  reply = admin().get("/years/2027/conflicts{query}")
+  List.filled_by(reply.int_at("items.size"), i => {
+    at = "items.{i}.conflict"
+    sides = ["first", "second"].map(side => {
+      "{reply.text_at("{at}.{side}.employee_name")}/{reply.text_at("{at}.{side}.name")}"
+    })
+
+    "{reply.text_at("items.{i}.status")} {reply.text_at("{at}.kind")} {sides.join(" ")}"
+  })
+}

@@ -1,0 +1,144 @@
+// Finds what benefits staff should look at, among forms whose coverage has been settled.
+import json { Json }
+import time { Date }
+import ./form { Form, Member, Relationship }
+import ./person { Person, are_namesakes, is_same }
+
+pub type Kind =
+  | child_of_married_coworkers  // At least one of the two names the other as a spouse or a partner.
+  | listed_twice  // Any other dependent who is on two forms.
+  | employee_as_dependent  // They're enrolled in a plan that a coworker attached them to.
+  | possible_duplicate  // They count as two people, and so both can be covered, but may be one.
+
+// An entry on a form. It has no `member_id` or `relationship` if it's the employee themselves.
+pub data Side {
+  employee_id: Int,
+  employee_name: Text,
+  member_id: Int?,
+  relationship: Relationship?,
+  name: Text,
+  birth_date: Date,
+  ssn_last_four: Text?,
+}
+
+// A plan that both sides want. `covered_by` has the employees, of these two, who cover their side.
+pub data Contested { plan_id: Int, covered_by: List<Int> }
+
+// `first` has the lower employee id.
+pub data Conflict { kind: Kind, first: Side, second: Side, plans: List<Contested> }
+pub Conflict is Json { is_saved = true }
+
+// Someone whom a form covers or might cover.
+data Entry { member: Member?, person: Person, wanted: Set<Int>, covered: Set<Int> }
+
+fn Entry.is_child(self) -> Bool { @member?.relationship == :child }
+
+// Two employees may well name the same parent or friend as a beneficiary, so `other` is left out.
+fn entries(form: Form) -> List<Entry> {
+  employee = Entry {
+    member: none,
+    person: form.employee.person,
+    wanted: form.health_plans,
+    covered: form.health_plans,
+  }
+
+  dependents = form.family.filter(member => member.relationship is not :other)
+  [employee] + dependents.map(member => Entry {
+    member,
+    person: member.person,
+    wanted: member.attached,
+    covered: member.covered,
+  })
+}
+
+pub fn find(forms: [Form]) -> List<Conflict> {
+  listed = forms.map(form => entries(form))
+  var found = List<Conflict>()
+  for f, first in forms {
+    for s, second in forms {
+      if first.employee.id < second.employee.id {
+        found.append(between(first, listed[f], second, listed[s]))
+      }
+    }
+  }
+
+  found
+}
+
+fn between(first: Form, firsts: [Entry], second: Form, seconds: [Entry]) -> List<Conflict> {
+  are_married = first.names_as_partner(second) or second.names_as_partner(first)
+  var found = List<Conflict>()
+  for a in firsts {
+    for b in seconds {
+      if a.member is none and b.member is none { continue }
+
+      kind: Kind = if is_same(a.person, b.person) {
+        kind_of_match(a, b, are_married) else continue
+      } else if are_namesakes(a.person, b.person)
+          or (are_married
+            and may_be_one_child(a, b)
+            and not is_among(a, seconds)
+            and not is_among(b, firsts)) {
+        :possible_duplicate
+      } else {
+        continue
+      }
+
+      found.push(Conflict {
+        kind,
+        first: side(first, a),
+        second: side(second, b),
+        plans: contested(first, a, second, b),
+      })
+    }
+  }
+
+  found
+}
+
+// Listing a coworker is no conflict until both forms want them on one plan.
+fn kind_of_match(a: Entry, b: Entry, are_married: Bool) -> Kind? {
+  if a.member is none or b.member is none {
+    return if a.wanted.has_any(b.wanted) { :employee_as_dependent } else { none }
+  }
+
+  if are_married and a.is_child() and b.is_child() {
+    :child_of_married_coworkers
+  } else {
+    :listed_twice
+  }
+}
+
+// As with "Tim" on one parent's form and "Timothy" on the other's.
+fn may_be_one_child(a: Entry, b: Entry) -> Bool {
+  a.person.birth_date == b.person.birth_date
+    and a.is_child()
+    and b.is_child()
+    and (a.person.ssn is none or b.person.ssn is none)
+}
+
+// Twins who are on both forms each have their own match, so they aren't taken for each other.
+fn is_among(entry: Entry, others: [Entry]) -> Bool {
+  others.any(other => is_same(entry.person, other.person))
+}
+
+fn side(form: Form, entry: Entry) -> Side {
+  Side {
+    employee_id: form.employee.id,
+    employee_name: form.employee.person.name,
+    member_id: entry.member?.id,
+    relationship: entry.member?.relationship,
+    name: entry.person.name,
+    birth_date: entry.person.birth_date,
+    ssn_last_four: entry.person.ssn_last_four(),
+  }
+}
+
+fn contested(first: Form, a: Entry, second: Form, b: Entry) -> List<Contested> {
+  a.wanted.intersection(b.wanted).keys().sorted().map(plan_id => {
+    var covered_by = List<Int>()
+    if a.covered.has(plan_id) { covered_by.push(first.employee.id) }
+    if b.covered.has(plan_id) { covered_by.push(second.employee.id) }
+    Contested { plan_id, covered_by }
+  })
+}

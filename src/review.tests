@@ -1,0 +1,71 @@
+import server/scenarios
+import ./scene {
+  admin, conflict_list, hire, kid, married_couple, open_year, ppo, spouse, with_server,
+}
+
+with scenarios
+
+fn first_conflict(path: Str) -> Text {
+  admin().get("/years/2027/conflicts").json_at("items.0.{path}")
+}
+
+test "staff see a child whom married coworkers both list, for as long as they do" {
+  with_server(() => {
+    open_year()
+    (ann, bo) = married_couple()
+    expect conflict_list().is_empty()
+
+    (anns_tim, bos_tim) = (ann.list(kid("Tim")), bo.list(kid("TIM")))
+    expect conflict_list() == ["open child_of_married_coworkers Ann/Tim Bo/TIM"]
+    expect first_conflict("conflict.plans") == "[]"
+
+    _ = bo.choose(ppo, [bos_tim])
+    _ = ann.choose(ppo, [anns_tim])
+    expect first_conflict("conflict.plans") == `[{"plan_id":1,"covered_by":[3]}]`
+    expect first_conflict("id") == "1"
+    expect ann.client.get("/years/2027/conflicts").status() == 403
+    expect admin().get("/years/2028/conflicts").status() == 404
+
+    _ = ann.remove(spouse)
+    expect conflict_list() == ["open child_of_married_coworkers Ann/Tim Bo/TIM"]
+    _ = bo.remove(spouse)
+    expect conflict_list() == ["open listed_twice Ann/Tim Bo/TIM"]
+    _ = bo.remove(bos_tim)
+    expect conflict_list().is_empty()
+  })
+}
+
+test "a coworker is a conflict only on a plan that they're enrolled in, and a shared beneficiary never" {
+  with_server(() => {
+    open_year()
+    (ann, bo) = married_couple()
+    for employee in [ann, bo] { _ = employee.list(kid("Ma", "1950-01-01"), "other") }
+    _ = ann.choose(ppo, [spouse])
+    expect conflict_list().is_empty()
+    _ = bo.choose(ppo)
+    expect conflict_list() == ["open employee_as_dependent Ann/Bo Bo/Bo"]
+    expect first_conflict("conflict.plans") == `[{"plan_id":1,"covered_by":[3]}]`
+  })
+}
+
+test "a nickname or a mistyped number is a possible duplicate, and twins aren't" {
+  with_server(() => {
+    open_year()
+    (ann, bo) = married_couple()
+    _ = (ann.list(kid("Tim")), ann.list(kid("Tom")), bo.list(kid("Tom")))
+    timothy = bo.list(kid("Timothy"))
+    expect conflict_list() == [
+      "open child_of_married_coworkers Ann/Tom Bo/Tom",
+      "open possible_duplicate Ann/Tim Bo/Timothy",
+    ]
+
+    _ = admin().patch("{bo.form()}/family/{timothy}", `{"name":"Tim"}`)
+    expect conflict_list()[1..] == ["open child_of_married_coworkers Ann/Tim Bo/Tim"]
+
+    _ = hire("Cy").list(kid("Zoe", ssn: "219-09-9998"))
+    _ = hire("Di").list(kid("Zoe", ssn: "219-09-9999"))
+    _ = ann.correct(spouse, `{"ssn":"219-09-9997"}`)
+    expect conflict_list()[2..]
+      == ["open possible_duplicate Cy/Zoe Di/Zoe", "open possible_duplicate Ann/Bo Bo/Bo"]
+  })
+}
