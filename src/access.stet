@@ -138,3 +138,7 @@ pub Owner is verbs.Caller<Text> {
     Owner { form }
   }
 }
+
+pub fn form_for_staff(_: Staff<Text>, edit tx: Tx, year: Int, employee_id: Int) -> FormAccess {
+  FormAccess { offered: stored_years.load_offer(edit tx, year), employee_id, is_staff: true }
+}

@@ -198,5 +198,6 @@ pub Migrations is db.Schema {
         create index conflict_by_status on conflict (year, status, id)
         """,
     ),
+    db.step("add_assigned_at", "alter table member add column assigned_at timestamptz"),
   ]
 }

@@ -17,8 +17,9 @@ pub data Member {
   id: Int,  // It's unique within the form, and is never used again.
   person: Person,
   relationship: Relationship,
-  attached: Set<Int> = Set(),  // The health plans that the employee wants them on.
-  covered: Set<Int> = Set(),   // Those of them that this form covers them under (settle.stet).
+  attached: Set<Int> = Set(),   // The health plans that the employee wants them on.
+  covered: Set<Int> = Set(),    // Those of them that this form covers them under (settle.stet).
+  assigned_at: Moment? = none,  // When staff decided that this form should cover them.
 }
 
 pub fn Member.why_ineligible(self, terms: Year) -> Literal? {
@@ -68,7 +69,8 @@ pub fn Form.add_member(edit self, person: Person, relationship: Relationship) {
   @family.push(member)
 }
 
-// Someone who is no longer eligible is taken off every health plan.
+// Someone who is no longer eligible is taken off every health plan. A decision by staff was about
+// the person as they were entered, so it ends if that changes.
 pub fn Form.correct_member(
   edit self,
   member_id: Int,
@@ -79,6 +81,7 @@ pub fn Form.correct_member(
   at = @position_of(member_id)
   var corrected = Member { ..@family[at], person, relationship }
   @check_fits(corrected)
+  if person != @family[at].person { corrected.assigned_at = none }
   if corrected.why_ineligible(terms) is not none {
     for plan_id in @health_plans { corrected.detach(plan_id) }
   }

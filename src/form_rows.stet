@@ -19,6 +19,7 @@ data MemberRow is Row {
   id: Int,
   person: Person,
   relationship: Relationship,
+  assigned_at: Moment?,
 }
 
 MemberRow is tables.Shared { name = "member" }
@@ -88,6 +89,7 @@ pub fn load(edit tx: Tx, year: Int, employee_ids: [Int]) -> List<Form> {
       id: row.id,
       person: row.person,
       relationship: row.relationship,
+      assigned_at: row.assigned_at,
     })
   }
 
@@ -190,6 +192,7 @@ fn Rows.add(edit self, year: Int, form: Form) {
       id: member.id,
       person: member.person,
       relationship: member.relationship,
+      assigned_at: member.assigned_at,
     })
 
     for plan_id in member.attached {

@@ -1,15 +1,20 @@
 // The routes with which benefits staff review a plan year.
 import error
+import json { Json }
 import server/db { Page, Tx }
 import server/http { Staff }
 import server/owned
+import server/row
 import server/verbs { Verbs }
 import ./access
 import ./conflict_rows { Status, Stored }
+import ./conflicts { Conflict }
+import ./forms
 import ./offer { Year }
 
 pub fn add_routes(edit router: http.Router<Text>) {
   router.query("GET /years/:year/conflicts", list_conflicts)
+  router.change("POST /years/:year/conflicts/:id/resolve", resolve)
 }
 
 data Filter is http.Query { status: Status? = none }
@@ -25,4 +30,41 @@ fn list_conflicts(
   var rows = conflict_rows.for_staff(staff, year)
   if filter.status is some(status) { rows = rows.where("status = {status}") }
   tx.page<Stored>(rows, "id", paging.page())
+}
+
+// `cover_with` is the employee whose form should cover the dependent. Without it, things stay as
+// they are.
+data Resolution is Json { cover_with: Int? = none }
+
+fn resolve(staff: Staff<Text>, edit tx: Tx, year: Int, id: Int, resolution: Resolution) -> Stored {
+  rows = conflict_rows.for_staff(staff, year)
+  conflict = error.found(tx.find<Stored>(rows, id)).conflict.value
+  if resolution.cover_with is some(employee_id) {
+    (member_id, now) = (dependent_on(conflict, employee_id), Clock.now())
+    to = access.form_for_staff(staff, edit tx, year, employee_id)
+    _ = forms.change(edit tx, to, form => form.member(member_id).assigned_at = now)
+  }
+
+  row.required(
+    tx.execute_one<Stored>("update {rows} set status = 'resolved' where id = {id} returning *")
+  )
+}
+
+// Returns the id of the disputed dependent on this employee's form.
+fn dependent_on(conflict: Conflict, employee_id: Int) -> Int {
+  match conflict.kind {
+    :child_of_married_coworkers | :listed_twice => {}
+    :employee_as_dependent => fail error.conflict(
+      "An employee's own enrollment always comes first.",
+      code: "not_assignable",
+    )
+    :possible_duplicate => fail error.conflict(
+      "If these are one person, correct an entry first.",
+      code: "not_assignable",
+    )
+  }
+
+  side = [conflict.first, conflict.second].first_where(side => side.employee_id == employee_id)
+    else fail error.bad_request("That employee isn't part of this conflict.", code: "not_a_party")
+  side.member_id else panic("both sides of such a conflict are dependents")
 }

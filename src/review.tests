@@ -1,4 +1,4 @@
-import server/scenarios
+import server/scenarios { Reply }
 import ./scene {
   admin, conflict_list, hire, kid, married_couple, open_year, ppo, spouse, with_server,
 }
@@ -67,5 +67,45 @@ test "a nickname or a mistyped number is a possible duplicate, and twins aren't"
     _ = ann.correct(spouse, `{"ssn":"219-09-9997"}`)
     expect conflict_list()[2..]
       == ["open possible_duplicate Cy/Zoe Di/Zoe", "open possible_duplicate Ann/Bo Bo/Bo"]
+  })
+}
+
+fn resolve_first(cover_with: Int?) -> Reply {
+  body = json.encode(Resolution { cover_with })
+  admin().post("/years/2027/conflicts/{first_conflict("id")}/resolve", body)
+}
+
+test "staff's latest decision outranks the birthday rule, until the entry is changed" {
+  with_server(() => {
+    open_year(`{"shared_child":"earlier_birthday"}`)
+    (ann, bo) = married_couple()
+    (anns_tim, bos_tim) = (ann.list(kid("Tim")), bo.list(kid("Tim")))
+    _ = (ann.choose(ppo, [anns_tim]), bo.choose(ppo, [bos_tim]))
+    expect resolve_first(99).text_at("code") == "not_a_party"
+
+    for (winner, loser) in [(bo, ann), (ann, bo), (bo, ann)] {
+      expect resolve_first(winner.id).json_at("conflict.plans.0.covered_by") == "[{winner.id}]"
+      _ = loser.choose(scene.dental)  // The decision outlasts the next repair.
+      expect winner.coverage() == "employee_and_children 200.00 Tim"
+      expect loser.coverage() == "employee_only 100.00"
+    }
+
+    expect conflict_list("?status=open").is_empty() and conflict_list("?status=resolved").size == 1
+    _ = bo.correct(bos_tim, `{"ssn":"219-09-9999"}`)
+    expect ann.coverage() == "employee_and_children 200.00 Tim"
+    expect conflict_list("?status=open").size == 1
+  })
+}
+
+test "staff can accept a conflict as it is, but can't put an employee on another's form" {
+  with_server(() => {
+    open_year()
+    (ann, bo) = married_couple()
+    _ = (ann.choose(ppo, [spouse]), bo.choose(ppo))
+    expect resolve_first(ann.id).text_at("code") == "not_assignable"
+    expect ann.client.post("/years/2027/conflicts/1/resolve", `{}`).status() == 403
+    expect admin().post("/years/2028/conflicts/1/resolve", `{}`).status() == 404
+    expect resolve_first(none).text_at("status") == "resolved"
+    expect ann.coverage() == "employee_only 100.00"
   })
 }

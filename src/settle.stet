@@ -60,7 +60,8 @@ pub fn settle(forms: [Form], rule: SharedChild) -> List<Form> {
   claim nobody_is_left_out(result)
   claim differ_only_in_cover(forms, result)
 
-  queue = requests(forms).sorted_by(request => rank(forms, request, rule))
+  queue =
+    requests(forms).sorted_by(request => (staff_rank(forms, request), rank(forms, request, rule)))
   var settled = without_cover(forms)
   for done, request in queue {
     invariant differ_only_in_cover(forms, settled) and nobody_is_covered_twice(settled)
@@ -146,6 +147,12 @@ fn requests(forms: [Form]) -> List<Request> {
   }
 
   found
+}
+
+// The lowest goes first, so staff's decisions come before the rest, with the latest in front.
+fn staff_rank(forms: [Form], request: Request) -> (Int, Int) {
+  at = forms[request.form].family[request.member].assigned_at else return (1, 0)
+  (0, -at.micros())
 }
 
 // The lowest goes first. Under the birthday rule a couple share the better of their two places, and
