@@ -32,6 +32,10 @@ fn find(form: Form, member_id: Int) -> read Member? {
 
 fn for_family(before: Form, after: Form) -> List<Consequence> {
   var found = List<Consequence>()
+  if before.employee != after.employee {
+    found.push(Consequence { kind: :corrected, message: "Your own details were corrected." })
+  }
+
   for member in before.family {
     if find(after, member.id) is none {
       found.push(Consequence { kind: :removed, message: "{member.person.name} was removed." })

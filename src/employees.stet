@@ -8,11 +8,13 @@ import server/owned
 import server/verbs { Verbs }
 import ./access
 import ./accounts
+import ./forms
 import ./person { Details, Employee, EmployeeView, Name, Person, Ssn }
 
 pub fn add_routes(edit router: http.Router<Text>) {
   router.read("GET /employees", list_employees)
   router.change("POST /employees", add_employee)
+  router.change("PATCH /employees/:id", correct_employee)
 }
 
 // The number is required and unique, so no two employees are ever the same person.
@@ -29,12 +31,47 @@ fn list_employees(staff: Staff<Text>, paging: owned.Wanted<100>) -> Page<Employe
 
 fn add_employee(staff: Staff<Text>, edit tx: Tx, new: EmployeeDetails) -> Created<EmployeeView> {
   person = new.person(time.date(Clock.now()))
+  check_ssn_is_free(staff, edit tx, person)
+  employee = Employee { id: accounts.add(staff, edit tx, person.name, :employee).id, person }
+  tx.insert(access.employees_for_staff(staff), employee)
+  Created(employee.view())
+}
+
+// The correction may change whom they match on coworkers' forms, so every year is repaired.
+fn correct_employee(
+  staff: Staff<Text>,
+  edit tx: Tx,
+  id: Int,
+  patch: http.Patch<EmployeeDetails>,
+) -> EmployeeView {
   employees = access.employees_for_staff(staff)
-  if tx.one<Int>("select id from {employees} where ssn = {person.ssn}") is not none {
-    fail error.conflict("Another employee has that number.", code: "ssn_taken")
+  before = error.found(tx.find<Employee>(employees, id))
+  ssn = before.person.ssn else panic("an employee has a number")
+  details = patch.applied_to(EmployeeDetails {
+    name: before.person.name,
+    birth_date: before.person.birth_date,
+    ssn,
+  })
+
+  after = Employee { id, person: details.person(time.date(Clock.now())) }
+  if after.person.ssn != ssn { check_ssn_is_free(staff, edit tx, after.person) }
+
+  // A form is read with the employee's row, so that's saved last.
+  for year in tx.all<Int>("select year from {access.years()} order by year") {
+    to = access.form_for_staff(staff, edit tx, year, id)
+    _ = forms.change(edit tx, to, form => form.correct_employee(after.person))
   }
 
-  employee = Employee { id: accounts.add(staff, edit tx, person.name, :employee).id, person }
-  tx.insert(employees, employee)
-  Created(employee.view())
+  tx.save(employees, before, after)
+  tx.execute(
+    "update {access.accounts_for_staff(staff)} set name = {after.person.name} where id = {id}"
+  )
+  after.view()
+}
+
+fn check_ssn_is_free(staff: Staff<Text>, edit tx: Tx, person: Person) {
+  if tx.one<Int>("select id from {access.employees_for_staff(staff)} where ssn = {person.ssn}")
+      is not none {
+    fail error.conflict("Another employee has that number.", code: "ssn_taken")
+  }
 }

@@ -103,6 +103,14 @@ pub fn Form.remove_member(edit self, member_id: Int, rule: Redistribution) {
   for _, edit designation in @life_plans { designation.remove(member_id, rule) }
 }
 
+pub fn Form.correct_employee(edit self, corrected: Person) {
+  if @family.any(member => person.is_same(member.person, corrected)) {
+    fail error.conflict("That person is on this form already.", code: "already_listed")
+  }
+
+  @employee.person = corrected
+}
+
 pub fn Form.people(self) -> List<Person> {
   [@employee.person] + @family.map(member => member.person)
 }
