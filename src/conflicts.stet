@@ -31,6 +31,8 @@ pub Conflict is Json { is_saved = true }
 // Someone whom a form covers or might cover.
 data Entry { member: Member?, person: Person, wanted: Set<Int>, covered: Set<Int> }
 
+fn Entry.is_employee(self) -> Bool { @member is none }
+fn Entry.is_partner(self) -> Bool { @member is some(member) and member.relationship.is_partner() }
 fn Entry.is_child(self) -> Bool { @member?.relationship == :child }
 
 // Two employees may well name the same parent or friend as a beneficiary, so `other` is left out.
@@ -66,19 +68,21 @@ pub fn find(forms: [Form]) -> List<Conflict> {
 }
 
 fn between(first: Form, firsts: [Entry], second: Form, seconds: [Entry]) -> List<Conflict> {
-  are_married = first.names_as_partner(second) or second.names_as_partner(first)
+  (first_says_married, second_says_married) =
+    (first.names_as_partner(second), second.names_as_partner(first))
+  are_married = first_says_married or second_says_married
   var found = List<Conflict>()
   for a in firsts {
     for b in seconds {
-      if a.member is none and b.member is none { continue }
+      if a.is_employee() and b.is_employee() { continue }
 
       kind: Kind = if is_same(a.person, b.person) {
         kind_of_match(a, b, are_married) else continue
       } else if are_namesakes(a.person, b.person)
-          or (are_married
-            and may_be_one_child(a, b)
-            and not is_among(a, seconds)
-            and not is_among(b, firsts)) {
+          or (are_married and may_be_one_child(a, firsts, b, seconds))
+          // One says that they're married, and the other lists a spouse who doesn't match them.
+          or (first_says_married and a.is_employee() and b.is_partner())
+          or (second_says_married and b.is_employee() and a.is_partner()) {
         :possible_duplicate
       } else {
         continue
@@ -98,7 +102,7 @@ fn between(first: Form, firsts: [Entry], second: Form, seconds: [Entry]) -> List
 
 // Listing a coworker is no conflict until both forms want them on one plan.
 fn kind_of_match(a: Entry, b: Entry, are_married: Bool) -> Kind? {
-  if a.member is none or b.member is none {
+  if a.is_employee() or b.is_employee() {
     return if a.wanted.has_any(b.wanted) { :employee_as_dependent } else { none }
   }
 
@@ -109,15 +113,17 @@ fn kind_of_match(a: Entry, b: Entry, are_married: Bool) -> Kind? {
   }
 }
 
-// As with "Tim" on one parent's form and "Timothy" on the other's.
-fn may_be_one_child(a: Entry, b: Entry) -> Bool {
+// As with "Tim" on one parent's form and "Timothy" on the other's. Twins who are on both forms each
+// have their own match, so they aren't taken for each other.
+fn may_be_one_child(a: Entry, firsts: [Entry], b: Entry, seconds: [Entry]) -> Bool {
   a.person.birth_date == b.person.birth_date
     and a.is_child()
     and b.is_child()
     and (a.person.ssn is none or b.person.ssn is none)
+    and not is_among(a, seconds)
+    and not is_among(b, firsts)
 }
 
-// Twins who are on both forms each have their own match, so they aren't taken for each other.
 fn is_among(entry: Entry, others: [Entry]) -> Bool {
   others.any(other => is_same(entry.person, other.person))
 }

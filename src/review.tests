@@ -109,3 +109,15 @@ test "staff can accept a conflict as it is, but can't put an employee on another
     expect ann.coverage() == "employee_only 100.00"
   })
 }
+
+test "a coworker whose spouse lists them under another name is a possible duplicate" {
+  with_server(() => {
+    open_year()
+    (ann, bo) = (hire("Ann"), hire("Bo"))
+    _ = bo.list(ann.entry, "spouse")
+    _ = ann.list(kid("Robert", bo.entry.birth_date), "spouse")
+    expect conflict_list() == ["open possible_duplicate Ann/Robert Bo/Bo"]
+    _ = (ann.correct(spouse, `{"name":"Bo"}`), bo.correct(spouse, `{"name":"Annie","ssn":null}`))
+    expect conflict_list() == ["open possible_duplicate Ann/Ann Bo/Annie"]
+  })
+}
