@@ -1,8 +1,10 @@
-// How forms are kept in tables. Nothing here checks who is asking, so package.stet lets only
-// forms.stet call it.
+// How forms are kept in tables. Only `unconfirmed` checks who is asking, so package.stet lets
+// only forms.stet call the rest.
+import json { Json }
 import sql { Row }
 import time { Date }
 import server/db { Tx }
+import server/http { Staff }
 import server/tables
 import ./access
 import ./form { Form, Member, Relationship }
@@ -138,6 +140,24 @@ pub fn find_forms_naming(edit tx: Tx, year: Int, people: [Person]) -> List<Int> 
     union select employee_id from {members} where ssn = any({ssns})
     union select employee_id from {members} join wanted using (name_key, birth_date)
     """)
+}
+
+pub data Unconfirmed { employee_id: Int, name: Text, plan_id: Int }
+pub Unconfirmed is Json
+pub Unconfirmed is Row
+
+pub fn unconfirmed(
+  edit tx: Tx,
+  _: Staff<Text>,
+  year: Int,
+  wanted: db.PageRequest,
+) -> db.Page<Unconfirmed> {
+  rows: sql.Rows<Unconfirmed> = """
+    select employee_id, name, plan_id from {LifeRow.rows()}
+    join {access.employees_for_forms()} on id = employee_id
+    where year = {year} and needs_confirmation
+    """
+  tx.page<Unconfirmed>(rows, "employee_id, plan_id", wanted)
 }
 
 // Saves the forms that differ from `before`. A form is small, so its rows are replaced whole, and

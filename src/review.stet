@@ -9,12 +9,14 @@ import server/verbs { Verbs }
 import ./access
 import ./conflict_rows { Status, Stored }
 import ./conflicts { Conflict }
+import ./form_rows { Unconfirmed }
 import ./forms
 import ./offer { Year }
 
 pub fn add_routes(edit router: http.Router<Text>) {
   router.query("GET /years/:year/conflicts", list_conflicts)
   router.change("POST /years/:year/conflicts/:id/resolve", resolve)
+  router.query("GET /years/:year/unconfirmed", list_unconfirmed)
 }
 
 data Filter is http.Query { status: Status? = none }
@@ -67,4 +69,15 @@ fn dependent_on(conflict: Conflict, employee_id: Int) -> Int {
   side = [conflict.first, conflict.second].first_where(side => side.employee_id == employee_id)
     else fail error.bad_request("That employee isn't part of this conflict.", code: "not_a_party")
   side.member_id else panic("both sides of such a conflict are dependents")
+}
+
+// The employees whose shares are waiting for them to confirm.
+fn list_unconfirmed(
+  staff: Staff<Text>,
+  edit tx: Tx,
+  year: Int,
+  paging: owned.Wanted<100>,
+) -> Page<Unconfirmed> {
+  _ = error.found(tx.find<Year>(access.years(), year))
+  form_rows.unconfirmed(edit tx, staff, year, paging.page())
 }

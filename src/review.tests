@@ -121,3 +121,17 @@ test "a coworker whose spouse lists them under another name is a possible duplic
     expect conflict_list() == ["open possible_duplicate Ann/Ann Bo/Annie"]
   })
 }
+
+test "staff see who has shares to confirm" {
+  with_server(() => {
+    open_year()
+    (ann, bo) = married_couple()
+    for employee in [ann, bo] { _ = employee.designate([scene.share(spouse, "100")]) }
+    revision = ann.remove(spouse).int_at("statement.revision")
+    expect admin().get("/years/2027/unconfirmed").json_at("items")
+      == `[{"employee_id":2,"name":"Ann","plan_id":4}]`
+    expect bo.client.get("/years/2027/unconfirmed").status() == 403
+    _ = ann.confirm(revision)
+    expect admin().get("/years/2027/unconfirmed").json_at("items") == "[]"
+  })
+}
