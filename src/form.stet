@@ -179,7 +179,7 @@ pub fn Form.coverage(self, plan: HealthPlan) -> Coverage? {
   dependents = @family.filter(member => member.covered.has(plan.id))
   level = level_for(
     dependents.any(member => member.relationship.is_partner()),
-    dependents.any(member => member.relationship is :child),
+    dependents.any(member => not member.relationship.is_partner()),  // Only children are eligible.
   )
   Coverage { dependents, level, monthly_price: plan.monthly_prices.at(level) }
 }

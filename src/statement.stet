@@ -92,6 +92,33 @@ fn family_line(member: Member, terms: Year) -> FamilyLine {
 fn named(member: Member) -> Named { Named { member_id: member.id, name: member.person.name } }
 
 fn health_line(form: Form, plan: HealthPlan) -> HealthLine? {
+  spec prices = plan.monthly_prices
+  spec covered = form.family.filter(member => member.covered.has(plan.id))
+  spec has_spouse = any member in covered { member.relationship is :spouse | :domestic_partner }
+  spec has_children = any member in covered {
+    member.relationship is not :spouse | :domestic_partner
+  }
+
+  claim (result is not none) == form.health_plans.has(plan.id)
+
+  // Rule 3. The line names the people who are covered, and has their level and its price.
+  claim if result is some(line) {
+    line.covered_dependents == covered.map(member => named(member)) and match line.level {
+      :employee_only =>
+        not has_spouse and not has_children and line.monthly_price == prices.employee_only
+      :employee_and_spouse =>
+        has_spouse and not has_children and line.monthly_price == prices.employee_and_spouse
+      :employee_and_children =>
+        has_children and not has_spouse and line.monthly_price == prices.employee_and_children
+      :family => has_spouse and has_children and line.monthly_price == prices.family
+    }
+  }
+
+  // Nobody pays for dependents that they don't cover, and no dependent goes unpaid for.
+  claim if result is some(line) {
+    (line.level is :employee_only) == line.covered_dependents.is_empty()
+  }
+
   coverage = try form.coverage(plan)
   HealthLine {
     plan_id: plan.id,
