@@ -6,6 +6,7 @@ import sql { Row }
 import server/auth
 import server/db { Tx }
 import server/http { MaybeStaff, SignedIn, Staff }
+import server/row
 import server/tables
 import server/verbs
 import ./offer { Offer }
@@ -86,6 +87,18 @@ pub fn life_plans_for_staff(_: Staff<Text>) -> sql.Writable<LifePlans, sql.Every
   LifePlans.rows()
 }
 
+// ## Taking turns
+
+type WriteTurn {}
+WriteTurn is tables.Shared { name = "write_turn" }
+
+// Waits for any other change to finish, and holds off the next until this one commits. A change
+// calls this before it reads what it depends on. There's one lock, since any two forms may turn out
+// to share a person.
+pub fn take_turn(edit tx: Tx) {
+  _ = row.required(tx.one<Int>("select id from {WriteTurn.rows()} for update"))
+}
+
 // ## Callers of a form's routes
 
 // Shows that the caller is this form's employee, or is staff.
@@ -121,6 +134,7 @@ pub check Editor { pub form: FormAccess }
 pub Editor is verbs.Caller<Text> {
   checks = ["the form's employee or staff", "open window or staff"]
   fn admit(take by: MaybeStaff<Text>, given: FormPath, edit tx: Tx) -> Editor {
+    take_turn(edit tx)
     form = reach_form(edit tx, by, given)
     if not form.is_staff { form.offered.terms.window.check_open(Clock.now()) }
     Editor { form }
@@ -133,6 +147,7 @@ pub check Owner { pub form: FormAccess }
 pub Owner is verbs.Caller<Text> {
   checks = ["the form's employee"]
   fn admit(take by: MaybeStaff<Text>, given: FormPath, edit tx: Tx) -> Owner {
+    take_turn(edit tx)
     form = reach_form(edit tx, by, given)
     if form.is_staff { fail error.forbidden("Only the employee can do that.") }
     Owner { form }

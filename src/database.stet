@@ -6,6 +6,9 @@ pub type Migrations {}
 
 // At startup the server runs any of these that it hasn't run before. To change a table, add a step
 // at the end, and never edit one that has run.
+//
+// No index on the forms' tables begins with `year`. Most rows have the same one, and the planner
+// would read them all through it.
 pub Migrations is db.Schema {
   steps = [
     db.app_id("46f42d8ebe5e58be"),
@@ -72,7 +75,7 @@ pub Migrations is db.Schema {
           employee_id bigint not null references employee,
           revision bigint not null,
           last_member_id bigint not null,
-          primary key (year, employee_id));
+          primary key (employee_id, year));
         create table member (
           year bigint not null,
           employee_id bigint not null,
@@ -82,8 +85,8 @@ pub Migrations is db.Schema {
           birth_date date not null,
           ssn text,
           relationship text not null,
-          primary key (year, employee_id, id),
-          foreign key (year, employee_id) references form on delete cascade)
+          primary key (employee_id, year, id),
+          foreign key (employee_id, year) references form on delete cascade)
         """,
     ),
     db.step(
@@ -93,17 +96,17 @@ pub Migrations is db.Schema {
           year bigint not null,
           employee_id bigint not null,
           plan_id bigint not null,
-          primary key (year, employee_id, plan_id),
-          foreign key (year, employee_id) references form on delete cascade,
+          primary key (employee_id, year, plan_id),
+          foreign key (employee_id, year) references form on delete cascade,
           foreign key (year, plan_id) references health_plan (year, id));
         create table attachment (
           year bigint not null,
           employee_id bigint not null,
           member_id bigint not null,
           plan_id bigint not null,
-          primary key (year, employee_id, member_id, plan_id),
-          foreign key (year, employee_id, member_id) references member on delete cascade,
-          foreign key (year, employee_id, plan_id) references health_choice on delete cascade)
+          primary key (employee_id, year, member_id, plan_id),
+          foreign key (employee_id, year, member_id) references member on delete cascade,
+          foreign key (employee_id, year, plan_id) references health_choice on delete cascade)
         """,
     ),
     // Who is covered, with the employee as member 0. It repeats what identifies each person, so
@@ -119,8 +122,8 @@ pub Migrations is db.Schema {
           name_key text not null,
           birth_date date not null,
           ssn text,
-          primary key (year, employee_id, plan_id, member_id),
-          foreign key (year, employee_id, plan_id) references health_choice on delete cascade,
+          primary key (employee_id, year, plan_id, member_id),
+          foreign key (employee_id, year, plan_id) references health_choice on delete cascade,
           unique (ssn, plan_id));
         create index coverage_by_name on coverage (name_key, birth_date, plan_id);
         create index member_by_name on member (name_key, birth_date, year);
@@ -146,8 +149,8 @@ pub Migrations is db.Schema {
           employee_id bigint not null,
           plan_id bigint not null,
           needs_confirmation boolean not null,
-          primary key (year, employee_id, plan_id),
-          foreign key (year, employee_id) references form on delete cascade,
+          primary key (employee_id, year, plan_id),
+          foreign key (employee_id, year) references form on delete cascade,
           foreign key (year, plan_id) references life_plan (year, id));
         create table share (
           year bigint not null,
@@ -156,9 +159,9 @@ pub Migrations is db.Schema {
           position bigint not null,
           member_id bigint,
           percent numeric(5, 2) not null check (percent > 0),
-          primary key (year, employee_id, plan_id, position),
-          foreign key (year, employee_id, plan_id) references life_choice on delete cascade,
-          foreign key (year, employee_id, member_id) references member on delete cascade)
+          primary key (employee_id, year, plan_id, position),
+          foreign key (employee_id, year, plan_id) references life_choice on delete cascade,
+          foreign key (employee_id, year, member_id) references member on delete cascade)
         """,
     ),
     db_rules.always(
@@ -181,7 +184,7 @@ pub Migrations is db.Schema {
           at timestamptz not null,
           cause text not null,
           consequences jsonb not null);
-        create index history_by_form on history (year, employee_id, id)
+        create index history_by_form on history (employee_id, year, id)
         """,
     ),
     // `employee_id` is that of the conflict's first side.
@@ -194,10 +197,14 @@ pub Migrations is db.Schema {
           employee_id bigint not null references employee,
           status text not null,
           conflict jsonb not null);
-        create index conflict_by_form on conflict (year, employee_id);
-        create index conflict_by_status on conflict (year, status, id)
+        create index conflict_by_form on conflict (employee_id, year);
+        create index conflict_by_status on conflict (status, year, id)
         """,
     ),
     db.step("add_assigned_at", "alter table member add column assigned_at timestamptz"),
+    db.step(
+      "create_write_turn",
+      "create table write_turn (id bigint primary key); insert into write_turn values (1)",
+    ),
   ]
 }

@@ -30,6 +30,7 @@ fn list_employees(staff: Staff<Text>, paging: owned.Wanted<100>) -> Page<Employe
 }
 
 fn add_employee(staff: Staff<Text>, edit tx: Tx, new: EmployeeDetails) -> Created<EmployeeView> {
+  access.take_turn(edit tx)
   person = new.person(time.date(Clock.now()))
   check_ssn_is_free(staff, edit tx, person)
   employee = Employee { id: accounts.add(staff, edit tx, person.name, :employee).id, person }
@@ -44,6 +45,7 @@ fn correct_employee(
   id: Int,
   patch: http.Patch<EmployeeDetails>,
 ) -> EmployeeView {
+  access.take_turn(edit tx)
   employees = access.employees_for_staff(staff)
   before = error.found(tx.find<Employee>(employees, id))
   ssn = before.person.ssn else panic("an employee has a number")

@@ -73,7 +73,7 @@ fn cause_for(form: Form, to: FormAccess) -> history.Cause {
 }
 
 // Returns the other forms that share a person with either version of a form, or with one of those,
-// and so on. Transactions are serializable, so a form that joins them meanwhile isn't missed.
+// and so on. No form can join them meanwhile, since changes take turns.
 fn linked_forms(edit tx: Tx, year: Int, original: Form, edited: Form) -> List<Form> {
   var linked = List<Form>(), seen = Set.of([original.employee.id])
   var people = original.people() + edited.people()

@@ -13,8 +13,12 @@ import ./accounts
 import ./database
 import ./employees
 import ./enrollment
+import ./form_rows
 import ./review
 import ./years
+
+// No route changes a form without having taken its turn.
+claim before form_rows.save(_, _, _, _) inside db.change { access.take_turn returned _ }
 
 fn add_routes(edit router: http.Router<Text>) {
   // A repeated write changes nothing or is refused as a duplicate, so retries need no keys.
@@ -43,9 +47,9 @@ fn main() {
   // Check the settings first, since a migration can't be undone.
   http_config.validate(host)
 
-  // Transactions behave as if they ran one at a time, across all copies of the server. So what a
-  // handler has checked is still true when it commits.
-  var opened = db.open_from_settings(db.all_serializable())
+  // Changes take turns by `access.take_turn`. Serializable transactions would need no lock, but
+  // when many employees enroll at once they keep rolling each other back.
+  var opened = db.open_from_settings(db.all_read_committed())
   opened.migrate<database.Migrations>()
 
   // Up to four cores serve requests. They share what's created above, and the database's

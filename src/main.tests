@@ -70,6 +70,19 @@ fn set_up_employee(name: Str) -> Customer {
   _ = employee.confirm(employee.statement().int_at("revision"))
   _ = employee.designate([share(older, "100")])
 
+  baby = json.object()
+    .put("name", "{name} D")
+    .put("birth_date", "2027-01-01")
+    .put("relationship", "child")
+  _ = employee.client.post(
+    "{employee.form()}/family",
+    baby.put("health_plans", [ppo, dental]).finish(),
+  )
+
+  spare = json.object().put("name", "Spare").put("payout", 1).put("monthly_price", 1).finish()
+  _ = admin()
+    .delete("/years/2027/life-plans/{admin().post("/years/2027/life-plans", spare).int_at("id")}")
+
   _ = hire("{name} C").list(kid("{name} B"))
   conflict = admin().get("/years/2027/conflicts?status=open").int_at("items.0.id")
   _ = admin().post(
@@ -89,7 +102,7 @@ fn set_up_employee(name: Str) -> Customer {
 
 // This finds each route by itself, and fails if one employee can see or change another's data.
 test "each route keeps employees apart" {
-  set_time_limit(5m)
+  set_time_limit(15m)
   access_test.run(with_open_year, set_up_employee, [
     :shared("GET /years"),
     :shared("GET /years/:year"),
@@ -97,6 +110,6 @@ test "each route keeps employees apart" {
 }
 
 test "no generated request panics or gets a 500" (seed: request_search.Seed) {
-  set_time_limit(5m)
+  set_time_limit(10m)
   request_search.run(with_open_year, seed, set_up_employee, requests: 200)
 }

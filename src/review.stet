@@ -39,6 +39,7 @@ fn list_conflicts(
 data Resolution is Json { cover_with: Int? = none }
 
 fn resolve(staff: Staff<Text>, edit tx: Tx, year: Int, id: Int, resolution: Resolution) -> Stored {
+  access.take_turn(edit tx)
   rows = conflict_rows.for_staff(staff, year)
   conflict = error.found(tx.find<Stored>(rows, id)).conflict.value
   if resolution.cover_with is some(employee_id) {

@@ -47,6 +47,7 @@ fn check_window(window: Window) {
 }
 
 fn add_year(staff: Staff<Text>, edit tx: Tx, new: Year) -> Created<Offer> {
+  access.take_turn(edit tx)
   check_window(new.window)
   if tx.find<Year>(access.years(), new.year) is not none {
     fail error.conflict("That year is set up already.", code: "year_exists")
@@ -86,6 +87,7 @@ fn add_health_plan(
   year: Int,
   new: NewHealthPlan,
 ) -> Created<HealthPlan> {
+  access.take_turn(edit tx)
   check_room_for_plan(load_offer(edit tx, year), new.name)
   prices = new.monthly_prices
   Created(row.required(tx.execute_one<HealthPlan>("""
@@ -105,6 +107,7 @@ fn add_life_plan(
   year: Int,
   new: NewLifePlan,
 ) -> Created<LifePlan> {
+  access.take_turn(edit tx)
   check_room_for_plan(load_offer(edit tx, year), new.name)
   Created(row.required(tx.execute_one<LifePlan>("""
     insert into {access.life_plans_for_staff(staff)} (year, name, payout, monthly_price)
