@@ -1,0 +1,151 @@
+#!/usr/bin/env python3
+"""Runs two copies of the built server on one database: a rush of couples, and the largest forms."""
+import concurrent.futures
+import datetime
+import decimal
+import itertools
+import json
+import os
+import subprocess
+import time
+import urllib.error
+import urllib.request
+
+ADMIN = "the-admin-token-for-this-test"
+PORTS = [int(os.environ["PORT"]), int(os.environ["PORT"]) + 1]
+numbers = itertools.count(219090001)
+slowest = {}
+
+
+def call(token, method, path, body=None, server=0):
+    request = urllib.request.Request(
+        f"http://127.0.0.1:{PORTS[server]}{path}",
+        method=method,
+        data=None if body is None else json.dumps(body).encode(),
+        headers={"authorization": f"Bearer {token}", "content-type": "application/json"},
+    )
+    began = time.monotonic()
+    try:
+        with urllib.request.urlopen(request, timeout=60) as reply:
+            text = reply.read()
+    except urllib.error.HTTPError as error:
+        raise AssertionError(f"{method} {path}: {error.code} {error.read()}") from None
+    slowest[method] = max(slowest.get(method, 0), round(time.monotonic() - began, 3))
+    return json.loads(text, parse_float=decimal.Decimal) if text else None
+
+
+class Employee:
+    def __init__(self, name, server=0):
+        self.entry = {"name": name, "birth_date": "1985-06-15", "ssn": str(next(numbers))}
+        self.id = call(ADMIN, "POST", "/employees", self.entry)["id"]
+        self.token = call(ADMIN, "POST", f"/accounts/{self.id}/token")["token"]
+        self.server = server
+
+    def call(self, method, path, body=None):
+        return call(self.token, method, f"/years/2027/forms/{self.id}{path}", body, self.server)
+
+    def list(self, entry, relationship, plans):
+        self.call("POST", "/family", {**entry, "relationship": relationship, "health_plans": plans})
+
+    def covered(self):
+        lines = self.call("GET", "/statement")["health"]
+        return [(line["plan_id"], each["name"]) for line in lines for each in line["covered_dependents"]]
+
+
+def start(port):
+    server = subprocess.Popen([os.environ["PROGRAM"]], env={**os.environ, "PORT": str(port), "ADMIN_TOKEN": ADMIN})
+    for _ in range(300):
+        try:
+            urllib.request.urlopen(f"http://127.0.0.1:{port}/healthz").close()
+            return server
+        except OSError:
+            time.sleep(0.1)
+    server.kill()
+    raise AssertionError("the server didn't start")
+
+
+def open_year():
+    """Offers the most plans that a year can have, and returns the health and life plans' ids."""
+    today = datetime.date.today()
+    day = lambda days: f"{today + datetime.timedelta(days)}T00:00:00Z"
+    window = {"opens_at": day(-2), "closes_at": day(2)}
+    rules = {"shared_child": "earlier_birthday"}
+    call(ADMIN, "POST", "/years", {"year": 2027, "starts_on": "2027-07-01", "window": window, "rules": rules})
+    prices = dict.fromkeys(["employee_only", "employee_and_spouse", "employee_and_children", "family"], 10**9)
+    health = [{"name": kind, "kind": kind, "monthly_prices": prices} for kind in ["medical", "dental", "vision"]]
+    life = [{"name": f"Life {n}", "payout": 10**9, "monthly_price": 10**9} for n in range(47)]
+    return (
+        [call(ADMIN, "POST", "/years/2027/health-plans", plan)["id"] for plan in health],
+        [call(ADMIN, "POST", "/years/2027/life-plans", plan)["id"] for plan in life],
+    )
+
+
+def count_conflicts():
+    count, query = 0, ""
+    while True:
+        page = call(ADMIN, "GET", f"/years/2027/conflicts{query}")
+        count += len(page["items"])
+        if not page.get("next"):
+            return count
+        query = f"?after={page['next']}"
+
+
+def rush_of_couples(plan, couples=100):
+    """Each couple fills in their forms at the same time, through different servers."""
+    pairs = [(Employee(f"Ann {n}", 0), Employee(f"Bo {n}", 1)) for n in range(couples)]
+
+    def fill_in(n, employee, spouse):
+        employee.call("PUT", f"/health/{plan}", {"dependents": []})
+        employee.list(spouse.entry, "spouse", [plan])
+        employee.list({"name": f"Tim {n}", "birth_date": "2015-04-02"}, "child", [plan])
+
+    with concurrent.futures.ThreadPoolExecutor(16) as pool:
+        jobs = [pool.submit(fill_in, n, *order) for n, pair in enumerate(pairs) for order in (pair, pair[::-1])]
+        for job in jobs:
+            job.result()
+
+    for n, (ann, bo) in enumerate(pairs):
+        assert ann.covered() + bo.covered() == [(plan, f"Tim {n}")]
+    assert count_conflicts() == 3 * couples
+
+
+def largest_forms(health, life, forms=4):
+    """Several full forms list the same people, under the longest names, on every plan."""
+    children = [{"name": f"{n:02}" + "\U00020000" * 98, "birth_date": "2015-04-02"} for n in range(50)]
+    parents = [Employee(f"Parent {n}") for n in range(forms)]
+    conflicts = count_conflicts()
+    for parent in parents:
+        for plan in health:
+            parent.call("PUT", f"/health/{plan}", {"dependents": []})
+        for child in children:
+            parent.list(child, "child", health)
+
+    first = parents[0]
+    for plan in life:
+        first.call("PUT", f"/life/{plan}", {"beneficiaries": [{"payee": {"member": n}, "percent": 2} for n in range(1, 51)]})
+
+    assert first.call("GET", "/family/1/removal") == first.call("DELETE", "/family/1")
+    for line in first.call("GET", "/statement")["life"]:
+        assert line["needs_confirmation"] and sum(each["percent"] for each in line["beneficiaries"]) == 100
+    first.call("GET", "/history")
+    call(ADMIN, "PATCH", f"/employees/{first.id}", {"name": "Parent"})
+
+    covered = [each for parent in parents for each in parent.covered()]
+    assert sorted(covered) == [(plan, child["name"]) for plan in health for child in children]
+    assert count_conflicts() - conflicts == 50 * forms * (forms - 1) // 2 - (forms - 1)
+
+
+servers = []
+try:
+    for port in PORTS:
+        servers.append(start(port))
+    health, life = open_year()
+    for name, run in [("rush", lambda: rush_of_couples(health[0])), ("largest", lambda: largest_forms(health, life))]:
+        slowest.clear()
+        began = time.monotonic()
+        run()
+        print(f"{name}: {time.monotonic() - began:.1f} s, and the slowest calls took {slowest}")
+finally:
+    for server in servers:
+        server.terminate()
+        server.wait()
