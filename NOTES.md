@@ -24,3 +24,34 @@ The spec is a short brief. Each of these was decided without the owner.
 4. My beneficiaries' shares total exactly one hundred percent.
 5. If the service moves my shares, that's flagged until I confirm it or set them myself.
 6. Only I and the benefits staff can see or edit my form.
+
+## Other rules that a user would notice
+- When several forms want one person on a plan, their own enrollment as an employee comes first, then
+  the latest decision by staff, and then whoever covers them already. The birthday rule only decides
+  between the two spouses. Among forms that are all waiting, the lowest employee id wins, except that
+  the form being edited goes last.
+- An attachment that loses is kept, and shown as `covered_elsewhere` at no charge. It takes over, and
+  the price rises, when the other form lets go. The employee is told in their history.
+- An employee is never told which coworker covers someone. They can learn that one does, by attaching
+  that person.
+- A person can be covered under two different plans, even of the same kind. Choosing a health plan
+  drops the employee's own other plan of that kind.
+- A domestic partner counts as a spouse, for levels and for marriage between coworkers. A form can
+  have only one of either, and can't have the same person twice.
+- Attaching someone who is ineligible is refused. A correction that makes them ineligible takes them
+  off every health plan.
+- Staff's choice of who covers a dependent applies to every plan, and ends if that entry's name, birth
+  date or number is changed.
+- A conflict goes away when its cause does, and a resolved one reopens if anything in it changes. A
+  `possible_duplicate` counts as two people, and both can be covered, until an entry is corrected.
+- Shares have two decimal places. A hundredth that's left over goes to whoever lost the most to
+  rounding, or else to the earlier beneficiary. The last beneficiary's share goes to the estate.
+- Redistributed shares are in force while they wait to be confirmed. Shares are also flagged if staff
+  change a beneficiary's name, birth date or number.
+- Once the window has closed, an employee can't take or drop a life plan, or list anyone new.
+- Staff hand out tokens, so they could sign in as an employee. That ends the employee's own token.
+- Correcting an employee's details repairs every plan year, including past ones.
+- A year's rules and a plan's prices can't be edited.
+- A form has at most 50 people, and a year at most 50 plans. An employee can make 500 edits to a form
+  in 24 hours. An amount is at most a billion dollars.
+- Numbers that look like placeholders, such as 123-45-6789 and 999-99-9999, are refused.
