@@ -21,7 +21,7 @@ import ./years
 claim before form_rows.save(_, _, _, _) inside db.change { access.take_turn returned _ }
 
 fn add_routes(edit router: http.Router<Text>) {
-  // A repeated write changes nothing or is refused as a duplicate, so retries need no keys.
+  // A repeated edit to a form changes nothing or is refused, so retries need no keys.
   router.ignore_idempotency_keys()
 
   accounts.add_routes(edit router)
