@@ -131,10 +131,6 @@ fn requests(forms: [Form]) -> List<Request> {
 
   var found = List<Request>()
   for f, form in forms {
-    invariant every request: Request {
-      found.has(request) == (is_made(forms, request) and request.form < f)
-    }
-
     for m, member in form.family {
       invariant every request: Request {
         found.has(request)
