@@ -163,7 +163,7 @@ pub fn unconfirmed(
 // Saves the forms that differ from `before`. A form is small, so its rows are replaced whole, and
 // deleting its own row deletes the others.
 pub fn save(edit tx: Tx, year: Int, before: [Form], after: [Form]) {
-  proved require settle.nobody_is_covered_twice(after) and settle.nobody_is_left_out(after)
+  proved require settle.are_settled(after)
 
   var rows = Rows {}
   for at, form in after {

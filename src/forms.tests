@@ -2,7 +2,7 @@ import tasks
 import server/db
 import server/scenarios
 import server/test_db
-import ./scene { dental, hire, kid, married_couple, open_year, ppo, spouse, with_server }
+import ./scene { Entry, dental, hire, kid, married_couple, open_year, ppo, spouse, with_server }
 
 with scenarios
 
@@ -75,11 +75,50 @@ test "a repair follows a chain of forms" {
     (ann, bo, cy) = (hire("Ann"), hire("Bo"), hire("Cy"))
     _ = ann.choose(ppo, [ann.list(kid("Tim"))])
     _ = cy.choose(ppo, [cy.list(kid("Timothy", ssn: "219-09-9999"))])
-    _ = bo.choose(ppo, [bo.list(kid("Tim", ssn: "219-09-9999"))])
-    _ = ann.drop(ppo)
+    bos_tim = bo.list(kid("Tim", ssn: "219-09-9999"))
+    _ = bo.choose(ppo, [bos_tim])
+    expect cy.coverage() == "employee_only 100.00"
+
+    _ = (bo.choose(ppo), ann.drop(ppo))
+    expect cy.coverage() == "employee_and_children 200.00 Timothy"
+    _ = bo.choose(ppo, [bos_tim])
     expect bo.coverage() == "employee_only 100.00"
     _ = cy.drop(ppo)
     expect bo.coverage() == "employee_and_children 200.00 Tim"
+  })
+}
+
+// The first and the last have nothing in common but the one between them.
+fn three_tims() -> List<Entry> {
+  [kid("Tim"), kid("Tim", ssn: "219-09-9999"), kid("Timothy", ssn: "219-09-9999")]
+}
+
+test "entries that are one child by way of a third are covered once, in any order" {
+  order = each([0, 1, 2], [0, 2, 1], [1, 0, 2], [1, 2, 0], [2, 0, 1], [2, 1, 0])
+  with_server(() => {
+    open_year()
+    parents = [hire("Ann"), hire("Bo"), hire("Cy")]
+    for at, parent in parents {
+      _ = parent.choose(ppo, [parent.list(three_tims()[order[at]])])
+    }
+
+    expect parents[0].coverage() == "employee_and_children 200.00 {three_tims()[order[0]].name}"
+    expect parents[1..].all(parent => parent.coverage() == "employee_only 100.00")
+  })
+}
+
+test "an entry ties two others together for as long as it's listed, even if it's on no plan" {
+  relationship = each("child", "other")
+  with_server(() => {
+    open_year()
+    (ann, bo, cy) = (hire("Ann"), hire("Bo"), hire("Cy"))
+    tims = three_tims()
+    _ = (ann.choose(ppo, [ann.list(tims[0])]), cy.choose(ppo, [cy.list(tims[2])]))
+    link = bo.list(tims[1], relationship)
+    expect cy.coverage() == "employee_only 100.00"
+    _ = bo.remove(link)
+    expect cy.coverage() == "employee_and_children 200.00 Timothy"
+    expect ann.coverage() == "employee_and_children 200.00 Tim"
   })
 }
 

@@ -1,19 +1,27 @@
 // Decides who covers each person, when several forms want them on the same health plan. A request
 // that loses is kept, so it takes over if the winner's is withdrawn.
 import ./form { Form, Member }
+import ./identity { Identity, are_one_person }
 import ./offer { SharedChild }
-import ./person { Person, is_same, is_same_person }
+import ./person { Person, is_same }
+
+pub spec fn people_on(form: Form) -> List<Person> {
+  [form.employee.person] + form.family.map(member => member.person)
+}
+
+pub spec fn everyone_on(forms: [Form]) -> [Person] { forms.flat_map(form => people_on(form)) }
 
 // Rule 1. A covered dependent isn't also enrolled as an employee, or covered anywhere else.
-pub spec fn nobody_is_covered_twice(forms: [Form]) -> Bool {
+pub spec fn nobody_is_covered_twice(forms: [Form], everyone: [Person]) -> Bool {
   every f, form in forms {
     every m, member in form.family {
       every plan_id in member.covered {
         every g, other in forms {
           not (other.health_plans.has(plan_id)
-              and is_same_person(member.person, other.employee.person))
+              and are_one_person(everyone, member.person, other.employee.person))
             and every n, rival in other.family {
-              if rival.covered.has(plan_id) and is_same_person(member.person, rival.person) {
+              if rival.covered.has(plan_id)
+                  and are_one_person(everyone, member.person, rival.person) {
                 f == g and m == n
               }
             }
@@ -24,19 +32,25 @@ pub spec fn nobody_is_covered_twice(forms: [Form]) -> Bool {
 }
 
 // Rule 2. Whoever is attached to a plan has it, through one form or another.
-pub spec fn nobody_is_left_out(forms: [Form]) -> Bool {
+pub spec fn nobody_is_left_out(forms: [Form], everyone: [Person]) -> Bool {
   every form in forms {
     every member in form.family {
-      every plan_id in member.attached { is_insured(forms, member.person, plan_id) }
+      every plan_id in member.attached { is_insured(forms, everyone, member.person, plan_id) }
     }
   }
 }
 
-spec fn is_insured(forms: [Form], person: Person, plan_id: Int) -> Bool {
+// Both rules hold, going by every entry on these forms.
+pub spec fn are_settled(forms: [Form]) -> Bool {
+  nobody_is_covered_twice(forms, everyone_on(forms))
+    and nobody_is_left_out(forms, everyone_on(forms))
+}
+
+spec fn is_insured(forms: [Form], everyone: [Person], person: Person, plan_id: Int) -> Bool {
   any form in forms {
-    (form.health_plans.has(plan_id) and is_same_person(person, form.employee.person))
+    (form.health_plans.has(plan_id) and are_one_person(everyone, person, form.employee.person))
       or any member in form.family {
-        member.covered.has(plan_id) and is_same_person(person, member.person)
+        member.covered.has(plan_id) and are_one_person(everyone, person, member.person)
       }
   }
 }
@@ -53,34 +67,51 @@ spec fn differ_only_in_cover(before: [Form], after: [Form]) -> Bool {
   }
 }
 
+proof fn cover_changes_no_entry(before: [Form], after: [Form]) {
+  require differ_only_in_cover(before, after)
+
+  claim identical(everyone_on(before), everyone_on(after))
+
+  prove every f in 0..before.size { identical(people_on(before[f]), people_on(after[f])) }
+
+  flat_map_same(before, form => people_on(form), after, form => people_on(form))
+}
+
 // Returns the forms with each member's `covered` worked out again. `forms` has to include every
 // form that shares a person with one of them. Where nothing else decides, an earlier form wins.
 pub fn settle(forms: [Form], rule: SharedChild) -> List<Form> {
-  claim nobody_is_covered_twice(result)
-  claim nobody_is_left_out(result)
+  claim are_settled(result)
   claim differ_only_in_cover(forms, result)
 
-  queue =
-    requests(forms).sorted_by(request => (staff_rank(forms, request), rank(forms, request, rule)))
+  everyone = forms.flat_map(form => form.people())
+  prove everyone == everyone_on(forms)
+  queue = requests(forms)
+    .sorted_by(request => (staff_rank(forms, request), rank(forms, everyone, request, rule)))
   var settled = without_cover(forms)
   for done, request in queue {
-    invariant differ_only_in_cover(forms, settled) and nobody_is_covered_twice(settled)
+    invariant differ_only_in_cover(forms, settled) and nobody_is_covered_twice(settled, everyone)
     invariant every earlier in queue[..done] {
-      is_insured(settled, forms[earlier.form].family[earlier.member].person, earlier.plan_id)
+      is_insured(
+        settled,
+        everyone,
+        forms[earlier.form].family[earlier.member].person,
+        earlier.plan_id,
+      )
     }
 
-    cover_unless_insured(edit settled, request)
+    cover_unless_insured(edit settled, everyone, request)
   }
 
   prove every f, form in settled {
     every m, member in form.family {
       every plan_id in member.attached {
         queue.has(Request { form: f, member: m, plan_id })
-          and is_insured(settled, member.person, plan_id)
+          and is_insured(settled, everyone, member.person, plan_id)
       }
     }
   }
 
+  proof cover_changes_no_entry(forms, settled)
   settled
 }
 
@@ -96,24 +127,35 @@ fn without_cover(forms: [Form]) -> List<Form> {
   })
 }
 
-fn cover_unless_insured(edit forms: List<Form>, request: Request) {
-  proved require is_made(forms, request) and nobody_is_covered_twice(forms)
-  claim nobody_is_covered_twice(forms)
-  claim is_insured(forms, (old forms)[request.form].family[request.member].person, request.plan_id)
+fn cover_unless_insured(edit forms: List<Form>, everyone: [Person], request: Request) {
+  proved require is_made(forms, request) and nobody_is_covered_twice(forms, everyone)
+  claim nobody_is_covered_twice(forms, everyone)
+  claim is_insured(
+    forms,
+    everyone,
+    (old forms)[request.form].family[request.member].person,
+    request.plan_id,
+  )
   claim every person: Person, plan_id: Int {
-    if is_insured(old forms, person, plan_id) { is_insured(forms, person, plan_id) }
+    if is_insured(old forms, everyone, person, plan_id) {
+      is_insured(forms, everyone, person, plan_id)
+    }
   }
 
-  if has_plan(forms, forms[request.form].family[request.member].person, request.plan_id) { return }
+  if has_plan(forms, everyone, forms[request.form].family[request.member].person, request.plan_id) {
+    return
+  }
+
   forms[request.form].family[request.member].covered.add(request.plan_id)
 }
 
-fn has_plan(forms: [Form], person: Person, plan_id: Int) -> Bool {
-  claim result == is_insured(forms, person, plan_id)
+fn has_plan(forms: [Form], everyone: [Person], person: Person, plan_id: Int) -> Bool {
+  claim result == is_insured(forms, everyone, person, plan_id)
 
+  sought = Identity(person, everyone)
   forms.any(form => {
-    (form.health_plans.has(plan_id) and is_same(person, form.employee.person))
-      or form.family.any(member => is_same(person, member.person) and member.covered.has(plan_id))
+    (form.health_plans.has(plan_id) and sought.includes(form.employee.person))
+      or form.family.any(member => sought.includes(member.person) and member.covered.has(plan_id))
   })
 }
 
@@ -153,9 +195,14 @@ fn staff_rank(forms: [Form], request: Request) -> (Int, Int) {
 
 // The lowest goes first. Under the birthday rule a couple share the better of their two places, and
 // the birthdays only decide between them, so the rule never takes a child from a third employee.
-fn rank(forms: [Form], request: Request, rule: SharedChild) -> (Int, Bool, Int) {
+fn rank(
+  forms: [Form],
+  everyone: [Person],
+  request: Request,
+  rule: SharedChild,
+) -> (Int, Bool, Int) {
   place = place_of(forms, request)
-  if rule is :earlier_birthday and spouses_request(forms, request) is some(spouses) {
+  if rule is :earlier_birthday and spouses_request(forms, everyone, request) is some(spouses) {
     yields = birthday(forms[spouses.form]) < birthday(forms[request.form])
     return (min(place, place_of(forms, spouses)), yields, place)
   }
@@ -176,7 +223,7 @@ fn birthday(form: Form) -> (Int, Int) {
 
 // Finds the same child and plan on the form of a coworker who is married to this employee. Both
 // have to say so, or anyone could take a child by naming its parent as their spouse.
-fn spouses_request(forms: [Form], request: Request) -> Request? {
+fn spouses_request(forms: [Form], everyone: [Person], request: Request) -> Request? {
   own = forms[request.form]
   child = own.family[request.member]
   if child.relationship is not :child { return none }
@@ -185,10 +232,11 @@ fn spouses_request(forms: [Form], request: Request) -> Request? {
   form = try forms.find_where(
     other => is_same(partner.person, other.employee.person) and other.names_as_partner(own)
   )
+  same_child = Identity(child.person, everyone)
   member = try forms[form].family.find_where(other => {
     other.relationship is :child
       and other.attached.has(request.plan_id)
-      and is_same(other.person, child.person)
+      and same_child.includes(other.person)
   })
 
   Request { form, member, plan_id: request.plan_id }

@@ -75,3 +75,29 @@ test "namesakes with different numbers are both covered, and an entry with none 
   attach(edit cy, someone("Tim", "2015-04-02", "219-09-9999"), :child)
   expect winners([ann, bo, cy], :first_attached) == [1, 3]
 }
+
+test "the birthday rule holds for a child whom only a third form shows to be one" {
+  var ann = enrolled(1, "1985-01-01")
+  var bo = enrolled(2, "1985-12-01")
+  var cy = enrolled(3, "1985-06-01")
+  attach(edit ann, tim(), :child)
+  attach(edit bo, someone("Timothy", "2015-04-02", "219-09-9999"), :child, is_covered: true)
+  ann.add_member(bo.employee.person, :spouse)
+  bo.add_member(ann.employee.person, :spouse)
+  cy.add_member(someone("Tim", "2015-04-02", "219-09-9999"), :other)
+  expect winners([ann, bo], :earlier_birthday) == [1, 2]
+  expect winners([ann, bo, cy], :earlier_birthday) == [1]
+  expect winners([ann, bo, cy], :first_attached) == [2]
+}
+
+test "two spellings with no number are one child, if each is listed elsewhere with one number" {
+  var forms = List.filled_by(4, at => enrolled(at + 1, "1985-01-01"))
+  attach(edit forms[0], tim(), :child)
+  attach(edit forms[1], someone("Timothy", "2015-04-02"), :child)
+  attach(edit forms[2], someone("Tim", "2015-04-02", "219-09-9999"), :child)
+  attach(edit forms[3], someone("Timothy", "2015-04-02", "219-09-9999"), :child)
+  expect winners(forms, :first_attached) == [1]
+
+  forms[3].family[0].person = someone("Timothy", "2015-04-02", "219-09-9998")
+  expect winners(forms, :first_attached) == [1, 2]
+}

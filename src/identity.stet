@@ -1,0 +1,81 @@
+// Which entries are one person, given everything that the other entries say. "Tim" with no number
+// and "Timothy" with one have nothing in common, until someone lists "Tim" with that number.
+import ./person { Person, are_namesakes, is_same, is_same_person }
+
+// They match each other, or they match entries that have one number.
+pub spec fn are_one_person(everyone: [Person], a: Person, b: Person) -> Bool {
+  is_same_person(a, b) or any first in everyone {
+    first.ssn is not none
+      and is_same_person(a, first)
+      and any second in everyone { second.ssn == first.ssn and is_same_person(second, b) }
+  }
+}
+
+// An entry, the numbers that it may have, and every entry that has one of those.
+pub type Identity { entry: Person, numbers: Set<Text?>, aliases: List<Person> }
+
+pub fn Identity.new(entry: Person, everyone: [Person]) -> Identity {
+  claim every other: Person {
+    result.includes(other) == are_one_person(everyone, entry, other)
+  }
+
+  numbered = everyone.filter(other => other.ssn is not none and is_same(entry, other))
+  numbers = Set.of(numbered.map(other => other.ssn))
+  aliases = everyone.filter(other => other.ssn is not none and numbers.has(other.ssn))
+  prove every number: Text? {
+    numbers.has(number) == any first in everyone {
+      first.ssn is not none and first.ssn == number and is_same_person(entry, first)
+    }
+  }
+
+  prove every alias: Person {
+    aliases.has(alias) == (everyone.has(alias) and numbers.has(alias.ssn))
+  }
+
+  prove every other: Person {
+    are_one_person(everyone, entry, other)
+      == (is_same_person(entry, other) or any alias in aliases { is_same_person(alias, other) })
+  }
+
+  prove every number in numbers {
+    number is not none and any alias in aliases { alias.ssn == number }
+  }
+
+  prove every other: Person {
+    (any alias in aliases { is_same_person(alias, other) })
+      == if other.ssn is not none {
+        numbers.has(other.ssn)
+      } else {
+        aliases.any(alias => are_namesakes(alias, other))
+      }
+  }
+
+  Identity { entry, numbers, aliases }
+}
+
+pub fn Identity.includes(self, other: Person) -> Bool {
+  if is_same(@entry, other) { return true }
+  if other.ssn is not none { return @numbers.has(other.ssn) }
+  @aliases.any(alias => are_namesakes(alias, other))
+}
+
+// However long a chain of matching entries is, its ends are one person, unless two numbers along it
+// differ.
+pub proof fn a_chain_is_one_person(everyone: [Person], chain: [Person]) {
+  require not chain.is_empty(), every entry in chain { everyone.has(entry) }
+  require every at in 1..chain.size { is_same_person(chain[at - 1], chain[at]) }
+  require every a in chain {
+    every b in chain { a.ssn is none or b.ssn is none or a.ssn == b.ssn }
+  }
+
+  claim are_one_person(everyone, chain[0], chain[chain.size - 1])
+
+  if chain.size > 1 { a_chain_is_one_person(everyone, chain[..chain.size - 1]) }
+}
+
+// Nothing that anyone else lists can make two people with different numbers count as one.
+pub proof fn two_numbers_are_two_people(everyone: [Person], a: Person, b: Person) {
+  require a.ssn is not none, b.ssn is not none, a.ssn != b.ssn
+
+  claim not are_one_person(everyone, a, b)
+}
