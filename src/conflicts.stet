@@ -2,7 +2,8 @@
 import json { Json }
 import time { Date }
 import ./form { Form, Member, Relationship }
-import ./person { Person, are_namesakes, is_same }
+import ./identity { Identity }
+import ./person { Person, are_namesakes }
 
 pub type Kind =
   | child_of_married_coworkers  // At least one of the two names the other as a spouse or a partner.
@@ -29,32 +30,45 @@ pub data Conflict { kind: Kind, first: Side, second: Side, plans: List<Contested
 pub Conflict is Json { is_saved = true }
 
 // Someone whom a form covers or might cover.
-data Entry { member: Member?, person: Person, wanted: Set<Int>, covered: Set<Int> }
+data Entry {
+  member: Member?,
+  person: Person,
+  identity: Identity,
+  wanted: Set<Int>,
+  covered: Set<Int>,
+}
 
 fn Entry.is_employee(self) -> Bool { @member is none }
 fn Entry.is_partner(self) -> Bool { @member is some(member) and member.relationship.is_partner() }
 fn Entry.is_child(self) -> Bool { @member?.relationship == :child }
+fn Entry.is_other(self) -> Bool { @member?.relationship == :other }
 
-// Two employees may well name the same parent or friend as a beneficiary, so `other` is left out.
-fn entries(form: Form) -> List<Entry> {
+// Two employees may well name the same parent or friend as a beneficiary, so `other` is left out,
+// unless the entry makes two others count as one person. Staff need to see it if that's a mistake.
+fn entries(form: Form, everyone: [Person]) -> List<Entry> {
   employee = Entry {
     member: none,
     person: form.employee.person,
+    identity: Identity(form.employee.person, everyone),
     wanted: form.health_plans,
     covered: form.health_plans,
   }
 
-  dependents = form.family.filter(member => member.relationship is not :other)
+  dependents = form.family.filter(
+    member => member.relationship is not :other or identity.is_link(member.person, everyone)
+  )
   [employee] + dependents.map(member => Entry {
     member,
     person: member.person,
+    identity: Identity(member.person, everyone),
     wanted: member.attached,
     covered: member.covered,
   })
 }
 
 pub fn find(forms: [Form]) -> List<Conflict> {
-  listed = forms.map(form => entries(form))
+  everyone = forms.flat_map(form => form.people())
+  listed = forms.map(form => entries(form, everyone))
   var found = List<Conflict>()
   for f, first in forms {
     for s, second in forms {
@@ -74,9 +88,9 @@ fn between(first: Form, firsts: [Entry], second: Form, seconds: [Entry]) -> List
   var found = List<Conflict>()
   for a in firsts {
     for b in seconds {
-      if a.is_employee() and b.is_employee() { continue }
+      if (a.is_employee() and b.is_employee()) or (a.is_other() and b.is_other()) { continue }
 
-      kind: Kind = if is_same(a.person, b.person) {
+      kind: Kind = if a.identity.includes(b.person) {
         kind_of_match(a, b, are_married) else continue
       } else if are_namesakes(a.person, b.person)
           or (are_married and may_be_one_child(a, firsts, b, seconds))
@@ -125,7 +139,7 @@ fn may_be_one_child(a: Entry, firsts: [Entry], b: Entry, seconds: [Entry]) -> Bo
 }
 
 fn is_among(entry: Entry, others: [Entry]) -> Bool {
-  others.any(other => is_same(entry.person, other.person))
+  others.any(other => entry.identity.includes(other.person))
 }
 
 fn side(form: Form, entry: Entry) -> Side {

@@ -35,6 +35,9 @@ fn add_employee(staff: Staff<Text>, edit tx: Tx, new: EmployeeDetails) -> Create
   check_ssn_is_free(staff, edit tx, person)
   employee = Employee { id: accounts.add(staff, edit tx, person.name, :employee).id, person }
   tx.insert(access.employees_for_staff(staff), employee)
+
+  // Their name and number may show that two entries on coworkers' forms are one person.
+  repair_every_year(staff, edit tx, employee)
   Created(employee.view())
 }
 
@@ -59,16 +62,19 @@ fn correct_employee(
   if after.person.ssn != ssn { check_ssn_is_free(staff, edit tx, after.person) }
 
   // A form is read with the employee's row, so that's saved last.
-  for year in tx.all<Int>("select year from {access.years()} order by year") {
-    to = access.form_for_staff(staff, edit tx, year, id)
-    _ = forms.change(edit tx, to, form => form.correct_employee(after.person))
-  }
-
+  repair_every_year(staff, edit tx, after)
   tx.save(employees, before, after)
   tx.execute(
     "update {access.accounts_for_staff(staff)} set name = {after.person.name} where id = {id}"
   )
   after.view()
+}
+
+fn repair_every_year(staff: Staff<Text>, edit tx: Tx, employee: Employee) {
+  for year in tx.all<Int>("select year from {access.years()} order by year") {
+    to = access.form_for_staff(staff, edit tx, year, employee.id)
+    _ = forms.change(edit tx, to, form => form.correct_employee(employee.person))
+  }
 }
 
 fn check_ssn_is_free(staff: Staff<Text>, edit tx: Tx, person: Person) {

@@ -38,3 +38,18 @@ test "correcting an employee repairs the forms that turn out to list them" {
       == "ssn_taken"
   })
 }
+
+test "hiring someone repairs the forms that list them in two ways" {
+  with_server(() => {
+    open_year()
+    (ann, bo) = (hire("Ann"), hire("Bo"))
+    _ = ann.choose(ppo, [ann.list(kid("Tim", "2005-04-02"))])
+    _ = bo.choose(ppo, [bo.list(kid("Timothy", "2005-04-02", "219-09-9999"))])
+    expect bo.coverage() == "employee_and_children 200.00 Timothy"
+
+    expect admin().post("/employees", json.encode(kid("Tim", "2005-04-02", "219-09-9999"))).status()
+      == 201
+    expect ann.coverage() == "employee_and_children 200.00 Tim"
+    expect bo.coverage() == "employee_only 100.00"
+  })
+}

@@ -59,6 +59,14 @@ pub fn Identity.includes(self, other: Person) -> Bool {
   @aliases.any(alias => are_namesakes(alias, other))
 }
 
+// Whether this entry gives its number to a namesake who has none, and so ties them to an entry that
+// they wouldn't match.
+pub fn is_link(entry: Person, everyone: [Person]) -> Bool {
+  entry.ssn is not none
+    and everyone.any(other => other.ssn is none and are_namesakes(entry, other))
+    and everyone.any(other => other.ssn == entry.ssn and not are_namesakes(entry, other))
+}
+
 // However long a chain of matching entries is, its ends are one person, unless two numbers along it
 // differ.
 pub proof fn a_chain_is_one_person(everyone: [Person], chain: [Person]) {

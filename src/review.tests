@@ -97,6 +97,25 @@ test "staff's latest decision outranks the birthday rule, until the entry is cha
   })
 }
 
+test "staff see entries that are one child by way of a third, and the entry that ties them" {
+  with_server(() => {
+    open_year()
+    (ann, bo) = married_couple()
+    _ = ann.choose(ppo, [ann.list(kid("Tim"))])
+    _ = bo.choose(ppo, [bo.list(kid("Timothy", ssn: "219-09-9999"))])
+    expect conflict_list() == ["open possible_duplicate Ann/Tim Bo/Timothy"]
+
+    _ = hire("Cy").list(kid("Tim", ssn: "219-09-9999"), "other")
+    expect conflict_list() == [
+      "open child_of_married_coworkers Ann/Tim Bo/Timothy",
+      "open listed_twice Ann/Tim Cy/Tim",
+      "open listed_twice Bo/Timothy Cy/Tim",
+    ]
+
+    expect resolve_first(bo.id).json_at("conflict.plans.0.covered_by") == "[{bo.id}]"
+  })
+}
+
 test "staff can accept a conflict as it is, but can't put an employee on another's form" {
   with_server(() => {
     open_year()
