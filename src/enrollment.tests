@@ -91,6 +91,20 @@ test "a plan replaces another of its kind, and can't be taken back while it's ch
   })
 }
 
+test "the monthly total has every health and life plan, and each beneficiary has their own payout" {
+  with_server(() => {
+    open_year()
+    ann = hire("Ann")
+    (bo, tim) = (ann.list(kid("Bo"), "spouse"), ann.list(kid("Tim")))
+    _ = (ann.choose(ppo, [bo, tim]), ann.choose(dental, [tim]))
+    _ = ann.designate([share(tim, "33.33"), share(bo, "66.67")])
+    expect ann.statement().json_at("monthly_total") == "427.50"
+    expect ann.statement().json_at("life.0.beneficiaries.0")
+      == `{"payee":{"member":2},"name":"Tim","percent":33.33,"payout":33330.00}`
+    expect ann.remove(bo).json_at("statement.monthly_total") == "227.50"
+  })
+}
+
 test "the employer's rules say who can be covered, and a refusal changes nothing" {
   covers_partners = each(true, false)
   with_server(() => {

@@ -118,6 +118,9 @@ pub fn Shares.add(edit self, new: Share) {
 // What each beneficiary would receive, in the order of `list`.
 pub fn Shares.payouts(self, total: Amount) -> List<Usd> {
   claim result.size == @list.size and result.sum() == total
+  claim every at, payout in result {
+    -10_000 < payout.units * 10_000 - total.units * @list[at].percent.units < 10_000
+  }
 
   Usd(total).split_by_weights(weights_of(@list)) else panic("every weight is positive")
 }

@@ -56,6 +56,12 @@ pub data LifeLine {
 pub data BeneficiaryLine { payee: Payee, name: Text, percent: Percent, payout: Usd }
 
 pub fn of(form: Form, offered: Offer) -> Statement {
+  // Each plan that was chosen has its line, and the total is what they all cost.
+  claim result.health == offered.health_plans.filter_map(plan => health_line(form, plan))
+  claim result.life == offered.life_plans.filter_map(plan => life_line(form, plan))
+  claim result.monthly_total
+    == result.health.sum(line => line.monthly_price) + result.life.sum(line => line.monthly_price)
+
   health = offered.health_plans.filter_map(plan => health_line(form, plan))
   life = offered.life_plans.filter_map(plan => life_line(form, plan))
   Statement {
@@ -140,6 +146,30 @@ fn life_line(form: Form, plan: LifePlan) -> LifeLine? {
     line.beneficiaries.sum(each => each.percent) == 100
       and line.beneficiaries.sum(each => each.payout) == plan.payout
       and line.needs_confirmation == form.life_plans[plan.id].needs_confirmation
+  }
+
+  claim if result is some(line) {
+    line.plan_id == plan.id
+      and line.payout == plan.payout
+      and line.monthly_price == plan.monthly_price
+  }
+
+  // Each beneficiary is shown under their own name, with their own share.
+  claim if result is some(line) and form.life_plans.get(plan.id) is some(chosen) {
+    line.beneficiaries.size == chosen.list.size and every at, shown in line.beneficiaries {
+      shown.payee == chosen.list[at].payee
+        and shown.percent == chosen.list[at].percent
+        and if shown.payee is :member(id) {
+          any member in form.family { member.id == id and member.person.name == shown.name }
+        }
+    }
+  }
+
+  // Nobody's payout is as much as a cent from their exact share. A percent's units are hundredths.
+  claim if result is some(line) {
+    every shown in line.beneficiaries {
+      -10_000 < shown.payout.units * 10_000 - plan.payout.units * shown.percent.units < 10_000
+    }
   }
 
   designation = try form.life_plans.get(plan.id)
