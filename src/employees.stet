@@ -73,7 +73,7 @@ fn correct_employee(
 fn repair_every_year(staff: Staff<Text>, edit tx: Tx, employee: Employee) {
   for year in tx.all<Int>("select year from {access.years()} order by year") {
     to = access.form_for_staff(staff, edit tx, year, employee.id)
-    _ = forms.change(edit tx, to, form => form.correct_employee(employee.person))
+    _ = forms.change(edit tx, to, (form, _) => form.correct_employee(employee.person))
   }
 }
 

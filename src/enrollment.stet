@@ -38,7 +38,11 @@ fn Outcome.of(changed: forms.Changed, to: FormAccess) -> Outcome {
   Outcome { consequences: changed.consequences, statement: statement.of(changed.form, to.offered) }
 }
 
-fn change(edit tx: Tx, to: FormAccess, edit_form: fn(edit Form) fails error.Error) -> Outcome {
+fn change(
+  edit tx: Tx,
+  to: FormAccess,
+  edit_form: fn(edit Form, FormAccess) fails error.Error,
+) -> Outcome {
   Outcome.of(forms.change(edit tx, to, edit_form), to)
 }
 
@@ -62,11 +66,9 @@ data NewMember is Json { listing: format.Flat<Listing>, health_plans: List<Int> 
 fn add_member(editor: Editor, edit tx: Tx, new: NewMember) -> Created<Outcome> {
   listing = new.listing.value
   person = listing.person(time.date(Clock.now()))
-  Created(change(edit tx, editor.form, form => {
+  Created(change(edit tx, editor.form, (form, to) => {
     form.add_member(person, listing.relationship)
-    for plan_id in new.health_plans {
-      form.attach(form.last_member_id, plan_id, editor.form.offered.terms)
-    }
+    for plan_id in new.health_plans { form.attach(form.last_member_id, plan_id, to.offered.terms) }
   }))
 }
 
@@ -77,7 +79,7 @@ fn correct_member(
   patch: http.Patch<Listing>,
 ) -> Outcome {
   today = time.date(Clock.now())
-  change(edit tx, editor.form, form => {
+  change(edit tx, editor.form, (form, to) => {
     Member { person, relationship, .. } = copy form.member(member_id)
     corrected = patch.applied_to(Listing {
       name: person.name,
@@ -90,25 +92,23 @@ fn correct_member(
       member_id,
       corrected.person(today),
       corrected.relationship,
-      editor.form.offered.terms,
+      to.offered.terms,
     )
 
     // Otherwise staff could send a payout to someone else by rewriting a beneficiary's entry.
-    if editor.form.is_staff and form.member(member_id).person != person {
-      form.flag_shares_of(member_id)
-    }
+    if to.is_staff and form.member(member_id).person != person { form.flag_shares_of(member_id) }
   })
 }
 
 fn remove_member(editor: Editor, edit tx: Tx, member_id: Int) -> Outcome {
   rule = editor.form.offered.terms.rules.redistribution
-  change(edit tx, editor.form, form => form.remove_member(member_id, rule))
+  change(edit tx, editor.form, (form, _) => form.remove_member(member_id, rule))
 }
 
 fn preview_removal(reader: Reader, edit tx: Tx, member_id: Int) -> Outcome {
   rule = reader.form.offered.terms.rules.redistribution
   Outcome.of(
-    forms.preview(edit tx, reader.form, form => form.remove_member(member_id, rule)),
+    forms.preview(edit tx, reader.form, (form, _) => form.remove_member(member_id, rule)),
     reader.form,
   )
 }
@@ -119,20 +119,20 @@ fn choose_health(editor: Editor, edit tx: Tx, plan_id: Int, choice: HealthChoice
   change(
     edit tx,
     editor.form,
-    form => form.choose_health(editor.form.offered, plan_id, choice.dependents),
+    (form, to) => form.choose_health(to.offered, plan_id, choice.dependents),
   )
 }
 
 fn drop_health(editor: Editor, edit tx: Tx, plan_id: Int) -> Outcome {
   plan = editor.form.offered.health_plan(plan_id)
-  change(edit tx, editor.form, form => form.drop_health(plan.id))
+  change(edit tx, editor.form, (form, _) => form.drop_health(plan.id))
 }
 
 data LifeChoice is Json { beneficiaries: List<Share> }
 
 fn choose_life(owner: Owner, edit tx: Tx, plan_id: Int, choice: LifeChoice) -> Outcome {
   (plan, now) = (owner.form.offered.life_plan(plan_id), Clock.now())
-  change(edit tx, owner.form, form => {
+  change(edit tx, owner.form, (form, _) => {
     if not form.life_plans.has(plan.id) { owner.form.offered.terms.window.check_open(now) }
     form.choose_life(plan.id, choice.beneficiaries)
   })
@@ -141,15 +141,15 @@ fn choose_life(owner: Owner, edit tx: Tx, plan_id: Int, choice: LifeChoice) -> O
 fn drop_life(owner: Owner, edit tx: Tx, plan_id: Int) -> Outcome {
   owner.form.offered.terms.window.check_open(Clock.now())
   plan = owner.form.offered.life_plan(plan_id)
-  change(edit tx, owner.form, form => form.drop_life(plan.id))
+  change(edit tx, owner.form, (form, _) => form.drop_life(plan.id))
 }
 
 fn add_beneficiary(owner: Owner, edit tx: Tx, plan_id: Int, new: Share) -> Outcome {
-  change(edit tx, owner.form, form => form.add_beneficiary(plan_id, new))
+  change(edit tx, owner.form, (form, _) => form.add_beneficiary(plan_id, new))
 }
 
 data Confirmation is Json { revision: Int }
 
 fn confirm_shares(owner: Owner, edit tx: Tx, plan_id: Int, seen: Confirmation) -> Outcome {
-  change(edit tx, owner.form, form => form.confirm_shares(plan_id, seen.revision))
+  change(edit tx, owner.form, (form, _) => form.confirm_shares(plan_id, seen.revision))
 }

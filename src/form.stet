@@ -2,6 +2,7 @@
 import error
 import json { Json }
 import sql { Row }
+import ./form_rules { is_eligible, is_valid }
 import ./offer { HealthPlan, Level, Offer, Redistribution, Year }
 import ./person { Employee, Person }
 import ./shares { Payee, Share, Shares }
@@ -23,6 +24,8 @@ pub data Member {
 }
 
 pub fn Member.why_ineligible(self, terms: Year) -> Literal? {
+  claim (result is none) == is_eligible(self, terms)
+
   match @relationship {
     :spouse => none
     :domestic_partner if terms.rules.covers_domestic_partners => none
@@ -78,13 +81,17 @@ pub fn Form.correct_member(
   relationship: Relationship,
   terms: Year,
 ) {
+  claim every offered: Offer {
+    if succeeds and identical(offered.terms, terms) and is_valid(old self, offered) {
+      is_valid(self, offered)
+    }
+  }
+
   at = @position_of(member_id)
   var corrected = Member { ..@family[at], person, relationship }
   @check_fits(corrected)
   if person != @family[at].person { corrected.assigned_at = none }
-  if corrected.why_ineligible(terms) is not none {
-    for plan_id in @health_plans { corrected.detach(plan_id) }
-  }
+  if corrected.why_ineligible(terms) is not none { corrected.attached = Set() }
 
   @family[at] = corrected
 }
@@ -139,17 +146,29 @@ fn Form.check_fits(self, new: Member) {
 
 // Enrolls the employee with exactly these dependents, in place of any other plan of the same kind.
 pub fn Form.choose_health(edit self, offered: Offer, plan_id: Int, dependents: [Int]) {
+  claim if succeeds and is_valid(old self, offered) { is_valid(self, offered) }
+
   kind = offered.health_plan(plan_id).kind
-  for other in offered.health_plans {
+  for at, other in offered.health_plans {
+    invariant if is_valid(old self, offered) { is_valid(self, offered) }
+    invariant every earlier in offered.health_plans[..at] {
+      if earlier.kind == kind and earlier.id != plan_id { not @health_plans.has(earlier.id) }
+    }
+
     if other.kind == kind and other.id != plan_id { @drop_health(other.id) }
   }
 
   @health_plans.add(plan_id)
+  prove if is_valid(old self, offered) { is_valid(self, offered) }
   for edit member in @family {
     if not dependents.has(member.id) { member.detach(plan_id) }
   }
 
-  for member_id in dependents { @attach(member_id, plan_id, offered.terms) }
+  for member_id in dependents {
+    invariant if is_valid(old self, offered) { is_valid(self, offered) }
+
+    @attach(member_id, plan_id, offered.terms)
+  }
 }
 
 pub fn Form.attach(edit self, member_id: Int, plan_id: Int, terms: Year) {
@@ -166,6 +185,16 @@ pub fn Form.attach(edit self, member_id: Int, plan_id: Int, terms: Year) {
 }
 
 pub fn Form.drop_health(edit self, plan_id: Int) {
+  claim every id: Int {
+    @health_plans.has(id) == (id != plan_id and (old @health_plans).has(id))
+  }
+
+  claim @family.size == (old @family).size and every at, member in @family {
+    identical(member, Member { ..(old @family)[at], attached: member.attached }) and every id: Int {
+      member.attached.has(id) == (id != plan_id and (old @family)[at].attached.has(id))
+    }
+  }
+
   _ = @health_plans.swap_remove(plan_id)
   for edit member in @family { member.detach(plan_id) }
 }

@@ -8,6 +8,8 @@ import server/http { Staff }
 import server/tables
 import ./access
 import ./form { Form, Member, Relationship }
+import ./form_rules { covers_only_the_attached, is_valid }
+import ./offer { Offer }
 import ./person { Employee, Person }
 import ./settle
 import ./shares { Portion, Share, Shares }
@@ -162,9 +164,13 @@ pub fn unconfirmed(
 
 // Saves the forms that differ from `before`. A form is small, so its rows are replaced whole, and
 // deleting its own row deletes the others.
-pub fn save(edit tx: Tx, year: Int, before: [Form], after: [Form]) {
+pub fn save(edit tx: Tx, offered: Offer, before: [Form], after: [Form]) {
   proved require settle.are_settled(after)
+  proved require after.size == before.size and every at, form in after {
+    covers_only_the_attached(form) and if is_valid(before[at], offered) { is_valid(form, offered) }
+  }
 
+  year = offered.terms.year
   var rows = Rows {}
   for at, form in after {
     if form != before[at] { rows.add(year, form) }

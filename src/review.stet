@@ -45,7 +45,7 @@ fn resolve(staff: Staff<Text>, edit tx: Tx, year: Int, id: Int, resolution: Reso
   if resolution.cover_with is some(employee_id) {
     (member_id, now) = (dependent_on(conflict, employee_id), Clock.now())
     to = access.form_for_staff(staff, edit tx, year, employee_id)
-    _ = forms.change(edit tx, to, form => form.member(member_id).assigned_at = now)
+    _ = forms.change(edit tx, to, (form, _) => form.member(member_id).assigned_at = now)
   }
 
   row.required(

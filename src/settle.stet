@@ -1,8 +1,9 @@
 // Decides who covers each person, when several forms want them on the same health plan. A request
 // that loses is kept, so it takes over if the winner's is withdrawn.
 import ./form { Form, Member }
+import ./form_rules { covers_only_the_attached, is_valid }
 import ./identity { Identity, are_one_person }
-import ./offer { SharedChild }
+import ./offer { Offer, SharedChild }
 import ./person { Person, is_same }
 
 pub spec fn people_on(form: Form) -> List<Person> {
@@ -56,15 +57,24 @@ spec fn is_insured(forms: [Form], everyone: [Person], person: Person, plan_id: I
 }
 
 // Nobody is put on a plan that they weren't attached to, and nothing else is different.
-spec fn differ_only_in_cover(before: [Form], after: [Form]) -> Bool {
-  after.size == before.size and every f, form in after {
-    form == Form { ..before[f], family: form.family }
-      and form.family.size == before[f].family.size
-      and every m, member in form.family {
-        member == Member { ..before[f].family[m], covered: member.covered }
-          and every plan_id in member.covered { member.attached.has(plan_id) }
-      }
-  }
+pub spec fn differ_only_in_cover(before: [Form], after: [Form]) -> Bool {
+  after.size == before.size and every f, form in after { is_repair(before[f], form) }
+}
+
+pub spec fn is_repair(before: Form, after: Form) -> Bool {
+  identical(after, Form { ..before, family: after.family })
+    and after.family.size == before.family.size
+    and every m, member in after.family {
+      identical(member, Member { ..before.family[m], covered: member.covered })
+        and every plan_id in member.covered { member.attached.has(plan_id) }
+    }
+}
+
+pub proof fn a_repair_keeps_a_form_valid(before: Form, after: Form, offered: Offer) {
+  require is_repair(before, after)
+
+  claim covers_only_the_attached(after)
+  claim if is_valid(before, offered) { is_valid(after, offered) }
 }
 
 proof fn cover_changes_no_entry(before: [Form], after: [Form]) {

@@ -2,6 +2,7 @@
 import json { Json }
 import time { Date }
 import ./form { Form, Member, Relationship }
+import ./form_rules { covers_only_the_attached, is_eligible, is_valid }
 import ./offer { HealthKind, HealthPlan, Level, LifePlan, Offer, Usd, Window, Year }
 import ./person { EmployeeView }
 import ./shares { Payee, Percent, Share }
@@ -123,6 +124,24 @@ fn health_line(form: Form, plan: HealthPlan) -> HealthLine? {
   // Nobody pays for dependents that they don't cover, and no dependent goes unpaid for.
   claim if result is some(line) {
     (line.level is :employee_only) == line.covered_dependents.is_empty()
+  }
+
+  // On a form that can be saved, they're all eligible, and only a child counts as one.
+  claim every offered: Offer {
+    if is_valid(form, offered) and covers_only_the_attached(form) {
+      (every member in covered { is_eligible(member, offered.terms) })
+        and has_children == any member in covered { member.relationship is :child }
+    }
+  }
+
+  prove every offered: Offer {
+    if is_valid(form, offered) and covers_only_the_attached(form) {
+      every member in form.family {
+        if member.covered.has(plan.id) {
+          member.attached.has(plan.id) and is_eligible(member, offered.terms)
+        }
+      }
+    }
   }
 
   coverage = try form.coverage(plan)

@@ -1,0 +1,79 @@
+// What has to be true of every saved form. These are only for claims, and on purpose they call none
+// of the code that edits a form.
+import ./form { Form, Member }
+import ./offer { HealthKind, Offer, Year }
+import ./person { Employee }
+
+// A child is eligible if the birthday on which they reach the limit comes after the year starts.
+pub spec fn is_eligible(member: Member, terms: Year) -> Bool {
+  (born, start) = (member.person.birth_date, terms.starts_on)
+  match member.relationship {
+    :spouse => true
+    :domestic_partner => terms.rules.covers_domestic_partners
+    :child => {
+      limit_year = born.year + terms.rules.child_age_limit
+      limit_year > start.year
+        or (limit_year == start.year
+          and (born.month > start.month or (born.month == start.month and born.day > start.day)))
+    }
+    :other => false
+  }
+}
+
+pub spec fn is_valid(form: Form, offered: Offer) -> Bool {
+  has_rising_ids(form)
+    and has_one_partner_at_most(form)
+    and has_one_plan_of_each_kind(form, offered)
+    and attaches_only_the_eligible(form, offered.terms)
+}
+
+pub spec fn has_rising_ids(form: Form) -> Bool {
+  form.last_member_id >= 0 and every at, member in form.family {
+    0 < member.id <= form.last_member_id
+      and every earlier in 0..at { form.family[earlier].id < member.id }
+  }
+}
+
+spec fn has_one_partner_at_most(form: Form) -> Bool {
+  every a, first in form.family {
+    every b, second in form.family {
+      if first.relationship is :spouse | :domestic_partner
+          and second.relationship is :spouse | :domestic_partner {
+        a == b
+      }
+    }
+  }
+}
+
+spec fn has_one_plan_of_each_kind(form: Form, offered: Offer) -> Bool {
+  every first in form.health_plans {
+    kind_of(first, offered) is not none and every second in form.health_plans {
+      first == second or kind_of(first, offered) != kind_of(second, offered)
+    }
+  }
+}
+
+pub spec fn kind_of(plan_id: Int, offered: Offer) -> HealthKind? {
+  offered.health_plans.first_where(plan => plan.id == plan_id)?.kind
+}
+
+// A dependent is only ever on a plan that the employee is enrolled in.
+spec fn attaches_only_the_eligible(form: Form, terms: Year) -> Bool {
+  every member in form.family {
+    every plan_id in member.attached {
+      is_eligible(member, terms) and form.health_plans.has(plan_id)
+    }
+  }
+}
+
+// This is false between an edit and its repair, so it's apart from `is_valid`.
+pub spec fn covers_only_the_attached(form: Form) -> Bool {
+  every member in form.family {
+    every plan_id in member.covered { member.attached.has(plan_id) }
+  }
+}
+
+// Every form starts out like this.
+pub proof fn a_blank_form_is_valid(employee: Employee, offered: Offer) {
+  claim is_valid(Form { employee }, offered)
+}
