@@ -106,6 +106,10 @@ pub check FormAccess { pub offered: Offer, pub employee_id: Int, pub is_staff: B
 
 pub fn FormAccess.year(self) -> Int { @offered.terms.year }
 
+pub spec fn FormAccess.is_by(self, employee_id: Int) -> Bool {
+  not @is_staff and @employee_id == employee_id
+}
+
 data FormPath { year: Int, employee_id: Int }
 
 // Someone else's form gets 404, as if it didn't exist.
@@ -142,7 +146,8 @@ pub Editor is verbs.Caller<Text> {
 }
 
 // Only the employee decides who would receive their payout, and they can at any time.
-pub check Owner { pub form: FormAccess }
+pub type Owner { pub readonly form: FormAccess }
+  claim not @form.is_staff
 
 pub Owner is verbs.Caller<Text> {
   checks = ["the form's employee"]

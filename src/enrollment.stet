@@ -46,6 +46,15 @@ fn change(
   Outcome.of(forms.change(edit tx, to, edit_form), to)
 }
 
+fn decide(
+  edit tx: Tx,
+  owner: Owner,
+  plan_id: Int,
+  edit_plan: fn(edit Form, Int) fails error.Error,
+) -> Outcome {
+  Outcome.of(forms.decide(edit tx, owner, plan_id, edit_plan), owner.form)
+}
+
 fn show_statement(reader: Reader, edit tx: Tx) -> Statement {
   statement.of(forms.read(edit tx, reader.form), reader.form.offered)
 }
@@ -132,16 +141,16 @@ data LifeChoice is Json { beneficiaries: List<Share> }
 
 fn choose_life(owner: Owner, edit tx: Tx, plan_id: Int, choice: LifeChoice) -> Outcome {
   (plan, now) = (owner.form.offered.life_plan(plan_id), Clock.now())
-  change(edit tx, owner.form, (form, _) => {
-    if not form.life_plans.has(plan.id) { owner.form.offered.terms.window.check_open(now) }
-    form.choose_life(plan.id, choice.beneficiaries)
+  decide(edit tx, owner, plan.id, (form, id) => {
+    if not form.life_plans.has(id) { owner.form.offered.terms.window.check_open(now) }
+    form.choose_life(id, choice.beneficiaries)
   })
 }
 
 fn drop_life(owner: Owner, edit tx: Tx, plan_id: Int) -> Outcome {
   owner.form.offered.terms.window.check_open(Clock.now())
   plan = owner.form.offered.life_plan(plan_id)
-  change(edit tx, owner.form, (form, _) => form.drop_life(plan.id))
+  decide(edit tx, owner, plan.id, (form, id) => form.drop_life(id))
 }
 
 fn add_beneficiary(owner: Owner, edit tx: Tx, plan_id: Int, new: Share) -> Outcome {
@@ -151,5 +160,5 @@ fn add_beneficiary(owner: Owner, edit tx: Tx, plan_id: Int, new: Share) -> Outco
 data Confirmation is Json { revision: Int }
 
 fn confirm_shares(owner: Owner, edit tx: Tx, plan_id: Int, seen: Confirmation) -> Outcome {
-  change(edit tx, owner.form, (form, _) => form.confirm_shares(plan_id, seen.revision))
+  decide(edit tx, owner, plan_id, (form, id) => form.confirm_shares(id, seen.revision))
 }

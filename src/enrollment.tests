@@ -190,6 +190,31 @@ test "only the employee decides on beneficiaries, even after the window has clos
   })
 }
 
+test "a flag outlasts corrections, a change of health plan, and confirming another plan" {
+  with_server(() => {
+    open_year()
+    extra = admin()
+      .post("/years/2027/life-plans", `{"name":"Extra","payout":1,"monthly_price":1}`)
+      .int_at("id")
+    ann = hire("Ann")
+    (tim, zoe) = (ann.list(kid("Tim")), ann.list(kid("Zoe")))
+    _ = ann.designate([share(tim, "50"), share(zoe, "50")])
+    _ = ann.client.put("{ann.form()}/life/{extra}", `{"beneficiaries":[` + share(tim, "100") + `]}`)
+    seen = json.object().put("revision", ann.remove(tim).int_at("statement.revision")).finish()
+    replies = [
+      ann.client.post("{ann.form()}/life/{extra}/confirm", seen),
+      ann.correct(zoe, `{"name":"Zoey"}`),
+      ann.choose(ppo, [zoe]),
+      admin().delete("{ann.form()}/health/{ppo}"),
+      admin().patch("/employees/{ann.id}", `{"name":"Anne"}`),
+    ]
+
+    expect replies.all(reply => reply.status() == 200)
+    expect ann.beneficiaries() == "Zoey 100.00, to confirm"
+    expect ann.statement().json_at("life.1.needs_confirmation") == "false"
+  })
+}
+
 test "the database itself refuses shares that don't total 100" {
   with_server(() => {
     open_year()

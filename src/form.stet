@@ -2,7 +2,7 @@
 import error
 import json { Json }
 import sql { Row }
-import ./form_rules { is_eligible, is_valid }
+import ./form_rules { is_eligible, is_valid, keeps_flag }
 import ./offer { HealthPlan, Level, Offer, Redistribution, Year }
 import ./person { Employee, Person }
 import ./shares { Payee, Share, Shares }
@@ -85,6 +85,12 @@ pub fn Form.correct_member(
     if succeeds and identical(offered.terms, terms) and is_valid(old self, offered) {
       is_valid(self, offered)
     }
+  }
+
+  claim @family.size == (old @family).size and every m, member in @family {
+    member.id == (old @family)[m].id
+      and (identical(member, (old @family)[m])
+        or @family.find_where(other => other.id == member_id) == m)
   }
 
   at = @position_of(member_id)
@@ -249,6 +255,9 @@ pub fn Form.confirm_shares(edit self, plan_id: Int, revision: Int) {
 }
 
 pub fn Form.flag_shares_of(edit self, member_id: Int) {
+  claim every plan_id: Int { keeps_flag(old self, self, plan_id) }
+  claim every _, now in @life_plans { now.needs_confirmation or not now.pays(:member(member_id)) }
+
   for _, edit designation in @life_plans {
     if designation.pays(:member(member_id)) { designation.flag() }
   }

@@ -6,10 +6,9 @@ import time { Date }
 import server/db { Tx }
 import server/http { Staff }
 import server/tables
-import ./access
+import ./access { FormAccess }
 import ./form { Form, Member, Relationship }
-import ./form_rules { covers_only_the_attached, is_valid }
-import ./offer { Offer }
+import ./form_rules { covers_only_the_attached, is_fair_change }
 import ./person { Employee, Person }
 import ./settle
 import ./shares { Portion, Share, Shares }
@@ -164,13 +163,14 @@ pub fn unconfirmed(
 
 // Saves the forms that differ from `before`. A form is small, so its rows are replaced whole, and
 // deleting its own row deletes the others.
-pub fn save(edit tx: Tx, offered: Offer, before: [Form], after: [Form]) {
+pub fn save(edit tx: Tx, to: FormAccess, before: [Form], after: [Form], decided: ProofOnly<Int?>) {
   proved require settle.are_settled(after)
   proved require after.size == before.size and every at, form in after {
-    covers_only_the_attached(form) and if is_valid(before[at], offered) { is_valid(form, offered) }
+    covers_only_the_attached(form)
+      and is_fair_change(before[at], form, to.offered, to.is_by(before[at].employee.id), decided)
   }
 
-  year = offered.terms.year
+  year = to.year()
   var rows = Rows {}
   for at, form in after {
     if form != before[at] { rows.add(year, form) }

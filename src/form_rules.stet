@@ -77,3 +77,42 @@ pub spec fn covers_only_the_attached(form: Form) -> Bool {
 pub proof fn a_blank_form_is_valid(employee: Employee, offered: Offer) {
   claim is_valid(Form { employee }, offered)
 }
+
+// ## Rule 5
+
+// This life plan wasn't taken or dropped. It's flagged if it was before, or if its shares moved.
+pub spec fn keeps_flag(before: Form, after: Form, plan_id: Int) -> Bool {
+  was = before.life_plans.get(plan_id) else return not after.life_plans.has(plan_id)
+  after.life_plans.get(plan_id) is some(now)
+    and if was.needs_confirmation or now.list != was.list { now.needs_confirmation }
+}
+
+// Unless a plan is flagged, its beneficiaries' entries name whom they did before.
+pub spec fn flags_rewritten_entries(before: Form, after: Form) -> Bool {
+  every _, now in after.life_plans {
+    now.needs_confirmation or every was in before.family {
+      if any share in now.list { share.payee == :member(was.id) } {
+        any member in after.family { member.id == was.id and member.person == was.person }
+      }
+    }
+  }
+}
+
+// What any route may do to a form. `decided` is a life plan that its employee is choosing, dropping
+// or confirming. The revision goes up with the shares, so that an earlier one can't confirm them.
+pub spec fn is_fair_change(
+  before: Form,
+  after: Form,
+  offered: Offer,
+  is_own: Bool,
+  decided: Int?,
+) -> Bool {
+  (if is_valid(before, offered) { is_valid(after, offered) })
+    and after.employee.id == before.employee.id
+    and (every plan_id: Int {
+      (is_own and decided == plan_id) or keeps_flag(before, after, plan_id)
+    })
+    and (is_own or flags_rewritten_entries(before, after))
+    and after.revision >= before.revision
+    and (after.life_plans == before.life_plans or after.revision > before.revision)
+}

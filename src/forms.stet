@@ -1,18 +1,21 @@
-// Reads and changes the stored forms. Every change goes through `change`, which also repairs the
-// coworkers' forms that it affects.
+// Reads and changes the stored forms. Every change goes through `change` or `decide`, which also
+// repair the coworkers' forms that it affects.
 import error
 import server/db { Tx }
-import ./access { FormAccess }
+import ./access { FormAccess, Owner }
 import ./conflict_rows
 import ./consequences { Consequence }
 import ./form { Form }
 import ./form_rows
-import ./form_rules { is_valid }
+import ./form_rules { is_fair_change }
 import ./history
 import ./settle
 
 pub fn read(edit tx: Tx, to: FormAccess) -> Form {
-  error.found(form_rows.load(edit tx, to.year(), [to.employee_id]).first())
+  claim if succeeds { result.employee.id == to.employee_id }
+
+  loaded = form_rows.load(edit tx, to.year(), [to.employee_id])
+  error.found(loaded.first_where(form => form.employee.id == to.employee_id))
 }
 
 // What a change comes to on the form that was edited. Its effects on other forms are private.
@@ -26,7 +29,22 @@ pub fn change(
 ) -> Changed {
   if not to.is_staff { history.check_quota(edit tx, to) }
   original = read(edit tx, to)
-  save_with_repairs(edit tx, to, original, edited_by(original, to, edit_form))
+  edited = edited_by(original, to, edit_form)
+  save_with_repairs(edit tx, to, original, edited, proof_only(none))
+}
+
+// Like `change`, for the employee's own decision about one life plan. It's the only change that may
+// lower that plan's flag, or move its shares without raising it.
+pub fn decide(
+  edit tx: Tx,
+  owner: Owner,
+  plan_id: Int,
+  edit_plan: fn(edit Form, Int) fails error.Error,
+) -> Changed {
+  history.check_quota(edit tx, owner.form)
+  original = read(edit tx, owner.form)
+  edited = decided_by(original, owner.form, plan_id, edit_plan)
+  save_with_repairs(edit tx, owner.form, original, edited, proof_only(plan_id))
 }
 
 // Returns what `change` would, and saves nothing.
@@ -40,13 +58,15 @@ pub fn preview(
   own_part(before, after, to)
 }
 
-// These claims are proved for each route's edit, including any that's added later.
+// This claim is proved for each route's edit, including any that's added later.
 fn edited_by(
   original: Form,
   to: FormAccess,
   edit_form: fn(edit Form, FormAccess) fails error.Error,
 ) -> Form {
-  claim if succeeds and is_valid(original, to.offered) { is_valid(result, to.offered) }
+  claim if succeeds {
+    is_fair_change(original, result, to.offered, not to.is_staff, none)
+  }
 
   var edited = copy original
   edit_form(edit edited, to)
@@ -54,19 +74,52 @@ fn edited_by(
   edited
 }
 
-fn save_with_repairs(edit tx: Tx, to: FormAccess, original: Form, edited: Form) -> Changed {
-  proved require if is_valid(original, to.offered) { is_valid(edited, to.offered) }
+fn decided_by(
+  original: Form,
+  to: FormAccess,
+  plan_id: Int,
+  edit_plan: fn(edit Form, Int) fails error.Error,
+) -> Form {
+  claim if succeeds { is_fair_change(original, result, to.offered, true, plan_id) }
+
+  var edited = copy original
+  edit_plan(edit edited, plan_id)
+  if edited != original { edited.revision += 1 }
+  edited
+}
+
+fn save_with_repairs(
+  edit tx: Tx,
+  to: FormAccess,
+  original: Form,
+  edited: Form,
+  decided: ProofOnly<Int?>,
+) -> Changed {
+  proved require is_fair_change(
+    original,
+    edited,
+    to.offered,
+    to.is_by(original.employee.id),
+    decided,
+  )
 
   (before, after) = work_out(edit tx, to, original, edited)
   spec unrepaired = before[..before.size - 1] + [edited]
   prove every at, form in after {
     form_rules.covers_only_the_attached(form)
-      and if is_valid(before[at], to.offered) { is_valid(form, to.offered) }
+      and is_fair_change(before[at], form, to.offered, to.is_by(before[at].employee.id), decided)
   } by {
-    settle.a_repair_keeps_a_form_valid(unrepaired[at], form, to.offered)
+    settle.a_repair_is_fair(
+      before[at],
+      unrepaired[at],
+      form,
+      to.offered,
+      to.is_by(before[at].employee.id),
+      decided,
+    )
   }
 
-  form_rows.save(edit tx, to.offered, before, after)
+  form_rows.save(edit tx, to, before, after, decided)
   conflict_rows.refresh(edit tx, to.year(), after)
   for at, form in after {
     if form == before[at] { continue }

@@ -14,11 +14,21 @@ import ./database
 import ./employees
 import ./enrollment
 import ./form_rows
+import ./forms
 import ./review
 import ./years
 
 // No route changes a form without having taken its turn.
-claim before form_rows.save(_, _, _, _) inside db.change { access.take_turn returned _ }
+claim before form_rows.save(_, _, _, _, _) inside db.change { access.take_turn returned _ }
+
+// Rule 5. `form_rows.save` lets a decided plan's flag fall, and only these three routes decide one.
+claim never uses forms.decide except [
+  enrollment.choose_life,
+  enrollment.drop_life,
+  enrollment.confirm_shares,
+]
+
+claim never uses form_rows.save except [forms.change, forms.decide]
 
 fn add_routes(edit router: http.Router<Text>) {
   // A repeated edit to a form changes nothing or is refused, so retries need no keys.

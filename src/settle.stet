@@ -1,7 +1,7 @@
 // Decides who covers each person, when several forms want them on the same health plan. A request
 // that loses is kept, so it takes over if the winner's is withdrawn.
 import ./form { Form, Member }
-import ./form_rules { covers_only_the_attached, is_valid }
+import ./form_rules { covers_only_the_attached, is_fair_change, is_valid }
 import ./identity { Identity, are_one_person }
 import ./offer { Offer, SharedChild }
 import ./person { Person, is_same }
@@ -70,11 +70,24 @@ pub spec fn is_repair(before: Form, after: Form) -> Bool {
     }
 }
 
-pub proof fn a_repair_keeps_a_form_valid(before: Form, after: Form, offered: Offer) {
-  require is_repair(before, after)
+pub proof fn a_repair_is_fair(
+  before: Form,
+  edited: Form,
+  after: Form,
+  offered: Offer,
+  is_own: Bool,
+  decided: Int?,
+) {
+  require identical(before, edited) or is_fair_change(before, edited, offered, is_own, decided)
+  require is_repair(edited, after)
 
   claim covers_only_the_attached(after)
-  claim if is_valid(before, offered) { is_valid(after, offered) }
+  claim is_fair_change(before, after, offered, is_own, decided)
+
+  prove if is_valid(edited, offered) { is_valid(after, offered) }
+  prove every m, member in edited.family {
+    after.family[m].id == member.id and after.family[m].person == member.person
+  }
 }
 
 proof fn cover_changes_no_entry(before: [Form], after: [Form]) {
