@@ -2,8 +2,7 @@
 import json { Json }
 import time { Date }
 import ./form { Form, Member, Relationship }
-import ./identity { Identity }
-import ./person { Person, are_namesakes }
+import ./person { Identity, Person, are_namesakes, is_link }
 
 pub type Kind =
   | child_of_married_coworkers  // At least one of the two names the other as a spouse or a partner.
@@ -55,7 +54,7 @@ fn entries(form: Form, everyone: [Person]) -> List<Entry> {
   }
 
   dependents = form.family.filter(
-    member => member.relationship is not :other or identity.is_link(member.person, everyone)
+    member => member.relationship is not :other or is_link(member.person, everyone)
   )
   [employee] + dependents.map(member => Entry {
     member,
@@ -133,7 +132,7 @@ fn may_be_one_child(a: Entry, firsts: [Entry], b: Entry, seconds: [Entry]) -> Bo
   a.person.birth_date == b.person.birth_date
     and a.is_child()
     and b.is_child()
-    and (a.person.ssn is none or b.person.ssn is none)
+    and not (a.person.has_ssn() and b.person.has_ssn())
     and not is_among(a, seconds)
     and not is_among(b, firsts)
 }

@@ -20,6 +20,11 @@ pub fn add_routes(edit router: http.Router<Text>) {
 // The number is required and unique, so no two employees are ever the same person.
 data EmployeeDetails is Json { name: Name, birth_date: Date, ssn: Ssn }
 
+fn EmployeeDetails.of(person: Person) -> EmployeeDetails {
+  ssn = person.whole_ssn() else panic("an employee has a number")
+  EmployeeDetails { name: person.name, birth_date: person.birth_date, ssn }
+}
+
 fn EmployeeDetails.person(self, today: Date) -> Person {
   Person(Details { name: @name, birth_date: @birth_date, ssn: @ssn }, today)
 }
@@ -51,15 +56,11 @@ fn correct_employee(
   access.take_turn(edit tx)
   employees = access.employees_for_staff(staff)
   before = error.found(tx.find<Employee>(employees, id))
-  ssn = before.person.ssn else panic("an employee has a number")
-  details = patch.applied_to(EmployeeDetails {
-    name: before.person.name,
-    birth_date: before.person.birth_date,
-    ssn,
-  })
-
+  details = patch.applied_to(EmployeeDetails.of(before.person))
   after = Employee { id, person: details.person(time.date(Clock.now())) }
-  if after.person.ssn != ssn { check_ssn_is_free(staff, edit tx, after.person) }
+  if not person.is_same(before.person, after.person) {
+    check_ssn_is_free(staff, edit tx, after.person)
+  }
 
   // A form is read with the employee's row, so that's saved last.
   repair_every_year(staff, edit tx, after)
@@ -78,8 +79,9 @@ fn repair_every_year(staff: Staff<Text>, edit tx: Tx, employee: Employee) {
 }
 
 fn check_ssn_is_free(staff: Staff<Text>, edit tx: Tx, person: Person) {
-  if tx.one<Int>("select id from {access.employees_for_staff(staff)} where ssn = {person.ssn}")
-      is not none {
+  if tx.one<Int>(
+    "select id from {access.employees_for_staff(staff)} where ssn = {person.whole_ssn()}"
+  ) is not none {
     fail error.conflict("Another employee has that number.", code: "ssn_taken")
   }
 }

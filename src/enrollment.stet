@@ -65,6 +65,15 @@ fn show_history(reader: Reader, edit tx: Tx, paging: owned.Wanted<100>) -> Page<
 
 data Listing is Json { name: Name, birth_date: Date, ssn: Ssn? = none, relationship: Relationship }
 
+fn Listing.of(person: Person, relationship: Relationship) -> Listing {
+  Listing {
+    name: person.name,
+    birth_date: person.birth_date,
+    ssn: person.whole_ssn(),
+    relationship,
+  }
+}
+
 fn Listing.person(self, today: Date) -> Person {
   Person(Details { name: @name, birth_date: @birth_date, ssn: @ssn }, today)
 }
@@ -90,13 +99,7 @@ fn correct_member(
   today = time.date(Clock.now())
   change(edit tx, editor.form, (form, to) => {
     Member { person, relationship, .. } = copy form.member(member_id)
-    corrected = patch.applied_to(Listing {
-      name: person.name,
-      birth_date: person.birth_date,
-      ssn: person.ssn,
-      relationship,
-    })
-
+    corrected = patch.applied_to(Listing.of(person, relationship))
     form.correct_member(
       member_id,
       corrected.person(today),

@@ -129,7 +129,7 @@ pub fn load(edit tx: Tx, year: Int, employee_ids: [Int]) -> List<Form> {
 // Returns the employees who have, or who list someone who has, the number of one of these people or
 // their name and birth date.
 pub fn find_forms_naming(edit tx: Tx, year: Int, people: [Person]) -> List<Int> {
-  ssns = people.filter_map(person => person.ssn)
+  ssns = people.filter_map(person => person.whole_ssn())
   name_keys = people.map(person => person.name_key)
   birth_dates = people.map(person => person.birth_date)
   (employees, members) = (access.employees_for_forms(), MemberRow.rows().where("year = {year}"))
@@ -260,6 +260,6 @@ fn Rows.add_coverage(
   member_id: Int,
   person: Person,
 ) {
-  Person { name_key, birth_date, ssn, .. } = person
+  (name_key, birth_date, ssn) = (person.name_key, person.birth_date, person.whole_ssn())
   @coverage.push(CoverageRow { year, employee_id, plan_id, member_id, name_key, birth_date, ssn })
 }

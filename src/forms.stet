@@ -19,7 +19,7 @@ pub fn read(edit tx: Tx, to: FormAccess) -> Form {
 }
 
 // What a change comes to on the form that was edited. Its effects on other forms are private.
-pub data Changed { form: Form, consequences: List<Consequence> }
+pub type Changed { pub readonly form: Form, pub readonly consequences: List<Consequence> }
 
 // `edit_form` is given `to` again, since a proof knows nothing of what a closure captures.
 pub fn change(
@@ -54,8 +54,9 @@ pub fn preview(
   edit_form: fn(edit Form, FormAccess) fails error.Error,
 ) -> Changed {
   original = read(edit tx, to)
-  (before, after) = work_out(edit tx, to, original, edited_by(original, to, edit_form))
-  own_part(before, after, to)
+  edited = edited_by(original, to, edit_form)
+  (_, after) = work_out(edit tx, to, original, edited)
+  own_part(original, proof_only(edited), after[after.size - 1], to)
 }
 
 // This claim is proved for each route's edit, including any that's added later.
@@ -95,6 +96,7 @@ fn save_with_repairs(
   edited: Form,
   decided: ProofOnly<Int?>,
 ) -> Changed {
+  proved require original.employee.id == to.employee_id
   proved require is_fair_change(
     original,
     edited,
@@ -123,17 +125,10 @@ fn save_with_repairs(
   conflict_rows.refresh(edit tx, to.year(), after)
   for at, form in after {
     if form == before[at] { continue }
-    cause = cause_for(form, to)
-    history.record(
-      edit tx,
-      to.year(),
-      form.employee.id,
-      cause,
-      consequences.between(before[at], form, to.offered),
-    )
+    history.record(edit tx, to.offered, cause_for(form, to), before[at], form)
   }
 
-  own_part(before, after, to)
+  own_part(original, proof_only(edited), after[after.size - 1], to)
 }
 
 // Returns the linked forms before and after an edit. The edited form is last, so that correcting an
@@ -150,12 +145,13 @@ fn work_out(edit tx: Tx, to: FormAccess, original: Form, edited: Form) -> (List<
   (coworkers + [original], settle.settle(coworkers + [edited], to.offered.terms.rules.shared_child))
 }
 
-fn own_part(before: [Form], after: [Form], to: FormAccess) -> Changed {
-  own = after.size - 1
-  Changed {
-    form: after[own],
-    consequences: consequences.between(before[own], after[own], to.offered),
-  }
+// This is all that a reply is made from. Coworkers' forms decide whether each attachment is covered
+// here, and add nothing else to it.
+fn own_part(original: Form, edited: ProofOnly<Form>, repaired: Form, to: FormAccess) -> Changed {
+  proved require original.employee.id == to.employee_id and repaired.employee.id == to.employee_id
+  proved require settle.is_repair(edited, repaired)
+
+  Changed { form: repaired, consequences: consequences.between(original, repaired, to.offered) }
 }
 
 fn cause_for(form: Form, to: FormAccess) -> history.Cause {

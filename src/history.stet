@@ -7,6 +7,8 @@ import server/row
 import server/tables
 import ./access { FormAccess }
 import ./consequences { Consequence }
+import ./form { Form }
+import ./offer { Offer }
 
 // A `repair` follows from a change to a coworker's form.
 pub type Cause = employee | staff | repair
@@ -20,17 +22,15 @@ pub Entry is Row
 type Entries {}
 Entries is tables.Shared { name = "history" }
 
-pub fn record(
-  edit tx: Tx,
-  year: Int,
-  employee_id: Int,
-  cause: Cause,
-  consequences: List<Consequence>,
-) {
-  if consequences.is_empty() { return }
+// An entry is worked out from its employee's own form, so it can't name a coworker.
+pub fn record(edit tx: Tx, offered: Offer, cause: Cause, before: Form, after: Form) {
+  proved require before.employee.id == after.employee.id
+
+  found = consequences.between(before, after, offered)
+  if found.is_empty() { return }
   tx.execute("""
     insert into {Entries.rows()} (year, employee_id, at, cause, consequences)
-    values ({year}, {employee_id}, now(), {cause}, {json.AsText(consequences)})
+    values ({offered.terms.year}, {after.employee.id}, now(), {cause}, {json.AsText(found)})
     """)
 }
 

@@ -1,6 +1,6 @@
 // Which entries are one person, given everything that the other entries say. "Tim" with no number
 // and "Timothy" with one have nothing in common, until someone lists "Tim" with that number.
-import ./person { Person, are_namesakes, is_same, is_same_person }
+part of person
 
 // They match each other, or they match entries that have one number.
 pub spec fn are_one_person(everyone: [Person], a: Person, b: Person) -> Bool {

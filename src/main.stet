@@ -15,6 +15,7 @@ import ./employees
 import ./enrollment
 import ./form_rows
 import ./forms
+import ./person
 import ./review
 import ./years
 
@@ -29,6 +30,16 @@ claim never uses forms.decide except [
 ]
 
 claim never uses form_rows.save except [forms.change, forms.decide]
+
+// A whole number is only read to store it, to search by it, or as the starting point of a
+// correction.
+claim never uses person.Person.whole_ssn except [
+  form_rows.Rows.add_coverage,
+  form_rows.find_forms_naming,
+  employees.check_ssn_is_free,
+  employees.EmployeeDetails.of,
+  enrollment.Listing.of,
+]
 
 fn add_routes(edit router: http.Router<Text>) {
   // A repeated edit to a form changes nothing or is refused, so retries need no keys.

@@ -1,4 +1,6 @@
 // Who somebody is, and when two entries are the same person.
+part identity
+
 import error
 import json { Json }
 import sql { Row }
@@ -14,8 +16,8 @@ pub data Details { name: Name, birth_date: Date, ssn: Ssn? = none }
 pub Details is Json
 
 // `name_key` is stored, so that the database compares names just as this module does. `ssn` is nine
-// digits.
-pub data Person { name: Text, name_key: Text, birth_date: Date, ssn: Text? }
+// digits, and is private so that it can't be printed or put in a reply.
+pub type Person { pub name: Text, pub name_key: Text, pub birth_date: Date, ssn: Text? }
 pub Person is Row
 
 pub fn Person.new(details: Details, today: Date) -> Person {
@@ -31,8 +33,20 @@ pub fn Person.new(details: Details, today: Date) -> Person {
   }
 }
 
+pub fn Person.has_ssn(self) -> Bool { @ssn is not none }
+
 // No reply has more of a number than this.
-pub fn Person.ssn_last_four(self) -> Text? { @ssn.map(ssn => copy ssn.last_bytes(4)) }
+pub fn Person.ssn_last_four(self) -> Text? {
+  claim (result is none) == (@ssn is none)
+  claim if result is some(shown) and @ssn is some(whole) {
+    shown.size <= 4 and whole.ends_with(shown)
+  }
+
+  @ssn.map(ssn => copy ssn.last_bytes(4))
+}
+
+// A claim in main.stet lists all that may call this.
+pub fn Person.whole_ssn(self) -> Text? { @ssn }
 
 pub data Employee { id: Int, person: Person }
 pub Employee is Row

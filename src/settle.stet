@@ -2,9 +2,8 @@
 // that loses is kept, so it takes over if the winner's is withdrawn.
 import ./form { Form, Member }
 import ./form_rules { covers_only_the_attached, is_fair_change, is_valid }
-import ./identity { Identity, are_one_person }
 import ./offer { Offer, SharedChild }
-import ./person { Person, is_same }
+import ./person { Identity, Person, are_one_person, is_same }
 
 pub spec fn people_on(form: Form) -> List<Person> {
   [form.employee.person] + form.family.map(member => member.person)
