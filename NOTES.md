@@ -5,8 +5,12 @@ The spec is a short brief. Each of these was decided without the owner.
 
 - **When are two entries the same person?** If both have a Social Security number, the numbers
   decide. Otherwise the name and the birth date do. So a child who is "Tim" on one form and "Timothy"
-  on another, with a number on at most one, is two people until someone corrects an entry. Staff are
-  shown such a pair if the parents are married coworkers. Should a number be required of everyone?
+  on another, with a number on at most one, is two people until someone corrects an entry, or a third
+  entry has the name of one and the number of the other. Staff are shown such a pair if the parents
+  are married coworkers. Should a number be required of everyone?
+- **What if a name with no number matches two people?** It counts as each of them. So if it's covered
+  first, neither of the two is covered on their own form until staff step in or an entry is corrected.
+  A mistyped number can likewise make two children count as one. Staff are shown those entries.
 - **Which are "the employer's rules"?** Staff set four for each plan year: the age limit for
   children, whether domestic partners can be covered, which married coworker covers a child, and how
   a removed beneficiary's share is divided.
@@ -20,10 +24,13 @@ The spec is a short brief. Each of these was decided without the owner.
 ## Rules that must always hold
 1. Nobody is covered twice under the same plan, whether as an employee or as a dependent.
 2. Repairing a double listing never leaves someone without a plan that they were attached to.
-3. My coverage level, and so my price, matches the people who are actually covered on my form.
+3. My coverage level, and so my price, matches the people who are actually covered on my form. They
+   are all eligible, and I have at most one partner and one health plan of each kind.
 4. My beneficiaries' shares total exactly one hundred percent.
 5. If the service moves my shares, that's flagged until I confirm it or set them myself.
 6. Only I and the benefits staff can see or edit my form.
+7. No reply or history has more of a number than its last four digits, or tells an employee which
+   coworker covers someone.
 
 ## Other rules that a user would notice
 - When several forms want one person on a plan, their own enrollment as an employee comes first, then
@@ -32,8 +39,11 @@ The spec is a short brief. Each of these was decided without the owner.
   the form being edited goes last.
 - An attachment that loses is kept, and shown as `covered_elsewhere` at no charge. It takes over, and
   the price rises, when the other form lets go. The employee is told in their history.
-- An employee is never told which coworker covers someone. They can learn that one does, by attaching
-  that person.
+- An employee can learn that some coworker covers a person, by attaching that person.
+- Any entry in the year can tie two others together, for as long as it's listed: a dependent on no
+  plan, an `other`, or an employee's own record. If the two are on one form, one of them is covered,
+  and the other is shown as `covered_elsewhere`. A marriage between coworkers needs a direct match.
+- An `other` is in the list of conflicts only if it ties two entries together.
 - A person can be covered under two different plans, even of the same kind. Choosing a health plan
   drops the employee's own other plan of that kind.
 - A domestic partner counts as a spouse, for levels and for marriage between coworkers. A form can
@@ -50,7 +60,7 @@ The spec is a short brief. Each of these was decided without the owner.
   change a beneficiary's name, birth date or number.
 - Once the window has closed, an employee can't take or drop a life plan, or list anyone new.
 - Staff hand out tokens, so they could sign in as an employee. That ends the employee's own token.
-- Correcting an employee's details repairs every plan year, including past ones.
+- Adding an employee, or correcting their details, repairs every plan year, including past ones.
 - A year's rules and a plan's prices can't be edited.
 - A form has at most 50 people, and a year at most 50 plans. An employee can make 500 edits to a form
   in 24 hours. An amount is at most a billion dollars.
