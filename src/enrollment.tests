@@ -46,6 +46,9 @@ test "only its employee and staff reach a form, and only staff once the window h
     expect bo.client.delete("{ann.form()}/family/{tim}").status() == 404
     zoe = `{"name":"Zoe","birth_date":"2015-04-02","relationship":"child"}`
     expect bo.client.post("{ann.form()}/family", zoe).status() == 404
+    partner = zoe.replace("child", "domestic_partner")
+    expect bo.client.post("{ann.form()}/family", partner).status() == 404
+    expect bo.client.patch("{ann.form()}/family/{tim}", partner).status() == 404
     expect admin().get("/years/2027/forms/1/statement").status() == 404
 
     move_clock(24h * 31)

@@ -79,6 +79,9 @@ fn set_up_employee(name: Str) -> Customer {
     baby.put("health_plans", [ppo, dental]).finish(),
   )
 
+  // Without a spouse here, the access test adds one, and is then refused when it tries that again.
+  _ = employee.list(kid("{name} E", "1980-01-01", ssn.replace("219", "221")), "spouse")
+
   spare = json.object().put("name", "Spare").put("payout", 1).put("monthly_price", 1).finish()
   _ = admin()
     .delete("/years/2027/life-plans/{admin().post("/years/2027/life-plans", spare).int_at("id")}")
