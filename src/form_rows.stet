@@ -78,16 +78,29 @@ pub fn load(edit tx: Tx, year: Int, employee_ids: [Int]) -> List<Form> {
   employees = tx.all<Employee>(
     "select * from {access.employees_for_forms()} where id = any({employee_ids}) order by id"
   )
-  var forms = Map.of(employees, employee => (employee.id, Form { employee }))
   wanted = of_forms(year, employee_ids)
+  rows = Rows {
+    forms: tx.all<FormRow>("select * from {FormRow.rows()} where {wanted}"),
+    members: tx.all<MemberRow>("select * from {MemberRow.rows()} where {wanted} order by id"),
+    health: tx.all<HealthRow>("select * from {HealthRow.rows()} where {wanted}"),
+    attachments: tx.all<AttachmentRow>("select * from {AttachmentRow.rows()} where {wanted}"),
+    coverage: tx.all<CoverageRow>("select * from {CoverageRow.rows()} where {wanted}"),
+    life: tx.all<LifeRow>("select * from {LifeRow.rows()} where {wanted}"),
+    shares: tx.all<ShareRow>("select * from {ShareRow.rows()} where {wanted} order by position"),
+  }
 
-  for row in tx.all<FormRow>("select * from {FormRow.rows()} where {wanted}") {
+  rows.to_forms(employees)
+}
+
+fn Rows.to_forms(self, employees: [Employee]) -> List<Form> {
+  var forms = Map.of(employees, employee => (employee.id, Form { employee }))
+  for row in @forms {
     edit form = forms[row.employee_id]
     form.revision = row.revision
     form.last_member_id = row.last_member_id
   }
 
-  for row in tx.all<MemberRow>("select * from {MemberRow.rows()} where {wanted} order by id") {
+  for row in @members {
     forms[row.employee_id].family.push(Member {
       id: row.id,
       person: row.person,
@@ -96,23 +109,20 @@ pub fn load(edit tx: Tx, year: Int, employee_ids: [Int]) -> List<Form> {
     })
   }
 
-  for row in tx.all<HealthRow>("select * from {HealthRow.rows()} where {wanted}") {
-    forms[row.employee_id].health_plans.add(row.plan_id)
-  }
+  for row in @health { forms[row.employee_id].health_plans.add(row.plan_id) }
 
-  for row in tx.all<AttachmentRow>("select * from {AttachmentRow.rows()} where {wanted}") {
+  for row in @attachments {
     edit member = forms[row.employee_id].member(row.member_id)
     member.attached.add(row.plan_id)
   }
 
-  for row in tx.all<CoverageRow>("select * from {CoverageRow.rows()} where {wanted}") {
+  for row in @coverage {
     if row.member_id == the_employee { continue }
     forms[row.employee_id].member(row.member_id).covered.add(row.plan_id)
   }
 
-  share_rows = tx.all<ShareRow>("select * from {ShareRow.rows()} where {wanted} order by position")
-  for row in tx.all<LifeRow>("select * from {LifeRow.rows()} where {wanted}") {
-    own = share_rows.filter(
+  for row in @life {
+    own = @shares.filter(
       share => share.employee_id == row.employee_id and share.plan_id == row.plan_id
     )
     forms[row.employee_id].life_plans[row.plan_id] = Shares(
@@ -171,11 +181,12 @@ pub fn save(edit tx: Tx, to: FormAccess, before: [Form], after: [Form], decided:
   }
 
   year = to.year()
-  var rows = Rows {}
+  var changed = List<Form>()
   for at, form in after {
-    if form != before[at] { rows.add(year, form) }
+    if form != before[at] { changed.push(form) }
   }
 
+  rows = Rows.of(year, changed)
   replaced = of_forms(year, rows.forms.map(row => row.employee_id))
   tx.execute("delete from {FormRow.rows()} where {replaced}")
   _ = tx.insert_all(FormRow.rows(), rows.forms)
@@ -195,6 +206,18 @@ data Rows {
   coverage: List<CoverageRow> = [],
   life: List<LifeRow> = [],
   shares: List<ShareRow> = [],
+}
+
+// The rules are proved of forms, so rows that would load as anything else mustn't be saved. That
+// could happen if a form got a field with no column.
+fn Rows.of(year: Int, forms: [Form]) -> Rows {
+  var rows = Rows {}
+  for form in forms { rows.add(year, form) }
+  if rows.to_forms(forms.map(form => form.employee)) != forms {
+    panic("a form's rows hold all of it")
+  }
+
+  rows
 }
 
 fn Rows.add(edit self, year: Int, form: Form) {

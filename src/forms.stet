@@ -9,6 +9,7 @@ import ./form { Form }
 import ./form_rows
 import ./form_rules { is_fair_change }
 import ./history
+import ./person { Person }
 import ./settle
 
 pub fn read(edit tx: Tx, to: FormAccess) -> Form {
@@ -162,15 +163,54 @@ fn cause_for(form: Form, to: FormAccess) -> history.Cause {
 // Returns the other forms that share a person with either version of a form, or with one of those,
 // and so on. No form can join them meanwhile, since changes take turns.
 fn linked_forms(edit tx: Tx, year: Int, original: Form, edited: Form) -> List<Form> {
+  // Everyone on these forms was searched for, and every form that was found is among them.
+  claim if succeeds {
+    was_searched(original) and was_searched(edited) and every form in result { was_searched(form) }
+  }
+
+  claim if succeeds { has_all_found(result, original.employee.id) }
+
   var linked = List<Form>(), seen = Set.of([original.employee.id])
   var people = original.people() + edited.people()
   loop {
+    invariant was_searched(original) or has_everyone(people, original)
+    invariant was_searched(edited) or has_everyone(people, edited)
+    invariant every form in linked { was_searched(form) or has_everyone(people, form) }
+    invariant every id in seen {
+      id == original.employee.id or any form in linked { form.employee.id == id }
+    }
+
+    invariant every form_rows.find_forms_naming(_, _, _) returned ids {
+      every id in ids { seen.has(id) }
+    }
+
     ids = form_rows.find_forms_naming(edit tx, year, people).filter(id => not seen.has(id))
     if ids.is_empty() { return linked.sorted_by(form => form.employee.id) }
 
     found = form_rows.load(edit tx, year, ids)
+    if not ids.all(id => found.any(form => form.employee.id == id)) {
+      panic("every employee has a form")
+    }
+
     seen.extend(ids)
     people = found.flat_map(form => form.people())
+    prove every form in found { has_everyone(people, form) }
     linked.append(found)
+  }
+}
+
+spec fn has_everyone(people: [Person], form: Form) -> Bool {
+  people.has(form.employee.person) and every member in form.family { people.has(member.person) }
+}
+
+spec fn was_searched(form: Form) -> Bool {
+  any form_rows.find_forms_naming(_, _, people) returned _ { has_everyone(people, form) }
+}
+
+spec fn has_all_found(linked: [Form], own_id: Int) -> Bool {
+  every form_rows.find_forms_naming(_, _, _) returned ids {
+    every id in ids {
+      id == own_id or any form in linked { form.employee.id == id }
+    }
   }
 }

@@ -87,3 +87,20 @@ pub proof fn two_numbers_are_two_people(everyone: [Person], a: Person, b: Person
 
   claim not are_one_person(everyone, a, b)
 }
+
+// Entries that match nobody in a group are other people, and tie none of the group together. That's
+// why a change can leave out the forms that aren't linked to it.
+pub proof fn strangers_make_no_difference(
+  group: [Person],
+  strangers: [Person],
+  a: Person,
+  b: Person,
+) {
+  require group.has(a)
+  require every entry in group {
+    every stranger in strangers { not is_same_person(entry, stranger) }
+  }
+
+  claim if strangers.has(b) { not are_one_person(group + strangers, a, b) }
+  claim are_one_person(group + strangers, a, b) == are_one_person(group, a, b)
+}

@@ -1,0 +1,87 @@
+import server/scenarios
+import server/test_db
+import ./person { someone }
+import ./scene { admin, dental, hire, kid, march, open_year, ppo, share, with_server }
+
+with scenarios
+
+test "the database gives back each part of a form, and no other year's or employee's" {
+  with_server(() => {
+    open_year()
+    _ = admin().post("/years", `{"year":2028,"starts_on":"2028-07-01","window":` + march + `}`)
+    (ann, bo) = (hire("Ann"), hire("Bo"))
+    _ = bo.choose(ppo, [bo.list(kid("Tim"))])
+    next_year = `{"name":"Al","birth_date":"2015-04-02","relationship":"child"}`
+    expect ann.client.post("/years/2028/forms/{ann.id}/family", next_year).status() == 201
+
+    (tim, zoe) = (ann.list(kid("Tim", ssn: "219-09-9999")), ann.list(kid("Zoë"), "spouse"))
+    _ = (ann.choose(ppo, [tim, zoe]), ann.choose(dental, [tim]), ann.designate([share(zoe, "100")]))
+    saved = ann.client.post("{ann.form()}/life/{scene.life}/beneficiaries", share(tim, "0.01"))
+    expect ann.statement().body == saved.json_at("statement")
+
+    with db.Pool = db.new_pool(), db.Db = test_db.of_scene() {
+      loaded = db.snapshot(tx => load(edit tx, 2027, [bo.id, ann.id]))
+      expect loaded[0].family == [
+        Member {
+          id: tim,
+          person: someone("Tim", "2015-04-02", "219-09-9999"),
+          relationship: :child,
+          attached: Set.of([ppo, dental]),
+          covered: Set.of([dental]),
+        },
+        Member {
+          id: zoe,
+          person: someone("Zoë", "2015-04-02"),
+          relationship: :spouse,
+          attached: Set.of([ppo]),
+          covered: Set.of([ppo]),
+        },
+      ]
+
+      expect loaded[1].family.size == 1 and loaded[1].life_plans.is_empty()
+    }
+  })
+}
+
+// Every mix of two names, two birth dates, and two numbers or none.
+fn small_world() -> List<Person> {
+  numbers: List<person.Ssn?> = [none, "219-09-9998", "219-09-9999"]
+  var people = List<Person>()
+  for born in ["2005-04-02", "2005-04-03"] {
+    for ssn in numbers {
+      people.append([someone("Tim", born, ssn), someone("Zoë", born, ssn)])
+    }
+  }
+
+  people
+}
+
+fn typed(entry: Person) -> scene.Entry { kid(entry.name, "{entry.birth_date}", entry.whole_ssn()) }
+
+test "a search finds just the forms that have a person's number, or their name and birth date" {
+  with_server(() => {
+    open_year()
+    var named = List<(Int, Person)>()
+    for at, entry in small_world() {
+      parent = hire("P".repeat(at + 1))
+      _ = parent.list(typed(entry), ["child", "spouse", "other"][at % 3])
+      named.push((parent.id, entry))
+    }
+
+    hired = someone("Tim", "2005-04-02", "219-09-9998")
+    named.push((admin().post("/employees", json.encode(typed(hired))).int_at("id"), hired))
+
+    with db.Pool = db.new_pool(), db.Db = test_db.of_scene() {
+      for first in small_world() {
+        for second in small_world() {
+          expected = named.filter(((_, entry)) => [first, second].any(sought => {
+            person.is_same(sought, entry) or person.are_namesakes(sought, entry)
+          }))
+
+          found = db.snapshot(tx => find_forms_naming(edit tx, 2027, [first, second]))
+          expect found.sorted() == expected.map(((id, _)) => id)
+        }
+      }
+    }
+  })
+}
