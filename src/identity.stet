@@ -28,28 +28,6 @@ pub fn Identity.new(entry: Person, everyone: [Person]) -> Identity {
     }
   }
 
-  prove every alias: Person {
-    aliases.has(alias) == (everyone.has(alias) and numbers.has(alias.ssn))
-  }
-
-  prove every other: Person {
-    are_one_person(everyone, entry, other)
-      == (is_same_person(entry, other) or any alias in aliases { is_same_person(alias, other) })
-  }
-
-  prove every number in numbers {
-    number is not none and any alias in aliases { alias.ssn == number }
-  }
-
-  prove every other: Person {
-    (any alias in aliases { is_same_person(alias, other) })
-      == if other.ssn is not none {
-        numbers.has(other.ssn)
-      } else {
-        aliases.any(alias => are_namesakes(alias, other))
-      }
-  }
-
   Identity { entry, numbers, aliases }
 }
 

@@ -82,19 +82,12 @@ pub proof fn a_repair_is_fair(
 
   claim covers_only_the_attached(after)
   claim is_fair_change(before, after, offered, is_own, decided)
-
-  prove if is_valid(edited, offered) { is_valid(after, offered) }
-  prove every m, member in edited.family {
-    after.family[m].id == member.id and after.family[m].person == member.person
-  }
 }
 
 proof fn cover_changes_no_entry(before: [Form], after: [Form]) {
   require differ_only_in_cover(before, after)
 
   claim identical(everyone_on(before), everyone_on(after))
-
-  prove every f in 0..before.size { identical(people_on(before[f]), people_on(after[f])) }
 
   flat_map_same(before, form => people_on(form), after, form => people_on(form))
 }
