@@ -20,6 +20,7 @@ test "whatever fails, a removal and its repairs are saved together, and once" {
     _ = bo.choose(ppo, [bo.list(kid("Tim"))])
 
     reply = simulate(() => ann.remove(tim))
+    scenarios.wait(31s)  // If its connection was reset, the removal may run on for up to 30 s.
     is_listed = ann.statement().int_at("family.size") == 2
     expect not (is_listed and reply.end is :status(200))
     expect bo.coverage().ends_with("Tim") != is_listed
