@@ -122,6 +122,22 @@ test "an entry ties two others together for as long as it's listed, even if it's
   })
 }
 
+test "an entry with no number doesn't keep two children with different numbers off a plan" {
+  order = each([0, 1, 2], [0, 2, 1], [1, 0, 2], [1, 2, 0], [2, 0, 1], [2, 1, 0])
+  with_server(() => {
+    open_year()
+    parents = [hire("Ann"), hire("Bo"), hire("Cy")]
+    tims = [kid("Tim"), kid("Tim", ssn: "219-09-9998"), kid("Tim", ssn: "219-09-9999")]
+    for at in order { _ = parents[at].choose(ppo, [parents[at].list(tims[at])]) }
+
+    expect parents[1..].all(parent => parent.coverage() == "employee_and_children 200.00 Tim")
+    expect parents[0].coverage() == "employee_only 100.00"
+
+    _ = parents[0].correct(1, `{"ssn":"219-09-9997"}`)
+    expect parents.all(parent => parent.coverage() == "employee_and_children 200.00 Tim")
+  })
+}
+
 test "when three employees add the same child at once, exactly one covers them" {
   with_server(() => {
     open_year()
