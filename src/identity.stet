@@ -11,6 +11,15 @@ pub spec fn are_one_person(everyone: [Person], a: Person, b: Person) -> Bool {
   }
 }
 
+// It has no number, and its namesakes have two, so it could be either of those people.
+pub spec fn could_be_two(everyone: [Person], entry: Person) -> Bool {
+  any a in everyone {
+    a.ssn is not none and is_same_person(entry, a) and any b in everyone {
+      b.ssn is not none and b.ssn != a.ssn and is_same_person(entry, b)
+    }
+  }
+}
+
 // An entry, the numbers that it may have, and every entry that has one of those.
 pub type Identity { entry: Person, numbers: Set<Text?>, aliases: List<Person> }
 
@@ -64,6 +73,14 @@ pub proof fn two_numbers_are_two_people(everyone: [Person], a: Person, b: Person
   require a.ssn is not none, b.ssn is not none, a.ssn != b.ssn
 
   claim not are_one_person(everyone, a, b)
+}
+
+// No other kind of entry can stand for two people whose numbers differ.
+pub proof fn a_clear_entry_is_one_person(everyone: [Person], entry: Person, a: Person, b: Person) {
+  require not could_be_two(everyone, entry), everyone.has(a), everyone.has(b)
+  require are_one_person(everyone, a, entry), are_one_person(everyone, b, entry)
+
+  claim a.ssn is none or b.ssn is none or a.ssn == b.ssn
 }
 
 // Entries that match nobody in a group are other people, and tie none of the group together. That's

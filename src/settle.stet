@@ -3,7 +3,7 @@
 import ./form { Form, Member }
 import ./form_rules { covers_only_the_attached, is_fair_change, is_valid }
 import ./offer { Offer, SharedChild }
-import ./person { Identity, Person, are_one_person, is_same }
+import ./person { Identity, Person, are_one_person, could_be_two, is_same }
 
 pub spec fn people_on(form: Form) -> List<Person> {
   [form.employee.person] + form.family.map(member => member.person)
@@ -40,10 +40,36 @@ pub spec fn nobody_is_left_out(forms: [Form], everyone: [Person]) -> Bool {
   }
 }
 
+// Rule 2 again. Two people never share one place on a plan, since whoever is clearly one person has
+// it through an entry that's clearly theirs.
+pub spec fn nobody_shares_a_place(forms: [Form], everyone: [Person]) -> Bool {
+  every form in forms {
+    every member in form.family {
+      every plan_id in member.attached {
+        could_be_two(everyone, member.person)
+          or has_own_place(forms, everyone, member.person, plan_id)
+      }
+    }
+  }
+}
+
+// An employee's own entry is always clear, since it has a number.
+spec fn has_own_place(forms: [Form], everyone: [Person], person: Person, plan_id: Int) -> Bool {
+  any form in forms {
+    (form.health_plans.has(plan_id) and are_one_person(everyone, person, form.employee.person))
+      or any member in form.family {
+        member.covered.has(plan_id)
+          and are_one_person(everyone, person, member.person)
+          and not could_be_two(everyone, member.person)
+      }
+  }
+}
+
 // Both rules hold, going by every entry on these forms.
 pub spec fn are_settled(forms: [Form]) -> Bool {
   nobody_is_covered_twice(forms, everyone_on(forms))
     and nobody_is_left_out(forms, everyone_on(forms))
+    and nobody_shares_a_place(forms, everyone_on(forms))
 }
 
 spec fn is_insured(forms: [Form], everyone: [Person], person: Person, plan_id: Int) -> Bool {
