@@ -8,9 +8,12 @@ The spec is a short brief. Each of these was decided without the owner.
   on another, with a number on at most one, is two people until someone corrects an entry, or a third
   entry has the name of one and the number of the other. Staff are shown such a pair if the parents
   are married coworkers. Should a number be required of everyone?
-- **What if a name with no number matches two people?** It counts as each of them. So if it's covered
-  first, neither of the two is covered on their own form until staff step in or an entry is corrected.
-  A mistyped number can likewise make two children count as one. Staff are shown those entries.
+- **What if a name with no number matches two people?** It counts as each of them, and is only
+  covered if neither has the plan, whatever staff decided. If it's really someone else, they go
+  without until their number is added. So a coworker who makes up two numbers can displace a child
+  who has none, until staff remove those entries. Should staff be able to say "these are two people"?
+- **What if a number is mistyped?** It can make two people count as one, and then only one of them
+  is covered. Staff are shown those entries.
 - **Which are "the employer's rules"?** Staff set four for each plan year: the age limit for
   children, whether domestic partners can be covered, which married coworker covers a child, and how
   a removed beneficiary's share is divided.

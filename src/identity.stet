@@ -46,6 +46,15 @@ pub fn Identity.includes(self, other: Person) -> Bool {
   @aliases.any(alias => are_namesakes(alias, other))
 }
 
+pub fn is_unclear(entry: Person, everyone: [Person]) -> Bool {
+  claim result == could_be_two(everyone, entry)
+
+  if entry.ssn is not none { return false }
+  numbered = everyone.filter(other => other.ssn is not none and are_namesakes(entry, other))
+  first = numbered.first() else return false
+  numbered.any(other => other.ssn != first.ssn)
+}
+
 // Whether this entry gives its number to a namesake who has none, and so ties them to an entry that
 // they wouldn't match.
 pub fn is_link(entry: Person, everyone: [Person]) -> Bool {

@@ -48,9 +48,24 @@ fn resolve(staff: Staff<Text>, edit tx: Tx, year: Int, id: Int, resolution: Reso
     _ = forms.change(edit tx, to, (form, _) => form.member(member_id).assigned_at = now)
   }
 
-  row.required(
+  resolved = row.required(
     tx.execute_one<Stored>("update {rows} set status = 'resolved' where id = {id} returning *")
   )
+  if resolution.cover_with is some(employee_id) {
+    check_has_won(resolved.conflict.value, employee_id)
+  }
+
+  resolved
+}
+
+// Not even staff can put an entry first if it could be either of two people.
+fn check_has_won(conflict: Conflict, employee_id: Int) {
+  if conflict.plans.any(plan => plan.covered_by.any(id => id != employee_id)) {
+    fail error.conflict(
+      "That entry matches people with different numbers, so add its own first.",
+      code: "not_assignable",
+    )
+  }
 }
 
 // Returns the id of the disputed dependent on this employee's form.

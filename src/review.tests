@@ -116,6 +116,22 @@ test "staff see entries that are one child by way of a third, and the entry that
   })
 }
 
+test "staff can't choose an entry that could be either of two children, until it has a number" {
+  with_server(() => {
+    open_year()
+    (ann, bo, cy) = (hire("Ann"), hire("Bo"), hire("Cy"))
+    _ = ann.choose(ppo, [ann.list(kid("Tim"))])
+    _ = bo.choose(ppo, [bo.list(kid("Tim", ssn: "219-09-9998"))])
+    _ = cy.choose(ppo, [cy.list(kid("Tim", ssn: "219-09-9999"))])
+    expect resolve_first(ann.id).text_at("code") == "not_assignable"
+    expect conflict_list("?status=resolved").is_empty()
+
+    _ = ann.correct(1, `{"ssn":"219-09-9998"}`)
+    expect resolve_first(ann.id).json_at("conflict.plans.0.covered_by") == "[{ann.id}]"
+    expect cy.coverage() == "employee_and_children 200.00 Tim"
+  })
+}
+
 test "staff can accept a conflict as it is, but can't put an employee on another's form" {
   with_server(() => {
     open_year()

@@ -3,7 +3,7 @@
 import ./form { Form, Member }
 import ./form_rules { covers_only_the_attached, is_fair_change, is_valid }
 import ./offer { Offer, SharedChild }
-import ./person { Identity, Person, are_one_person, could_be_two, is_same }
+import ./person { Identity, Person, are_one_person, could_be_two, is_same, is_unclear }
 
 pub spec fn people_on(form: Form) -> List<Person> {
   [form.employee.person] + form.family.map(member => member.person)
@@ -126,27 +126,37 @@ pub fn settle(forms: [Form], rule: SharedChild) -> List<Form> {
 
   everyone = forms.flat_map(form => form.people())
   prove everyone == everyone_on(forms)
-  queue = requests(forms)
-    .sorted_by(request => (staff_rank(forms, request), rank(forms, everyone, request, rule)))
+
+  // An entry that could be either of two people goes last, or it would keep both off the plan.
+  clear = in_order(requests(forms, everyone, are_unclear: false), forms, everyone, rule)
+  unclear = in_order(requests(forms, everyone, are_unclear: true), forms, everyone, rule)
   var settled = without_cover(forms)
-  for done, request in queue {
-    invariant differ_only_in_cover(forms, settled) and nobody_is_covered_twice(settled, everyone)
-    invariant every earlier in queue[..done] {
-      is_insured(
-        settled,
-        everyone,
-        forms[earlier.form].family[earlier.member].person,
-        earlier.plan_id,
-      )
-    }
-
-    cover_unless_insured(edit settled, everyone, request)
-  }
-
+  cover_in_turn(edit settled, everyone, clear)
+  spec first_round = settled
   prove every f, form in settled {
     every m, member in form.family {
       every plan_id in member.attached {
-        queue.has(Request { form: f, member: m, plan_id })
+        could_be_two(everyone, member.person)
+          or (clear.has(Request { form: f, member: m, plan_id })
+            and is_insured(settled, everyone, member.person, plan_id))
+      }
+    }
+  }
+
+  prove every form in settled {
+    every member in form.family {
+      every _ in member.covered { not could_be_two(everyone, member.person) }
+    }
+  }
+
+  prove nobody_shares_a_place(settled, everyone)
+  cover_in_turn(edit settled, everyone, unclear)
+  proof more_cover_takes_no_place(first_round, settled, everyone)
+  prove every f, form in settled {
+    every m, member in form.family {
+      every plan_id in member.attached {
+        (clear.has(Request { form: f, member: m, plan_id })
+            or unclear.has(Request { form: f, member: m, plan_id }))
           and is_insured(settled, everyone, member.person, plan_id)
       }
     }
@@ -166,6 +176,59 @@ fn without_cover(forms: [Form]) -> List<Form> {
     ..form,
     family: form.family.map(member => Member { ..member, covered: Set() }),
   })
+}
+
+spec fn keeps_cover(before: [Form], after: [Form]) -> Bool {
+  differ_only_in_cover(before, after) and every f, form in before {
+    every m, member in form.family {
+      every plan_id in member.covered { after[f].family[m].covered.has(plan_id) }
+    }
+  }
+}
+
+proof fn more_cover_takes_no_place(before: [Form], after: [Form], everyone: [Person]) {
+  require keeps_cover(before, after), nobody_shares_a_place(before, everyone)
+
+  claim nobody_shares_a_place(after, everyone)
+
+  prove every person: Person, plan_id: Int {
+    if has_own_place(before, everyone, person, plan_id) {
+      has_own_place(after, everyone, person, plan_id)
+    }
+  }
+}
+
+fn cover_in_turn(edit forms: List<Form>, everyone: [Person], queue: [Request]) {
+  proved require nobody_is_covered_twice(forms, everyone)
+  proved require every form in forms { covers_only_the_attached(form) }
+  proved require every request in queue { is_made(forms, request) }
+  claim keeps_cover(old forms, forms) and nobody_is_covered_twice(forms, everyone)
+  claim every request in queue {
+    is_insured(forms, everyone, person_of(old forms, request), request.plan_id)
+  }
+
+  claim grants_only(old forms, forms, queue)
+
+  for done, request in queue {
+    invariant keeps_cover(old forms, forms) and nobody_is_covered_twice(forms, everyone)
+    invariant grants_only(old forms, forms, queue)
+    invariant every earlier in queue[..done] {
+      is_insured(forms, everyone, person_of(old forms, earlier), earlier.plan_id)
+    }
+
+    cover_unless_insured(edit forms, everyone, request)
+  }
+}
+
+spec fn grants_only(before: [Form], after: [Form], queue: [Request]) -> Bool {
+  differ_only_in_cover(before, after) and every f, form in after {
+    every m, member in form.family {
+      every plan_id in member.covered {
+        before[f].family[m].covered.has(plan_id)
+          or queue.has(Request { form: f, member: m, plan_id })
+      }
+    }
+  }
 }
 
 fn cover_unless_insured(edit forms: List<Form>, everyone: [Person], request: Request) {
@@ -203,14 +266,22 @@ fn has_plan(forms: [Form], everyone: [Person], person: Person, plan_id: Int) -> 
 // One dependent's attachment to one plan. `form` and `member` are positions.
 data Request { form: Size, member: Size, plan_id: Int }
 
+spec fn person_of(forms: [Form], request: Request) -> Person {
+  forms[request.form].family[request.member].person
+}
+
 spec fn is_made(forms: [Form], request: Request) -> Bool {
   request.form < forms.size
     and request.member < forms[request.form].family.size
     and forms[request.form].family[request.member].attached.has(request.plan_id)
 }
 
-fn requests(forms: [Form]) -> List<Request> {
-  claim every request: Request { result.has(request) == is_made(forms, request) }
+fn requests(forms: [Form], everyone: [Person], are_unclear: Bool) -> List<Request> {
+  claim every request: Request {
+    result.has(request)
+      == (is_made(forms, request)
+        and could_be_two(everyone, person_of(forms, request)) == are_unclear)
+  }
 
   var found = List<Request>()
   for f, form in forms {
@@ -218,14 +289,27 @@ fn requests(forms: [Form]) -> List<Request> {
       invariant every request: Request {
         found.has(request)
           == (is_made(forms, request)
+            and could_be_two(everyone, person_of(forms, request)) == are_unclear
             and (request.form < f or (request.form == f and request.member < m)))
       }
 
+      if is_unclear(member.person, everyone) != are_unclear { continue }
       found.append(member.attached.keys().map(plan_id => Request { form: f, member: m, plan_id }))
     }
   }
 
   found
+}
+
+fn in_order(
+  queue: [Request],
+  forms: [Form],
+  everyone: [Person],
+  rule: SharedChild,
+) -> List<Request> {
+  claim every request: Request { result.has(request) == queue.has(request) }
+
+  queue.sorted_by(request => (staff_rank(forms, request), rank(forms, everyone, request, rule)))
 }
 
 // The lowest goes first, so staff's decisions come before the rest, with the latest in front.
