@@ -132,6 +132,25 @@ test "staff can't choose an entry that could be either of two children, until it
   })
 }
 
+test "staff see a child who lost a plan when a coworker gave them a relative's number" {
+  is_parents = each(true, false)
+  with_server(() => {
+    open_year()
+    (ann, bo, zoe) = (hire("Ann"), hire("Bo"), kid("Zoe", ssn: "219-09-9999"))
+    _ = ann.choose(ppo, [ann.list(zoe), ann.list(kid("Tim"))])
+    mistyped = bo.list(kid("Tim", ssn: if is_parents { ann.entry.ssn } else { zoe.ssn }))
+    expect ann.coverage() == "employee_and_children 200.00 Zoe"
+
+    taken_for = if is_parents { "employee_as_dependent Ann/Ann" } else { "listed_twice Ann/Zoe" }
+    expect conflict_list() == ["open {taken_for} Ann/Tim", "open listed_twice Ann/Tim Bo/Tim"]
+    expect resolve_first(ann.id).text_at("code") == "not_assignable"
+
+    _ = admin().patch("{bo.form()}/family/{mistyped}", `{"ssn":null}`)
+    expect ann.coverage() == "employee_and_children 200.00 Zoe Tim"
+    expect conflict_list() == ["open listed_twice Ann/Tim Bo/Tim"]
+  })
+}
+
 test "staff can accept a conflict as it is, but can't put an employee on another's form" {
   with_server(() => {
     open_year()
