@@ -1,0 +1,40 @@
+import random
+import ./offer { SharedChild }
+import ./person { Employee, Ssn, someone }
+import ./settle
+
+const plan = 1
+
+// There are so few names and numbers that entries often match, and two numbers are employees' own.
+fn tangled_form(edit rng: random.Rng, id: Int) -> Form {
+  numbers: List<Ssn?> = [none, none, "219-09-0001", "219-09-0002", "219-09-9998", "219-09-9999"]
+  employee = Employee { id, person: someone("Person {id}", "2005-04-02", "219-09-000{id}") }
+  var form = Form { employee, health_plans: Set.of([plan]) }
+  for _ in 0..rng.below(4) {
+    entry = someone("Person {2 + rng.below(4)}", "2005-04-02", numbers[rng.below(numbers.size)])
+    if form.people().any(listed => person.is_same(listed, entry)) { continue }
+
+    is_attached = rng.below(3) > 0
+    form.add_member(entry, if is_attached { :child } else { :other })
+    if is_attached { form.member(form.last_member_id).attached.add(plan) }
+  }
+
+  form
+}
+
+test "whoever is attached and not covered is in a conflict with someone who is" (seed: u64) {
+  var rng = random.new(seed), tangled = List<Form>()
+  for id in 1..=3 { tangled.push(tangled_form(edit rng, id)) }
+
+  forms = settle.settle(tangled, SharedChild.first_attached)
+  contests =
+    find(forms).filter(conflict => conflict.plans.any(each => not each.covered_by.is_empty()))
+  shown = contests.flat_map(
+    conflict => [conflict.first, conflict.second].map(each => (each.employee_id, each.member_id))
+  )
+  for form in forms {
+    for member in form.family {
+      expect member.covered == member.attached or shown.has((form.employee.id, some(member.id)))
+    }
+  }
+}
