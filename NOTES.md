@@ -45,7 +45,8 @@ The spec is a short brief. Each of these was decided without the owner.
 - An employee can learn that some coworker covers a person, by attaching that person.
 - Any entry in the year can tie two others together, for as long as it's listed: a dependent on no
   plan, an `other`, or an employee's own record. If the two are on one form, one of them is covered,
-  and the other is shown as `covered_elsewhere`. A marriage between coworkers needs a direct match.
+  and the other is shown as `covered_elsewhere`. Staff see that as a conflict, but can't choose a side.
+- A marriage between coworkers needs a direct match.
 - An `other` is in the list of conflicts only if it ties two entries together.
 - A person can be covered under two different plans, even of the same kind. Choosing a health plan
   drops the employee's own other plan of that kind.

@@ -6,8 +6,8 @@ import ./person { Identity, Person, are_namesakes, is_link }
 
 pub type Kind =
   | child_of_married_coworkers  // At least one of the two names the other as a spouse or a partner.
-  | listed_twice  // Any other dependent who is on two forms.
-  | employee_as_dependent  // They're enrolled in a plan that a coworker attached them to.
+  | listed_twice  // Any other dependent who has two entries.
+  | employee_as_dependent  // They're enrolled in a plan that they're also attached to.
   | possible_duplicate  // They count as two people, and so both can be covered, but may be one.
 
 // An entry on a form. It has no `member_id` or `relationship` if it's the employee themselves.
@@ -24,7 +24,7 @@ pub data Side {
 // A plan that both sides want. `covered_by` has the employees, of these two, who cover their side.
 pub data Contested { plan_id: Int, covered_by: List<Int> }
 
-// `first` has the lower employee id.
+// `first` has the lower employee id, or comes earlier on the same form.
 pub data Conflict { kind: Kind, first: Side, second: Side, plans: List<Contested> }
 pub Conflict is Json { is_saved = true }
 
@@ -70,9 +70,24 @@ pub fn find(forms: [Form]) -> List<Conflict> {
   listed = forms.map(form => entries(form, everyone))
   var found = List<Conflict>()
   for f, first in forms {
+    found.append(on_one_form(first, listed[f]))
     for s, second in forms {
       if first.employee.id < second.employee.id {
         found.append(between(first, listed[f], second, listed[s]))
+      }
+    }
+  }
+
+  found
+}
+
+// A form can't have two entries that match, but another form's entry can tie them together.
+fn on_one_form(form: Form, listed: [Entry]) -> List<Conflict> {
+  var found = List<Conflict>()
+  for at, a in listed {
+    for b in listed[at + 1..] {
+      if a.identity.includes(b.person) and kind_of_match(a, b, are_married: false) is some(kind) {
+        found.push(Conflict.of(kind, form, a, form, b))
       }
     }
   }
@@ -101,12 +116,7 @@ fn between(first: Form, firsts: [Entry], second: Form, seconds: [Entry]) -> List
         continue
       }
 
-      found.push(Conflict {
-        kind,
-        first: side(first, a),
-        second: side(second, b),
-        plans: contested(first, a, second, b),
-      })
+      found.push(Conflict.of(kind, first, a, second, b))
     }
   }
 
@@ -139,6 +149,15 @@ fn may_be_one_child(a: Entry, firsts: [Entry], b: Entry, seconds: [Entry]) -> Bo
 
 fn is_among(entry: Entry, others: [Entry]) -> Bool {
   others.any(other => entry.identity.includes(other.person))
+}
+
+fn Conflict.of(kind: Kind, first: Form, a: Entry, second: Form, b: Entry) -> Conflict {
+  Conflict {
+    kind,
+    first: side(first, a),
+    second: side(second, b),
+    plans: contested(first, a, second, b),
+  }
 }
 
 fn side(form: Form, entry: Entry) -> Side {

@@ -70,6 +70,13 @@ fn check_has_won(conflict: Conflict, employee_id: Int) {
 
 // Returns the id of the disputed dependent on this employee's form.
 fn dependent_on(conflict: Conflict, employee_id: Int) -> Int {
+  if conflict.first.employee_id == conflict.second.employee_id {
+    fail error.conflict(
+      "If these are two people, correct the entry that ties them together.",
+      code: "not_assignable",
+    )
+  }
+
   match conflict.kind {
     :child_of_married_coworkers | :listed_twice => {}
     :employee_as_dependent => fail error.conflict(

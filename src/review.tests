@@ -141,8 +141,13 @@ test "staff see a child who lost a plan when a coworker gave them a relative's n
     mistyped = bo.list(kid("Tim", ssn: if is_parents { ann.entry.ssn } else { zoe.ssn }))
     expect ann.coverage() == "employee_and_children 200.00 Zoe"
 
-    taken_for = if is_parents { "employee_as_dependent Ann/Ann" } else { "listed_twice Ann/Zoe" }
-    expect conflict_list() == ["open {taken_for} Ann/Tim", "open listed_twice Ann/Tim Bo/Tim"]
+    with_relative: List<Text> = if is_parents {
+      ["open employee_as_dependent Ann/Ann Ann/Tim"]
+    } else {
+      ["open listed_twice Ann/Zoe Ann/Tim", "open listed_twice Ann/Zoe Bo/Tim"]
+    }
+
+    expect conflict_list() == with_relative + ["open listed_twice Ann/Tim Bo/Tim"]
     expect resolve_first(ann.id).text_at("code") == "not_assignable"
 
     _ = admin().patch("{bo.form()}/family/{mistyped}", `{"ssn":null}`)
