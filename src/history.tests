@@ -57,6 +57,16 @@ test "the history has each change once, with the repairs that coworkers and staf
   })
 }
 
+test "a parent whose child is taken for someone else isn't told that the child is insured" {
+  with_server(() => {
+    open_year()
+    (ann, bo) = (hire("Ann"), hire("Bo"))
+    _ = ann.choose(ppo, [ann.list(kid("Zoe", "2010-01-01", "219-09-9999"))])
+    expect messages(bo.choose(ppo, [bo.list(kid("Tim", ssn: "219-09-9999"))]))[1]
+      == "Tim matches someone who has PPO already, so you don't cover them. Tell the benefits staff if that's a mistake."
+  })
+}
+
 test "an employee's own edits have a daily quota, which doesn't stop staff" {
   with_server(() => {
     open_year()
