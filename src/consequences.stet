@@ -102,7 +102,7 @@ fn for_dependents(before: Form, after: Form, plan: HealthPlan) -> List<Consequen
       :covered_elsewhere => about(
         plan.id,
         :covered_elsewhere,
-        "{name} has {plan.name} through another employee's form, so you don't cover them.",
+        "{name} matches someone who has {plan.name} already, so you don't cover them. Tell the benefits staff if that's a mistake.",
       )
       :detached => about(plan.id, :detached, "{name} was taken off {plan.name}.")
     }

@@ -49,7 +49,7 @@ test "the history has each change once, with the repairs that coworkers and staf
     causes = List.filled_by(history.int_at("items.size"), i => history.text_at("items.{i}.cause"))
     expect causes == ["staff", "repair", "employee", "employee"]
     expect messages(history, "items.1.consequences") == [
-      "Bo has PPO through another employee's form, so you don't cover them.",
+      "Bo matches someone who has PPO already, so you don't cover them. Tell the benefits staff if that's a mistake.",
       "PPO changed from employee and spouse, at $300.00 a month, to employee only, at $100.00 a month.",
     ]
 

@@ -41,7 +41,7 @@ pub data HealthLine {
   level: Level,
   monthly_price: Usd,
   covered_dependents: List<Named>,
-  // They're attached here, but have the plan through another employee, so they aren't charged for.
+  // They're attached here, but match someone who has the plan, so they aren't charged for.
   covered_elsewhere: List<Named>,
 }
 
