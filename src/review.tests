@@ -97,6 +97,19 @@ test "staff's latest decision outranks the birthday rule, until the entry is cha
   })
 }
 
+test "staff's latest decision wins, even on a server whose clock is behind" {
+  with_server(() => {
+    open_year()
+    (ann, bo) = (hire("Ann"), hire("Bo"))
+    for parent in [ann, bo] { _ = parent.choose(ppo, [parent.list(kid("Tim"))]) }
+    for winner in [bo, ann, bo] {
+      scenarios.move_clock(-1m)
+      expect resolve_first(winner.id).status() == 200
+      expect winner.coverage() == "employee_and_children 200.00 Tim"
+    }
+  })
+}
+
 test "staff see entries that are one child by way of a third, and the entry that ties them" {
   with_server(() => {
     open_year()
