@@ -392,6 +392,9 @@ test "the rules hold after each of many random edits" {
         expect admin().put("/years/2027/window", window).status() == 200
       }
 
+      // As if the steps went in turn to two servers, whose clocks differ.
+      scenarios.move_clock(if step % 2 == 0 { 1h } else { -1h })
+
       edited = rng.below(3)
       (child, coworker) = (pick(edit rng, children), pick(edit rng, employees).entry)
       if rng.below(20) == 0 {
