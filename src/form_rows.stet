@@ -153,6 +153,13 @@ pub fn find_forms_naming(edit tx: Tx, year: Int, people: [Person]) -> List<Int> 
     """)
 }
 
+pub fn last_assigned_at(edit tx: Tx, year: Int) -> Moment? {
+  tx.one<Moment>("""
+    select assigned_at from {MemberRow.rows()}
+    where year = {year} and assigned_at is not null order by assigned_at desc limit 1
+    """)
+}
+
 pub data Unconfirmed { employee_id: Int, name: Text, plan_id: Int }
 pub Unconfirmed is Json
 pub Unconfirmed is Row

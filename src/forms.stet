@@ -48,6 +48,16 @@ pub fn decide(
   save_with_repairs(edit tx, owner.form, original, edited, proof_only(plan_id))
 }
 
+// Records staff's decision that this form should cover a member. It's dated after every earlier
+// one, even if that was made by a server whose clock is ahead.
+pub fn assign(edit tx: Tx, to: FormAccess, member_id: Int) {
+  proved require to.is_staff
+
+  now = Clock.now()
+  at = if form_rows.last_assigned_at(edit tx, to.year()) is some(last) { max(now, last + 1us) } else { now }
+  _ = change(edit tx, to, (form, _) => form.member(member_id).assigned_at = at)
+}
+
 // Returns what `change` would, and saves nothing.
 pub fn preview(
   edit tx: Tx,

@@ -43,9 +43,8 @@ fn resolve(staff: Staff<Text>, edit tx: Tx, year: Int, id: Int, resolution: Reso
   rows = conflict_rows.for_staff(staff, year)
   conflict = error.found(tx.find<Stored>(rows, id)).conflict.value
   if resolution.cover_with is some(employee_id) {
-    (member_id, now) = (dependent_on(conflict, employee_id), Clock.now())
-    to = access.form_for_staff(staff, edit tx, year, employee_id)
-    _ = forms.change(edit tx, to, (form, _) => form.member(member_id).assigned_at = now)
+    member_id = dependent_on(conflict, employee_id)
+    forms.assign(edit tx, access.form_for_staff(staff, edit tx, year, employee_id), member_id)
   }
 
   resolved = row.required(
