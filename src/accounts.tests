@@ -34,3 +34,11 @@ test "staff add staff, who are shut out when their token is revoked" {
     expect sam.get("/employees").status() == 401
   })
 }
+
+test "staff can't give themselves a token for the admin's account" {
+  with_server(() => {
+    id = admin().post("/staff", `{"name":"Sam"}`).int_at("id")
+    sam = with_token("Sam", admin().post("/accounts/{id}/token", "").text_at("token"))
+    expect sam.post("/accounts/1/token", "").status() == 404
+  })
+}
