@@ -42,3 +42,19 @@ test "staff can't give themselves a token for the admin's account" {
     expect sam.post("/accounts/1/token", "").status() == 404
   })
 }
+
+test "whoever's token is reported as replaced or revoked is shut out, and nobody else is" {
+  (target, is_revoked) = (each(0..3), each(true, false))
+  with_server(() => {
+    id = admin().post("/staff", `{"name":"Sam"}`).int_at("id")
+    sam = with_token("Sam", admin().post("/accounts/{id}/token", "").text_at("token"))
+    callers = [admin(), sam, hire("Ann").client]
+
+    path = "/accounts/{callers[target].get("/me").int_at("id")}/token"
+    reply = if is_revoked { sam.delete(path) } else { sam.post(path, "") }
+    for at, caller in callers {
+      expect caller.get("/me").status()
+        == if at == target and reply.status() < 300 { 401 } else { 200 }
+    }
+  })
+}
