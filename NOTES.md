@@ -64,6 +64,7 @@ The spec is a short brief. Each of these was decided without the owner.
   change a beneficiary's name, birth date or number.
 - Once the window has closed, an employee can't take or drop a life plan, or list anyone new.
 - Staff hand out tokens, so they could sign in as an employee. That ends the employee's own token.
+- The admin's only token is `ADMIN_TOKEN`. No route replaces or revokes it.
 - Adding an employee, or correcting their details, repairs every plan year, including past ones.
 - A year's rules and a plan's prices can't be edited.
 - A form has at most 50 people, and a year at most 50 plans. An employee can make 500 edits to a form

@@ -18,7 +18,7 @@ pub Role is Json
 pub Role is Row
 
 // The first migration adds this account, which is staff.
-const admin_id: Str = "1"
+const admin_id = 1
 
 data TokenOwner is Row { id: Int, role: Role }
 
@@ -29,11 +29,12 @@ pub fn sign_in(request: http.SignInRequest, admin_token: keys.Key) -> auth.SignI
   }
 
   if proof is not none {
-    return auth.by_proof_lookup(proof, _ => :found(copy admin_id, Int(Role.staff)))
+    return auth.by_proof_lookup(proof, _ => :found("{admin_id}", Int(Role.staff)))
   }
 
   auth.by_hash(request.bearer(), hash => {
     owner = Accounts.whole().find_by_token<TokenOwner>("token_hash", hash) else return :unknown
+    if owner.id == admin_id { return :unknown }
     :found("{owner.id}", Int(owner.role))
   })
 }
@@ -51,6 +52,10 @@ pub fn own_account(caller: SignedIn<Text>) -> sql.Rows<Accounts> {
 
 pub fn accounts_for_staff(staff: Staff<Text>) -> sql.Writable<Accounts, sql.Everyone> {
   Accounts.whole().for_staff(staff)
+}
+
+pub fn accounts_with_stored_tokens(staff: Staff<Text>) -> sql.Writable<Accounts, sql.Everyone> {
+  accounts_for_staff(staff).where("id <> {admin_id}")
 }
 
 pub type Employees {}

@@ -47,11 +47,13 @@ fn add_staff(staff: Staff<Text>, edit tx: Tx, new: NewStaff) -> Created<Account>
 fn replace_token(staff: Staff<Text>, edit tx: Tx, id: Int) -> http.Response {
   token = auth.new_token()
   tx.must_change(
-    "update {access.accounts_for_staff(staff)} set token_hash = {token.hash} where id = {id}"
+    "update {access.accounts_with_stored_tokens(staff)} set token_hash = {token.hash} where id = {id}"
   )
   http.json_with_token(201, "token", token)
 }
 
 fn revoke_token(staff: Staff<Text>, edit tx: Tx, id: Int) {
-  tx.must_change("update {access.accounts_for_staff(staff)} set token_hash = null where id = {id}")
+  tx.must_change(
+    "update {access.accounts_with_stored_tokens(staff)} set token_hash = null where id = {id}"
+  )
 }

@@ -1,4 +1,6 @@
+import server/db
 import server/scenarios { anonymous }
+import server/test_db
 import ./scene { admin, hire, with_server, with_token }
 
 with scenarios
@@ -40,6 +42,17 @@ test "staff can't give themselves a token for the admin's account" {
     id = admin().post("/staff", `{"name":"Sam"}`).int_at("id")
     sam = with_token("Sam", admin().post("/accounts/{id}/token", "").text_at("token"))
     expect sam.post("/accounts/1/token", "").status() == 404
+
+    // Nor does one work that's stored there already.
+    with db.Pool = db.new_pool(), db.Db = test_db.of_scene() {
+      hash = db.one<List<u8>>(
+        "select token_hash from account where id = {id} and token_hash is not null"
+      )
+      _ = db.execute("update account set token_hash = null")
+      expect db.execute("update account set token_hash = {hash} where id = 1") == 1
+    }
+
+    expect sam.get("/me").status() == 401
   })
 }
 
