@@ -13,6 +13,11 @@ test "without two numbers, the name and the birth date decide" {
   expect not is_same(someone("李明", "2015-04-02"), someone("李华", "2015-04-02"))
 }
 
+test "a name is the same whether its letters are sent whole or in parts" {
+  name: Name = each("김민수", "ゆづき", "கோபி", "Nguyễn")
+  expect is_same(someone(unicode.nfc(name), "2015-04-02"), someone(unicode.nfd(name), "2015-04-02"))
+}
+
 test "two numbers decide, whatever the names are" {
   child = someone("Tim Lee", "2015-04-02", "219-09-9999")
   expect is_same(child, someone("Timothy Lee", "2015-02-04", "219099999"))
