@@ -206,5 +206,14 @@ pub Migrations is db.Schema {
       "create_write_turn",
       "create table write_turn (id bigint primary key); insert into write_turn values (1)",
     ),
+    // `coverage` is left to each form's next save. If two of its rows turned out to be one person,
+    // its rule would refuse this step.
+    db.step(
+      "compose_name_keys",
+      """
+        update employee set name_key = normalize(name_key) where name_key <> normalize(name_key);
+        update member set name_key = normalize(name_key) where name_key <> normalize(name_key)
+        """,
+    ),
   ]
 }

@@ -83,7 +83,7 @@ pub fn are_namesakes(a: Person, b: Person) -> Bool {
 }
 
 // Leaves out what two parents are likely to type differently: case, accents, spaces and
-// punctuation.
+// punctuation. If this changes, as `fold` may with a new Stet, the stored keys need a migration.
 fn name_key(name: Str) -> Text {
   var key = ""
   for c in text_search.fold(name).chars {
@@ -91,7 +91,7 @@ fn name_key(name: Str) -> Text {
     if not unicode.is_default_ignorable(c) { key.push_char(c) }
   }
 
-  key
+  unicode.nfc(key)
 }
 
 fn is_name(text: Str) -> Bool {
