@@ -1,5 +1,5 @@
 #!/usr/bin/env python3
-"""Runs two copies of the built server on one database: a rush of couples, and the largest forms."""
+"""Runs two copies of the built server on one database: a rush of couples, the largest forms, and a popular charity."""
 import concurrent.futures
 import datetime
 import decimal
@@ -135,12 +135,27 @@ def largest_forms(health, life, forms=4):
     assert count_conflicts() - conflicts == 50 * forms * (forms - 1) // 2 - (forms - 1)
 
 
+def popular_charity(health, donors=500):
+    """Many families name one beneficiary, and have nothing else in common."""
+    for n in range(donors):
+        donor = Employee(f"Donor {n}")
+        for plan in health:
+            donor.call("PUT", f"/health/{plan}", {"dependents": []})
+        for child in ["Tim", "Zoe", "Max"]:
+            donor.list({"name": f"{child} Donor {n}", "birth_date": "2015-04-02", "ssn": str(next(numbers))}, "child", health)
+        donor.list({"name": "Red Cross", "birth_date": "1881-05-21"}, "other", [])
+
+
 servers = []
 try:
     for port in PORTS:
         servers.append(start(port))
     health, life = open_year()
-    for name, run in [("rush", lambda: rush_of_couples(health[0])), ("largest", lambda: largest_forms(health, life))]:
+    for name, run in [
+        ("rush", lambda: rush_of_couples(health[0])),
+        ("largest", lambda: largest_forms(health, life)),
+        ("charity", lambda: popular_charity(health)),
+    ]:
         slowest.clear()
         began = time.monotonic()
         run()
