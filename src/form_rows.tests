@@ -58,14 +58,15 @@ fn small_world() -> List<Person> {
 
 fn typed(entry: Person) -> scene.Entry { kid(entry.name, "{entry.birth_date}", entry.whole_ssn()) }
 
-test "a search finds just the forms that have a person's number, or their name and birth date" {
+test "a search finds just the forms whose entry for a person could affect who is covered" {
+  relationship = each("child", "spouse", "domestic_partner", "other")
   with_server(() => {
     open_year()
     var named = List<(Int, Person)>()
     for at, entry in small_world() {
       parent = hire("P".repeat(at + 1))
-      _ = parent.list(typed(entry), ["child", "spouse", "other"][at % 3])
-      named.push((parent.id, entry))
+      _ = parent.list(typed(entry), relationship)
+      if relationship != "other" or entry.has_ssn() { named.push((parent.id, entry)) }
     }
 
     hired = someone("Tim", "2005-04-02", "219-09-9998")

@@ -107,4 +107,14 @@ pub proof fn strangers_make_no_difference(
 
   claim if strangers.has(b) { not are_one_person(group + strangers, a, b) }
   claim are_one_person(group + strangers, a, b) == are_one_person(group, a, b)
+  claim could_be_two(group + strangers, a) == could_be_two(group, a)
+}
+
+// An entry with no number ties no others together. So a search can leave out an `other` who has
+// none, since they can't be covered either.
+pub proof fn only_numbers_tie(group: [Person], unnumbered: [Person], a: Person, b: Person) {
+  require every entry in unnumbered { entry.ssn is none }
+
+  claim are_one_person(group + unnumbered, a, b) == are_one_person(group, a, b)
+  claim could_be_two(group + unnumbered, a) == could_be_two(group, a)
 }
