@@ -54,7 +54,12 @@ pub fn assign(edit tx: Tx, to: FormAccess, member_id: Int) {
   proved require to.is_staff
 
   now = Clock.now()
-  at = if form_rows.last_assigned_at(edit tx, to.year()) is some(last) { max(now, last + 1us) } else { now }
+  at = if form_rows.last_assigned_at(edit tx, to.year()) is some(last) {
+    max(now, last + 1us)
+  } else {
+    now
+  }
+
   _ = change(edit tx, to, (form, _) => form.member(member_id).assigned_at = at)
 }
 

@@ -1,5 +1,8 @@
 #!/usr/bin/env python3
-"""Runs two copies of the built server on one database: a rush of couples, the largest forms, and a popular charity."""
+"""Runs two copies of the built server on one database: a rush of couples, and the largest forms.
+
+Arguments name other cases to run instead, as in slow/charity.sh.
+"""
 import concurrent.futures
 import datetime
 import decimal
@@ -7,6 +10,7 @@ import itertools
 import json
 import os
 import subprocess
+import sys
 import time
 import urllib.error
 import urllib.request
@@ -151,14 +155,15 @@ try:
     for port in PORTS:
         servers.append(start(port))
     health, life = open_year()
-    for name, run in [
-        ("rush", lambda: rush_of_couples(health[0])),
-        ("largest", lambda: largest_forms(health, life)),
-        ("charity", lambda: popular_charity(health)),
-    ]:
+    cases = {
+        "rush": lambda: rush_of_couples(health[0]),
+        "largest": lambda: largest_forms(health, life),
+        "charity": lambda: popular_charity(health),
+    }
+    for name in sys.argv[1:] or ["rush", "largest"]:
         slowest.clear()
         began = time.monotonic()
-        run()
+        cases[name]()
         print(f"{name}: {time.monotonic() - began:.1f} s, and the slowest calls took {slowest}")
 finally:
     for server in servers:
