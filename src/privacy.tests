@@ -89,3 +89,31 @@ test "no reply has more of a number than its last four digits" {
     }
   })
 }
+
+// Each of these guesses has a second fault, so it saves nothing even if it's wrong.
+test "nobody gets more than 100 guesses a day at a number without leaving a record" {
+  route = each("list", "correct", "hire", "correct employee")
+  with_server(() => {
+    open_year()
+    (ann, bo) = (hire("Ann"), hire("Bo"))
+    tim = ann.list(kid("Tim"))
+    var statuses = List<Int>()
+    for n in 300..401 {
+      guess =
+        json.object().put("name", "Al").put("birth_date", "0000-01-01").put("ssn", "{n}-09-9999")
+      reply = match route {
+        "list" =>
+          ann.client.post("{ann.form()}/family", guess.put("relationship", "child").finish())
+        "correct" => admin().patch("{ann.form()}/family/{tim}", guess.finish())
+        "hire" => admin().post("/employees", guess.finish())
+        else => admin().patch("/employees/{ann.id}", guess.finish())
+      }
+
+      statuses.push(reply.status())
+    }
+
+    expect statuses == List.filled(100, 400) + [429]
+    expect bo.try_to_list(kid("Zoe"), "child").status() == 201
+    expect ann.choose(ppo, [tim]).status() == 200
+  })
+}
