@@ -41,6 +41,15 @@ claim never uses person.Person.whole_ssn except [
   enrollment.Listing.of,
 ]
 
+// Any number that's typed in may be a guess at a hidden one. A route that's added here needs its
+// guesses limited too.
+claim never uses person.Person.new except [
+  employees.add_employee,
+  employees.correct_employee,
+  enrollment.add_member,
+  enrollment.correct_member,
+]
+
 fn add_routes(edit router: http.Router<Text>) {
   // A repeated edit to a form changes nothing or is refused, so retries need no keys.
   router.ignore_idempotency_keys()
