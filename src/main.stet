@@ -15,6 +15,7 @@ import ./employees
 import ./enrollment
 import ./form_rows
 import ./forms
+import ./guesses
 import ./person
 import ./review
 import ./years
@@ -41,8 +42,8 @@ claim never uses person.Person.whole_ssn except [
   enrollment.Listing.of,
 ]
 
-// Any number that's typed in may be a guess at a hidden one. A route that's added here needs its
-// guesses limited too.
+// Any number that's typed in may be a guess at a hidden one. A route that's added here has to be
+// listed in guesses.stet too.
 claim never uses person.Person.new except [
   employees.add_employee,
   employees.correct_employee,
@@ -94,6 +95,7 @@ fn main() {
         request => access.sign_in(request, admin_token),
         http.json_errors,
         add_routes,
+        order: guesses.Limited {},
       )
     }
   })

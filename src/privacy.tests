@@ -117,3 +117,23 @@ test "nobody gets more than 100 guesses a day at a number without leaving a reco
     expect ann.choose(ppo, [tim]).status() == 200
   })
 }
+
+test "the limit on guesses doesn't stop staff from running a long import, or running it again" {
+  set_time_limit(120s)
+  with_server(() => {
+    open_year()
+    for status in [201, 409] {
+      for n in 0..150 {
+        expect admin()
+            .post("/employees", json.encode(kid("E {n}", "1980-01-01", "{300 + n}-09-9999")))
+            .status()
+          == status
+        child = json.object()
+          .put("name", "C {n}")
+          .put("birth_date", "2015-04-02")
+          .put("relationship", "child")
+        expect admin().post("/years/2027/forms/{n + 2}/family", child.finish()).status() == status
+      }
+    }
+  })
+}

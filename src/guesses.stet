@@ -1,0 +1,43 @@
+// Limits guesses at a hidden Social Security number. The way in which a request is refused shows
+// whether its number matched, and a refusal leaves nothing in the history or the quota of edits.
+import error
+import server/http
+import server/rate
+
+const refusals = rate.Rate { name: "guesses", n: 100, per: 24h, burst: 100 }
+
+const routes_with_numbers: List<Text> = [
+  "/employees",
+  "/employees/:id",
+  "/years/:year/forms/:employee_id/family",
+  "/years/:year/forms/:employee_id/family/:member_id",
+]
+
+// This counts outside the route, since a change that's refused can keep nothing.
+pub data Limited {}
+
+pub Limited is http.Order<Text> {
+  fn answer(self, edit arrived: http.Arrived<Text>, steps: http.OrderSteps<Text>) -> http.Response {
+    arrived.require_path()
+    route = arrived.require_route()
+    if route.method is not "POST" | "PATCH" or not routes_with_numbers.has(arrived.pattern(route)) {
+      return arrived.run(steps, route)
+    }
+
+    caller = arrived.caller() else return arrived.run(steps, route)
+    is_adding = route.method == "POST"
+
+    // It's charged first, so that guesses which come together can't all get in.
+    receipt = rate.try_charge(refusals, caller, 1) else fail rate.over_limit_error(refusals, caller)
+    reply = arrived.run(steps, route) catch e {
+      if is_adding and is_repeat(e) { rate.refund(refusals, receipt) } else { rate.commit(receipt) }
+      fail e
+    }
+
+    rate.refund(refusals, receipt)
+    reply
+  }
+}
+
+// Adding someone again is free, so that an import can be rerun.
+fn is_repeat(refusal: error.Error) -> Bool { refusal.client_code() is "already_listed" | "ssn_taken" }
