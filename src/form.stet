@@ -246,6 +246,15 @@ pub fn Form.add_beneficiary(edit self, plan_id: Int, new: Share) {
 pub fn Form.confirm_shares(edit self, plan_id: Int, revision: Int) {
   claim if revision != old @revision { @life_plans == old @life_plans }
 
+  // Confirming moves no share, and it does lower the flag.
+  claim every id, was in old @life_plans {
+    @life_plans.get(id) is some(now) and now.list == was.list
+  }
+
+  claim if revision == old @revision and (old @life_plans).has(plan_id) {
+    succeeds and @life_plans.get(plan_id) is some(now) and not now.needs_confirmation
+  }
+
   if not @shares(plan_id).needs_confirmation { return }
   if revision != @revision {
     fail error.conflict("The form has changed. Read the statement again.", code: "stale_revision")

@@ -98,8 +98,15 @@ pub spec fn flags_rewritten_entries(before: Form, after: Form) -> Bool {
   }
 }
 
+spec fn lists_the_same_people(before: Form, after: Form) -> Bool {
+  after.family.size == before.family.size and every at, member in after.family {
+    member.id == before.family[at].id and member.person == before.family[at].person
+  }
+}
+
 // What any route may do to a form. `decided` is a life plan that its employee is choosing, dropping
-// or confirming. The revision goes up with the shares, so that an earlier one can't confirm them.
+// or confirming. The revision goes up with the shares, and with the entries that they name, so that
+// an earlier one can't confirm them.
 pub spec fn is_fair_change(
   before: Form,
   after: Form,
@@ -114,5 +121,6 @@ pub spec fn is_fair_change(
     })
     and (is_own or flags_rewritten_entries(before, after))
     and after.revision >= before.revision
-    and (after.life_plans == before.life_plans or after.revision > before.revision)
+    and (after.revision > before.revision
+      or (after.life_plans == before.life_plans and lists_the_same_people(before, after)))
 }

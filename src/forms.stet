@@ -157,6 +157,13 @@ fn work_out(edit tx: Tx, to: FormAccess, original: Form, edited: Form) -> (List<
       and settle.are_settled(result.1)
   }
 
+  // The forms that are settled together are all that the search led to.
+  claim if succeeds {
+    was_searched(edited)
+      and has_all_found(result.0, original.employee.id)
+      and every form in result.0 { was_searched(form) }
+  }
+
   coworkers = linked_forms(edit tx, to.year(), original, edited)
   (coworkers + [original], settle.settle(coworkers + [edited], to.offered.terms.rules.shared_child))
 }

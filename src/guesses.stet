@@ -40,4 +40,6 @@ pub Limited is http.Order<Text> {
 }
 
 // Adding someone again is free, so that an import can be rerun.
-fn is_repeat(refusal: error.Error) -> Bool { refusal.client_code() is "already_listed" | "ssn_taken" }
+fn is_repeat(refusal: error.Error) -> Bool {
+  refusal.client_code() is "already_listed" | "ssn_taken"
+}

@@ -20,7 +20,9 @@ import ./person
 import ./review
 import ./years
 
-// No route changes a form without having taken its turn.
+// No route changes a form, or reads one that it may change, without having taken its turn.
+claim before forms.change(_, _, _) inside db.change { access.take_turn returned _ }
+claim before forms.decide(_, _, _, _) inside db.change { access.take_turn returned _ }
 claim before form_rows.save(_, _, _, _, _) inside db.change { access.take_turn returned _ }
 
 // Rule 5. `form_rows.save` lets a decided plan's flag fall, and only these three routes decide one.

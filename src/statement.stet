@@ -121,6 +121,15 @@ fn health_line(form: Form, plan: HealthPlan) -> HealthLine? {
     }
   }
 
+  // It's this plan's line, and shows everyone who was attached and lost.
+  claim if result is some(line) {
+    line.plan_id == plan.id and line.plan == plan.name and every member in form.family {
+      if member.attached.has(plan.id) and not member.covered.has(plan.id) {
+        line.covered_elsewhere.has(named(member))
+      }
+    }
+  }
+
   // Nobody pays for dependents that they don't cover, and no dependent goes unpaid for.
   claim if result is some(line) {
     (line.level is :employee_only) == line.covered_dependents.is_empty()
