@@ -13,7 +13,12 @@ The spec is a short brief. Each of these was decided without the owner.
   without until their number is added. So a coworker who makes up two numbers can displace a child
   who has none, until staff remove those entries. Should staff be able to say "these are two people"?
 - **What if a number is mistyped?** It can make two people count as one, and then only one of them
-  is covered. Staff are shown those entries.
+  is covered, even if their names and birth dates differ. A coworker who lists my child under my
+  number takes the child off my plan. I'm told, and staff are shown those entries. Should both stay
+  covered until staff have looked? That would risk covering someone twice.
+- **Can a beneficiary be an organization?** It can be listed as an `other`. If a few hundred employees
+  give it the same tax number, their forms are linked, and their changes can fail. Should an `other`
+  have no number, or should its number tie nothing together?
 - **Which are "the employer's rules"?** Staff set four for each plan year: the age limit for
   children, whether domestic partners can be covered, which married coworker covers a child, and how
   a removed beneficiary's share is divided.
