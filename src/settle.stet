@@ -114,8 +114,6 @@ proof fn cover_changes_no_entry(before: [Form], after: [Form]) {
   require differ_only_in_cover(before, after)
 
   claim identical(everyone_on(before), everyone_on(after))
-
-  flat_map_same(before, form => people_on(form), after, form => people_on(form))
 }
 
 // Returns the forms with each member's `covered` worked out again. `forms` has to include every
