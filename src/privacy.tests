@@ -137,3 +137,17 @@ test "the limit on guesses doesn't stop staff from running a long import, or run
     }
   })
 }
+
+test "tries while the window is closed aren't guesses, and don't shut anyone out once it opens" {
+  with_server(() => {
+    open_year()
+    ann = hire("Ann")
+    expect admin().put("/years/2027/window", scene.march.replace("03-01", "03-02")).status() == 200
+    for _ in 0..101 {
+      expect ann.try_to_list(kid("Tim"), "child").text_at("code") == "window_closed"
+    }
+
+    expect admin().put("/years/2027/window", scene.march).status() == 200
+    expect ann.try_to_list(kid("Tim"), "child").status() == 201
+  })
+}
