@@ -75,7 +75,7 @@ The spec is a short brief. Each of these was decided without the owner.
 - A form has at most 50 people, and a year at most 50 plans. An employee can make 500 edits to a form
   in 24 hours. An amount is at most a billion dollars.
 - A caller can be refused 100 times when adding or correcting a person, and gets 100 more tries over
-  each day. Past that, those routes answer 429. Adding someone who is there already doesn't count.
+  each day. Past that, those routes answer 429. A repeated addition and a closed window don't count.
   A request counts while it runs, so an import has to send fewer than 100 at once. Each copy of the
   server counts for itself, and starts again when it's restarted.
 - Numbers that look like placeholders, such as 123-45-6789 and 999-99-9999, are refused.

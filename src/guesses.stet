@@ -30,7 +30,7 @@ pub Limited is http.Order<Text> {
     // It's charged first, so that guesses which come together can't all get in.
     receipt = rate.try_charge(refusals, caller, 1) else fail rate.over_limit_error(refusals, caller)
     reply = arrived.run(steps, route) catch e {
-      if is_adding and is_repeat(e) { rate.refund(refusals, receipt) } else { rate.commit(receipt) }
+      if is_free(e, is_adding) { rate.refund(refusals, receipt) } else { rate.commit(receipt) }
       fail e
     }
 
@@ -39,7 +39,10 @@ pub Limited is http.Order<Text> {
   }
 }
 
-// Adding someone again is free, so that an import can be rerun.
-fn is_repeat(refusal: error.Error) -> Bool {
-  refusal.client_code() is "already_listed" | "ssn_taken"
+fn is_free(refusal: error.Error, is_adding: Bool) -> Bool {
+  match refusal.client_code() {
+    "window_closed" => true                      // The number was never read.
+    "already_listed" | "ssn_taken" => is_adding  // An import can be run again.
+    else => false
+  }
 }
