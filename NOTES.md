@@ -1,33 +1,9 @@
 # Notes
 
 ## Open questions
-The spec is a short brief. Each of these was decided without the owner.
-
-- **When are two entries the same person?** If both have a Social Security number, the numbers
-  decide. Otherwise the name and the birth date do. So a child who is "Tim" on one form and "Timothy"
-  on another, with a number on at most one, is two people until someone corrects an entry, or a third
-  entry has the name of one and the number of the other. Staff are shown such a pair if the parents
-  are married coworkers. Should a number be required of everyone?
-- **What if a name with no number matches two people?** It counts as each of them, and is only
-  covered if neither has the plan, whatever staff decided. If it's really someone else, they go
-  without until their number is added. So a coworker who makes up two numbers can displace a child
-  who has none, until staff remove those entries. Should staff be able to say "these are two people"?
-- **What if a number is mistyped?** It can make two people count as one, and then only one of them
-  is covered, even if their names and birth dates differ. A coworker who lists my child under my
-  number takes the child off my plan. I'm told, and staff are shown those entries. Should both stay
-  covered until staff have looked? That would risk covering someone twice.
 - **Can a beneficiary be an organization?** It can be listed as an `other`. If a few hundred employees
   give it the same tax number, their forms are linked, and their changes can fail. Should an `other`
   have no number, or should its number tie nothing together?
-- **Which are "the employer's rules"?** Staff set four for each plan year: the age limit for
-  children, whether domestic partners can be covered, which married coworker covers a child, and how
-  a removed beneficiary's share is divided.
-- **What is attaching someone to life insurance?** Naming them as a beneficiary. There is no life
-  insurance on dependents, and there are no contingent beneficiaries.
-- **Can anything change after the window closes?** Staff can correct family and health plans, and
-  employees can still decide their beneficiaries. A change applies to the whole plan year, since
-  there are no effective dates for a birth or a divorce in the middle of one.
-- **Should a new year start from the last one's choices?** It starts with a blank form.
 
 ## Rules that must always hold
 1. Nobody is covered twice under the same plan, whether as an employee or as a dependent.
@@ -41,6 +17,24 @@ The spec is a short brief. Each of these was decided without the owner.
    coworker covers someone.
 
 ## Other rules that a user would notice
+- A dependent needs no number, since a newborn has none. So a child who is "Tim" on one form and
+  "Timothy" on another, with a number on at most one, is two people until someone corrects an entry,
+  or a third entry has the name of one and the number of the other. Staff are shown such a pair if the
+  parents are married coworkers.
+- Entries with one number are one person, even if it's mistyped and their names and birth dates differ,
+  so only one of them is covered. A coworker who lists my child under my number takes the child off my
+  plan. I'm told, and staff are shown those entries.
+- A name with no number that matches two people counts as each of them. It waits, and is only covered
+  if neither has the plan, whatever staff decided. So a coworker who makes up two numbers can displace
+  a child who has none.
+- Staff mend either of those by correcting an entry. They have no way to say "these are two people".
+- The employer's rules are the four that staff set for each plan year, which README.md lists.
+- Attaching someone to life insurance names them as a beneficiary. There is no life insurance on
+  dependents, and there are no contingent beneficiaries.
+- After the window closes, staff can correct family and health plans, and employees can still decide
+  their beneficiaries. A change applies to the whole plan year, since there are no effective dates for
+  a birth or a divorce in the middle of one.
+- A new year starts with a blank form.
 - When several forms want one person on a plan, their own enrollment as an employee comes first, then
   the latest decision by staff, and then whoever covers them already. The birthday rule only decides
   between the two spouses. Among forms that are all waiting, the lowest employee id wins, except that
@@ -73,7 +67,8 @@ The spec is a short brief. Each of these was decided without the owner.
 - Adding an employee, or correcting their details, repairs every plan year, including past ones.
 - A year's rules and a plan's prices can't be edited.
 - A form has at most 50 people, and a year at most 50 plans. An employee can make 500 edits to a form
-  in 24 hours. An amount is at most a billion dollars.
+  in 24 hours. Staff's saved edits have no limit, since they're recorded. An amount is at most a
+  billion dollars.
 - A caller can be refused 100 times when adding or correcting a person, and gets 100 more tries over
   each day. Past that, those routes answer 429. A repeated addition and a closed window don't count.
   A request counts while it runs, so an import has to send fewer than 100 at once. Each copy of the
