@@ -58,6 +58,24 @@ test "only its employee and staff reach a form, and only staff once the window h
   })
 }
 
+// The access test in main.tests can't try a partner, since its forms have a spouse already.
+test "a coworker can't add a partner or anyone else to my form, or correct an entry into one" {
+  relationship = each(Relationship.all).name
+  with_server(() => {
+    open_year()
+    (ann, bo) = (hire("Ann"), hire("Bo"))
+    tim = ann.list(kid("Tim"))
+    (statement, history) = (ann.statement().body, ann.client.get("{ann.form()}/history").body)
+
+    intruder = scene.Employee { ..copy ann, client: bo.client }
+    expect intruder.try_to_list(kid("Cy", "1980-01-01"), relationship).status() == 404
+    expect intruder.correct(tim, json.object().put("relationship", relationship).finish()).status()
+      == 404
+    expect ann.statement().body == statement
+    expect ann.client.get("{ann.form()}/history").body == history
+  })
+}
+
 test "the level and the price follow the family" {
   with_server(() => {
     open_year()
