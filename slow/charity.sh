@@ -1,5 +1,5 @@
 #!/bin/sh
-# Has 500 families name one charity. It's too slow for the gate. Run it from the project's top.
+# Has 1,000 families name the same charities. It's too slow for the gate. Run it from the project's top.
 set -e
 stet build
 DATA=$(mktemp -d)

@@ -2,7 +2,10 @@ import tasks
 import server/db
 import server/scenarios
 import server/test_db
-import ./scene { Entry, dental, hire, kid, married_couple, open_year, ppo, spouse, with_server }
+import ./scene {
+  Employee, Entry, admin, conflict_list, dental, hire, kid, married_couple, open_year, ppo, spouse,
+  with_server,
+}
 
 with scenarios
 
@@ -135,6 +138,83 @@ test "an entry with no number doesn't keep two children with different numbers o
 
     _ = parents[0].correct(1, `{"ssn":"219-09-9997"}`)
     expect parents.all(parent => parent.coverage() == "employee_and_children 200.00 Tim")
+  })
+}
+
+// Cy's entry has the name of Ann's child and the number of Bo's. It's his member 1.
+fn two_children_and_a_mix(relationship: Str) -> (Employee, Employee, Employee) {
+  (ann, bo, cy) = (hire("Ann"), hire("Bo"), hire("Cy"))
+  _ = ann.choose(ppo, [ann.list(kid("Tim Lee"))])
+  _ = bo.choose(ppo, [bo.list(kid("Rosa Diaz", "2009-09-09", "219-09-1111"))])
+  _ = cy.list(kid("Tim Lee", ssn: "219-09-1111"), relationship)
+  (ann, bo, cy)
+}
+
+fn expect_both_covered(ann: Employee, bo: Employee) {
+  expect ann.coverage() == "employee_and_children 200.00 Tim Lee"
+  expect bo.coverage() == "employee_and_children 200.00 Rosa Diaz"
+  expect conflict_list().is_empty()
+}
+
+test "an `other` ties no children together, and a correction to or from one repairs every form" {
+  with_server(() => {
+    open_year()
+    (ann, bo, cy) = two_children_and_a_mix("other")
+    expect_both_covered(ann, bo)
+
+    expect cy.correct(1, `{"relationship":"child"}`).status() == 200
+    expect bo.statement().text_at("health.0.covered_elsewhere.0.name") == "Rosa Diaz"
+    expect bo.coverage() == "employee_only 100.00"
+    expect conflict_list().sorted() == [
+      "open listed_twice Ann/Tim Lee Bo/Rosa Diaz",
+      "open listed_twice Ann/Tim Lee Cy/Tim Lee",
+      "open listed_twice Bo/Rosa Diaz Cy/Tim Lee",
+    ]
+
+    expect cy.correct(1, `{"relationship":"other"}`).status() == 200
+    expect_both_covered(ann, bo)
+  })
+}
+
+test "an `other` makes no child a match for two people, but can't repeat someone on its own form" {
+  with_server(() => {
+    open_year()
+    (ann, bo, cy) = (hire("Ann"), hire("Bo"), hire("Cy"))
+    _ = ann.choose(ppo, [ann.list(kid("Max Lee"))])
+    _ = bo.choose(ppo, [bo.list(kid("Max Lee", ssn: "219-09-2222"))])
+    expect cy.try_to_list(kid("Max Lee", ssn: "219-09-3333"), "other")
+        .text_at("statement.family.0.ssn_last_four")
+      == "3333"
+    expect ann.coverage() == "employee_and_children 200.00 Max Lee"
+    expect bo.coverage() == "employee_only 100.00"
+    expect conflict_list() == ["open listed_twice Ann/Max Lee Bo/Max Lee"]
+
+    repeated = bo.try_to_list(kid("Pat Lee", "1960-01-01", "219-09-2222"), "other")
+    expect repeated.status() == 409 and repeated.text_at("code") == "already_listed"
+  })
+}
+
+test "the upgrade step repairs forms and conflicts that were stored when an `other` tied entries" {
+  order = each([0, 1, 2], [0, 2, 1], [1, 0, 2], [1, 2, 0], [2, 0, 1], [2, 1, 0])
+  with_server(() => {
+    open_year()
+    (ann, bo, cy) = two_children_and_a_mix("child")
+    with db.Pool = db.new_pool(), db.Db = test_db.of_scene() {
+      _ = db.execute("update member set relationship = 'other' where employee_id = {cy.id}")
+      _ = db.execute("""
+        update conflict set conflict = jsonb_set(conflict, array['second', 'relationship'], '"other"')
+        where (conflict -> 'second' ->> 'employee_id')::bigint = {cy.id}
+        """)
+    }
+
+    expect bo.coverage() == "employee_only 100.00" and conflict_list().size == 3
+
+    ids = [ann.id, bo.id, cy.id]
+    for at in order {
+      expect admin().patch("/employees/{ids[at]}", `{}`).status() == 200
+    }
+
+    expect_both_covered(ann, bo)
   })
 }
 

@@ -139,8 +139,9 @@ def largest_forms(health, life, forms=4):
     assert count_conflicts() - conflicts == 50 * forms * (forms - 1) // 2 - (forms - 1)
 
 
-def popular_charity(health, donors=500):
-    """Many families name one beneficiary, and have nothing else in common."""
+def popular_charity(health, donors=1000):
+    """Many families name two beneficiaries, one with a number, and have nothing else in common."""
+    conflicts = count_conflicts()
     for n in range(donors):
         donor = Employee(f"Donor {n}")
         for plan in health:
@@ -148,6 +149,9 @@ def popular_charity(health, donors=500):
         for child in ["Tim", "Zoe", "Max"]:
             donor.list({"name": f"{child} Donor {n}", "birth_date": "2015-04-02", "ssn": str(next(numbers))}, "child", health)
         donor.list({"name": "Red Cross", "birth_date": "1881-05-21"}, "other", [])
+        donor.list({"name": "Harbor Food Bank", "birth_date": "1981-05-21", "ssn": "219-09-5555"}, "other", [])
+        assert len(donor.covered()) == 3 * len(health)
+    assert count_conflicts() == conflicts
 
 
 servers = []
