@@ -38,3 +38,22 @@ test "whoever is attached and not covered is in a conflict with someone who is" 
     }
   }
 }
+
+fn without_others(form: Form) -> Form {
+  Form { ..form, family: form.family.filter(member => member.relationship is not :other) }
+}
+
+// The second round starts with some people covered, and has the forms in another order.
+test "cover and conflicts are as they'd be if nobody had listed an `other`" (seed: u64) {
+  rule = each(SharedChild.all)
+  var rng = random.new(seed), forms = List<Form>()
+  for id in 1..=4 { forms.push(tangled_form(edit rng, id)) }
+
+  for _ in 0..2 {
+    expected = settle.settle(forms.map(form => without_others(form)), rule)
+    forms = settle.settle(forms, rule)
+    expect forms.map(form => without_others(form)) == expected
+    expect find(forms) == find(expected)
+    rng.shuffle(edit forms)
+  }
+}

@@ -66,7 +66,7 @@ test "a search finds just the forms whose entry for a person could affect who is
     for at, entry in small_world() {
       parent = hire("P".repeat(at + 1))
       _ = parent.list(typed(entry), relationship)
-      if relationship != "other" or entry.has_ssn() { named.push((parent.id, entry)) }
+      if relationship != "other" { named.push((parent.id, entry)) }
     }
 
     hired = someone("Tim", "2005-04-02", "219-09-9998")

@@ -5,8 +5,10 @@ import ./form_rules { covers_only_the_attached, is_fair_change, is_valid }
 import ./offer { Offer, SharedChild }
 import ./person { Identity, Person, are_one_person, could_be_two, is_same, is_unclear }
 
+// The entries that say who is the same person. An `other` isn't one of them.
 pub spec fn people_on(form: Form) -> List<Person> {
-  [form.employee.person] + form.family.map(member => member.person)
+  [form.employee.person]
+    + form.family.filter(member => member.relationship is not :other).map(member => member.person)
 }
 
 pub spec fn everyone_on(forms: [Form]) -> [Person] { forms.flat_map(form => people_on(form)) }
@@ -65,7 +67,7 @@ spec fn has_own_place(forms: [Form], everyone: [Person], person: Person, plan_id
   }
 }
 
-// Both rules hold, going by every entry on these forms.
+// Both rules hold, going by the employees and dependents on these forms.
 pub spec fn are_settled(forms: [Form]) -> Bool {
   nobody_is_covered_twice(forms, everyone_on(forms))
     and nobody_is_left_out(forms, everyone_on(forms))

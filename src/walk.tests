@@ -172,9 +172,11 @@ fn Wishes.wants(self, plan_id: Int, name: Str) -> Bool {
   @plans.get(plan_id) is some(names) and names.has(name)
 }
 
-// If staff have a coworker's birth date wrong, only an entry with their number matches them.
+// If staff have a coworker's birth date wrong, only an entry with their number matches them. An
+// `other` says nothing of who anyone is.
 fn Wishes.recognizes(self, coworker: Wishes) -> Bool {
   @listed.get(coworker.employee.entry.name) is some(listed)
+    and listed.is_eligible
     and (listed.typed.ssn is not none or listed.typed.birth_date == coworker.born)
 }
 
