@@ -1,9 +1,7 @@
 # Notes
 
 ## Open questions
-- **Can a beneficiary be an organization?** It can be listed as an `other`. If a few hundred employees
-  give it the same tax number, their forms are linked, and their changes can fail. Should an `other`
-  have no number, or should its number tie nothing together?
+None.
 
 ## Rules that must always hold
 1. Nobody is covered twice under the same plan, whether as an employee or as a dependent.
@@ -15,6 +13,7 @@
 6. Only I and the benefits staff can see or edit my form.
 7. No reply or history has more of a number than its last four digits, or tells an employee which
    coworker covers someone.
+8. Whom a coworker lists as an `other` never changes my cover, my price or whether I can enroll.
 
 ## Other rules that a user would notice
 - A dependent needs no number, since a newborn has none. So a child who is "Tim" on one form and
@@ -42,15 +41,17 @@
 - An attachment that loses is kept, and shown as `covered_elsewhere` at no charge. It takes over, and
   the price rises, when the other form lets go. The employee is told in their history.
 - An employee can learn that some coworker covers a person, by attaching that person.
-- Any entry in the year can tie two others together, for as long as it's listed: a dependent on no
-  plan, an `other`, or an employee's own record. If the two are on one form, one of them is covered,
+- A dependent, even one on no plan, can tie two entries in the year together for as long as it's
+  listed, and so can an employee's own record. If the two are on one form, one of them is covered,
   and the other is shown as `covered_elsewhere`. Staff see that as a conflict, but can't choose a side.
 - A marriage between coworkers needs a direct match.
-- An `other` is in the list of conflicts only if it ties two entries together.
+- An `other`, which may be an organization, ties no entries together, makes no entry a match for two
+  people, and is in no conflict. Its number is kept and hidden like any other. Correcting an entry to or
+  from `other` repairs cover, prices and conflicts at once, on every form that it affects.
 - A person can be covered under two different plans, even of the same kind. Choosing a health plan
   drops the employee's own other plan of that kind.
 - A domestic partner counts as a spouse, for levels and for marriage between coworkers. A form can
-  have only one of either, and can't have the same person twice.
+  have only one of either, and can't have the same person twice, even as an `other`.
 - Attaching someone who is ineligible is refused. A correction that makes them ineligible takes them
   off every health plan.
 - Staff's choice of who covers a dependent applies to every plan, and ends if that entry's name, birth

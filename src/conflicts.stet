@@ -2,7 +2,7 @@
 import json { Json }
 import time { Date }
 import ./form { Form, Member, Relationship }
-import ./person { Identity, Person, are_namesakes, is_link }
+import ./person { Identity, Person, are_namesakes }
 
 pub type Kind =
   | child_of_married_coworkers  // At least one of the two names the other as a spouse or a partner.
@@ -40,10 +40,8 @@ data Entry {
 fn Entry.is_employee(self) -> Bool { @member is none }
 fn Entry.is_partner(self) -> Bool { @member is some(member) and member.relationship.is_partner() }
 fn Entry.is_child(self) -> Bool { @member?.relationship == :child }
-fn Entry.is_other(self) -> Bool { @member?.relationship == :other }
 
-// Two employees may well name the same parent or friend as a beneficiary, so `other` is left out,
-// unless the entry makes two others count as one person. Staff need to see it if that's a mistake.
+// Two employees may well name the same parent or friend as a beneficiary, so `other` is left out.
 fn entries(form: Form, everyone: [Person]) -> List<Entry> {
   employee = Entry {
     member: none,
@@ -53,10 +51,7 @@ fn entries(form: Form, everyone: [Person]) -> List<Entry> {
     covered: form.health_plans,
   }
 
-  dependents = form.family.filter(
-    member => member.relationship is not :other or is_link(member.person, everyone)
-  )
-  [employee] + dependents.map(member => Entry {
+  [employee] + form.dependents().map(member => Entry {
     member,
     person: member.person,
     identity: Identity(member.person, everyone),
@@ -66,7 +61,7 @@ fn entries(form: Form, everyone: [Person]) -> List<Entry> {
 }
 
 pub fn find(forms: [Form]) -> List<Conflict> {
-  everyone = forms.flat_map(form => form.people())
+  everyone = forms.flat_map(form => form.household())
   listed = forms.map(form => entries(form, everyone))
   var found = List<Conflict>()
   for f, first in forms {
@@ -102,7 +97,7 @@ fn between(first: Form, firsts: [Entry], second: Form, seconds: [Entry]) -> List
   var found = List<Conflict>()
   for a in firsts {
     for b in seconds {
-      if (a.is_employee() and b.is_employee()) or (a.is_other() and b.is_other()) { continue }
+      if a.is_employee() and b.is_employee() { continue }
 
       kind: Kind = if a.identity.includes(b.person) {
         kind_of_match(a, b, are_married) else continue

@@ -12,10 +12,11 @@ fn tangled_form(edit rng: random.Rng, id: Int) -> Form {
   var form = Form { employee, health_plans: Set.of([plan]) }
   for _ in 0..rng.below(4) {
     entry = someone("Person {2 + rng.below(4)}", "2005-04-02", numbers[rng.below(numbers.size)])
-    if form.people().any(listed => person.is_same(listed, entry)) { continue }
+    listed = [employee.person] + form.family.map(member => member.person)
+    if listed.any(each => person.is_same(each, entry)) { continue }
 
     is_attached = rng.below(3) > 0
-    form.add_member(entry, if is_attached { :child } else { :other })
+    form.add_member(entry, if is_attached or rng.below(3) == 0 { :child } else { :other })
     if is_attached { form.member(form.last_member_id).attached.add(plan) }
   }
 

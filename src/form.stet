@@ -124,8 +124,13 @@ pub fn Form.correct_employee(edit self, corrected: Person) {
   @employee.person = corrected
 }
 
-pub fn Form.people(self) -> List<Person> {
-  [@employee.person] + @family.map(member => member.person)
+// An `other` can't be covered, so they play no part in who is the same person across forms.
+pub fn Form.dependents(self) -> List<Member> {
+  @family.filter(member => member.relationship is not :other)
+}
+
+pub fn Form.household(self) -> List<Person> {
+  [@employee.person] + @dependents().map(member => member.person)
 }
 
 pub fn Form.partner(self) -> read Member? {

@@ -137,14 +137,14 @@ fn Rows.to_forms(self, employees: [Employee]) -> List<Form> {
 }
 
 // Returns the employees who have, or who list someone who has, the number of one of these people or
-// their name and birth date. An `other` with no number affects no other form, and may be a charity
-// that thousands name, so it isn't found.
+// their name and birth date. An `other` affects no other form, and may be a charity that thousands
+// name, so it isn't found.
 pub fn find_forms_naming(edit tx: Tx, year: Int, people: [Person]) -> List<Int> {
   ssns = people.filter_map(person => person.whole_ssn())
   name_keys = people.map(person => person.name_key)
   birth_dates = people.map(person => person.birth_date)
   employees = access.employees_for_forms()
-  members = MemberRow.rows().where("year = {year} and (relationship <> 'other' or ssn is not null)")
+  members = MemberRow.rows().where("year = {year} and relationship <> 'other'")
   tx.all<Int>("""
     with wanted (name_key, birth_date) as (
       select * from unnest({name_keys}::text[], {birth_dates}::date[]))

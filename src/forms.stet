@@ -182,10 +182,10 @@ fn cause_for(form: Form, to: FormAccess) -> history.Cause {
   if to.is_staff { :staff } else { :employee }
 }
 
-// Returns the other forms that share a person with either version of a form, or with one of those,
-// and so on. No form can join them meanwhile, since changes take turns.
+// Returns the other forms whose households share a person with either version of a form, or with
+// one of those, and so on. No form can join them meanwhile, since changes take turns.
 fn linked_forms(edit tx: Tx, year: Int, original: Form, edited: Form) -> List<Form> {
-  // Everyone on these forms was searched for, and every form that was found is among them.
+  // Everyone in these households was searched for, and every form that was found is among them.
   claim if succeeds {
     was_searched(original) and was_searched(edited) and every form in result { was_searched(form) }
   }
@@ -193,7 +193,7 @@ fn linked_forms(edit tx: Tx, year: Int, original: Form, edited: Form) -> List<Fo
   claim if succeeds { has_all_found(result, original.employee.id) }
 
   var linked = List<Form>(), seen = Set.of([original.employee.id])
-  var people = original.people() + edited.people()
+  var people = original.household() + edited.household()
   loop {
     invariant was_searched(original) or has_everyone(people, original)
     invariant was_searched(edited) or has_everyone(people, edited)
@@ -215,14 +215,15 @@ fn linked_forms(edit tx: Tx, year: Int, original: Form, edited: Form) -> List<Fo
     }
 
     seen.extend(ids)
-    people = found.flat_map(form => form.people())
+    people = found.flat_map(form => form.household())
     prove every form in found { has_everyone(people, form) }
     linked.append(found)
   }
 }
 
 spec fn has_everyone(people: [Person], form: Form) -> Bool {
-  people.has(form.employee.person) and every member in form.family { people.has(member.person) }
+  people.has(form.employee.person)
+    and every member in form.family { member.relationship is :other or people.has(member.person) }
 }
 
 spec fn was_searched(form: Form) -> Bool {

@@ -110,8 +110,8 @@ test "entries that are one child by way of a third are covered once, in any orde
   })
 }
 
-test "an entry ties two others together for as long as it's listed, even if it's on no plan" {
-  relationship = each("child", "other")
+test "a dependent ties two entries together for as long as it's listed, even if it's on no plan" {
+  relationship = each("child", "spouse", "domestic_partner")
   with_server(() => {
     open_year()
     (ann, bo, cy) = (hire("Ann"), hire("Bo"), hire("Cy"))

@@ -55,14 +55,6 @@ pub fn is_unclear(entry: Person, everyone: [Person]) -> Bool {
   numbered.any(other => other.ssn != first.ssn)
 }
 
-// Whether this entry gives its number to a namesake who has none, and so ties them to an entry that
-// they wouldn't match.
-pub fn is_link(entry: Person, everyone: [Person]) -> Bool {
-  entry.ssn is not none
-    and everyone.any(other => other.ssn is none and are_namesakes(entry, other))
-    and everyone.any(other => other.ssn == entry.ssn and not are_namesakes(entry, other))
-}
-
 // However long a chain of matching entries is, its ends are one person, unless two numbers along it
 // differ.
 pub proof fn a_chain_is_one_person(everyone: [Person], chain: [Person]) {
@@ -108,13 +100,4 @@ pub proof fn strangers_make_no_difference(
   claim if strangers.has(b) { not are_one_person(group + strangers, a, b) }
   claim are_one_person(group + strangers, a, b) == are_one_person(group, a, b)
   claim could_be_two(group + strangers, a) == could_be_two(group, a)
-}
-
-// An entry with no number ties no others together. So a search can leave out an `other` who has
-// none, since they can't be covered either.
-pub proof fn only_numbers_tie(group: [Person], unnumbered: [Person], a: Person, b: Person) {
-  require every entry in unnumbered { entry.ssn is none }
-
-  claim are_one_person(group + unnumbered, a, b) == are_one_person(group, a, b)
-  claim could_be_two(group + unnumbered, a) == could_be_two(group, a)
 }

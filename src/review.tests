@@ -118,7 +118,7 @@ test "staff see entries that are one child by way of a third, and the entry that
     _ = bo.choose(ppo, [bo.list(kid("Timothy", ssn: "219-09-9999"))])
     expect conflict_list() == ["open possible_duplicate Ann/Tim Bo/Timothy"]
 
-    _ = hire("Cy").list(kid("Tim", ssn: "219-09-9999"), "other")
+    _ = hire("Cy").list(kid("Tim", ssn: "219-09-9999"))
     expect conflict_list() == [
       "open child_of_married_coworkers Ann/Tim Bo/Timothy",
       "open listed_twice Ann/Tim Cy/Tim",

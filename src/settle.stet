@@ -7,8 +7,11 @@ import ./person { Identity, Person, are_one_person, could_be_two, is_same, is_un
 
 // The entries that say who is the same person. An `other` isn't one of them.
 pub spec fn people_on(form: Form) -> List<Person> {
-  [form.employee.person]
-    + form.family.filter(member => member.relationship is not :other).map(member => member.person)
+  [form.employee.person] + dependents_in(form.family)
+}
+
+spec fn dependents_in(family: [Member]) -> [Person] {
+  family.filter(member => member.relationship is not :other).map(member => member.person)
 }
 
 pub spec fn everyone_on(forms: [Form]) -> [Person] { forms.flat_map(form => people_on(form)) }
@@ -116,15 +119,33 @@ proof fn cover_changes_no_entry(before: [Form], after: [Form]) {
   require differ_only_in_cover(before, after)
 
   claim identical(everyone_on(before), everyone_on(after))
+
+  prove every f, form in after { identical(people_on(before[f]), people_on(form)) } by {
+    same_dependents(before[f].family, form.family)
+  }
+}
+
+proof fn same_dependents(before: [Member], after: [Member]) {
+  require after.size == before.size
+  require every m, member in after {
+    member.relationship == before[m].relationship and identical(member.person, before[m].person)
+  }
+
+  claim identical(dependents_in(before), dependents_in(after))
+
+  if after.size > 0 {
+    same_dependents(before[..before.size - 1], after[..after.size - 1])
+  }
 }
 
 // Returns the forms with each member's `covered` worked out again. `forms` has to include every
-// form that shares a person with one of them. Where nothing else decides, an earlier form wins.
+// form whose household shares a person with theirs. Where nothing else decides, an earlier form
+// wins.
 pub fn settle(forms: [Form], rule: SharedChild) -> List<Form> {
   claim are_settled(result)
   claim differ_only_in_cover(forms, result)
 
-  everyone = forms.flat_map(form => form.people())
+  everyone = forms.flat_map(form => form.household())
   prove everyone == everyone_on(forms)
 
   // An entry that could be either of two people goes last, or it would keep both off the plan.

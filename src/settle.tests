@@ -84,7 +84,7 @@ test "the birthday rule holds for a child whom only a third form shows to be one
   attach(edit bo, someone("Timothy", "2015-04-02", "219-09-9999"), :child, is_covered: true)
   ann.add_member(bo.employee.person, :spouse)
   bo.add_member(ann.employee.person, :spouse)
-  cy.add_member(someone("Tim", "2015-04-02", "219-09-9999"), :other)
+  cy.add_member(someone("Tim", "2015-04-02", "219-09-9999"), :child)
   expect winners([ann, bo], :earlier_birthday) == [1, 2]
   expect winners([ann, bo, cy], :earlier_birthday) == [1]
   expect winners([ann, bo, cy], :first_attached) == [2]
