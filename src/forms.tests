@@ -194,6 +194,30 @@ test "an `other` makes no child a match for two people, but can't repeat someone
   })
 }
 
+// Ann's Tim could be either of Bo's, and her Rosa has the number of one. Going by the birthday rule
+// a second time would give a different answer here.
+test "listing, correcting or removing an `other` moves nobody's cover, however tangled the forms" {
+  step = each("list", "correct", "remove")
+  with_server(() => {
+    open_year(`{"shared_child":"earlier_birthday"}`)
+    (ann, bo) = married_couple()
+    ma = bo.list(kid("Ma", "1950-01-01"), "other")
+    _ = ann.choose(ppo, [ann.list(kid("Tim")), ann.list(kid("Rosa", ssn: "219-09-9998"))])
+    _ = bo.choose(ppo, [bo.list(kid("Tim", ssn: "219-09-9998"))])
+    _ = bo.list(kid("Tim", ssn: "219-09-9999"))
+
+    before = (ann.coverage(), bo.coverage())
+    reply = match step {
+      "list" => bo.try_to_list(kid("Pa", "1950-01-01"), "other")
+      "correct" => bo.correct(ma, `{"name":"Pa"}`)
+      else => bo.remove(ma)
+    }
+
+    expect reply.status() is 200 | 201
+    expect (ann.coverage(), bo.coverage()) == before
+  })
+}
+
 test "the upgrade step repairs forms and conflicts that were stored when an `other` tied entries" {
   order = each([0, 1, 2], [0, 2, 1], [1, 0, 2], [1, 2, 0], [2, 0, 1], [2, 1, 0])
   with_server(() => {
