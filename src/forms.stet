@@ -165,7 +165,8 @@ fn work_out(edit tx: Tx, to: FormAccess, original: Form, edited: Form) -> (List<
   }
 
   coworkers = linked_forms(edit tx, to.year(), original, edited)
-  (coworkers + [original], settle.settle(coworkers + [edited], to.offered.terms.rules.shared_child))
+  rule = settle.rule_after(original, edited, to.offered.terms.rules.shared_child)
+  (coworkers + [original], settle.settle(coworkers + [edited], rule))
 }
 
 // This is all that a reply is made from. Coworkers' forms decide whether each attachment is covered

@@ -187,6 +187,14 @@ pub fn settle(forms: [Form], rule: SharedChild) -> List<Form> {
   settled
 }
 
+// The rule to settle by after an edit. Among tangled entries, the birthday rule may decide
+// otherwise when it's applied again, so an edit to an `other` leaves each child with whoever covers
+// them.
+pub fn rule_after(original: Form, edited: Form, rule: SharedChild) -> SharedChild {
+  is_to_an_other = edited.family != original.family and edited.dependents() == original.dependents()
+  if is_to_an_other { :first_attached } else { rule }
+}
+
 fn without_cover(forms: [Form]) -> List<Form> {
   claim differ_only_in_cover(forms, result)
   claim every form in result {

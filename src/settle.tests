@@ -1,5 +1,6 @@
+import random
 import ./form { Relationship }
-import ./person { Employee, someone }
+import ./person { Employee, Ssn, someone }
 
 const plan = 1
 
@@ -100,4 +101,42 @@ test "two spellings with no number are one child, if each is listed elsewhere wi
 
   forms[3].family[0].person = someone("Timothy", "2015-04-02", "219-09-9998")
   expect winners(forms, :first_attached) == [1, 2]
+}
+
+// The children share a few names and numbers, and the first two employees are married.
+fn tangled_forms(edit rng: random.Rng) -> List<Form> {
+  numbers: List<Ssn?> = [none, "219-09-9997", "219-09-9998", "219-09-9999"]
+  var forms = List<Form>()
+  for id in 1..=3 {
+    var form = enrolled(id, "1985-0{1 + rng.below(9)}-01")
+    for _ in 0..rng.below(5) {
+      child = someone("Child {rng.below(2)}", "2015-04-02", numbers[rng.below(numbers.size)])
+      if form.family.any(member => is_same(member.person, child)) { continue }
+
+      attach(edit form, child, :child, is_covered: rng.below(3) == 0)
+      if rng.below(12) == 0 {
+        form.member(form.last_member_id).assigned_at = Moment.from_ms(id * 10 + form.last_member_id)
+      }
+    }
+
+    forms.push(form)
+  }
+
+  for at in 0..2 {
+    forms[at].add_member(copy forms[1 - at].employee.person, :spouse)
+  }
+
+  forms
+}
+
+test "listing an `other` changes no form's cover, whichever order the forms are in" (seed: u64) {
+  rule = each(SharedChild.all)
+  var rng = random.new(seed)
+  for _ in 0..20 {
+    var forms = settle(tangled_forms(edit rng), rule)
+    rng.shuffle(edit forms)
+    original = copy forms[0]
+    forms[0].add_member(someone("Ma", "1950-01-01"), :other)
+    expect settle(forms, rule_after(original, forms[0], rule)) == forms
+  }
 }
