@@ -1,6 +1,7 @@
 import json
-import server/scenarios { TestClient }
-import ./scene { admin, dental, hire, kid, open_year, ppo, with_server, with_token }
+import random
+import server/scenarios { Reply, TestClient }
+import ./scene { Employee, admin, dental, hire, kid, open_year, ppo, with_server, with_token }
 
 with scenarios
 
@@ -64,4 +65,135 @@ test "a correction that's refused for its number still uses a try" {
 
     expect staff.patch("{dee.form()}/family/{tim}", `{"ssn":"219-09-5555"}`).status() == 429
   })
+}
+
+// ## Drawn requests
+
+// `has_fault` is for the faults that use no try, and is worked out without the server's code.
+data Guess {
+  method: Text = "POST",
+  path: Text = "",
+  fields: Map<Text, Text> = Map(),
+  has_fault: Bool = false,
+}
+
+// Returns a bad choice one time in six.
+fn Guess.draw(edit self, edit rng: random.Rng, good: [Text], bad: [Text]) -> Text {
+  is_bad = rng.below(6) == 0
+  if is_bad { @has_fault = true }
+  choices = if is_bad { bad } else { good }
+  choices[rng.below(choices.size)]
+}
+
+fn Guess.send(self, caller: TestClient, ssn: Str) -> Reply {
+  members = @fields.map((name, value) => "\"{name}\":{value}") + ["\"ssn\":\"{ssn}\""]
+  caller.call(@method, @path, "\{{members.join(",")}}")
+}
+
+// Ann has PPO, a spouse and a child named Tim. Her member 1 is the one that's corrected.
+fn draw_guess(edit rng: random.Rng, ann: Employee, full: Employee) -> Guess {
+  var guess = Guess {}
+  name = guess.draw(edit rng, ["Al", "Tim", "ﷺ".repeat(100)], ["", "a\u{0}", "a".repeat(101)])
+  born = guess.draw(
+    edit rng,
+    ["2015-04-02", "0001-01-01"],
+    ["02/10/1986", "2099-01-01", "0000-01-01", "0000-12-31"],
+  )
+  guess.fields["name"] = json.quote(name)
+  guess.fields["birth_date"] = json.quote(born)
+
+  (is_adding, is_employee) = (rng.below(2) == 0, rng.below(3) == 0)
+  if not is_adding { guess.method = "PATCH" }
+  if is_employee {
+    guess.path = if is_adding {
+      "/employees"
+    } else {
+      guess.draw(edit rng, ["/employees/{ann.id}"], ["/employees/999"])
+    }
+
+    return guess
+  }
+
+  relationship = guess.draw(edit rng, ["child", "spouse", "domestic_partner", "other"], ["cousin"])
+  guess.fields["relationship"] = json.quote(relationship)
+  missing: List<Text> = ["/years/2027/forms/999", "/years/2028/forms/{ann.id}"]
+  if not is_adding {
+    form = guess.draw(edit rng, [ann.form()], missing)
+    member_id = guess.draw(edit rng, ["1"], ["99"])
+    guess.path = "{form}/family/{member_id}"
+    return guess
+  }
+
+  form = guess.draw(edit rng, [ann.form()], missing + [full.form()])
+  plans = guess.draw(edit rng, ["[]", "[{ppo}]"], ["[{dental}]", "[{ppo},{dental}]", "[99]"])
+  is_eligible = relationship == "spouse" or (relationship == "child" and born == "2015-04-02")
+  if plans != "[]" and not is_eligible { guess.has_fault = true }
+  guess.path = "{form}/family"
+  guess.fields["health_plans"] = plans
+  guess
+}
+
+fn is_honest_mistake(reply: Reply) -> Bool {
+  reply.status() is 400 | 404
+    or (reply.status() == 409
+      and reply.text_at("code") is "not_enrolled" | "not_eligible" | "too_many_members")
+}
+
+// Adding an employee again uses no try, but needs one.
+fn has_a_try(staff: TestClient, hired: Employee) -> Bool {
+  staff.post("/employees", json.encode(hired.entry)).status() != 429
+}
+
+test "a request that uses no try and saves nothing gets one reply, whoever's number it has" {
+  set_time_limit(5m)
+  seed = each(1, 2)
+  with_server(() => {
+    open_year()
+    (ann, bo, full, staff) = (hire("Ann"), hire("Bo"), hire("Cy"), new_staff())
+    _ = (ann.choose(ppo), ann.list(kid("Zoe")), ann.list(kid("Tim")))
+    for employee in [ann, full] { _ = employee.list(kid("Di", ssn: "219-09-4444"), "spouse") }
+    for n in 1..50 { _ = full.list(kid("Child {n}")) }
+    hidden: List<Text> = [
+      ann.entry.ssn else panic("Ann has one"),
+      bo.entry.ssn else panic("Bo has one"),
+      "219-09-4444",
+    ]
+
+    // This leaves one try, so that it shows when a request has used it.
+    for _ in 0..99 {
+      _ = staff.patch("/employees/{bo.id}", json.encode(ann.entry))
+    }
+
+    var rng = random.new(u64(seed))
+    for n in 0..200 {
+      guess = draw_guess(edit rng, ann, full)
+      wrong = guess.send(staff, "{300 + n}-09-9999")
+      expect is_honest_mistake(wrong) == guess.has_fault
+      if wrong.status() < 400 {
+        undo(guess, wrong, ann)
+      } else if has_a_try(staff, bo) {
+        for ssn in hidden {
+          right = guess.send(staff, ssn)
+          expect (right.status(), right.body) == (wrong.status(), wrong.body)
+          expect has_a_try(staff, bo)
+        }
+      } else {
+        expect not guess.has_fault
+        scenarios.wait(24h / 100)
+      }
+    }
+  })
+}
+
+fn undo(guess: Guess, saved: Reply, ann: Employee) {
+  if guess.path == "/employees" { return }
+  reply = if guess.method == "POST" {
+    ann.remove(saved.int_at("statement.family.3.member_id"))
+  } else if guess.path.starts_with("/employees") {
+    admin().patch(guess.path, json.encode(ann.entry))
+  } else {
+    ann.correct(1, `{"name":"Zoe","birth_date":"2015-04-02","ssn":null,"relationship":"child"}`)
+  }
+
+  expect reply.status() == 200
 }
