@@ -1,4 +1,5 @@
 import random
+import ./form { list_on }
 import ./offer { SharedChild }
 import ./person { Employee, Ssn, someone }
 import ./settle
@@ -16,7 +17,7 @@ fn tangled_form(edit rng: random.Rng, id: Int) -> Form {
     if listed.any(each => person.is_same(each, entry)) { continue }
 
     is_attached = rng.below(3) > 0
-    form.add_member(entry, if is_attached or rng.below(3) == 0 { :child } else { :other })
+    list_on(edit form, entry, if is_attached or rng.below(3) == 0 { :child } else { :other })
     if is_attached { form.member(form.last_member_id).attached.add(plan) }
   }
 

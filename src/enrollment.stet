@@ -85,8 +85,7 @@ fn add_member(editor: Editor, edit tx: Tx, new: NewMember) -> Created<Outcome> {
   listing = new.listing.value
   person = listing.person(time.date(Clock.now()))
   Created(change(edit tx, editor.form, (form, to) => {
-    form.add_member(person, listing.relationship)
-    for plan_id in new.health_plans { form.attach(form.last_member_id, plan_id, to.offered.terms) }
+    form.add_member(person, listing.relationship, new.health_plans, to.offered.terms)
   }))
 }
 

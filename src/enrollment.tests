@@ -141,6 +141,8 @@ test "the employer's rules say who can be covered, and a refusal changes nothing
     expect ann.choose(hmo, [mother]).text_at("code") == "not_eligible"
     baby = `{"name":"Al","birth_date":"2027-02-28","relationship":"child","health_plans":[3]}`
     expect ann.client.post("{ann.form()}/family", baby).text_at("code") == "not_enrolled"
+    listed = baby.replace("Al", "Tim").replace("2027-02-28", "2001-07-02")
+    expect ann.client.post("{ann.form()}/family", listed).text_at("code") == "not_enrolled"
     expect ann.statement().body == before
   })
 }

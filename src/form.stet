@@ -61,12 +61,31 @@ pub fn Form.member(self, member_id: Int) -> edit Member fails error.Error {
   @family[@position_of(member_id)]
 }
 
-pub fn Form.add_member(edit self, person: Person, relationship: Relationship) {
+// Their number is compared last, since the refusals before that use no try (guesses.stet).
+pub fn Form.add_member(
+  edit self,
+  person: Person,
+  relationship: Relationship,
+  plan_ids: [Int],
+  terms: Year,
+) {
+  claim every offered: Offer {
+    if succeeds and identical(offered.terms, terms) and is_valid(old self, offered) {
+      is_valid(self, offered)
+    }
+  }
+
   if @family.size >= max_members {
     fail error.conflict("This form has as many people as it can.", code: "too_many_members")
   }
 
-  member = Member { id: @last_member_id + 1, person, relationship }
+  member = Member { id: @last_member_id + 1, person, relationship, attached: Set.of(plan_ids) }
+  for done, plan_id in plan_ids {
+    invariant every id in plan_ids[..done] { @health_plans.has(id) and is_eligible(member, terms) }
+
+    @check_attachable(member, plan_id, terms)
+  }
+
   @check_fits(member)
   @last_member_id = member.id
   @family.push(member)
@@ -182,17 +201,20 @@ pub fn Form.choose_health(edit self, offered: Offer, plan_id: Int, dependents: [
   }
 }
 
-pub fn Form.attach(edit self, member_id: Int, plan_id: Int, terms: Year) {
+fn Form.attach(edit self, member_id: Int, plan_id: Int, terms: Year) {
+  at = @position_of(member_id)
+  @check_attachable(@family[at], plan_id, terms)
+  @family[at].attached.add(plan_id)
+}
+
+fn Form.check_attachable(self, member: Member, plan_id: Int, terms: Year) {
   if not @health_plans.has(plan_id) {
     fail error.conflict("The employee isn't enrolled in that health plan.", code: "not_enrolled")
   }
 
-  edit member = @member(member_id)
   if member.why_ineligible(terms) is some(reason) {
-    fail error.conflict("Member {member_id} can't be covered. {reason}", code: "not_eligible")
+    fail error.conflict("Member {member.id} can't be covered. {reason}", code: "not_eligible")
   }
-
-  member.attached.add(plan_id)
 }
 
 pub fn Form.drop_health(edit self, plan_id: Int) {

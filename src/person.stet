@@ -25,6 +25,11 @@ pub fn Person.new(details: Details, today: Date) -> Person {
     fail error.with_field(error.bad_request("That birth date is in the future."), "birth_date")
   }
 
+  // The database would refuse it too, but only after the number had been compared (guesses.stet).
+  if details.birth_date.year < 1 {
+    fail error.with_field(error.bad_request("There was no year 0."), "birth_date")
+  }
+
   Person {
     name: unicode.trim(details.name),
     name_key: name_key(details.name),

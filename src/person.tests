@@ -40,3 +40,8 @@ test "someone who was born today can be listed, but nobody who is yet to be born
   expect someone("Tim", "2027-03-01").name == "Tim"
   expect someone("Tim", "2027-03-02") fails error.Error { status: 400, .. }
 }
+
+test "a birth date that the database can't store is refused" {
+  expect someone("Tim", "0001-01-01").name == "Tim"
+  expect someone("Tim", "0000-12-31") fails error.Error { status: 400, .. }
+}

@@ -1,5 +1,5 @@
 import random
-import ./form { Relationship }
+import ./form { Relationship, list_on }
 import ./person { Employee, Ssn, someone }
 
 const plan = 1
@@ -10,7 +10,7 @@ fn enrolled(id: Int, born: Str) -> Form {
 }
 
 fn attach(edit form: Form, person: Person, relationship: Relationship, is_covered: Bool = false) {
-  form.add_member(person, relationship)
+  list_on(edit form, person, relationship)
   edit member = form.member(form.last_member_id)
   member.attached.add(plan)
   if is_covered { member.covered.add(plan) }
@@ -43,9 +43,9 @@ test "the birthday rule goes by the day and not the age, and needs both to name 
   var ann = enrolled(1, "1990-02-28"), bo = enrolled(2, "1970-03-01")
   attach(edit ann, tim(), :child)
   attach(edit bo, tim(), :child, is_covered: true)
-  ann.add_member(bo.employee.person, :spouse)
+  list_on(edit ann, bo.employee.person, :spouse)
   expect winners([ann, bo], :earlier_birthday) == [2]
-  bo.add_member(ann.employee.person, :spouse)
+  list_on(edit bo, ann.employee.person, :spouse)
   expect winners([ann, bo], :earlier_birthday) == [1]
     and winners([bo, ann], :earlier_birthday) == [1]
   expect winners([ann, bo], :first_attached) == [2]
@@ -62,8 +62,8 @@ test "the birthday rule neither takes a child from a third employee nor loses on
   attach(edit ann, tim(), :child)
   attach(edit bo, tim(), :child, not third_has_child)
   attach(edit cy, tim(), :child, third_has_child)
-  ann.add_member(bo.employee.person, :spouse)
-  bo.add_member(ann.employee.person, :spouse)
+  list_on(edit ann, bo.employee.person, :spouse)
+  list_on(edit bo, ann.employee.person, :spouse)
   expect winners([cy, bo, ann], :earlier_birthday) == [if third_has_child { 3 } else { 1 }]
 }
 
@@ -83,9 +83,9 @@ test "the birthday rule holds for a child whom only a third form shows to be one
   var cy = enrolled(3, "1985-06-01")
   attach(edit ann, tim(), :child)
   attach(edit bo, someone("Timothy", "2015-04-02", "219-09-9999"), :child, is_covered: true)
-  ann.add_member(bo.employee.person, :spouse)
-  bo.add_member(ann.employee.person, :spouse)
-  cy.add_member(someone("Tim", "2015-04-02", "219-09-9999"), :child)
+  list_on(edit ann, bo.employee.person, :spouse)
+  list_on(edit bo, ann.employee.person, :spouse)
+  list_on(edit cy, someone("Tim", "2015-04-02", "219-09-9999"), :child)
   expect winners([ann, bo], :earlier_birthday) == [1, 2]
   expect winners([ann, bo, cy], :earlier_birthday) == [1]
   expect winners([ann, bo, cy], :first_attached) == [2]
@@ -123,7 +123,7 @@ fn tangled_forms(edit rng: random.Rng) -> List<Form> {
   }
 
   for at in 0..2 {
-    forms[at].add_member(copy forms[1 - at].employee.person, :spouse)
+    list_on(edit forms[at], copy forms[1 - at].employee.person, :spouse)
   }
 
   forms
@@ -136,7 +136,7 @@ test "listing an `other` changes no form's cover, whichever order the forms are 
     var forms = settle(tangled_forms(edit rng), rule)
     rng.shuffle(edit forms)
     original = copy forms[0]
-    forms[0].add_member(someone("Ma", "1950-01-01"), :other)
+    list_on(edit forms[0], someone("Ma", "1950-01-01"), :other)
     expect settle(forms, rule_after(original, forms[0], rule)) == forms
   }
 }
