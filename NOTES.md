@@ -14,6 +14,7 @@ None.
 7. No reply or history has more of a number than its last four digits, or tells an employee which
    coworker covers someone.
 8. Whom a coworker lists as an `other` never changes my cover, my price or whether I can enroll.
+9. Nobody can rule out a guess at a hidden number without using a try or leaving a saved edit.
 
 ## Other rules that a user would notice
 - A dependent needs no number, since a newborn has none. So a child who is "Tim" on one form and
@@ -71,7 +72,11 @@ None.
   in 24 hours. Staff's saved edits have no limit, since they're recorded. An amount is at most a
   billion dollars.
 - A caller can be refused 100 times when adding or correcting a person, and gets 100 more tries over
-  each day. Past that, those routes answer 429. A repeated addition and a closed window don't count.
-  A request counts while it runs, so an import has to send fewer than 100 at once. Each copy of the
-  server counts for itself, and starts again when it's restarted.
-- Numbers that look like placeholders, such as 123-45-6789 and 999-99-9999, are refused.
+  each day. Past that, those routes answer 429. A request counts while it runs, so an import has to
+  send fewer than 100 at once. Each copy of the server counts for itself, and starts again when it's
+  restarted.
+- These refusals use no try: a 400, a 404, `not_enrolled`, `not_eligible`, `too_many_members` and a
+  closed window. A request with one of those faults gets the same refusal whether or not its number
+  matches anyone. A repeated addition uses none either.
+- Numbers that look like placeholders, such as 123-45-6789 and 999-99-9999, are refused, and so is a
+  birth date in the future or in the year 0.

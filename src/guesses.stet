@@ -39,9 +39,13 @@ pub Limited is http.Order<Text> {
   }
 }
 
+// A refusal that's free whatever the number is has to be made before the number is compared.
 fn is_free(refusal: error.Error, is_adding: Bool) -> Bool {
+  // The database only sees a value afterward, so its 400 would show that a guess was wrong.
+  if refusal.status is 400 | 404 { return refusal.source is not :store }
+
   match refusal.client_code() {
-    "window_closed" => true                      // The number was never read.
+    "window_closed" | "not_enrolled" | "not_eligible" | "too_many_members" => true
     "already_listed" | "ssn_taken" => is_adding  // An import can be run again.
     else => false
   }

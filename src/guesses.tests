@@ -1,6 +1,8 @@
 import json
 import random
+import server/db
 import server/scenarios { Reply, TestClient }
+import server/test_db
 import ./scene { Employee, admin, dental, hire, kid, open_year, ppo, with_server, with_token }
 
 with scenarios
@@ -64,6 +66,21 @@ test "a correction that's refused for its number still uses a try" {
     }
 
     expect staff.patch("{dee.form()}/family/{tim}", `{"ssn":"219-09-5555"}`).status() == 429
+  })
+}
+
+// No request is known to get that far, so this narrows a column.
+test "a value that only the database refuses uses a try, since its number has been compared" {
+  with_server(() => {
+    with db.Pool = db.new_pool(), db.Db = test_db.of_scene() {
+      _ = db.execute("alter table employee alter column name type varchar(3)")
+    }
+
+    statuses = List.filled_by(
+      101,
+      n => admin().post("/employees", json.encode(kid("Anne", ssn: "{300 + n}-09-9999"))).status(),
+    )
+    expect statuses == List.filled(100, 400) + [429]
   })
 }
 

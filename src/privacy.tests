@@ -97,22 +97,22 @@ test "nobody gets more than 100 guesses a day at a number without leaving a reco
     open_year()
     (ann, bo) = (hire("Ann"), hire("Bo"))
     tim = ann.list(kid("Tim"))
+    _ = ann.list(kid("Di"), "spouse")
     var statuses = List<Int>()
     for n in 300..401 {
-      guess =
-        json.object().put("name", "Al").put("birth_date", "0000-01-01").put("ssn", "{n}-09-9999")
+      guess = kid("Al", ssn: "{n}-09-9999")
+      as_spouse = json.object().put("ssn", "{n}-09-9999").put("relationship", "spouse").finish()
       reply = match route {
-        "list" =>
-          ann.client.post("{ann.form()}/family", guess.put("relationship", "child").finish())
-        "correct" => admin().patch("{ann.form()}/family/{tim}", guess.finish())
-        "hire" => admin().post("/employees", guess.finish())
-        else => admin().patch("/employees/{ann.id}", guess.finish())
+        "list" => ann.try_to_list(guess, "spouse")
+        "correct" => admin().patch("{ann.form()}/family/{tim}", as_spouse)
+        "hire" => ann.client.post("/employees", json.encode(guess))
+        else => admin().patch("/employees/{ann.id}", json.encode(kid("Tim", ssn: guess.ssn)))
       }
 
       statuses.push(reply.status())
     }
 
-    expect statuses == List.filled(100, 400) + [429]
+    expect statuses == List.filled(100, if route == "hire" { 403 } else { 409 }) + [429]
     expect bo.try_to_list(kid("Zoe"), "child").status() == 201
     expect ann.choose(ppo, [tim]).status() == 200
   })
