@@ -1,13 +1,21 @@
 # Notes
 
 ## Open questions
-None.
+1. Is the window open to a new hire before their date? The ticket only says when it closes, so it's
+   open from when staff report the hire.
+2. An entry has one end, so the death of an ex-spouse who is still a beneficiary gets `bad_event`, and
+   someone can't remarry their ex in the same year. Should either be possible? For a death, the employee
+   can change the shares, or staff can remove the entry, which takes away its earlier cover too.
+3. Should a correction be refused if it no longer fits an event, such as a birth date after it, or a
+   divorced spouse who becomes a child? It's accepted, and the event stays.
+4. Can a form have two partners on days when the form itself doesn't count? The ticket goes by the
+   forms that count, so it can. Taking back that `hire` or `leave` then gets `second_partner`.
 
 ## Rules that must always hold
-1. Nobody is covered twice under the same plan, whether as an employee or as a dependent.
-2. Repairing a double listing never leaves someone without a plan that they were attached to.
-3. My coverage level, and so my price, matches the people who are actually covered on my form. They
-   are all eligible, and I have at most one partner and one health plan of each kind.
+1. On no day is anyone covered twice under the same plan, whether as an employee or as a dependent.
+2. On no day that their entry and its form count is someone left without a plan that they're attached to.
+3. On each day, my coverage level, and so my price, matches the people who are actually covered on my
+   form. They are all eligible, and I have at most one partner and one health plan of each kind.
 4. My beneficiaries' shares total exactly one hundred percent.
 5. If the service moves my shares, that's flagged until I confirm it or set them myself.
 6. Only I and the benefits staff can see or edit my form.
@@ -15,6 +23,8 @@ None.
    coworker covers someone.
 8. Whom a coworker lists as an `other` never changes my cover, my price or whether I can enroll.
 9. Nobody can rule out a guess at a hidden number without using a try or leaving a saved edit.
+10. Reporting any event but a hire never changes anyone's cover or charge for a day before its date.
+11. Each month's charge matches the people covered on its first day.
 
 ## Other rules that a user would notice
 - A dependent needs no number, since a newborn has none. So a child who is "Tim" on one form and
@@ -32,18 +42,33 @@ None.
 - Attaching someone to life insurance names them as a beneficiary. There is no life insurance on
   dependents, and there are no contingent beneficiaries.
 - After the window closes, staff can correct family and health plans, and employees can still decide
-  their beneficiaries. A change applies to the whole plan year, since there are no effective dates for
-  a birth or a divorce in the middle of one.
-- A new year starts with a blank form.
+  their beneficiaries. Only an event has a date. Any other change, and staff's choice of who covers,
+  applies to all of an entry's or a form's days.
+- An event dates only its own form, even if a coworker lists the same person, and only its own year.
+  A new year starts with a blank form.
+- An entry counts on the days that both it and its form do. On other days it's on no plan, ties no
+  entries together and is in no conflict. The same goes for the employee's own record.
+- An entry or a form has at most one start and one end, which may be on the same day. An entry's dates
+  needn't be within its form's.
+- A divorce moves no share, but flags each life plan that pays them. A death redistributes their shares
+  at once, whatever its date, and they can't be named again. Shares have no dates.
+- Taking back a `new_child` or a `marriage` is a removal, so it redistributes that person's shares.
+  Taking back any other event clears its date, and moves no share. Removing an entry removes its events.
+- A report is refused first for who sent it (404, 403), then for what's in it (400, 404), then for being
+  early or late, and last for what's on the form.
+- Eligibility goes by `starts_on`, even for someone who counts from a later day.
+- A year that starts on February 29 runs through February 28. One that starts after the first of a month
+  has its first charge in the next month.
+- `declined` lists the plans that weren't chosen, even on a day when the form doesn't count.
 - When several forms want one person on a plan, their own enrollment as an employee comes first, then
-  the latest decision by staff, and then whoever covers them already. The birthday rule only decides
-  between the two spouses. Among forms that are all waiting, the lowest employee id wins, except that
-  the form being edited goes last.
+  the latest decision by staff, and then whoever covered them on that day before the change. The birthday
+  rule only decides between the two spouses, on days when each lists the other. Among forms that are all
+  waiting, the lowest employee id wins, except that the form being edited goes last.
 - An attachment that loses is kept, and shown as `covered_elsewhere` at no charge. It takes over, and
   the price rises, when the other form lets go. The employee is told in their history.
 - An employee can learn that some coworker covers a person, by attaching that person.
-- A dependent, even one on no plan, can tie two entries in the year together for as long as it's
-  listed, and so can an employee's own record. If the two are on one form, one of them is covered,
+- A dependent, even one on no plan, can tie two entries in the year together on the days that it
+  counts, and so can an employee's own record. If the two are on one form, one of them is covered,
   and the other is shown as `covered_elsewhere`. Staff see that as a conflict, but can't choose a side.
 - A marriage between coworkers needs a direct match.
 - An `other`, which may be an organization, ties no entries together, makes no entry a match for two
@@ -52,18 +77,22 @@ None.
 - A person can be covered under two different plans, even of the same kind. Choosing a health plan
   drops the employee's own other plan of that kind.
 - A domestic partner counts as a spouse, for levels and for marriage between coworkers. A form can
-  have only one of either, and can't have the same person twice, even as an `other`.
+  have only one of either on a day. It can't have the same person twice, even as an `other` or on
+  different days.
 - Attaching someone who is ineligible is refused. A correction that makes them ineligible takes them
   off every health plan.
 - Staff's choice of who covers a dependent applies to every plan, and ends if that entry's name, birth
   date or number is changed.
-- A conflict goes away when its cause does, and a resolved one reopens if anything in it changes. A
+- A conflict is listed if it holds on any day, as it stands on the last such day. It goes away when its
+  cause does, and a resolved one reopens if anything in it changes, including a side's days. A
   `possible_duplicate` counts as two people, and both can be covered, until an entry is corrected.
 - Shares have two decimal places. A hundredth that's left over goes to whoever lost the most to
   rounding, or else to the earlier beneficiary. The last beneficiary's share goes to the estate.
 - Redistributed shares are in force while they wait to be confirmed. Shares are also flagged if staff
   change a beneficiary's name, birth date or number.
-- Once the window has closed, an employee can't take or drop a life plan, or list anyone new.
+- Once the window has closed, an employee can't take or drop a life plan, and can only list someone new
+  by an event. An event doesn't let them choose another plan. A new hire's window stays open through 30
+  days after their date, though the statement's `window` is still the year's.
 - Staff hand out tokens, so they could sign in as an employee. That ends the employee's own token.
 - The admin's only token is `ADMIN_TOKEN`. No route replaces or revokes it.
 - Adding an employee, or correcting their details, repairs every plan year, including past ones.
@@ -71,12 +100,12 @@ None.
 - A form has at most 50 people, and a year at most 50 plans. An employee can make 500 edits to a form
   in 24 hours. Staff's saved edits have no limit, since they're recorded. An amount is at most a
   billion dollars.
-- A caller can be refused 100 times when adding or correcting a person, and gets 100 more tries over
-  each day. Past that, those routes answer 429. A request counts while it runs, so an import has to
-  send fewer than 100 at once. Each copy of the server counts for itself, and starts again when it's
-  restarted.
+- A caller can be refused 100 times when adding or correcting a person, including by an event, and gets
+  100 more tries over each day. Past that, those requests get 429. A request counts while it runs, so
+  an import has to send fewer than 100 at once. Each copy of the server counts for itself, and starts
+  again when it's restarted.
 - These refusals use no try: a 400, a 404, `not_enrolled`, `not_eligible`, `too_many_members` and a
   closed window. A request with one of those faults gets the same refusal whether or not its number
-  matches anyone. A repeated addition uses none either.
+  matches anyone. A repeated addition uses none either, and nor does an event that adds nobody.
 - Numbers that look like placeholders, such as 123-45-6789 and 999-99-9999, are refused, and so is a
   birth date in the future or in the year 0.
