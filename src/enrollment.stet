@@ -35,7 +35,18 @@ pub fn add_routes(edit router: http.Router<Text>) {
 data Outcome is Json { consequences: List<Consequence>, statement: Statement }
 
 fn Outcome.of(changed: forms.Changed, to: FormAccess) -> Outcome {
-  Outcome { consequences: changed.consequences, statement: statement.of(changed.form, to.offered) }
+  Outcome { consequences: changed.consequences, statement: statement_of(changed.form, to, none) }
+}
+
+fn statement_of(form: Form, to: FormAccess, on: Date?) -> Statement {
+  terms = to.offered.terms
+  day = if on is some(date) {
+    terms.day_of(date)
+  } else {
+    statement.default_day(terms, time.date(Clock.now()))
+  }
+
+  statement.of(form, to.offered, day)
 }
 
 fn change(
@@ -55,8 +66,11 @@ fn decide(
   Outcome.of(forms.decide(edit tx, owner, plan_id, edit_plan), owner.form)
 }
 
-fn show_statement(reader: Reader, edit tx: Tx) -> Statement {
-  statement.of(forms.read(edit tx, reader.form), reader.form.offered)
+data StatementQuery { on: Date? = none }
+StatementQuery is http.Query { null_is_none = false }
+
+fn show_statement(reader: Reader, edit tx: Tx, query: StatementQuery) -> Statement {
+  statement_of(forms.read(edit tx, reader.form), reader.form, query.on)
 }
 
 fn show_history(reader: Reader, edit tx: Tx, paging: owned.Wanted<100>) -> Page<history.Entry> {

@@ -250,3 +250,24 @@ test "the database itself refuses shares that don't total 100" {
     }
   })
 }
+
+test "a statement is for a day of the year, and has a charge for each month" {
+  with_server(() => {
+    open_year()
+    ann = hire("Ann")
+    expect ann.choose(ppo).text_at("statement.on") == "2027-07-01"
+
+    statement = ann.statement_on("2028-06-30")
+    expect statement.text_at("on") == "2028-06-30" and statement.int_at("charges.size") == 12
+    expect statement.json_at("charges.11") == `{"on":"2028-06-01","amount":100.00}`
+    expect statement.json_at("year_total") == "1200.00"
+    for date in ["2027-06-30", "2028-07-01", "soon", ""] {
+      expect ann.statement_on(date).status() == 400
+    }
+
+    for shown in ["2027-12-26", "2028-06-30"] {
+      scenarios.move_clock(24h * 300)
+      expect ann.statement().text_at("on") == shown
+    }
+  })
+}

@@ -3,6 +3,7 @@ import error
 import json { Json }
 import sql { Row }
 import time { Date }
+import ./days { Day, Period }
 import ./person { Name }
 
 pub type YearNumber = Int where 2000 <= it <= 9000
@@ -44,6 +45,29 @@ pub Rules is Row
 pub data Year { year: YearNumber, starts_on: Date, window: Window, rules: Rules = Rules {} }
 pub Year is Json
 pub Year is Row { keyed_by = ["year"] }
+
+// Twelve months, unless the calendar ends first.
+pub fn Year.period(self) -> Period {
+  Date { year, month, day } = @starts_on
+  next = Date.of(year + 1, month, day) else Date.of(year + 1, 3, 1)  // After February 29.
+  last = next?.plus_days(-1) else Date { year: 9999, month: 12, day: 31 }
+  Period { first: @starts_on.day_number(), last: last.day_number() }
+}
+
+pub fn Year.day_of(self, date: Date) -> Day {
+  if not @period().has(date.day_number()) {
+    fail error.bad_request("That date isn't in the plan year.")
+  }
+
+  date.day_number()
+}
+
+pub fn Year.firsts_of_months(self) -> List<Date> {
+  skipped = if @starts_on.day == 1 { 0 } else { 1 }
+  List
+    .filled_by(12, month => @starts_on.with_day(1).plus_months(skipped + month))
+    .filter_map(first => first)
+}
 
 pub type Usd = Decimal(2)
 pub type Amount = Usd where 0 <= it <= 1_000_000_000

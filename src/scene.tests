@@ -68,6 +68,10 @@ pub fn Employee.form(self) -> Text { "/years/2027/forms/{@id}" }
 
 pub fn Employee.statement(self) -> Reply { @client.get("{@form()}/statement") }
 
+pub fn Employee.statement_on(self, date: Str) -> Reply {
+  @client.get("{@form()}/statement?on={date}")
+}
+
 pub fn kid(name: Str, born: Str = "2015-04-02", ssn: Str? = none) -> Entry {
   Entry { name, birth_date: born, ssn }
 }

@@ -1,6 +1,7 @@
 // The confirmation statement, which shows an employee everything that their form comes to.
 import json { Json }
 import time { Date }
+import ./days { Day }
 import ./form { Form, Member, Relationship }
 import ./form_rules { covers_only_the_attached, is_eligible, is_valid }
 import ./offer { HealthKind, HealthPlan, Level, LifePlan, Offer, Usd, Window, Year }
@@ -12,15 +13,20 @@ pub data Statement {
   starts_on: Date,
   window: Window,
   revision: Int,
+  on: Date,  // The day whose plans and monthly total are shown.
   employee: EmployeeView,
   family: List<FamilyLine>,
   health: List<HealthLine>,
   life: List<LifeLine>,
   declined: List<Text>,  // The names of the plans that weren't chosen.
   monthly_total: Usd,
+  charges: List<Charge>,
+  year_total: Usd,
 }
 
 pub Statement is Json
+
+pub data Charge { on: Date, amount: Usd }
 
 pub data FamilyLine {
   member_id: Int,
@@ -56,7 +62,12 @@ pub data LifeLine {
 
 pub data BeneficiaryLine { payee: Payee, name: Text, percent: Percent, payout: Usd }
 
-pub fn of(form: Form, offered: Offer) -> Statement {
+pub fn default_day(terms: Year, today: Date) -> Day {
+  year = terms.period()
+  today.day_number().clamp(year.first, year.last)
+}
+
+pub fn of(form: Form, offered: Offer, day: Day) -> Statement {
   // Each plan that was chosen has its line, and the total is what they all cost.
   claim result.health == offered.health_plans.filter_map(plan => health_line(form, plan))
   claim result.life == offered.life_plans.filter_map(plan => life_line(form, plan))
@@ -65,14 +76,19 @@ pub fn of(form: Form, offered: Offer) -> Statement {
 
   health = offered.health_plans.filter_map(plan => health_line(form, plan))
   life = offered.life_plans.filter_map(plan => life_line(form, plan))
+  monthly_total = health.sum(line => line.monthly_price) + life.sum(line => line.monthly_price)
+  charges = offered.terms.firsts_of_months().map(on => Charge { on, amount: monthly_total })
   Statement {
     year: offered.terms.year,
     starts_on: offered.terms.starts_on,
     window: offered.terms.window,
     revision: form.revision,
+    on: days.date_of(day),
     employee: form.employee.view(),
     family: form.family.map(member => family_line(member, offered.terms)),
-    monthly_total: health.sum(line => line.monthly_price) + life.sum(line => line.monthly_price),
+    monthly_total,
+    year_total: charges.sum(charge => charge.amount),
+    charges,
     health,
     life,
     declined: declined(form, offered),
