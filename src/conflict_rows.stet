@@ -5,7 +5,7 @@ import server/db { Tx }
 import server/http { Staff }
 import server/tables
 import ./conflicts { Conflict }
-import ./form { Form }
+import ./form_day { FormDay }
 
 pub type Status = open | resolved
 pub Status is json.Json
@@ -35,7 +35,7 @@ fn key(conflict: Conflict) -> (Int, Int?, Int, Int?) {
 }
 
 // A conflict keeps its id for as long as it lasts. If anything in it changes, it's open again.
-pub fn refresh(edit tx: Tx, year: Int, linked: [Form]) {
+pub fn refresh(edit tx: Tx, year: Int, linked: [FormDay]) {
   employee_ids = linked.map(form => form.employee.id)
   stored = tx.all<Stored>(
     "select * from {Conflicts.rows()} where year = {year} and employee_id = any({employee_ids})"

@@ -1,7 +1,8 @@
 // Finds what benefits staff should look at, among forms whose coverage has been settled.
 import json { Json }
 import time { Date }
-import ./form { Form, Member, Relationship }
+import ./form { Relationship }
+import ./form_day { FormDay, MemberDay }
 import ./person { Identity, Person, are_namesakes }
 
 pub type Kind =
@@ -30,7 +31,7 @@ pub Conflict is Json { is_saved = true }
 
 // Someone whom a form covers or might cover.
 data Entry {
-  member: Member?,
+  member: MemberDay?,
   person: Person,
   identity: Identity,
   wanted: Set<Int>,
@@ -42,7 +43,7 @@ fn Entry.is_partner(self) -> Bool { @member is some(member) and member.relations
 fn Entry.is_child(self) -> Bool { @member?.relationship == :child }
 
 // Two employees may well name the same parent or friend as a beneficiary, so `other` is left out.
-fn entries(form: Form, everyone: [Person]) -> List<Entry> {
+fn entries(form: FormDay, everyone: [Person]) -> List<Entry> {
   employee = Entry {
     member: none,
     person: form.employee.person,
@@ -60,7 +61,7 @@ fn entries(form: Form, everyone: [Person]) -> List<Entry> {
   })
 }
 
-pub fn find(forms: [Form]) -> List<Conflict> {
+pub fn find(forms: [FormDay]) -> List<Conflict> {
   everyone = forms.flat_map(form => form.household())
   listed = forms.map(form => entries(form, everyone))
   var found = List<Conflict>()
@@ -77,7 +78,7 @@ pub fn find(forms: [Form]) -> List<Conflict> {
 }
 
 // A form can't have two entries that match, but another form's entry can tie them together.
-fn on_one_form(form: Form, listed: [Entry]) -> List<Conflict> {
+fn on_one_form(form: FormDay, listed: [Entry]) -> List<Conflict> {
   var found = List<Conflict>()
   for at, a in listed {
     for b in listed[at + 1..] {
@@ -90,7 +91,7 @@ fn on_one_form(form: Form, listed: [Entry]) -> List<Conflict> {
   found
 }
 
-fn between(first: Form, firsts: [Entry], second: Form, seconds: [Entry]) -> List<Conflict> {
+fn between(first: FormDay, firsts: [Entry], second: FormDay, seconds: [Entry]) -> List<Conflict> {
   (first_says_married, second_says_married) =
     (first.names_as_partner(second), second.names_as_partner(first))
   are_married = first_says_married or second_says_married
@@ -146,7 +147,7 @@ fn is_among(entry: Entry, others: [Entry]) -> Bool {
   others.any(other => entry.identity.includes(other.person))
 }
 
-fn Conflict.of(kind: Kind, first: Form, a: Entry, second: Form, b: Entry) -> Conflict {
+fn Conflict.of(kind: Kind, first: FormDay, a: Entry, second: FormDay, b: Entry) -> Conflict {
   Conflict {
     kind,
     first: side(first, a),
@@ -155,7 +156,7 @@ fn Conflict.of(kind: Kind, first: Form, a: Entry, second: Form, b: Entry) -> Con
   }
 }
 
-fn side(form: Form, entry: Entry) -> Side {
+fn side(form: FormDay, entry: Entry) -> Side {
   Side {
     employee_id: form.employee.id,
     employee_name: form.employee.person.name,
@@ -167,7 +168,7 @@ fn side(form: Form, entry: Entry) -> Side {
   }
 }
 
-fn contested(first: Form, a: Entry, second: Form, b: Entry) -> List<Contested> {
+fn contested(first: FormDay, a: Entry, second: FormDay, b: Entry) -> List<Contested> {
   a.wanted.intersection(b.wanted).keys().sorted().map(plan_id => {
     var covered_by = List<Int>()
     if a.covered.has(plan_id) { covered_by.push(first.employee.id) }

@@ -1,8 +1,9 @@
 import random
-import ./form { list_on }
+import ./form { Form, list_on, year }
+import ./form_day
 import ./offer { SharedChild }
 import ./person { Employee, Ssn, someone }
-import ./settle
+import ./settle_year
 
 const plan = 1
 
@@ -28,7 +29,8 @@ test "whoever is attached and not covered is in a conflict with someone who is" 
   var rng = random.new(seed), tangled = List<Form>()
   for id in 1..=3 { tangled.push(tangled_form(edit rng, id)) }
 
-  forms = settle.settle(tangled, SharedChild.first_attached)
+  forms =
+    settle_year.settle(tangled, SharedChild.first_attached, year).map(form => form_day.of(form, 0))
   contests =
     find(forms).filter(conflict => conflict.plans.any(each => not each.covered_by.is_empty()))
   shown = contests.flat_map(
@@ -52,10 +54,11 @@ test "cover and conflicts are as they'd be if nobody had listed an `other`" (see
   for id in 1..=4 { forms.push(tangled_form(edit rng, id)) }
 
   for _ in 0..2 {
-    expected = settle.settle(forms.map(form => without_others(form)), rule)
-    forms = settle.settle(forms, rule)
+    expected = settle_year.settle(forms.map(form => without_others(form)), rule, year)
+    forms = settle_year.settle(forms, rule, year)
     expect forms.map(form => without_others(form)) == expected
-    expect find(forms) == find(expected)
+    expect find(forms.map(form => form_day.of(form, 0)))
+      == find(expected.map(form => form_day.of(form, 0)))
     rng.shuffle(edit forms)
   }
 }

@@ -1,6 +1,7 @@
 // Tells an employee what a change did to their form. It never names a coworker.
 import json { Json }
 import ./form { Form, Member }
+import ./form_day { FormDay }
 import ./offer { HealthPlan, LifePlan, Offer }
 import ./shares { Shares }
 
@@ -21,8 +22,10 @@ pub data Consequence { kind: Kind, plan_id: Int? = none, message: Text }
 pub Consequence is Json { is_saved = true }
 
 pub fn between(before: Form, after: Form, offered: Offer) -> List<Consequence> {
+  day = offered.terms.period().first
+  (was, now) = (form_day.of(before, day), form_day.of(after, day))
   for_family(before, after)
-    + offered.health_plans.flat_map(plan => for_health(before, after, plan))
+    + offered.health_plans.flat_map(plan => for_health(was, now, plan))
     + offered.life_plans.flat_map(plan => for_life(before, after, plan))
 }
 
@@ -62,7 +65,7 @@ fn about(plan_id: Int, kind: Kind, take message: Text) -> Consequence {
   Consequence { kind, plan_id, message }
 }
 
-fn for_health(before: Form, after: Form, plan: HealthPlan) -> List<Consequence> {
+fn for_health(before: FormDay, after: FormDay, plan: HealthPlan) -> List<Consequence> {
   previous = before.coverage(plan)
   now = after.coverage(plan) else {
     if previous is none { return [] }
@@ -86,14 +89,14 @@ fn for_health(before: Form, after: Form, plan: HealthPlan) -> List<Consequence> 
 
 type Standing = detached | covered_elsewhere | covered
 
-fn standing(form: Form, member_id: Int, plan_id: Int) -> Standing {
-  member = find(form, member_id) else return :detached
+fn standing(form: FormDay, member_id: Int, plan_id: Int) -> Standing {
+  member = form.family.first_where(member => member.id == member_id) else return :detached
   if member.covered.has(plan_id) { return :covered }
   if member.attached.has(plan_id) { :covered_elsewhere } else { :detached }
 }
 
-fn for_dependents(before: Form, after: Form, plan: HealthPlan) -> List<Consequence> {
-  removed = before.family.filter(member => find(after, member.id) is none)
+fn for_dependents(before: FormDay, after: FormDay, plan: HealthPlan) -> List<Consequence> {
+  removed = before.family.filter(member => not after.family.any(kept => kept.id == member.id))
   (removed + after.family).filter_map(member => {
     (name, now) = (member.person.name, standing(after, member.id, plan.id))
     if now == standing(before, member.id, plan.id) { return none }

@@ -215,5 +215,37 @@ pub Migrations is db.Schema {
         update member set name_key = normalize(name_key) where name_key <> normalize(name_key)
         """,
     ),
+    // A row is now a run of days, and a null date is the year's own, so the stored rows stay as
+    // they are. The number and the plan are compared as ranges, since that needs no extension. An
+    // older build would take every row for the whole year.
+    db.step(
+      "date_coverage",
+      """
+        alter table coverage
+          add column from_date date,
+          add column until_date date,
+          drop constraint coverage_pkey,
+          drop constraint coverage_ssn_plan_id_key,
+          add constraint coverage_ssn_plan_id_key exclude using gist (
+            int8range(ssn::bigint, ssn::bigint, '[]') with =,
+            int8range(plan_id, plan_id, '[]') with =,
+            daterange(from_date, until_date, '[]') with &&) where (ssn is not null);
+        create unique index coverage_pkey on coverage
+          (employee_id, year, plan_id, member_id, coalesce(from_date, '-infinity'))
+        """,
+    ).block_rollback(),
+    db_rules.always(
+      "unnumbered_person_covered_once_a_day",
+      "coverage",
+      """
+        ssn is not null or 1 = (
+          select count(*) from coverage namesake
+          where namesake.name_key = coverage.name_key and namesake.birth_date = coverage.birth_date
+            and namesake.plan_id = coverage.plan_id
+            and daterange(namesake.from_date, namesake.until_date, '[]')
+              && daterange(coverage.from_date, coverage.until_date, '[]'))
+        """,
+    ),
+    db_rules.drop("unnumbered_person_covered_once"),
   ]
 }

@@ -2,8 +2,10 @@
 import error
 import json { Json }
 import sql { Row }
+import ./days { Day, Days }
 import ./form_rules { is_eligible, is_valid, keeps_flag }
-import ./offer { HealthPlan, Level, Offer, Redistribution, Year }
+import ./life_events { Dates }
+import ./offer { Offer, Redistribution, Year }
 import ./person { Employee, Person }
 import ./shares { Payee, Share, Shares }
 
@@ -14,13 +16,35 @@ pub Relationship is Row
 
 pub fn Relationship.is_partner(self) -> Bool { self is :spouse | :domestic_partner }
 
+// An unbroken run of days on a health plan.
+pub data Cover { plan_id: Int, days: Days } where not @days.is_empty()
+
 pub data Member {
   id: Int,  // It's unique within the form, and is never used again.
   person: Person,
   relationship: Relationship,
   attached: Set<Int> = Set(),   // The health plans that the employee wants them on.
-  covered: Set<Int> = Set(),    // Those of them that this form covers them under (settle.stet).
+  covered: Set<Cover> = Set(),  // When this form covers them under those (settle_year.stet).
   assigned_at: Moment? = none,  // When staff decided that this form should cover them.
+  dates: Dates = Dates {},
+}
+
+pub fn Member.is_covered(self, plan_id: Int, day: Day) -> Bool {
+  @covered.any(cover => cover.plan_id == plan_id and cover.days.has(day))
+}
+
+// Runs are added in order, and joined where they meet, so the same cover is always stored alike.
+pub fn Member.add_cover(edit self, plan_id: Int, days: Days) {
+  var joined = days
+  if days.from is some(from)
+      and @covered.keys()
+          .first_where(cover => cover.plan_id == plan_id and cover.days.until == from - 1)
+        is some(previous) {
+    joined.from = previous.days.from
+    @covered.swap_remove(previous)
+  }
+
+  @covered.add(Cover { plan_id, days: joined })
 }
 
 pub fn Member.why_ineligible(self, terms: Year) -> Literal? {
@@ -46,6 +70,7 @@ pub data Form {
   family: List<Member> = [],
   health_plans: Set<Int> = Set(),  // Those that the employee is enrolled in.
   life_plans: Map<Int, Shares> = Map(),
+  dates: Dates = Dates {},
 }
 
 // ## Family
@@ -148,16 +173,9 @@ pub fn Form.dependents(self) -> List<Member> {
   @family.filter(member => member.relationship is not :other)
 }
 
+// Everyone who may link this form to another, on any day.
 pub fn Form.household(self) -> List<Person> {
   [@employee.person] + @dependents().map(member => member.person)
-}
-
-pub fn Form.partner(self) -> read Member? {
-  @family.first_where(member => member.relationship.is_partner())
-}
-
-pub fn Form.names_as_partner(self, coworker: Form) -> Bool {
-  @partner() is some(partner) and person.is_same(partner.person, coworker.employee.person)
 }
 
 fn Form.check_fits(self, new: Member) {
@@ -230,27 +248,6 @@ pub fn Form.drop_health(edit self, plan_id: Int) {
 
   _ = @health_plans.swap_remove(plan_id)
   for edit member in @family { member.detach(plan_id) }
-}
-
-// What a form comes to under one health plan. It's never stored, so it can't fall behind.
-pub data Coverage { dependents: List<Member>, level: Level, monthly_price: offer.Amount }
-
-// Returns none if the employee isn't enrolled in the plan.
-pub fn Form.coverage(self, plan: HealthPlan) -> Coverage? {
-  if not @health_plans.has(plan.id) { return none }
-  dependents = @family.filter(member => member.covered.has(plan.id))
-  level = level_for(
-    dependents.any(member => member.relationship.is_partner()),
-    dependents.any(member => not member.relationship.is_partner()),  // Only children are eligible.
-  )
-  Coverage { dependents, level, monthly_price: plan.monthly_prices.at(level) }
-}
-
-table level_for(has_partner: Bool, has_child: Bool) -> Level {
-  false | false => :employee_only
-  true  | false => :employee_and_spouse
-  false | true  => :employee_and_children
-  true  | true  => :family
 }
 
 // ## Life plans

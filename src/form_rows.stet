@@ -7,10 +7,11 @@ import server/db { Tx }
 import server/http { Staff }
 import server/tables
 import ./access { FormAccess }
-import ./form { Form, Member, Relationship }
+import ./days { Days }
+import ./form { Cover, Form, Member, Relationship }
 import ./form_rules { covers_only_the_attached, is_fair_change }
 import ./person { Employee, Person }
-import ./settle
+import ./settle_year
 import ./shares { Portion, Share, Shares }
 
 data FormRow is Row { year: Int, employee_id: Int, revision: Int, last_member_id: Int }
@@ -41,6 +42,8 @@ data CoverageRow is Row {
   name_key: Text,
   birth_date: Date,
   ssn: Text?,
+  from_date: Date?,
+  until_date: Date?,
 }
 
 CoverageRow is tables.Shared { name = "coverage" }
@@ -118,7 +121,8 @@ fn Rows.to_forms(self, employees: [Employee]) -> List<Form> {
 
   for row in @coverage {
     if row.member_id == the_employee { continue }
-    forms[row.employee_id].member(row.member_id).covered.add(row.plan_id)
+    cover = Cover { plan_id: row.plan_id, days: Days.of(row.from_date, row.until_date) }
+    forms[row.employee_id].member(row.member_id).covered.add(cover)
   }
 
   for row in @life {
@@ -183,7 +187,7 @@ pub fn unconfirmed(
 // Saves the forms that differ from `before`. A form is small, so its rows are replaced whole, and
 // deleting its own row deletes the others.
 pub fn save(edit tx: Tx, to: FormAccess, before: [Form], after: [Form], decided: ProofOnly<Int?>) {
-  proved require settle.are_settled(after)
+  proved require settle_year.are_settled(after, to.offered.terms.period())
   proved require after.size == before.size and every at, form in after {
     covers_only_the_attached(form)
       and is_fair_change(before[at], form, to.offered, to.is_by(before[at].employee.id), decided)
@@ -240,7 +244,8 @@ fn Rows.add(edit self, year: Int, form: Form) {
 
   for plan_id in form.health_plans {
     @health.push(HealthRow { year, employee_id, plan_id })
-    @add_coverage(year, employee_id, plan_id, the_employee, form.employee.person)
+    cover = Cover { plan_id, days: form.dates.days() }
+    @add_coverage(year, employee_id, cover, the_employee, form.employee.person)
   }
 
   for member in form.family {
@@ -257,8 +262,8 @@ fn Rows.add(edit self, year: Int, form: Form) {
       @attachments.push(AttachmentRow { year, employee_id, member_id: member.id, plan_id })
     }
 
-    for plan_id in member.covered {
-      @add_coverage(year, employee_id, plan_id, member.id, member.person)
+    for cover in member.covered {
+      @add_coverage(year, employee_id, cover, member.id, member.person)
     }
   }
 
@@ -288,10 +293,19 @@ fn Rows.add_coverage(
   edit self,
   year: Int,
   employee_id: Int,
-  plan_id: Int,
+  cover: Cover,
   member_id: Int,
   person: Person,
 ) {
-  (name_key, birth_date, ssn) = (person.name_key, person.birth_date, person.whole_ssn())
-  @coverage.push(CoverageRow { year, employee_id, plan_id, member_id, name_key, birth_date, ssn })
+  @coverage.push(CoverageRow {
+    year,
+    employee_id,
+    plan_id: cover.plan_id,
+    member_id,
+    name_key: person.name_key,
+    birth_date: person.birth_date,
+    ssn: person.whole_ssn(),
+    from_date: cover.days.from_date(),
+    until_date: cover.days.until_date(),
+  })
 }

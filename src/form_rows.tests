@@ -27,14 +27,14 @@ test "the database gives back each part of a form, and no other year's or employ
           person: someone("Tim", "2015-04-02", "219-09-9999"),
           relationship: :child,
           attached: Set.of([ppo, dental]),
-          covered: Set.of([dental]),
+          covered: Set.of([Cover { plan_id: dental, days: Days {} }]),
         },
         Member {
           id: zoe,
           person: someone("Zoë", "2015-04-02"),
           relationship: :spouse,
           attached: Set.of([ppo]),
-          covered: Set.of([ppo]),
+          covered: Set.of([Cover { plan_id: ppo, days: Days {} }]),
         },
       ]
 

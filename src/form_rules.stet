@@ -69,7 +69,7 @@ spec fn attaches_only_the_eligible(form: Form, terms: Year) -> Bool {
 // This is false between an edit and its repair, so it's apart from `is_valid`.
 pub spec fn covers_only_the_attached(form: Form) -> Bool {
   every member in form.family {
-    every plan_id in member.covered { member.attached.has(plan_id) }
+    every cover in member.covered { member.attached.has(cover.plan_id) }
   }
 }
 

@@ -6,11 +6,12 @@ import ./access { FormAccess, Owner }
 import ./conflict_rows
 import ./consequences { Consequence }
 import ./form { Form }
+import ./form_day
 import ./form_rows
 import ./form_rules { is_fair_change }
 import ./history
 import ./person { Person }
-import ./settle
+import ./settle_year
 
 pub fn read(edit tx: Tx, to: FormAccess) -> Form {
   claim if succeeds { result.employee.id == to.employee_id }
@@ -127,7 +128,7 @@ fn save_with_repairs(
     form_rules.covers_only_the_attached(form)
       and is_fair_change(before[at], form, to.offered, to.is_by(before[at].employee.id), decided)
   } by {
-    settle.a_repair_is_fair(
+    settle_year.a_repair_is_fair(
       before[at],
       unrepaired[at],
       form,
@@ -138,7 +139,11 @@ fn save_with_repairs(
   }
 
   form_rows.save(edit tx, to, before, after, decided)
-  conflict_rows.refresh(edit tx, to.year(), after)
+  conflict_rows.refresh(
+    edit tx,
+    to.year(),
+    after.map(form => form_day.of(form, to.offered.terms.period().first)),
+  )
   for at, form in after {
     if form == before[at] { continue }
     history.record(edit tx, to.offered, cause_for(form, to), before[at], form)
@@ -153,8 +158,8 @@ fn work_out(edit tx: Tx, to: FormAccess, original: Form, edited: Form) -> (List<
   claim if succeeds {
     result.0.size > 0
       and identical(result.0[result.0.size - 1], original)
-      and settle.differ_only_in_cover(result.0[..result.0.size - 1] + [edited], result.1)
-      and settle.are_settled(result.1)
+      and settle_year.differ_only_in_cover(result.0[..result.0.size - 1] + [edited], result.1)
+      and settle_year.are_settled(result.1, to.offered.terms.period())
   }
 
   // The forms that are settled together are all that the search led to.
@@ -165,15 +170,18 @@ fn work_out(edit tx: Tx, to: FormAccess, original: Form, edited: Form) -> (List<
   }
 
   coworkers = linked_forms(edit tx, to.year(), original, edited)
-  rule = settle.rule_after(original, edited, to.offered.terms.rules.shared_child)
-  (coworkers + [original], settle.settle(coworkers + [edited], rule))
+  rule = settle_year.rule_after(original, edited, to.offered.terms.rules.shared_child)
+  (
+    coworkers + [original],
+    settle_year.settle(coworkers + [edited], rule, to.offered.terms.period()),
+  )
 }
 
 // This is all that a reply is made from. Coworkers' forms decide whether each attachment is covered
 // here, and add nothing else to it.
 fn own_part(original: Form, edited: ProofOnly<Form>, repaired: Form, to: FormAccess) -> Changed {
   proved require original.employee.id == to.employee_id and repaired.employee.id == to.employee_id
-  proved require settle.is_repair(edited, repaired)
+  proved require settle_year.is_repair(edited, repaired)
 
   Changed { form: repaired, consequences: consequences.between(original, repaired, to.offered) }
 }

@@ -1,4 +1,5 @@
 import tasks
+import time
 import server/db
 import server/scenarios
 import server/test_db
@@ -273,8 +274,22 @@ test "the database itself refuses to cover someone twice" {
   })
 }
 
-fn cover(employee_id: Int, name_key: Str, ssn: Str?) {
+fn cover(employee_id: Int, name_key: Str, ssn: Str?, from: time.Date? = none) {
   _ = db.execute(
-    "insert into coverage values (2027, {employee_id}, {ppo}, 9, {name_key}, '2015-04-02', {ssn})"
+    "insert into coverage values (2027, {employee_id}, {ppo}, 9, {name_key}, '2015-04-02', {ssn}, {from})"
   )
+}
+
+test "the database lets two forms cover someone on different days, and not on the same one" {
+  ssn: Str? = each(none, "219099999")
+  with_server(() => {
+    open_year()
+    (ann, bo) = (hire("Ann"), hire("Bo"))
+    _ = (ann.choose(ppo, [ann.list(kid("Tim", ssn: "219-09-9999"))]), bo.choose(ppo))
+    with db.Pool = db.new_pool(), db.Db = test_db.of_scene() {
+      _ = db.execute("update coverage set until_date = '2027-09-01' where member_id = 1")
+      expect cover(bo.id, "tim", ssn, person.date("2027-09-01")) fails error.Error { .. }
+      cover(bo.id, "tim", ssn, person.date("2027-09-02"))
+    }
+  })
 }

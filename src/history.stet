@@ -9,7 +9,7 @@ import ./access { FormAccess }
 import ./consequences { Consequence }
 import ./form { Form }
 import ./offer { Offer }
-import ./settle
+import ./settle_year
 
 // A `repair` follows from a change to a coworker's form.
 pub type Cause = employee | staff | repair
@@ -26,7 +26,7 @@ Entries is tables.Shared { name = "history" }
 // An entry is worked out from its employee's own form, so it can't name a coworker.
 pub fn record(edit tx: Tx, offered: Offer, cause: Cause, before: Form, after: Form) {
   proved require before.employee.id == after.employee.id
-  proved require if cause is :repair { settle.is_repair(before, after) }
+  proved require if cause is :repair { settle_year.is_repair(before, after) }
 
   found = consequences.between(before, after, offered)
   if found.is_empty() { return }

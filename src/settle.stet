@@ -1,23 +1,29 @@
-// Decides who covers each person, when several forms want them on the same health plan. A request
-// that loses is kept, so it takes over if the winner's is withdrawn.
-import ./form { Form, Member }
-import ./form_rules { covers_only_the_attached, is_fair_change, is_valid }
-import ./offer { Offer, SharedChild }
+// Decides who covers each person on one day, when several forms want them on the same health plan.
+// A request that loses is kept, so it takes over if the winner's is withdrawn.
+import ./form_day { FormDay, MemberDay }
+import ./offer { SharedChild }
 import ./person { Identity, Person, are_one_person, could_be_two, is_same, is_unclear }
 
-// The entries that say who is the same person. An `other` isn't one of them.
-pub spec fn people_on(form: Form) -> List<Person> {
-  [form.employee.person] + dependents_in(form.family)
+// The entries that say who is the same person. An `other` isn't one of them, and nor is an entry
+// or an employee that doesn't count that day.
+pub spec fn people_on(form: FormDay) -> List<Person> {
+  if form.counts {
+    [form.employee.person] + dependents_in(form.family)
+  } else {
+    dependents_in(form.family)
+  }
 }
 
-spec fn dependents_in(family: [Member]) -> [Person] {
-  family.filter(member => member.relationship is not :other).map(member => member.person)
+spec fn dependents_in(family: [MemberDay]) -> [Person] {
+  family
+    .filter(member => member.counts and member.relationship is not :other)
+    .map(member => member.person)
 }
 
-pub spec fn everyone_on(forms: [Form]) -> [Person] { forms.flat_map(form => people_on(form)) }
+pub spec fn everyone_on(forms: [FormDay]) -> [Person] { forms.flat_map(form => people_on(form)) }
 
 // Rule 1. A covered dependent isn't also enrolled as an employee, or covered anywhere else.
-pub spec fn nobody_is_covered_twice(forms: [Form], everyone: [Person]) -> Bool {
+pub spec fn nobody_is_covered_twice(forms: [FormDay], everyone: [Person]) -> Bool {
   every f, form in forms {
     every m, member in form.family {
       every plan_id in member.covered {
@@ -37,7 +43,7 @@ pub spec fn nobody_is_covered_twice(forms: [Form], everyone: [Person]) -> Bool {
 }
 
 // Rule 2. Whoever is attached to a plan has it, through one form or another.
-pub spec fn nobody_is_left_out(forms: [Form], everyone: [Person]) -> Bool {
+pub spec fn nobody_is_left_out(forms: [FormDay], everyone: [Person]) -> Bool {
   every form in forms {
     every member in form.family {
       every plan_id in member.attached { is_insured(forms, everyone, member.person, plan_id) }
@@ -47,7 +53,7 @@ pub spec fn nobody_is_left_out(forms: [Form], everyone: [Person]) -> Bool {
 
 // Rule 2 again. Two people never share one place on a plan, since whoever is clearly one person has
 // it through an entry that's clearly theirs.
-pub spec fn nobody_shares_a_place(forms: [Form], everyone: [Person]) -> Bool {
+pub spec fn nobody_shares_a_place(forms: [FormDay], everyone: [Person]) -> Bool {
   every form in forms {
     every member in form.family {
       every plan_id in member.attached {
@@ -59,7 +65,7 @@ pub spec fn nobody_shares_a_place(forms: [Form], everyone: [Person]) -> Bool {
 }
 
 // An employee's own entry is always clear, since it has a number.
-spec fn has_own_place(forms: [Form], everyone: [Person], person: Person, plan_id: Int) -> Bool {
+spec fn has_own_place(forms: [FormDay], everyone: [Person], person: Person, plan_id: Int) -> Bool {
   any form in forms {
     (form.health_plans.has(plan_id) and are_one_person(everyone, person, form.employee.person))
       or any member in form.family {
@@ -71,13 +77,13 @@ spec fn has_own_place(forms: [Form], everyone: [Person], person: Person, plan_id
 }
 
 // Both rules hold, going by the employees and dependents on these forms.
-pub spec fn are_settled(forms: [Form]) -> Bool {
+pub spec fn are_settled(forms: [FormDay]) -> Bool {
   nobody_is_covered_twice(forms, everyone_on(forms))
     and nobody_is_left_out(forms, everyone_on(forms))
     and nobody_shares_a_place(forms, everyone_on(forms))
 }
 
-spec fn is_insured(forms: [Form], everyone: [Person], person: Person, plan_id: Int) -> Bool {
+spec fn is_insured(forms: [FormDay], everyone: [Person], person: Person, plan_id: Int) -> Bool {
   any form in forms {
     (form.health_plans.has(plan_id) and are_one_person(everyone, person, form.employee.person))
       or any member in form.family {
@@ -87,35 +93,20 @@ spec fn is_insured(forms: [Form], everyone: [Person], person: Person, plan_id: I
 }
 
 // Nobody is put on a plan that they weren't attached to, and nothing else is different.
-pub spec fn differ_only_in_cover(before: [Form], after: [Form]) -> Bool {
+pub spec fn differ_only_in_cover(before: [FormDay], after: [FormDay]) -> Bool {
   after.size == before.size and every f, form in after { is_repair(before[f], form) }
 }
 
-pub spec fn is_repair(before: Form, after: Form) -> Bool {
-  identical(after, Form { ..before, family: after.family })
+spec fn is_repair(before: FormDay, after: FormDay) -> Bool {
+  identical(after, FormDay { ..before, family: after.family })
     and after.family.size == before.family.size
     and every m, member in after.family {
-      identical(member, Member { ..before.family[m], covered: member.covered })
+      identical(member, MemberDay { ..before.family[m], covered: member.covered })
         and every plan_id in member.covered { member.attached.has(plan_id) }
     }
 }
 
-pub proof fn a_repair_is_fair(
-  before: Form,
-  edited: Form,
-  after: Form,
-  offered: Offer,
-  is_own: Bool,
-  decided: Int?,
-) {
-  require identical(before, edited) or is_fair_change(before, edited, offered, is_own, decided)
-  require is_repair(edited, after)
-
-  claim covers_only_the_attached(after)
-  claim is_fair_change(before, after, offered, is_own, decided)
-}
-
-proof fn cover_changes_no_entry(before: [Form], after: [Form]) {
+proof fn cover_changes_no_entry(before: [FormDay], after: [FormDay]) {
   require differ_only_in_cover(before, after)
 
   claim identical(everyone_on(before), everyone_on(after))
@@ -125,10 +116,12 @@ proof fn cover_changes_no_entry(before: [Form], after: [Form]) {
   }
 }
 
-proof fn same_dependents(before: [Member], after: [Member]) {
+proof fn same_dependents(before: [MemberDay], after: [MemberDay]) {
   require after.size == before.size
   require every m, member in after {
-    member.relationship == before[m].relationship and identical(member.person, before[m].person)
+    member.counts == before[m].counts
+      and member.relationship == before[m].relationship
+      and identical(member.person, before[m].person)
   }
 
   claim identical(dependents_in(before), dependents_in(after))
@@ -141,7 +134,7 @@ proof fn same_dependents(before: [Member], after: [Member]) {
 // Returns the forms with each member's `covered` worked out again. `forms` has to include every
 // form whose household shares a person with theirs. Where nothing else decides, an earlier form
 // wins.
-pub fn settle(forms: [Form], rule: SharedChild) -> List<Form> {
+pub fn settle(forms: [FormDay], rule: SharedChild) -> List<FormDay> {
   claim are_settled(result)
   claim differ_only_in_cover(forms, result)
 
@@ -187,27 +180,19 @@ pub fn settle(forms: [Form], rule: SharedChild) -> List<Form> {
   settled
 }
 
-// The rule to settle by after an edit. Among tangled entries, the birthday rule may decide
-// otherwise when it's applied again, so an edit to an `other` leaves each child with whoever covers
-// them.
-pub fn rule_after(original: Form, edited: Form, rule: SharedChild) -> SharedChild {
-  is_to_an_other = edited.family != original.family and edited.dependents() == original.dependents()
-  if is_to_an_other { :first_attached } else { rule }
-}
-
-fn without_cover(forms: [Form]) -> List<Form> {
+fn without_cover(forms: [FormDay]) -> List<FormDay> {
   claim differ_only_in_cover(forms, result)
   claim every form in result {
     every member in form.family { member.covered.is_empty() }
   }
 
-  forms.map(form => Form {
+  forms.map(form => FormDay {
     ..form,
-    family: form.family.map(member => Member { ..member, covered: Set() }),
+    family: form.family.map(member => MemberDay { ..member, covered: Set() }),
   })
 }
 
-spec fn keeps_cover(before: [Form], after: [Form]) -> Bool {
+spec fn keeps_cover(before: [FormDay], after: [FormDay]) -> Bool {
   differ_only_in_cover(before, after) and every f, form in before {
     every m, member in form.family {
       every plan_id in member.covered { after[f].family[m].covered.has(plan_id) }
@@ -215,7 +200,7 @@ spec fn keeps_cover(before: [Form], after: [Form]) -> Bool {
   }
 }
 
-proof fn more_cover_takes_no_place(before: [Form], after: [Form], everyone: [Person]) {
+proof fn more_cover_takes_no_place(before: [FormDay], after: [FormDay], everyone: [Person]) {
   require keeps_cover(before, after), nobody_shares_a_place(before, everyone)
 
   claim nobody_shares_a_place(after, everyone)
@@ -227,9 +212,9 @@ proof fn more_cover_takes_no_place(before: [Form], after: [Form], everyone: [Per
   }
 }
 
-fn cover_in_turn(edit forms: List<Form>, everyone: [Person], queue: [Request]) {
+fn cover_in_turn(edit forms: List<FormDay>, everyone: [Person], queue: [Request]) {
   proved require nobody_is_covered_twice(forms, everyone)
-  proved require every form in forms { covers_only_the_attached(form) }
+  proved require differ_only_in_cover(forms, forms)  // They cover only the attached.
   proved require every request in queue { is_made(forms, request) }
   claim keeps_cover(old forms, forms) and nobody_is_covered_twice(forms, everyone)
   claim every request in queue {
@@ -249,7 +234,7 @@ fn cover_in_turn(edit forms: List<Form>, everyone: [Person], queue: [Request]) {
   }
 }
 
-spec fn grants_only(before: [Form], after: [Form], queue: [Request]) -> Bool {
+spec fn grants_only(before: [FormDay], after: [FormDay], queue: [Request]) -> Bool {
   differ_only_in_cover(before, after) and every f, form in after {
     every m, member in form.family {
       every plan_id in member.covered {
@@ -260,7 +245,7 @@ spec fn grants_only(before: [Form], after: [Form], queue: [Request]) -> Bool {
   }
 }
 
-fn cover_unless_insured(edit forms: List<Form>, everyone: [Person], request: Request) {
+fn cover_unless_insured(edit forms: List<FormDay>, everyone: [Person], request: Request) {
   proved require is_made(forms, request) and nobody_is_covered_twice(forms, everyone)
   claim nobody_is_covered_twice(forms, everyone)
   claim is_insured(
@@ -282,7 +267,7 @@ fn cover_unless_insured(edit forms: List<Form>, everyone: [Person], request: Req
   forms[request.form].family[request.member].covered.add(request.plan_id)
 }
 
-fn has_plan(forms: [Form], everyone: [Person], person: Person, plan_id: Int) -> Bool {
+fn has_plan(forms: [FormDay], everyone: [Person], person: Person, plan_id: Int) -> Bool {
   claim result == is_insured(forms, everyone, person, plan_id)
 
   sought = Identity(person, everyone)
@@ -295,17 +280,17 @@ fn has_plan(forms: [Form], everyone: [Person], person: Person, plan_id: Int) -> 
 // One dependent's attachment to one plan. `form` and `member` are positions.
 data Request { form: Size, member: Size, plan_id: Int }
 
-spec fn person_of(forms: [Form], request: Request) -> Person {
+spec fn person_of(forms: [FormDay], request: Request) -> Person {
   forms[request.form].family[request.member].person
 }
 
-spec fn is_made(forms: [Form], request: Request) -> Bool {
+spec fn is_made(forms: [FormDay], request: Request) -> Bool {
   request.form < forms.size
     and request.member < forms[request.form].family.size
     and forms[request.form].family[request.member].attached.has(request.plan_id)
 }
 
-fn requests(forms: [Form], everyone: [Person], are_unclear: Bool) -> List<Request> {
+fn requests(forms: [FormDay], everyone: [Person], are_unclear: Bool) -> List<Request> {
   claim every request: Request {
     result.has(request)
       == (is_made(forms, request)
@@ -332,7 +317,7 @@ fn requests(forms: [Form], everyone: [Person], are_unclear: Bool) -> List<Reques
 
 fn in_order(
   queue: [Request],
-  forms: [Form],
+  forms: [FormDay],
   everyone: [Person],
   rule: SharedChild,
 ) -> List<Request> {
@@ -342,7 +327,7 @@ fn in_order(
 }
 
 // The lowest goes first, so staff's decisions come before the rest, with the latest in front.
-fn staff_rank(forms: [Form], request: Request) -> (Int, Int) {
+fn staff_rank(forms: [FormDay], request: Request) -> (Int, Int) {
   at = forms[request.form].family[request.member].assigned_at else return (1, 0)
   (0, -at.micros())
 }
@@ -350,7 +335,7 @@ fn staff_rank(forms: [Form], request: Request) -> (Int, Int) {
 // The lowest goes first. Under the birthday rule a couple share the better of their two places, and
 // the birthdays only decide between them, so the rule never takes a child from a third employee.
 fn rank(
-  forms: [Form],
+  forms: [FormDay],
   everyone: [Person],
   request: Request,
   rule: SharedChild,
@@ -365,19 +350,19 @@ fn rank(
 }
 
 // Those who cover someone already come before those who don't.
-fn place_of(forms: [Form], request: Request) -> Int {
+fn place_of(forms: [FormDay], request: Request) -> Int {
   is_covered = forms[request.form].family[request.member].covered.has(request.plan_id)
   if is_covered { request.form } else { forms.size + request.form }
 }
 
-fn birthday(form: Form) -> (Int, Int) {
+fn birthday(form: FormDay) -> (Int, Int) {
   born = form.employee.person.birth_date
   (born.month, born.day)
 }
 
 // Finds the same child and plan on the form of a coworker who is married to this employee. Both
 // have to say so, or anyone could take a child by naming its parent as their spouse.
-fn spouses_request(forms: [Form], everyone: [Person], request: Request) -> Request? {
+fn spouses_request(forms: [FormDay], everyone: [Person], request: Request) -> Request? {
   own = forms[request.form]
   child = own.family[request.member]
   if child.relationship is not :child { return none }

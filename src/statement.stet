@@ -3,7 +3,8 @@ import json { Json }
 import time { Date }
 import ./days { Day }
 import ./form { Form, Member, Relationship }
-import ./form_rules { covers_only_the_attached, is_eligible, is_valid }
+import ./form_day { FormDay, MemberDay }
+import ./form_rules { is_eligible, is_valid }
 import ./offer { HealthKind, HealthPlan, Level, LifePlan, Offer, Usd, Window, Year }
 import ./person { EmployeeView }
 import ./shares { Payee, Percent, Share }
@@ -69,15 +70,15 @@ pub fn default_day(terms: Year, today: Date) -> Day {
 
 pub fn of(form: Form, offered: Offer, day: Day) -> Statement {
   // Each plan that was chosen has its line, and the total is what they all cost.
-  claim result.health == offered.health_plans.filter_map(plan => health_line(form, plan))
+  claim result.health == health_lines(form, offered, day)
   claim result.life == offered.life_plans.filter_map(plan => life_line(form, plan))
   claim result.monthly_total
     == result.health.sum(line => line.monthly_price) + result.life.sum(line => line.monthly_price)
 
-  health = offered.health_plans.filter_map(plan => health_line(form, plan))
+  health = health_lines(form, offered, day)
   life = offered.life_plans.filter_map(plan => life_line(form, plan))
-  monthly_total = health.sum(line => line.monthly_price) + life.sum(line => line.monthly_price)
-  charges = offered.terms.firsts_of_months().map(on => Charge { on, amount: monthly_total })
+  charges = offered.terms.firsts_of_months()
+    .map(on => Charge { on, amount: total(health_lines(form, offered, on.day_number()), life) })
   Statement {
     year: offered.terms.year,
     starts_on: offered.terms.starts_on,
@@ -86,13 +87,17 @@ pub fn of(form: Form, offered: Offer, day: Day) -> Statement {
     on: days.date_of(day),
     employee: form.employee.view(),
     family: form.family.map(member => family_line(member, offered.terms)),
-    monthly_total,
+    monthly_total: total(health, life),
     year_total: charges.sum(charge => charge.amount),
     charges,
     health,
     life,
     declined: declined(form, offered),
   }
+}
+
+fn total(health: [HealthLine], life: [LifeLine]) -> Usd {
+  health.sum(line => line.monthly_price) + life.sum(line => line.monthly_price)
 }
 
 fn declined(form: Form, offered: Offer) -> List<Text> {
@@ -112,9 +117,25 @@ fn family_line(member: Member, terms: Year) -> FamilyLine {
   }
 }
 
-fn named(member: Member) -> Named { Named { member_id: member.id, name: member.person.name } }
+fn named(member: MemberDay) -> Named { Named { member_id: member.id, name: member.person.name } }
 
-fn health_line(form: Form, plan: HealthPlan) -> HealthLine? {
+fn health_lines(form: Form, offered: Offer, day: Day) -> List<HealthLine> {
+  // On a form that can be saved, everyone who is covered is eligible, so only a child counts as
+  // one.
+  claim if is_valid(form, offered) {
+    every m, member in form_day.of(form, day).family {
+      every _ in member.covered {
+        is_eligible(form.family[m], offered.terms)
+          and member.relationship is :spouse | :domestic_partner | :child
+      }
+    }
+  }
+
+  that_day = form_day.of(form, day)
+  offered.health_plans.filter_map(plan => health_line(that_day, plan))
+}
+
+fn health_line(form: FormDay, plan: HealthPlan) -> HealthLine? {
   spec prices = plan.monthly_prices
   spec covered = form.family.filter(member => member.covered.has(plan.id))
   spec has_spouse = any member in covered { member.relationship is :spouse | :domestic_partner }
@@ -149,24 +170,6 @@ fn health_line(form: Form, plan: HealthPlan) -> HealthLine? {
   // Nobody pays for dependents that they don't cover, and no dependent goes unpaid for.
   claim if result is some(line) {
     (line.level is :employee_only) == line.covered_dependents.is_empty()
-  }
-
-  // On a form that can be saved, they're all eligible, and only a child counts as one.
-  claim every offered: Offer {
-    if is_valid(form, offered) and covers_only_the_attached(form) {
-      (every member in covered { is_eligible(member, offered.terms) })
-        and has_children == any member in covered { member.relationship is :child }
-    }
-  }
-
-  prove every offered: Offer {
-    if is_valid(form, offered) and covers_only_the_attached(form) {
-      every member in form.family {
-        if member.covered.has(plan.id) {
-          member.attached.has(plan.id) and is_eligible(member, offered.terms)
-        }
-      }
-    }
   }
 
   coverage = try form.coverage(plan)

@@ -1,6 +1,6 @@
 import random
-import ./form { Relationship, list_on }
-import ./person { Employee, Ssn, someone }
+import ./form { Cover, Relationship, dated, list_on, year }
+import ./person { Employee, Person, Ssn, is_same, someone }
 
 const plan = 1
 
@@ -13,12 +13,14 @@ fn attach(edit form: Form, person: Person, relationship: Relationship, is_covere
   list_on(edit form, person, relationship)
   edit member = form.member(form.last_member_id)
   member.attached.add(plan)
-  if is_covered { member.covered.add(plan) }
+  if is_covered { member.add_cover(plan, Days {}) }
 }
 
 // The ids of the employees who cover their first family member.
-fn winners(forms: [Form], rule: SharedChild) -> List<Int> {
-  settle(forms, rule).filter(form => form.family[0].covered.has(plan)).map(form => form.employee.id)
+fn winners(forms: [Form], rule: SharedChild, day: Day = 0) -> List<Int> {
+  settle(forms, rule, year)
+    .filter(form => form.family[0].is_covered(plan, day))
+    .map(form => form.employee.id)
 }
 
 fn tim() -> Person { someone("Tim", "2015-04-02") }
@@ -34,9 +36,9 @@ test "whoever covers a child keeps them, and otherwise the earlier form wins" {
 test "an employee's own enrollment comes before being a dependent" {
   var ann = enrolled(1, "1985-01-01"), bo = enrolled(2, "1985-12-01")
   attach(edit ann, bo.employee.person, :spouse, is_covered: true)
-  expect settle([ann, bo], :first_attached)[0].family[0].covered.is_empty()
+  expect settle([ann, bo], :first_attached, year)[0].family[0].covered.is_empty()
   bo.drop_health(plan)
-  expect settle([ann, bo], :first_attached)[0].family[0].covered.has(plan)
+  expect settle([ann, bo], :first_attached, year)[0].family[0].is_covered(plan, 0)
 }
 
 test "the birthday rule goes by the day and not the age, and needs both to name the other" {
@@ -133,10 +135,41 @@ test "listing an `other` changes no form's cover, whichever order the forms are 
   rule = each(SharedChild.all)
   var rng = random.new(seed)
   for _ in 0..20 {
-    var forms = settle(tangled_forms(edit rng), rule)
+    var forms = settle(tangled_forms(edit rng), rule, year)
     rng.shuffle(edit forms)
     original = copy forms[0]
     list_on(edit forms[0], someone("Ma", "1950-01-01"), :other)
-    expect settle(forms, rule_after(original, forms[0], rule)) == forms
+    expect settle(forms, rule_after(original, forms[0], rule), year) == forms
   }
+}
+
+fn runs(form: Form) -> List<Days> { form.family[0].covered.map(cover => cover.days) }
+
+test "each day goes to whoever covers the child on it, among the entries and forms that count" {
+  var ann = enrolled(1, "1985-01-01"), bo = enrolled(2, "1985-12-01")
+  attach(edit ann, tim(), :child)
+  attach(edit bo, tim(), :child, is_covered: true)
+  bo.family[0].dates = dated(from: 100)
+  bo.dates = dated(until: 200)
+  settled = settle([ann, bo], each(SharedChild.all), year)
+  expect runs(settled[0]) == [Days { until: 99 }, Days { from: 201 }]
+  expect runs(settled[1]) == [Days { from: 100, until: 200 }]
+
+  bo.drop_health(plan)
+  expect runs(settle([copy settled[0], bo], :first_attached, year)[0]) == [Days {}]
+}
+
+test "an entry ties others together, and a marriage holds, only on the days that it counts" {
+  var ann = enrolled(1, "1985-01-01")
+  var bo = enrolled(2, "1985-12-01")
+  var cy = enrolled(3, "1985-06-01")
+  attach(edit ann, tim(), :child)
+  attach(edit bo, someone("Timothy", "2015-04-02", "219-09-9999"), :child, is_covered: true)
+  list_on(edit ann, bo.employee.person, :spouse)
+  list_on(edit bo, ann.employee.person, :spouse)
+  list_on(edit cy, someone("Tim", "2015-04-02", "219-09-9999"), :child)
+  cy.dates = dated(from: 100)
+  bo.family[1].dates = dated(from: 200)
+  expect [99, 100, 199, 200].map(day => winners([ann, bo, cy], :earlier_birthday, day))
+    == [[1, 2], [2], [2], [1]]
 }
