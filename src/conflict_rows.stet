@@ -5,7 +5,8 @@ import server/db { Tx }
 import server/http { Staff }
 import server/tables
 import ./conflicts { Conflict }
-import ./form_day { FormDay }
+import ./form { Form }
+import ./offer { Year }
 
 pub type Status = open | resolved
 pub Status is json.Json
@@ -24,26 +25,17 @@ pub fn for_staff(_: Staff<Text>, year: Int) -> sql.Writable<Conflicts, sql.Every
 
 data NewRow is Row { year: Int, employee_id: Int, status: Status, conflict: AsText<Conflict> }
 
-// Says which two entries a conflict is about.
-fn key(conflict: Conflict) -> (Int, Int?, Int, Int?) {
-  (
-    conflict.first.employee_id,
-    conflict.first.member_id,
-    conflict.second.employee_id,
-    conflict.second.member_id,
-  )
-}
-
 // A conflict keeps its id for as long as it lasts. If anything in it changes, it's open again.
-pub fn refresh(edit tx: Tx, year: Int, linked: [FormDay]) {
+pub fn refresh(edit tx: Tx, terms: Year, linked: [Form]) {
+  year = terms.year
   employee_ids = linked.map(form => form.employee.id)
   stored = tx.all<Stored>(
     "select * from {Conflicts.rows()} where year = {year} and employee_id = any({employee_ids})"
   )
 
-  var leftover = Map.of(stored, row => (key(row.conflict.value), row)), new = List<NewRow>()
-  for conflict in conflicts.find(linked) {
-    match leftover.swap_remove(key(conflict)) {
+  var leftover = Map.of(stored, row => (row.conflict.value.key(), row)), new = List<NewRow>()
+  for conflict in conflicts.find(linked, terms.period()) {
+    match leftover.swap_remove(conflict.key()) {
       none => new.push(NewRow {
         year,
         employee_id: conflict.first.employee_id,

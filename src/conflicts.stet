@@ -1,7 +1,8 @@
 // Finds what benefits staff should look at, among forms whose coverage has been settled.
 import json { Json }
 import time { Date }
-import ./form { Relationship }
+import ./days { Period }
+import ./form { Form, Relationship }
 import ./form_day { FormDay, MemberDay }
 import ./person { Identity, Person, are_namesakes }
 
@@ -20,6 +21,8 @@ pub data Side {
   name: Text,
   birth_date: Date,
   ssn_last_four: Text?,
+  from: Date? = none,  // These are the days on which both the entry and its form count.
+  until: Date? = none,
 }
 
 // A plan that both sides want. `covered_by` has the employees, of these two, who cover their side.
@@ -28,6 +31,11 @@ pub data Contested { plan_id: Int, covered_by: List<Int> }
 // `first` has the lower employee id, or comes earlier on the same form.
 pub data Conflict { kind: Kind, first: Side, second: Side, plans: List<Contested> }
 pub Conflict is Json { is_saved = true }
+
+// Says which two entries a conflict is about.
+pub fn Conflict.key(self) -> (Int, Int?, Int, Int?) {
+  (@first.employee_id, @first.member_id, @second.employee_id, @second.member_id)
+}
 
 // Someone whom a form covers or might cover.
 data Entry {
@@ -61,7 +69,18 @@ fn entries(form: FormDay, everyone: [Person]) -> List<Entry> {
   })
 }
 
-pub fn find(forms: [FormDay]) -> List<Conflict> {
+// Returns each conflict that holds on any day, as it stands on the last such day.
+pub fn find(forms: [Form], year: Period) -> List<Conflict> {
+  var latest = Map<(Int, Int?, Int, Int?), Conflict>()
+  for period in form_day.stretches(forms, year) {
+    that_day = forms.map(form => form_day.of(form, period.first)).filter(form => form.counts)
+    for conflict in take on_one_day(that_day) { latest.put(conflict.key(), conflict) }
+  }
+
+  latest.values()
+}
+
+fn on_one_day(forms: [FormDay]) -> List<Conflict> {
   everyone = forms.flat_map(form => form.household())
   listed = forms.map(form => entries(form, everyone))
   var found = List<Conflict>()
@@ -157,6 +176,7 @@ fn Conflict.of(kind: Kind, first: FormDay, a: Entry, second: FormDay, b: Entry) 
 }
 
 fn side(form: FormDay, entry: Entry) -> Side {
+  days = entry.member?.days else form.days
   Side {
     employee_id: form.employee.id,
     employee_name: form.employee.person.name,
@@ -165,6 +185,8 @@ fn side(form: FormDay, entry: Entry) -> Side {
     name: entry.person.name,
     birth_date: entry.person.birth_date,
     ssn_last_four: entry.person.ssn_last_four(),
+    from: days.from_date(),
+    until: days.until_date(),
   }
 }
 

@@ -1,5 +1,6 @@
 import random
-import ./form { Form, list_on, year }
+import ./days { Days }
+import ./form { dated, list_on, year }
 import ./form_day
 import ./offer { SharedChild }
 import ./person { Employee, Ssn, someone }
@@ -29,15 +30,14 @@ test "whoever is attached and not covered is in a conflict with someone who is" 
   var rng = random.new(seed), tangled = List<Form>()
   for id in 1..=3 { tangled.push(tangled_form(edit rng, id)) }
 
-  forms =
-    settle_year.settle(tangled, SharedChild.first_attached, year).map(form => form_day.of(form, 0))
+  forms = settle_year.settle(tangled, SharedChild.first_attached, year)
   contests =
-    find(forms).filter(conflict => conflict.plans.any(each => not each.covered_by.is_empty()))
+    find(forms, year).filter(conflict => conflict.plans.any(each => not each.covered_by.is_empty()))
   shown = contests.flat_map(
     conflict => [conflict.first, conflict.second].map(each => (each.employee_id, each.member_id))
   )
   for form in forms {
-    for member in form.family {
+    for member in form_day.of(form, 0).family {
       expect member.covered == member.attached or shown.has((form.employee.id, some(member.id)))
     }
   }
@@ -57,8 +57,31 @@ test "cover and conflicts are as they'd be if nobody had listed an `other`" (see
     expected = settle_year.settle(forms.map(form => without_others(form)), rule, year)
     forms = settle_year.settle(forms, rule, year)
     expect forms.map(form => without_others(form)) == expected
-    expect find(forms.map(form => form_day.of(form, 0)))
-      == find(expected.map(form => form_day.of(form, 0)))
+    expect find(forms, year) == find(expected, year)
     rng.shuffle(edit forms)
   }
+}
+
+fn parent_of_tim(id: Int) -> Form {
+  employee = Employee { id, person: someone("Person {id}", "1985-04-02", "219-09-000{id}") }
+  var form = Form { employee }
+  list_on(edit form, someone("Tim", "2015-04-02"), :child)
+  form
+}
+
+test "a conflict is listed if it holds on any day, as it stands on the last of them" {
+  var ann = parent_of_tim(1), bo = parent_of_tim(2)
+  list_on(edit ann, bo.employee.person, :spouse)
+  ann.family[0].dates = dated(from: 10, until: 300)
+  ann.family[1].dates = dated(until: 99)
+  ann.dates = dated(until: 100)
+  [conflict] = find([ann, bo], year) else panic("there's one conflict")
+  expect conflict.kind is :listed_twice
+  expect Days.of(conflict.first.from, conflict.first.until) == Days { from: 10, until: 100 }
+  expect conflict.second.from is none and conflict.second.until is none
+
+  ann.dates = dated(until: 99)
+  expect find([ann, bo], year).map(each => each.kind) == [:child_of_married_coworkers]
+  bo.dates = dated(from: 100)
+  expect find([ann, bo], year).is_empty()
 }

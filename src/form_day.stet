@@ -1,5 +1,5 @@
 // A form as it stands on one day, which is what the rules on cover, levels and prices go by.
-import ./days { Day, Days }
+import ./days { Day, Days, Period }
 import ./form { Form, Member, Relationship }
 import ./offer { HealthPlan, Level }
 import ./person { Employee, Person }
@@ -50,8 +50,12 @@ fn member_on(member: Member, form_days: Days, day: Day) -> MemberDay {
   }
 }
 
-// A form is the same from one day to the next unless one of these starts or ends.
-pub fn spans(form: Form) -> List<Days> {
+// Cuts a year into stretches, in each of which these forms are the same every day.
+pub fn stretches(forms: [Form], year: Period) -> List<Period> {
+  year.cut_by(forms.flat_map(form => spans(form)))
+}
+
+fn spans(form: Form) -> List<Days> {
   [form.dates.days()] + form.family.flat_map(
     member => [member.dates.days()] + member.covered.map(cover => cover.days)
   )

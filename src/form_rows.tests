@@ -86,3 +86,38 @@ test "a search finds just the forms whose entry for a person could affect who is
     }
   })
 }
+
+// Ann and Bo both attach Tim. Bo covers him, and staff have accepted that.
+const undated_rows: Sql = """
+  insert into account values (2, 'Ann', 'employee'), (3, 'Bo', 'employee');
+  insert into employee select id, name, lower(name), '1985-06-15', '21909000' || id from account where id > 1;
+  insert into plan_year values (2027, '2027-07-01', now(), now(), 26, false, 'first_attached', 'equal');
+  insert into health_plan values (1, 2027, 'PPO', 'medical', 100, 300, 200, 400);
+  insert into form select 2027, id, 2, 1 from employee;
+  insert into member select 2027, id, 1, 'Tim', 'tim', '2015-04-02', null, 'child' from employee;
+  insert into health_choice select 2027, id, 1 from employee;
+  insert into attachment select 2027, id, 1, 1 from employee;
+  insert into coverage select 2027, id, 1, 0, name_key, birth_date, ssn from employee;
+  insert into coverage values (2027, 3, 1, 1, 'tim', '2015-04-02', null);
+  insert into conflict (year, employee_id, status, conflict) select 2027, 2, 'resolved', jsonb_build_object(
+    'kind', 'listed_twice', 'first', sides -> 0, 'second', sides -> 1,
+    'plans', jsonb_build_array(jsonb_build_object('plan_id', 1, 'covered_by', array[3])))
+  from (
+    select jsonb_agg(jsonb_build_object(
+      'employee_id', id, 'employee_name', name, 'member_id', 1, 'relationship', 'child',
+      'name', 'Tim', 'birth_date', '2015-04-02') order by id) as sides
+    from employee) pair
+  """
+
+test "forms that were stored before there were dates keep their cover, prices and conflicts" {
+  scene.with_upgraded_server(15, [undated_rows], () => {
+    for id in [2, 3] {
+      totals =
+        [2, 3].map(each => admin().get("/years/2027/forms/{each}/statement").json_at("year_total"))
+      expect totals == ["1200.00", "2400.00"]
+      expect admin().patch("/employees/{id}", `{}`).status() == 200
+      expect scene.conflict_list() == ["resolved listed_twice Ann/Tim Bo/Tim"]
+      expect admin().get("/years/2027/forms/{id}/history").json_at("items") == "[]"
+    }
+  })
+}

@@ -6,7 +6,6 @@ import ./access { FormAccess, Owner }
 import ./conflict_rows
 import ./consequences { Consequence }
 import ./form { Form }
-import ./form_day
 import ./form_rows
 import ./form_rules { is_fair_change }
 import ./history
@@ -139,11 +138,7 @@ fn save_with_repairs(
   }
 
   form_rows.save(edit tx, to, before, after, decided)
-  conflict_rows.refresh(
-    edit tx,
-    to.year(),
-    after.map(form => form_day.of(form, to.offered.terms.period().first)),
-  )
+  conflict_rows.refresh(edit tx, to.offered.terms, after)
   for at, form in after {
     if form == before[at] { continue }
     history.record(edit tx, to.offered, cause_for(form, to), before[at], form)

@@ -55,7 +55,7 @@ pub fn settle(forms: [Form], rule: SharedChild, year: Period) -> List<Form> {
   claim differ_only_in_cover(forms, result)
 
   var settled = without_cover(forms)
-  for period in year.cut_by(forms.flat_map(form => form_day.spans(form))) {
+  for period in form_day.stretches(forms, year) {
     decided = one_day.settle(forms.map(form => form_day.of(form, period.first)), rule)
     add_cover(edit settled, decided, period.as_days_of(year))
   }
