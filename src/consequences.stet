@@ -1,5 +1,7 @@
 // Tells an employee what a change did to their form. It never names a coworker.
 import json { Json }
+import time { Date }
+import ./days { Period, date_of }
 import ./form { Form, Member }
 import ./form_day { FormDay }
 import ./offer { HealthPlan, LifePlan, Offer }
@@ -18,15 +20,69 @@ pub type Kind =
   | shares_set
   | shares_to_confirm
 
-pub data Consequence { kind: Kind, plan_id: Int? = none, message: Text }
+// It has dates if it's a change in cover or price for only part of the year.
+pub data Consequence {
+  kind: Kind,
+  plan_id: Int? = none,
+  message: Text,
+  from: Date? = none,
+  until: Date? = none,
+}
+
 pub Consequence is Json { is_saved = true }
 
 pub fn between(before: Form, after: Form, offered: Offer) -> List<Consequence> {
-  day = offered.terms.period().first
-  (was, now) = (form_day.of(before, day), form_day.of(after, day))
+  year = offered.terms.period()
+  stretches = form_day.stretches([before, after], year).map(period => Stretch {
+    period,
+    before: form_day.of(before, period.first),
+    after: form_day.of(after, period.first),
+  })
+
   for_family(before, after)
-    + offered.health_plans.flat_map(plan => for_health(was, now, plan))
-    + offered.life_plans.flat_map(plan => for_life(before, after, plan))
+    + offered.health_plans.flat_map(plan => {
+      with_dates(stretches, year, days => for_health(days.before, days.after, plan))
+    })
+    + offered.life_plans.flat_map(plan => {
+      (had, has) = (before.life_plans.has(plan.id), after.life_plans.has(plan.id))
+      with_dates(
+        stretches,
+        year,
+        days => for_life(had and days.before.counts, has and days.after.counts, plan),
+      ) + for_shares(before, after, plan)
+    })
+}
+
+// Days on which a change does the same thing.
+data Stretch { period: Period, before: FormDay, after: FormDay }
+
+data Run { consequence: Consequence, period: Period }
+
+// Says each thing once for each unbroken run of days that it's true of.
+fn with_dates(
+  stretches: [Stretch],
+  year: Period,
+  changes_in: fn(Stretch) -> List<Consequence>,
+) -> List<Consequence> {
+  var runs = List<Run>()
+  for stretch in stretches {
+    for consequence in changes_in(stretch) {
+      match runs.find_where(
+        run => run.period.last + 1 == stretch.period.first and run.consequence == consequence
+      ) {
+        some(at) => runs[at].period.last = stretch.period.last
+        none => runs.push(Run { consequence, period: stretch.period })
+      }
+    }
+  }
+
+  runs.map(run => if run.period == year { copy run.consequence } else { run.dated() })
+}
+
+fn Run.dated(self) -> Consequence {
+  (from, until) = (date_of(@period.first), date_of(@period.last))
+  message = "{@consequence.message} That applies from {from} through {until}."
+  Consequence { ..@consequence, message, from, until }
 }
 
 fn find(form: Form, member_id: Int) -> read Member? {
@@ -112,35 +168,25 @@ fn for_dependents(before: FormDay, after: FormDay, plan: HealthPlan) -> List<Con
   })
 }
 
-fn for_life(before: Form, after: Form, plan: LifePlan) -> List<Consequence> {
-  previous = before.life_plans.get(plan.id)
-  now = after.life_plans.get(plan.id) else {
-    if previous is none { return [] }
+fn for_life(had_plan: Bool, has_plan: Bool, plan: LifePlan) -> List<Consequence> {
+  if had_plan == has_plan { return [] }
+  if had_plan {
     return [about(plan.id, :dropped, "{plan.name} was dropped.")]
   }
 
-  var found = List<Consequence>()
-  if previous is none {
-    found.push(
-      about(plan.id, :enrolled, "You're enrolled in {plan.name}, at ${plan.monthly_price} a month.")
-    )
+  [about(plan.id, :enrolled, "You're enrolled in {plan.name}, at ${plan.monthly_price} a month.")]
+}
+
+fn for_shares(before: Form, after: Form, plan: LifePlan) -> List<Consequence> {
+  now = after.life_plans.get(plan.id) else return []
+  if before.life_plans.get(plan.id) is some(was) and was == now { return [] }
+
+  pays = "pays {describe(after, now)}."
+  if not now.needs_confirmation {
+    return [about(plan.id, :shares_set, "You chose that {plan.name} {pays}")]
   }
 
-  if previous is some(was) and was == now { return found }
-  payees = describe(after, now)
-  found.push(
-    if now.needs_confirmation {
-      about(
-        plan.id,
-        :shares_to_confirm,
-        "{plan.name} now pays {payees}. Please confirm that, or change it.",
-      )
-    } else {
-      about(plan.id, :shares_set, "You chose that {plan.name} pays {payees}.")
-    }
-  )
-
-  found
+  [about(plan.id, :shares_to_confirm, "{plan.name} now {pays} Please confirm that, or change it.")]
 }
 
 fn describe(form: Form, designation: Shares) -> Text {
