@@ -54,8 +54,8 @@
   at once, whatever its date, and they can't be named again. Shares have no dates.
 - Taking back a `new_child` or a `marriage` is a removal, so it redistributes that person's shares.
   Taking back any other event clears its date, and moves no share. Removing an entry removes its events.
-- A report is refused first for who sent it (404, 403), then for what's in it (400, 404), then for being
-  early or late, and last for what's on the form.
+- A report is refused first for who sent it, then for a bad field or a date outside the year, then for
+  being early or late, and last for anything about the person, such as a date before their birth.
 - Eligibility goes by `starts_on`, even for someone who counts from a later day.
 - A year that starts on February 29 runs through February 28. One that starts after the first of a month
   has its first charge in the next month.

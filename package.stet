@@ -8,5 +8,5 @@ limits src/main.stet
   // These files say which rows a statement can reach. Plain SQL could reach any.
   only src/access, src/conflict_rows, src/form_rows, src/history may use server/tables
   only src/form_rows may use src/access.employees_for_forms
-  only src/forms may use src/form_rows.stet except src/form_rows.unconfirmed
+  only src/forms may use src/form_rows.stet except src/form_rows.unconfirmed, src/form_rows.events
   nobody may use db.unchecked

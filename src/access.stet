@@ -150,6 +150,17 @@ pub Editor is verbs.Caller<Text> {
   }
 }
 
+// The employee or staff, whatever the window, since an event has a deadline of its own.
+pub check Reporter { pub form: FormAccess }
+
+pub Reporter is verbs.Caller<Text> {
+  checks = ["the form's employee or staff"]
+  fn admit(take by: MaybeStaff<Text>, given: FormPath, edit tx: Tx) -> Reporter {
+    take_turn(edit tx)
+    Reporter { form: reach_form(edit tx, by, given) }
+  }
+}
+
 // Only the employee decides who would receive their payout, and they can at any time.
 pub type Owner { pub readonly form: FormAccess }
   claim not @form.is_staff

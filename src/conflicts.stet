@@ -72,7 +72,7 @@ fn entries(form: FormDay, everyone: [Person]) -> List<Entry> {
 // Returns each conflict that holds on any day, as it stands on the last such day.
 pub fn find(forms: [Form], year: Period) -> List<Conflict> {
   var latest = Map<(Int, Int?, Int, Int?), Conflict>()
-  for period in form_day.stretches(forms, year) {
+  for period in year.cut_by(form_day.spans(forms)) {
     that_day = forms.map(form => form_day.of(form, period.first)).filter(form => form.counts)
     for conflict in take on_one_day(that_day) { latest.put(conflict.key(), conflict) }
   }

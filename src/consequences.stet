@@ -4,6 +4,7 @@ import time { Date }
 import ./days { Period, date_of }
 import ./form { Form, Member }
 import ./form_day { FormDay }
+import ./life_events { Dates }
 import ./offer { HealthPlan, LifePlan, Offer }
 import ./shares { Shares }
 
@@ -19,6 +20,7 @@ pub type Kind =
   | level_changed
   | shares_set
   | shares_to_confirm
+  | event_reported
 
 // It has dates if it's a change in cover or price for only part of the year.
 pub data Consequence {
@@ -33,13 +35,14 @@ pub Consequence is Json { is_saved = true }
 
 pub fn between(before: Form, after: Form, offered: Offer) -> List<Consequence> {
   year = offered.terms.period()
-  stretches = form_day.stretches([before, after], year).map(period => Stretch {
+  stretches = year.cut_by(form_day.spans([before, after])).map(period => Stretch {
     period,
     before: form_day.of(before, period.first),
     after: form_day.of(after, period.first),
   })
 
   for_family(before, after)
+    + for_events(before, after)
     + offered.health_plans.flat_map(plan => {
       with_dates(stretches, year, days => for_health(days.before, days.after, plan))
     })
@@ -115,6 +118,24 @@ fn for_family(before: Form, after: Form) -> List<Consequence> {
   }
 
   found
+}
+
+fn for_events(before: Form, after: Form) -> List<Consequence> {
+  for_dates("Your form", before.dates, after.dates) + after.family.flat_map(
+    member => for_dates(
+      member.person.name,
+      find(before, member.id)?.dates else Dates {},
+      member.dates,
+    )
+  )
+}
+
+fn for_dates(name: Str, before: Dates, after: Dates) -> List<Consequence> {
+  after.events().filter(event => not before.events().has(event)).map(event => {
+    side = if event.kind.is_start { "from" } else { "through" }
+    message = "{name} counts {side} {date_of(event.day)}, because of {event.kind.label}."
+    Consequence { kind: :event_reported, message }
+  })
 }
 
 fn about(plan_id: Int, kind: Kind, take message: Text) -> Consequence {

@@ -247,5 +247,22 @@ pub Migrations is db.Schema {
         """,
     ),
     db_rules.drop("unnumbered_person_covered_once"),
+    // An event with no member dates the form itself. An older build would lose it at its next save.
+    db.step(
+      "create_event",
+      """
+        create table event (
+          id bigint primary key,
+          year bigint not null,
+          employee_id bigint not null,
+          member_id bigint,
+          kind text not null,
+          date date not null,
+          foreign key (employee_id, year) references form on delete cascade,
+          foreign key (employee_id, year, member_id) references member on delete cascade);
+        create index event_by_form on event (employee_id, year, member_id);
+        create sequence event_ids
+        """,
+    ).block_rollback(),
   ]
 }

@@ -7,11 +7,12 @@ import server/db { Page, Tx }
 import server/http { Created }
 import server/owned
 import server/verbs { Verbs }
-import ./access { Editor, FormAccess, Owner, Reader }
+import ./access { Editor, FormAccess, Owner, Reader, Reporter }
 import ./consequences { Consequence }
-import ./form { Form, Member, Relationship }
+import ./form { Form, Member, Relationship, Subject }
 import ./forms
 import ./history
+import ./life_events
 import ./person { Details, Name, Person, Ssn }
 import ./shares { Share }
 import ./statement { Statement }
@@ -29,6 +30,7 @@ pub fn add_routes(edit router: http.Router<Text>) {
   router.change("DELETE /years/:year/forms/:employee_id/life/:plan_id", drop_life)
   router.change("POST /years/:year/forms/:employee_id/life/:plan_id/beneficiaries", add_beneficiary)
   router.change("POST /years/:year/forms/:employee_id/life/:plan_id/confirm", confirm_shares)
+  router.change("POST /years/:year/forms/:employee_id/events", report_event)
 }
 
 // The reply to every change.
@@ -177,4 +179,33 @@ data Confirmation is Json { revision: Int }
 
 fn confirm_shares(owner: Owner, edit tx: Tx, plan_id: Int, seen: Confirmation) -> Outcome {
   decide(edit tx, owner, plan_id, (form, id) => form.confirm_shares(id, seen.revision))
+}
+
+data NewEvent is Json { kind: life_events.Kind, date: Date, member: NewMember? = none }
+
+fn NewEvent.subject(self, today: Date) -> Subject {
+  match (@kind, @member) {
+    (:new_child | :marriage, some(new)) => {
+      listing = new.listing.value
+      fits = if @kind is :marriage {
+        listing.relationship.is_partner()
+      } else {
+        listing.relationship is :child
+      }
+
+      if not fits {
+        fail error.bad_request("That relationship doesn't fit the event.")
+      }
+
+      :newcomer(listing.person(today), listing.relationship, new.health_plans)
+    }
+    else => fail error.bad_request("A new child or a marriage takes a `member`.")
+  }
+}
+
+fn report_event(reporter: Reporter, edit tx: Tx, new: NewEvent) -> Created<Outcome> {
+  (to, today) = (reporter.form, time.date(Clock.now()))
+  (day, subject) = (to.offered.terms.day_of(new.date), new.subject(today))
+  if not to.is_staff { life_events.check_on_time(day, today.day_number()) }
+  Created(Outcome.of(forms.report(edit tx, to, new.kind, day, subject), to))
 }

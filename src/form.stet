@@ -4,7 +4,7 @@ import json { Json }
 import sql { Row }
 import ./days { Day, Days }
 import ./form_rules { is_eligible, is_valid, keeps_flag }
-import ./life_events { Dates }
+import ./life_events { Dates, Event }
 import ./offer { Offer, Redistribution, Year }
 import ./person { Employee, Person }
 import ./shares { Payee, Share, Shares }
@@ -93,6 +93,7 @@ pub fn Form.add_member(
   relationship: Relationship,
   plan_ids: [Int],
   terms: Year,
+  start: Event? = none,
 ) {
   claim every offered: Offer {
     if succeeds and identical(offered.terms, terms) and is_valid(old self, offered) {
@@ -104,7 +105,14 @@ pub fn Form.add_member(
     fail error.conflict("This form has as many people as it can.", code: "too_many_members")
   }
 
-  member = Member { id: @last_member_id + 1, person, relationship, attached: Set.of(plan_ids) }
+  member = Member {
+    id: @last_member_id + 1,
+    person,
+    relationship,
+    attached: Set.of(plan_ids),
+    dates: Dates { start },
+  }
+
   for done, plan_id in plan_ids {
     invariant every id in plan_ids[..done] { @health_plans.has(id) and is_eligible(member, terms) }
 
@@ -184,9 +192,38 @@ fn Form.check_fits(self, new: Member) {
     fail error.conflict("That person is on this form already.", code: "already_listed")
   }
 
-  if new.relationship.is_partner()
-      and @family.any(other => other.id != new.id and other.relationship.is_partner()) {
+  @check_only_partner(new)
+}
+
+fn Form.check_only_partner(self, member: Member) {
+  if not member.relationship.is_partner() { return }
+  days = member.dates.days().shared_with(@dates.days())
+  if @family.any(
+    other => other.id != member.id
+      and other.relationship.is_partner()
+      and not other.dates.days().shared_with(days).is_empty()
+  ) {
     fail error.conflict("This form has a spouse or a partner already.", code: "second_partner")
+  }
+}
+
+// ## Life events
+
+// Whose days an event starts or ends.
+pub type Subject = newcomer(person: Person, relationship: Relationship, plan_ids: List<Int>)
+
+pub fn Form.report(edit self, event: Event, subject: Subject, terms: Year) {
+  match subject {
+    :newcomer(person, relationship, plan_ids) => {
+      check_born(person, event)
+      @add_member(person, relationship, plan_ids, terms, event)
+    }
+  }
+}
+
+fn check_born(person: Person, event: Event) {
+  if event.day < person.birth_date.day_number() {
+    fail error.with_field(error.bad_request("That date is before their birth."), "date")
   }
 }
 

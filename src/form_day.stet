@@ -1,5 +1,5 @@
 // A form as it stands on one day, which is what the rules on cover, levels and prices go by.
-import ./days { Day, Days, Period }
+import ./days { Day, Days }
 import ./form { Form, Member, Relationship }
 import ./offer { HealthPlan, Level }
 import ./person { Employee, Person }
@@ -50,12 +50,10 @@ fn member_on(member: Member, form_days: Days, day: Day) -> MemberDay {
   }
 }
 
-// Cuts a year into stretches, in each of which these forms are the same every day.
-pub fn stretches(forms: [Form], year: Period) -> List<Period> {
-  year.cut_by(forms.flat_map(form => spans(form)))
-}
+// These forms are the same from one day to the next, unless one of the spans starts or ends.
+pub fn spans(forms: [Form]) -> List<Days> { forms.flat_map(form => spans_of(form)) }
 
-fn spans(form: Form) -> List<Days> {
+fn spans_of(form: Form) -> List<Days> {
   [form.dates.days()] + form.family.flat_map(
     member => [member.dates.days()] + member.covered.map(cover => cover.days)
   )

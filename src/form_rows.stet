@@ -1,15 +1,17 @@
-// How forms are kept in tables. Only `unconfirmed` checks who is asking, so package.stet lets
-// only forms.stet call the rest.
+// How forms are kept in tables. Only `unconfirmed` and `events` check who is asking, so
+// package.stet lets only forms.stet call the rest.
 import json { Json }
 import sql { Row }
 import time { Date }
 import server/db { Tx }
 import server/http { Staff }
+import server/row
 import server/tables
 import ./access { FormAccess }
-import ./days { Days }
+import ./days { Days, date_of }
 import ./form { Cover, Form, Member, Relationship }
 import ./form_rules { covers_only_the_attached, is_fair_change }
+import ./life_events { Dates, Event }
 import ./person { Employee, Person }
 import ./settle_year
 import ./shares { Portion, Share, Shares }
@@ -69,6 +71,18 @@ fn ShareRow.share(self) -> Share {
   Share { payee: if @member_id is some(id) { :member(id) } else { :estate }, percent: @percent }
 }
 
+// It has no `member_id` if it dates the form itself.
+data EventRow is Row {
+  year: Int,
+  employee_id: Int,
+  id: Int,
+  kind: life_events.Kind,
+  date: Date,
+  member_id: Int?,
+}
+
+EventRow is tables.Shared { name = "event" }
+
 // Picks out some forms' rows from any of these tables.
 type OfForms {}
 
@@ -90,6 +104,7 @@ pub fn load(edit tx: Tx, year: Int, employee_ids: [Int]) -> List<Form> {
     coverage: tx.all<CoverageRow>("select * from {CoverageRow.rows()} where {wanted}"),
     life: tx.all<LifeRow>("select * from {LifeRow.rows()} where {wanted}"),
     shares: tx.all<ShareRow>("select * from {ShareRow.rows()} where {wanted} order by position"),
+    events: tx.all<EventRow>("select * from {EventRow.rows()} where {wanted}"),
   }
 
   rows.to_forms(employees)
@@ -110,6 +125,12 @@ fn Rows.to_forms(self, employees: [Employee]) -> List<Form> {
       relationship: row.relationship,
       assigned_at: row.assigned_at,
     })
+  }
+
+  for row in @events {
+    edit form = forms[row.employee_id]
+    edit dates = if row.member_id is some(id) { form.member(id).dates } else { form.dates }
+    dates.add(Event { id: row.id, kind: row.kind, day: row.date.day_number() })
   }
 
   for row in @health { forms[row.employee_id].health_plans.add(row.plan_id) }
@@ -166,6 +187,19 @@ pub fn last_assigned_at(edit tx: Tx, year: Int) -> Moment? {
     """)
 }
 
+// Changes take turns, so these are in the order that events are saved.
+pub fn next_event_id(edit tx: Tx) -> Int {
+  row.required(tx.execute_one<Int>("select nextval('event_ids')"))
+}
+
+pub data Reported { id: Int, employee_id: Int, kind: life_events.Kind, date: Date, member_id: Int? }
+pub Reported is Json
+pub Reported is Row
+
+pub fn events(edit tx: Tx, _: Staff<Text>, year: Int, wanted: db.PageRequest) -> db.Page<Reported> {
+  tx.page<Reported>(EventRow.rows().where("year = {year}"), "id", wanted)
+}
+
 pub data Unconfirmed { employee_id: Int, name: Text, plan_id: Int }
 pub Unconfirmed is Json
 pub Unconfirmed is Row
@@ -209,6 +243,7 @@ pub fn save(edit tx: Tx, to: FormAccess, before: [Form], after: [Form], decided:
   _ = tx.insert_all(CoverageRow.rows(), rows.coverage)
   _ = tx.insert_all(LifeRow.rows(), rows.life)
   _ = tx.insert_all(ShareRow.rows(), rows.shares)
+  _ = tx.insert_all(EventRow.rows(), rows.events)
 }
 
 data Rows {
@@ -219,6 +254,7 @@ data Rows {
   coverage: List<CoverageRow> = [],
   life: List<LifeRow> = [],
   shares: List<ShareRow> = [],
+  events: List<EventRow> = [],
 }
 
 // The rules are proved of forms, so rows that would load as anything else mustn't be saved. That
@@ -242,6 +278,7 @@ fn Rows.add(edit self, year: Int, form: Form) {
     last_member_id: form.last_member_id,
   })
 
+  @add_events(year, employee_id, none, form.dates)
   for plan_id in form.health_plans {
     @health.push(HealthRow { year, employee_id, plan_id })
     cover = Cover { plan_id, days: form.dates.days() }
@@ -258,6 +295,7 @@ fn Rows.add(edit self, year: Int, form: Form) {
       assigned_at: member.assigned_at,
     })
 
+    @add_events(year, employee_id, member.id, member.dates)
     for plan_id in member.attached {
       @attachments.push(AttachmentRow { year, employee_id, member_id: member.id, plan_id })
     }
@@ -286,6 +324,12 @@ fn Rows.add(edit self, year: Int, form: Form) {
         percent: share.percent,
       })
     }
+  }
+}
+
+fn Rows.add_events(edit self, year: Int, employee_id: Int, member_id: Int?, dates: Dates) {
+  for Event { id, kind, day } in dates.events() {
+    @events.push(EventRow { year, employee_id, id, kind, date: date_of(day), member_id })
   }
 }
 

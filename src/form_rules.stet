@@ -1,6 +1,8 @@
 // What has to be true of every saved form. These are only for claims, and on purpose they call none
 // of the code that edits a form.
+import ./days { Day }
 import ./form { Form, Member }
+import ./life_events { Dates }
 import ./offer { HealthKind, Offer, Year }
 import ./person { Employee }
 
@@ -18,6 +20,15 @@ pub spec fn is_eligible(member: Member, terms: Year) -> Bool {
     }
     :other => false
   }
+}
+
+pub spec fn is_within(dates: Dates, day: Day) -> Bool {
+  (if dates.start is some(start) { start.day <= day })
+    and (if dates.end is some(end) { day <= end.day })
+}
+
+pub spec fn counts_on(form: Form, member: Member, day: Day) -> Bool {
+  is_within(form.dates, day) and is_within(member.dates, day)
 }
 
 pub spec fn is_valid(form: Form, offered: Offer) -> Bool {
@@ -39,7 +50,9 @@ spec fn has_one_partner_at_most(form: Form) -> Bool {
     every b, second in form.family {
       if first.relationship is :spouse | :domestic_partner
           and second.relationship is :spouse | :domestic_partner {
-        a == b
+        a == b or every day: Day {
+          not (counts_on(form, first, day) and counts_on(form, second, day))
+        }
       }
     }
   }

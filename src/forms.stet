@@ -1,14 +1,16 @@
-// Reads and changes the stored forms. Every change goes through `change` or `decide`, which also
-// repair the coworkers' forms that it affects.
+// Reads and changes the stored forms. Every change goes through `change`, `decide` or `report`,
+// which also repair the coworkers' forms that it affects.
 import error
 import server/db { Tx }
 import ./access { FormAccess, Owner }
 import ./conflict_rows
 import ./consequences { Consequence }
-import ./form { Form }
+import ./days { Day }
+import ./form { Form, Subject }
 import ./form_rows
 import ./form_rules { is_fair_change }
 import ./history
+import ./life_events { Event }
 import ./person { Person }
 import ./settle_year
 
@@ -46,6 +48,27 @@ pub fn decide(
   original = read(edit tx, owner.form)
   edited = decided_by(original, owner.form, plan_id, edit_plan)
   save_with_repairs(edit tx, owner.form, original, edited, proof_only(plan_id))
+}
+
+// Like `change`, for a life event. Only a hire reaches back before its date.
+pub fn report(
+  edit tx: Tx,
+  to: FormAccess,
+  kind: life_events.Kind,
+  day: Day,
+  subject: Subject,
+) -> Changed {
+  if not to.is_staff { history.check_quota(edit tx, to) }
+  original = read(edit tx, to)
+  var edited = copy original
+  edited.report(
+    Event { id: form_rows.next_event_id(edit tx), kind, day },
+    subject,
+    to.offered.terms,
+  )
+  edited.revision += 1
+  since: Day? = if kind is :hire { none } else { day }
+  save_with_repairs(edit tx, to, original, edited, proof_only(none), since)
 }
 
 // Records staff's decision that this form should cover a member. It's dated after every earlier
@@ -111,6 +134,7 @@ fn save_with_repairs(
   original: Form,
   edited: Form,
   decided: ProofOnly<Int?>,
+  since: Day? = none,
 ) -> Changed {
   proved require original.employee.id == to.employee_id
   proved require is_fair_change(
@@ -121,7 +145,7 @@ fn save_with_repairs(
     decided,
   )
 
-  (before, after) = work_out(edit tx, to, original, edited)
+  (before, after) = work_out(edit tx, to, original, edited, since)
   spec unrepaired = before[..before.size - 1] + [edited]
   prove every at, form in after {
     form_rules.covers_only_the_attached(form)
@@ -149,7 +173,13 @@ fn save_with_repairs(
 
 // Returns the linked forms before and after an edit. The edited form is last, so that correcting an
 // entry into someone whom a coworker covers doesn't take that person from them.
-fn work_out(edit tx: Tx, to: FormAccess, original: Form, edited: Form) -> (List<Form>, List<Form>) {
+fn work_out(
+  edit tx: Tx,
+  to: FormAccess,
+  original: Form,
+  edited: Form,
+  since: Day? = none,
+) -> (List<Form>, List<Form>) {
   claim if succeeds {
     result.0.size > 0
       and identical(result.0[result.0.size - 1], original)
@@ -168,7 +198,7 @@ fn work_out(edit tx: Tx, to: FormAccess, original: Form, edited: Form) -> (List<
   rule = settle_year.rule_after(original, edited, to.offered.terms.rules.shared_child)
   (
     coworkers + [original],
-    settle_year.settle(coworkers + [edited], rule, to.offered.terms.period()),
+    settle_year.settle(coworkers + [edited], rule, to.offered.terms.period(), since),
   )
 }
 

@@ -11,6 +11,7 @@ const routes_with_numbers: List<Text> = [
   "/employees/:id",
   "/years/:year/forms/:employee_id/family",
   "/years/:year/forms/:employee_id/family/:member_id",
+  "/years/:year/forms/:employee_id/events",
 ]
 
 // This counts outside the route, since a change that's refused can keep nothing.

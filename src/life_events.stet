@@ -1,9 +1,18 @@
 // The events that start and end the days on which an entry or a form counts.
+import error
 import json { Json }
 import sql { Row }
 import ./days { Day, Days }
 
-pub type Kind = new_child | marriage | divorce | death | hire | leave
+pub table Kind | label: Str              | is_start: Bool {
+  new_child    | "a new child"           | true
+  marriage     | "a marriage"            | true
+  divorce      | "a divorce"             | false
+  death        | "a death"               | false
+  hire         | "a hire"                | true
+  leave        | "the end of employment" | false
+}
+
 pub Kind is Json
 pub Kind is Row
 
@@ -14,3 +23,21 @@ pub data Event { id: Int, kind: Kind, day: Day }
 pub data Dates { start: Event? = none, end: Event? = none }
 
 pub fn Dates.days(self) -> Days { Days { from: @start?.day, until: @end?.day } }
+
+pub fn Dates.events(self) -> List<Event> { [@start, @end].filter_map(event => event) }
+
+pub fn Dates.add(edit self, event: Event) {
+  if event.kind.is_start { @start = event } else { @end = event }
+}
+
+const days_to_report = 30
+
+// An employee has from an event's date through 30 days after it.
+pub fn check_on_time(day: Day, today: Day) {
+  if today < day or today > day + days_to_report {
+    fail error.conflict(
+      "An event can be reported from its date through 30 days after it. Ask the benefits staff.",
+      code: "window_closed",
+    )
+  }
+}

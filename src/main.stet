@@ -23,6 +23,7 @@ import ./years
 // No route changes a form, or reads one that it may change, without having taken its turn.
 claim before forms.change(_, _, _) inside db.change { access.take_turn returned _ }
 claim before forms.decide(_, _, _, _) inside db.change { access.take_turn returned _ }
+claim before forms.report(_, _, _, _, _) inside db.change { access.take_turn returned _ }
 claim before form_rows.save(_, _, _, _, _) inside db.change { access.take_turn returned _ }
 
 // Rule 5. `form_rows.save` lets a decided plan's flag fall, and only these three routes decide one.
@@ -32,7 +33,7 @@ claim never uses forms.decide except [
   enrollment.confirm_shares,
 ]
 
-claim never uses form_rows.save except [forms.change, forms.decide]
+claim never uses form_rows.save except [forms.change, forms.decide, forms.report]
 
 // A whole number is only read to store it, to search by it, or as the starting point of a
 // correction.
@@ -51,6 +52,7 @@ claim never uses person.Person.new except [
   employees.correct_employee,
   enrollment.add_member,
   enrollment.correct_member,
+  enrollment.report_event,
 ]
 
 fn add_routes(edit router: http.Router<Text>) {

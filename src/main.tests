@@ -55,7 +55,7 @@ test "a removal that races with naming that person leaves them no share" {
 
 fn with_open_year(scene: fn()) {
   with_server(() => {
-    open_year()
+    open_year(starts_on: "2027-01-01")  // It has begun, so that employees can report events.
     scene()
   })
 }
@@ -83,6 +83,10 @@ fn set_up_employee(name: Str) -> Customer {
   // Without a spouse here, the access test adds one, and is then refused when it tries that again.
   _ = employee.list(kid("{name} E", "1980-01-01", ssn.replace("219", "221")), "spouse")
 
+  _ = employee.statement_on("2027-08-01")
+  adopted = scene.newcomer(kid("{name} F", ssn: ssn.replace("219", "222")), "child")
+  _ = employee.report("new_child", "2027-03-01", adopted)
+
   spare = json.object().put("name", "Spare").put("payout", 1).put("monthly_price", 1).finish()
   _ = admin()
     .delete("/years/2027/life-plans/{admin().post("/years/2027/life-plans", spare).int_at("id")}")
@@ -99,7 +103,7 @@ fn set_up_employee(name: Str) -> Customer {
     staff_only: [
       "/accounts/*", "/employees/*", "/staff", "/years/:year/conflicts/*",
       "/years/:year/health-plans/*", "/years/:year/life-plans/*", "/years/:year/unconfirmed",
-      "/years/:year/window", "POST /years",
+      "/years/:year/events", "/years/:year/window", "POST /years",
     ],
   }
 }

@@ -92,7 +92,7 @@ test "no reply has more of a number than its last four digits" {
 
 // Each of these guesses has a second fault, so it saves nothing even if it's wrong.
 test "nobody gets more than 100 guesses a day at a number without leaving a record" {
-  route = each("list", "correct", "hire", "correct employee")
+  route = each("list", "correct", "report", "hire", "correct employee")
   with_server(() => {
     open_year()
     (ann, bo) = (hire("Ann"), hire("Bo"))
@@ -105,6 +105,8 @@ test "nobody gets more than 100 guesses a day at a number without leaving a reco
       reply = match route {
         "list" => ann.try_to_list(guess, "spouse")
         "correct" => admin().patch("{ann.form()}/family/{tim}", as_spouse)
+        "report" =>
+          ann.by_staff().report("marriage", "2027-08-01", scene.newcomer(guess, "spouse", []))
         "hire" => ann.client.post("/employees", json.encode(guess))
         else => admin().patch("/employees/{ann.id}", json.encode(kid("Tim", ssn: guess.ssn)))
       }

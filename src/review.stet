@@ -9,7 +9,7 @@ import server/verbs { Verbs }
 import ./access
 import ./conflict_rows { Status, Stored }
 import ./conflicts { Conflict }
-import ./form_rows { Unconfirmed }
+import ./form_rows { Reported, Unconfirmed }
 import ./forms
 import ./offer { Year }
 
@@ -17,6 +17,7 @@ pub fn add_routes(edit router: http.Router<Text>) {
   router.query("GET /years/:year/conflicts", list_conflicts)
   router.change("POST /years/:year/conflicts/:id/resolve", resolve)
   router.query("GET /years/:year/unconfirmed", list_unconfirmed)
+  router.query("GET /years/:year/events", list_events)
 }
 
 data Filter is http.Query { status: Status? = none }
@@ -102,4 +103,14 @@ fn list_unconfirmed(
 ) -> Page<Unconfirmed> {
   _ = error.found(tx.find<Year>(access.years(), year))
   form_rows.unconfirmed(edit tx, staff, year, paging.page())
+}
+
+fn list_events(
+  staff: Staff<Text>,
+  edit tx: Tx,
+  year: Int,
+  paging: owned.Wanted<100>,
+) -> Page<Reported> {
+  _ = error.found(tx.find<Year>(access.years(), year))
+  form_rows.events(edit tx, staff, year, paging.page())
 }

@@ -50,8 +50,9 @@ pub const life = 4
 pub const march: Str = `{"opens_at":"2027-03-01T00:00:00Z","closes_at":"2027-04-01T00:00:00Z"}`
 
 // Sets up the plan year that starts on 2027-07-01, whose window is open for March.
-pub fn open_year(rules: Str = `{}`) {
-  year = `{"year":2027,"starts_on":"2027-07-01","window":` + march + `,"rules":` + rules + `}`
+pub fn open_year(rules: Str = `{}`, starts_on: Str = "2027-07-01") {
+  year =
+    `{"year":2027,"starts_on":"` + starts_on + `","window":` + march + `,"rules":` + rules + `}`
   expect admin().post("/years", year).status() == 201
   expect add_health_plan("PPO", "medical", 100).int_at("id") == ppo
   expect add_health_plan("HMO", "medical", 50).int_at("id") == hmo
@@ -110,8 +111,9 @@ pub fn Employee.choose(self, plan_id: Int, dependents: [Int] = []) -> Reply {
 pub fn Employee.drop(self, plan_id: Int) -> Reply { @client.delete("{@form()}/health/{plan_id}") }
 
 // Sums up a health plan on the statement, as in "family 400.00 Bo Tim".
-pub fn Employee.coverage(self, at: Int = 0) -> Text {
-  (statement, line) = (@statement(), "health.{at}")
+pub fn Employee.coverage(self, at: Int = 0, on: Str? = none) -> Text {
+  (statement, line) =
+    (if on is some(date) { @statement_on(date) } else { @statement() }, "health.{at}")
   var summary = "{statement.text_at("{line}.level")} {statement.json_at("{line}.monthly_price")}"
   for i in 0..statement.int_at("{line}.covered_dependents.size") {
     summary.add(" {statement.text_at("{line}.covered_dependents.{i}.name")}")
@@ -154,6 +156,22 @@ pub fn Employee.beneficiaries(self) -> Text {
   if statement.json_at("life.0.needs_confirmation") == "true" { parts.push("to confirm") }
   parts.join(", ")
 }
+
+// The same form, as staff call it.
+pub fn Employee.by_staff(self) -> Employee { Employee { ..copy self, client: admin() } }
+
+// `about` is the rest of the body, from `newcomer` or `member`.
+pub fn Employee.report(self, kind: Str, date: Str, about: Str = "") -> Reply {
+  @client.post("{@form()}/events", "\{\"kind\":\"{kind}\",\"date\":\"{date}\"{about}}")
+}
+
+pub fn newcomer(entry: Entry, relationship: Str, plans: [Int] = [ppo]) -> Text {
+  var listing = json.object().put("name", entry.name).put("birth_date", entry.birth_date)
+  if entry.ssn is some(ssn) { listing = listing.put("ssn", ssn) }
+  `,"member":` + listing.put("relationship", relationship).put("health_plans", plans).finish()
+}
+
+pub fn member(id: Int) -> Text { ",\"member_id\":{id}" }
 
 // Sums up each conflict, as in "open listed_twice Ann/Tim Bo/Tim".
 pub fn conflict_list(query: Str = "") -> List<Text> {

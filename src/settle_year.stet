@@ -49,15 +49,17 @@ pub proof fn a_repair_is_fair(
 
 // Returns the forms with each member's `covered` worked out again. `forms` has to include every
 // form whose household shares a person with theirs. Where nothing else decides, an earlier form
-// wins.
-pub fn settle(forms: [Form], rule: SharedChild, year: Period) -> List<Form> {
+// wins. The days before `since` keep the cover that they have.
+pub fn settle(forms: [Form], rule: SharedChild, year: Period, since: Day? = none) -> List<Form> {
   claim are_settled(result, year)
   claim differ_only_in_cover(forms, result)
 
   var settled = without_cover(forms)
-  for period in form_day.stretches(forms, year) {
-    decided = one_day.settle(forms.map(form => form_day.of(form, period.first)), rule)
-    add_cover(edit settled, decided, period.as_days_of(year))
+  open_days = Days { from: since }
+  for period in year.cut_by([open_days] + form_day.spans(forms)) {
+    var that_day = forms.map(form => form_day.of(form, period.first))
+    if open_days.has(period.first) { that_day = one_day.settle(that_day, rule) }
+    add_cover(edit settled, that_day, period.as_days_of(year))
   }
 
   settled

@@ -36,6 +36,8 @@ pub data FamilyLine {
   birth_date: Date,
   ssn_last_four: Text?,
   why_ineligible: Text?,
+  from: Date?,
+  until: Date?,
 }
 
 pub data Named { member_id: Int, name: Text }
@@ -114,6 +116,8 @@ fn family_line(member: Member, terms: Year) -> FamilyLine {
     birth_date: member.person.birth_date,
     ssn_last_four: member.person.ssn_last_four(),
     why_ineligible: member.why_ineligible(terms).map(reason => "{reason}"),
+    from: member.dates.days().from_date(),
+    until: member.dates.days().until_date(),
   }
 }
 

@@ -1,0 +1,179 @@
+// The numbered tests are the cases of the ticket on life events.
+import server/scenarios { Reply }
+import ./scene {
+  Employee, admin, conflict_list, dental, hire, kid, member, newcomer, open_year, ppo, share,
+  with_server,
+}
+
+with scenarios
+
+// The year starts on 2026-07-01, and its window is open until `close_window`.
+fn in_plan_year(scene: fn()) {
+  with_server(() => {
+    open_year(starts_on: "2026-07-01")
+    scene()
+  })
+}
+
+// Makes today 2027-01-07.
+fn close_window() {
+  scenarios.move_clock(-24h * 53)
+  june = `{"opens_at":"2026-06-01T00:00:00Z","closes_at":"2026-07-01T00:00:00Z"}`
+  expect admin().put("/years/2027/window", june).status() == 200
+}
+
+fn alone_on_ppo(name: Str) -> Employee {
+  employee = hire(name)
+  expect employee.choose(ppo).status() == 200
+  employee
+}
+
+fn charges(employee: Employee) -> List<Text> {
+  statement = employee.statement()
+  List.filled_by(statement.int_at("charges.size"), i => statement.json_at("charges.{i}.amount"))
+}
+
+fn months(count: Size, take amount: Text) -> List<Text> { List.filled(count, amount) }
+
+fn year_total(employee: Employee) -> Text { employee.statement().json_at("year_total") }
+
+fn refusal(reply: Reply) -> Text { "{reply.status()} {reply.text_at("code")}" }
+
+fn messages(reply: Reply, path: Str = "consequences") -> List<Text> {
+  List.filled_by(reply.int_at("{path}.size"), i => reply.text_at("{path}.{i}.message"))
+}
+
+fn events() -> Reply { admin().get("/years/2027/events") }
+
+fn spouse_named(name: Str, ssn: Str? = none) -> Text {
+  newcomer(kid(name, "1984-03-03", ssn), "spouse")
+}
+
+test "1. a new child is covered from their date, and charged for from the next first of a month" {
+  in_plan_year(() => {
+    ann = alone_on_ppo("Ann")
+    close_window()
+    reply = ann.report("new_child", "2026-12-20", newcomer(kid("Mia", "2026-12-20"), "child"))
+    expect reply.status() == 201 and reply.text_at("statement.on") == "2027-01-07"
+    expect reply.text_at("statement.family.0.from") == "2026-12-20"
+    expect messages(reply) == [
+      "Mia was listed.",
+      "Mia counts from 2026-12-20, because of a new child.",
+      "You cover Mia under PPO. That applies from 2026-12-20 through 2027-06-30.",
+      "PPO changed from employee only, at $100.00 a month, to employee and children, at $200.00 a month. That applies from 2026-12-20 through 2027-06-30.",
+    ]
+
+    expect ann.coverage(on: "2026-12-19") == "employee_only 100.00"
+    expect ann.statement_on("2026-12-19").json_at("health.0.covered_elsewhere") == "[]"
+    expect ann.coverage(on: "2026-12-20") == "employee_and_children 200.00 Mia"
+    expect charges(ann) == months(6, "100.00") + months(6, "200.00")
+    expect year_total(ann) == "1800.00"
+    expect ann.statement_on("2027-07-01").status() == 400
+
+    expect events().json_at("items")
+      == `[{"id":1,"employee_id":2,"kind":"new_child","date":"2026-12-20","member_id":1}]`
+    expect ann.client.get("/years/2027/events").status() == 403
+    expect admin().get("/years/2028/events").status() == 404
+  })
+}
+
+test "2. an employee has 30 days to report a marriage, and staff have the whole year" {
+  in_plan_year(() => {
+    (ann, bo) = (alone_on_ppo("Ann"), hire("Bo"))
+    close_window()
+    (staff, dan) = (ann.by_staff(), spouse_named("Dan"))
+    for date in ["2026-12-07", "2027-01-08"] {
+      expect refusal(ann.report("marriage", date, dan)) == "409 window_closed"
+    }
+
+    for date in ["2026-06-30", "2027-07-01"] {
+      expect staff.report("marriage", date, dan).status() == 400
+    }
+
+    intruder = Employee { ..copy ann, client: bo.client }
+    expect intruder.report("marriage", "2026-12-08", dan).status() == 404
+
+    accepted = [
+      (ann, "2026-12-08"),
+      (ann, "2027-01-07"),
+      (staff, "2026-12-07"),
+      (staff, "2027-01-08"),
+    ]
+    for (caller, date) in accepted {
+      reply = caller.report("marriage", date, dan)
+      expect reply.status() == 201
+      expect staff.remove(reply.int_at("statement.family.0.member_id")).status() == 200
+      expect events().json_at("items") == "[]"
+    }
+  })
+}
+
+test "a newcomer has to fit the event, and is refused as any new member would be" {
+  in_plan_year(() => {
+    ann = alone_on_ppo("Ann")
+    _ = ann.list(kid("Dan", "1984-03-03"), "spouse")
+    close_window()
+    (mia, date) = (kid("Mia", "2026-12-20"), "2026-12-20")
+    bad = [
+      ann.report("new_child", "2026-12-19", newcomer(mia, "child")),
+      ann.report("new_child", date, newcomer(mia, "spouse")),
+      ann.report("new_child", date, newcomer(mia, "other", [])),
+      ann.report("marriage", date, newcomer(mia, "child")),
+      ann.report("new_child", date),
+      ann.report("new_child", date, newcomer(mia, "child") + member(1)),
+      ann.report("adoption", date, newcomer(mia, "child")),
+    ]
+
+    expect bad.all(reply => reply.status() == 400)
+    refused = [
+      ann.report("new_child", date, newcomer(mia, "child", [dental])),
+      ann.report("new_child", date, newcomer(kid("Al", "2000-07-01"), "child")),
+      ann.report("marriage", date, spouse_named("Dan")),
+      ann.report("marriage", date, newcomer(kid("Eli"), "domestic_partner", [])),
+    ]
+
+    expect refused.map(reply => refusal(reply))
+      == ["409 not_enrolled", "409 not_eligible", "409 already_listed", "409 second_partner"]
+
+    // He's 26 by the event's date, but wasn't when the year started.
+    expect ann.report("new_child", date, newcomer(kid("Al", "2000-07-02"), "child")).status() == 201
+  })
+}
+
+test "7. a child stays with whoever covers them on each day, until staff choose" {
+  in_plan_year(() => {
+    (ann, bo) = (alone_on_ppo("Ann"), alone_on_ppo("Bo"))
+    close_window()
+    tim = newcomer(kid("Tim Lee", "2015-04-02", "219-09-1111"), "child")
+    expect bo.by_staff().report("new_child", "2026-11-01", tim).status() == 201
+    expect ann.by_staff().report("new_child", "2026-08-10", tim).status() == 201
+
+    dates = ["2026-08-09", "2026-08-10", "2026-10-31", "2026-11-01"]
+    expect dates.map(on => ann.coverage(on: on).ends_with("Tim Lee")) == [false, true, true, false]
+    expect dates.map(on => bo.coverage(on: on).ends_with("Tim Lee")) == [false, false, false, true]
+    expect ann.statement_on("2026-11-01").text_at("health.0.covered_elsewhere.0.name") == "Tim Lee"
+    expect year_total(ann) == "1400.00" and year_total(bo) == "2000.00"
+    expect conflict_list() == ["open listed_twice Ann/Tim Lee Bo/Tim Lee"]
+    expect [0, 1].map(i => events().int_at("items.{i}.employee_id")) == [bo.id, ann.id]
+
+    expect admin().post("/years/2027/conflicts/1/resolve", "\{\"cover_with\":{ann.id}}").status()
+      == 200
+    expect year_total(ann) == "2200.00" and year_total(bo) == "1200.00"
+  })
+}
+
+// Going by the birthday rule a second time would give a different answer here (forms.tests).
+test "an event moves nobody's cover before its date, however tangled the forms" {
+  with_server(() => {
+    open_year(`{"shared_child":"earlier_birthday"}`)
+    (ann, bo) = scene.married_couple()
+    _ = ann.choose(ppo, [ann.list(kid("Tim")), ann.list(kid("Rosa", ssn: "219-09-9998"))])
+    _ = bo.choose(ppo, [bo.list(kid("Tim", ssn: "219-09-9998"))])
+    _ = bo.list(kid("Tim", ssn: "219-09-9999"))
+
+    before = [ann, bo].map(each => each.coverage(on: "2027-09-30"))
+    reply = bo.by_staff().report("new_child", "2027-10-01", newcomer(kid("Mia"), "child", []))
+    expect reply.status() == 201
+    expect [ann, bo].map(each => each.coverage(on: "2027-09-30")) == before
+  })
+}
