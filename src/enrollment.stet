@@ -181,11 +181,16 @@ fn confirm_shares(owner: Owner, edit tx: Tx, plan_id: Int, seen: Confirmation) -
   decide(edit tx, owner, plan_id, (form, id) => form.confirm_shares(id, seen.revision))
 }
 
-data NewEvent is Json { kind: life_events.Kind, date: Date, member: NewMember? = none }
+data NewEvent is Json {
+  kind: life_events.Kind,
+  date: Date,
+  member: NewMember? = none,
+  member_id: Int? = none,
+}
 
 fn NewEvent.subject(self, today: Date) -> Subject {
-  match (@kind, @member) {
-    (:new_child | :marriage, some(new)) => {
+  match (@kind, @member, @member_id) {
+    (:new_child | :marriage, some(new), none) => {
       listing = new.listing.value
       fits = if @kind is :marriage {
         listing.relationship.is_partner()
@@ -199,7 +204,10 @@ fn NewEvent.subject(self, today: Date) -> Subject {
 
       :newcomer(listing.person(today), listing.relationship, new.health_plans)
     }
-    else => fail error.bad_request("A new child or a marriage takes a `member`.")
+    (:divorce | :death, none, some(member_id)) => :member(member_id)
+    else => fail error.bad_request(
+      "A new child or a marriage takes a `member`, and a divorce or a death takes a `member_id`."
+    )
   }
 }
 

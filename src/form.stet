@@ -165,7 +165,7 @@ pub fn Form.remove_member(edit self, member_id: Int, rule: Redistribution) {
   }
 
   _ = @family.remove(@position_of(member_id))
-  for _, edit designation in @life_plans { designation.remove(member_id, rule) }
+  @remove_shares_of(member_id, rule)
 }
 
 pub fn Form.correct_employee(edit self, corrected: Person) {
@@ -210,7 +210,9 @@ fn Form.check_only_partner(self, member: Member) {
 // ## Life events
 
 // Whose days an event starts or ends.
-pub type Subject = newcomer(person: Person, relationship: Relationship, plan_ids: List<Int>)
+pub type Subject =
+  | newcomer(person: Person, relationship: Relationship, plan_ids: List<Int>)
+  | member(Int)
 
 pub fn Form.report(edit self, event: Event, subject: Subject, terms: Year) {
   match subject {
@@ -218,7 +220,19 @@ pub fn Form.report(edit self, event: Event, subject: Subject, terms: Year) {
       check_born(person, event)
       @add_member(person, relationship, plan_ids, terms, event)
     }
+    :member(member_id) => @end_member(member_id, event, terms.rules.redistribution)
   }
+}
+
+fn Form.end_member(edit self, member_id: Int, event: Event, rule: Redistribution) {
+  at = @position_of(member_id)
+  check_born(@family[at].person, event)
+  if event.kind is :divorce and not @family[at].relationship.is_partner() {
+    fail life_events.bad_event("Only a spouse or a partner can be divorced.")
+  }
+
+  @family[at].dates.add(event)
+  if event.kind is :death { @remove_shares_of(member_id, rule) } else { @flag_shares_of(member_id) }
 }
 
 fn check_born(person: Person, event: Event) {
@@ -333,6 +347,10 @@ pub fn Form.flag_shares_of(edit self, member_id: Int) {
   }
 }
 
+fn Form.remove_shares_of(edit self, member_id: Int, rule: Redistribution) {
+  for _, edit designation in @life_plans { designation.remove(member_id, rule) }
+}
+
 fn Form.shares(self, plan_id: Int) -> edit Shares fails error.Error {
   @life_plans.get(plan_id)
     else fail error.conflict("The employee isn't enrolled in that life plan.", code: "not_enrolled")
@@ -346,5 +364,7 @@ pub fn Form.name_of(self, payee: Payee) -> Text {
 }
 
 fn Form.check_payee(self, payee: Payee) {
-  if payee is :member(member_id) { _ = @position_of(member_id) }
+  if payee is :member(member_id) and @member(member_id).dates.end?.kind == :death {
+    fail error.conflict("That person has died, so they can't be a beneficiary.", code: "deceased")
+  }
 }

@@ -1,21 +1,24 @@
 // Limits guesses at a hidden Social Security number. The way in which a request is refused shows
 // whether its number matched, and a refusal leaves nothing in the history or the quota of edits.
 import error
+import json { Json }
 import server/http
 import server/rate
 
 const refusals = rate.Rate { name: "guesses", n: 100, per: 24h, burst: 100 }
+
+const events_route = "/years/:year/forms/:employee_id/events"
 
 const routes_with_numbers: List<Text> = [
   "/employees",
   "/employees/:id",
   "/years/:year/forms/:employee_id/family",
   "/years/:year/forms/:employee_id/family/:member_id",
-  "/years/:year/forms/:employee_id/events",
+  events_route,
 ]
 
 // This counts outside the route, since a change that's refused can keep nothing.
-pub data Limited {}
+pub data Limited { max_body: Size }
 
 pub Limited is http.Order<Text> {
   fn answer(self, edit arrived: http.Arrived<Text>, steps: http.OrderSteps<Text>) -> http.Response {
@@ -26,6 +29,11 @@ pub Limited is http.Order<Text> {
     }
 
     caller = arrived.caller() else return arrived.run(steps, route)
+    if arrived.pattern(route) == events_route {
+      arrived.read_body(steps, @max_body)
+      if adds_nobody(arrived.body()) { return arrived.run(steps, route) }
+    }
+
     is_adding = route.method == "POST"
 
     // It's charged first, so that guesses which come together can't all get in.
@@ -38,6 +46,14 @@ pub Limited is http.Order<Text> {
     rate.refund(refusals, receipt)
     reply
   }
+}
+
+data EventWithNoMember is Json { kind: Text, date: Text, member_id: Int? = none }
+
+// A body with any other field is taken to have a number.
+fn adds_nobody(event: [u8]) -> Bool {
+  _ = json.decode_strict<EventWithNoMember>(event) catch _ { return false }
+  true
 }
 
 // A refusal that's free whatever the number is has to be made before the number is compared.

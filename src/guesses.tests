@@ -84,6 +84,22 @@ test "a value that only the database refuses uses a try, since its number has be
   })
 }
 
+test "an event that adds nobody neither uses a try nor needs one" {
+  with_server(() => {
+    open_year()
+    ann = hire("Ann").by_staff()
+    (dan, tim) = (ann.list(kid("Dan"), "spouse"), ann.list(kid("Tim")))
+    eli = scene.newcomer(kid("Eli", ssn: "219-09-5555"), "spouse", [])
+    for _ in 0..100 {
+      expect ann.report("divorce", "2027-08-01", scene.member(tim)).text_at("code") == "bad_event"
+      expect ann.report("marriage", "2027-08-01", eli).text_at("code") == "second_partner"
+    }
+
+    expect ann.report("marriage", "2027-08-01", eli).status() == 429
+    expect ann.report("divorce", "2027-08-01", scene.member(dan)).status() == 201
+  })
+}
+
 // ## Drawn requests
 
 // `has_fault` is for the faults that use no try, and is worked out without the server's code.
@@ -91,6 +107,7 @@ data Guess {
   method: Text = "POST",
   path: Text = "",
   fields: Map<Text, Text> = Map(),
+  event: Text? = none,  // An event's own fields, if the others are those of its `member`.
   has_fault: Bool = false,
 }
 
@@ -104,7 +121,12 @@ fn Guess.draw(edit self, edit rng: random.Rng, good: [Text], bad: [Text]) -> Tex
 
 fn Guess.send(self, caller: TestClient, ssn: Str) -> Reply {
   members = @fields.map((name, value) => "\"{name}\":{value}") + ["\"ssn\":\"{ssn}\""]
-  caller.call(@method, @path, "\{{members.join(",")}}")
+  person = "\{{members.join(",")}}"
+  caller.call(
+    @method,
+    @path,
+    if @event is some(event) { "\{{event},\"member\":{person}}" } else { person },
+  )
 }
 
 // Ann has PPO, a spouse and a child named Tim. Her member 1 is the one that's corrected.
@@ -147,6 +169,20 @@ fn draw_guess(edit rng: random.Rng, ann: Employee, full: Employee) -> Guess {
   if plans != "[]" and not is_eligible { guess.has_fault = true }
   guess.path = "{form}/family"
   guess.fields["health_plans"] = plans
+  if rng.below(2) == 0 {
+    (fits, misfits) = if relationship == "child" {
+      ("new_child", "marriage")
+    } else {
+      ("marriage", "new_child")
+    }
+
+    kind = guess.draw(edit rng, [fits], [misfits, "death", "hire"])
+    date = guess.draw(edit rng, ["2027-07-01", "2028-06-30"], ["2027-06-30", "2028-07-01"])
+    if relationship == "other" { guess.has_fault = true }
+    guess.path = "{form}/events"
+    guess.event = "\"kind\":\"{kind}\",\"date\":\"{date}\""
+  }
+
   guess
 }
 

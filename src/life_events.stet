@@ -27,8 +27,13 @@ pub fn Dates.days(self) -> Days { Days { from: @start?.day, until: @end?.day } }
 pub fn Dates.events(self) -> List<Event> { [@start, @end].filter_map(event => event) }
 
 pub fn Dates.add(edit self, event: Event) {
-  if event.kind.is_start { @start = event } else { @end = event }
+  edit side = if event.kind.is_start { @start } else { @end }
+  if side is not none { fail bad_event("There can be only one start and one end.") }
+  side = event
+  if @days().is_empty() { fail bad_event("That would put the end before the start.") }
 }
+
+pub fn bad_event(why: error.Sentence) -> error.Error { error.conflict(why, code: "bad_event") }
 
 const days_to_report = 30
 

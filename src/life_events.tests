@@ -140,6 +140,73 @@ test "a newcomer has to fit the event, and is refused as any new member would be
   })
 }
 
+test "3. a divorce ends cover after its date, and flags the shares without moving them" {
+  in_plan_year(() => {
+    ann = hire("Ann")
+    dan = ann.list(kid("Dan", "1984-03-03"), "spouse")
+    _ = (ann.choose(ppo, [dan]), ann.designate([share(dan, "100")]))
+    close_window()
+    staff = ann.by_staff()
+    expect staff.report("divorce", "2026-09-01", member(dan)).text_at("statement.family.0.until")
+      == "2026-09-01"
+    expect ann.coverage(on: "2026-09-01") == "employee_and_spouse 300.00 Dan"
+    expect ann.coverage(on: "2026-09-02") == "employee_only 100.00"
+    expect ann.beneficiaries() == "Dan 100.00, to confirm"
+    expect refusal(staff.report("divorce", "2026-09-01", member(dan))) == "409 bad_event"
+
+    expect refusal(staff.report("marriage", "2026-09-01", spouse_named("Eli")))
+      == "409 second_partner"
+    expect staff.report("marriage", "2026-11-15", spouse_named("Eli")).status() == 201
+    expect charges(ann) == months(3, "307.50") + months(2, "107.50") + months(7, "307.50")
+    expect year_total(ann) == "3290.00"
+  })
+}
+
+test "6. a death redistributes shares at once, and ends cover after its date" {
+  in_plan_year(() => {
+    ann = hire("Ann")
+    (dan, tim) = (ann.list(kid("Dan", "1984-03-03"), "spouse"), ann.list(kid("Tim")))
+    _ = ann.choose(ppo, [dan, tim])
+    _ = ann.designate([share(dan, "50"), share(tim, "30"), `{"payee":"estate","percent":20}`])
+    close_window()
+    expect ann.report("death", "2026-12-31", member(dan)).status() == 201
+    expect ann.beneficiaries() == "Tim 60.00, the estate of Ann 40.00, to confirm"
+    expect ann.coverage(on: "2026-12-31") == "family 400.00 Dan Tim"
+    expect ann.coverage(on: "2027-01-01") == "employee_and_children 200.00 Tim"
+    expect year_total(ann) == "3690.00"
+    expect refusal(ann.designate([share(dan, "100")])) == "409 deceased"
+    expect refusal(
+      ann.client.post("{ann.form()}/life/{scene.life}/beneficiaries", share(dan, "10"))
+    ) == "409 deceased"
+  })
+}
+
+test "an entry ends once, not before its start or birth, and only a partner's ends in divorce" {
+  in_plan_year(() => {
+    ann = alone_on_ppo("Ann").by_staff()
+    (dan, mia) = (1, 2)
+    _ = ann.report("marriage", "2026-09-01", spouse_named("Dan"))
+    _ = ann.list(kid("Mia", "2026-12-20"))
+    expect ann.report("death", "2026-12-19", member(mia)).status() == 400
+    expect ann.report("death", "2026-12-20").status() == 400
+    expect ann.report("death", "2026-12-20", member(9)).status() == 404
+    expect refusal(ann.report("divorce", "2026-12-20", member(mia))) == "409 bad_event"
+    expect refusal(ann.report("divorce", "2026-08-31", member(dan))) == "409 bad_event"
+    expect ann.report("divorce", "2026-09-01", member(dan)).status() == 201
+    expect refusal(ann.report("death", "2026-10-01", member(dan))) == "409 bad_event"
+    expect refusal(ann.report("marriage", "2026-10-01", spouse_named("Dan")))
+      == "409 already_listed"
+    expect charges(ann) == months(2, "100.00") + ["300.00"] + months(9, "100.00")
+
+    // The old routes apply to all of an entry's days.
+    expect refusal(ann.try_to_list(kid("Eli"), "spouse")) == "409 second_partner"
+    expect refusal(ann.correct(mia, `{"relationship":"spouse"}`)) == "409 second_partner"
+    expect ann.correct(dan, `{"name":"Daniel"}`).text_at("statement.family.0.until") == "2026-09-01"
+    expect messages(ann.choose(ppo))[0]
+      == "Daniel was taken off PPO. That applies from 2026-09-01 through 2026-09-01."
+  })
+}
+
 test "7. a child stays with whoever covers them on each day, until staff choose" {
   in_plan_year(() => {
     (ann, bo) = (alone_on_ppo("Ann"), alone_on_ppo("Bo"))
@@ -162,18 +229,44 @@ test "7. a child stays with whoever covers them on each day, until staff choose"
   })
 }
 
+test "8. a divorce on one form lets a later marriage on another take over" {
+  in_plan_year(() => {
+    (ann, bo) = (hire("Ann"), alone_on_ppo("Bo"))
+    dan = ann.list(kid("Dan", "1984-03-03", "219-09-2222"), "spouse")
+    _ = ann.choose(ppo, [dan])
+    close_window()
+    expect bo.by_staff()
+        .report("marriage", "2026-12-01", spouse_named("Dan", "219-09-2222"))
+        .text_at("statement.health.0.covered_elsewhere.0.name")
+      == "Dan"
+    expect conflict_list() == ["open listed_twice Ann/Dan Bo/Dan"]
+
+    expect ann.by_staff().report("divorce", "2026-09-20", member(dan)).status() == 201
+    dates = ["2026-09-20", "2026-09-21", "2026-11-30", "2026-12-01"]
+    expect dates.map(on => ann.coverage(on: on).ends_with("Dan")) == [true, false, false, false]
+    expect dates.map(on => bo.coverage(on: on).ends_with("Dan")) == [false, false, false, true]
+    expect conflict_list().is_empty()
+    expect year_total(ann) == "1800.00" and year_total(bo) == "2600.00"
+  })
+}
+
 // Going by the birthday rule a second time would give a different answer here (forms.tests).
 test "an event moves nobody's cover before its date, however tangled the forms" {
+  kind = each("new_child", "death")
   with_server(() => {
     open_year(`{"shared_child":"earlier_birthday"}`)
     (ann, bo) = scene.married_couple()
+    (ma, al) = (bo.list(kid("Ma", "1950-01-01"), "other"), bo.list(kid("Al")))
     _ = ann.choose(ppo, [ann.list(kid("Tim")), ann.list(kid("Rosa", ssn: "219-09-9998"))])
     _ = bo.choose(ppo, [bo.list(kid("Tim", ssn: "219-09-9998"))])
     _ = bo.list(kid("Tim", ssn: "219-09-9999"))
 
     before = [ann, bo].map(each => each.coverage(on: "2027-09-30"))
-    reply = bo.by_staff().report("new_child", "2027-10-01", newcomer(kid("Mia"), "child", []))
-    expect reply.status() == 201
+    expect bo.by_staff().report("death", "2027-08-01", member(ma)).status() == 201
+    expect [ann, bo].map(each => each.coverage(on: "2027-12-01")) == before  // She's an `other`.
+
+    about = if kind == "death" { member(al) } else { newcomer(kid("Mia"), "child", []) }
+    expect bo.by_staff().report(kind, "2027-10-01", about).status() == 201
     expect [ann, bo].map(each => each.coverage(on: "2027-09-30")) == before
   })
 }

@@ -99,7 +99,7 @@ fn main() {
         request => access.sign_in(request, admin_token),
         http.json_errors,
         add_routes,
-        order: guesses.Limited {},
+        order: guesses.Limited { max_body: http_config.max_body },
       )
     }
   })

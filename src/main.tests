@@ -86,6 +86,7 @@ fn set_up_employee(name: Str) -> Customer {
   _ = employee.statement_on("2027-08-01")
   adopted = scene.newcomer(kid("{name} F", ssn: ssn.replace("219", "222")), "child")
   _ = employee.report("new_child", "2027-03-01", adopted)
+  _ = employee.report("death", "2027-03-01", scene.member(employee.list(kid("{name} G"), "other")))
 
   spare = json.object().put("name", "Spare").put("payout", 1).put("monthly_price", 1).finish()
   _ = admin()
