@@ -9,6 +9,7 @@ import server/http { MaybeStaff, SignedIn, Staff }
 import server/row
 import server/tables
 import server/verbs
+import ./forms
 import ./offer { Offer }
 import ./years as stored_years
 
@@ -137,7 +138,7 @@ pub Reader is verbs.Caller<Text> {
   }
 }
 
-// The employee during open enrollment, or staff at any time.
+// The employee during open enrollment or as a new hire, or staff at any time.
 pub check Editor { pub form: FormAccess }
 
 pub Editor is verbs.Caller<Text> {
@@ -145,7 +146,7 @@ pub Editor is verbs.Caller<Text> {
   fn admit(take by: MaybeStaff<Text>, given: FormPath, edit tx: Tx) -> Editor {
     take_turn(edit tx)
     form = reach_form(edit tx, by, given)
-    if not form.is_staff { form.offered.terms.window.check_open(Clock.now()) }
+    if not form.is_staff { forms.check_window(edit tx, form) }
     Editor { form }
   }
 }

@@ -45,7 +45,7 @@ fn statement_of(form: Form, to: FormAccess, on: Date?) -> Statement {
   day = if on is some(date) {
     terms.day_of(date)
   } else {
-    statement.default_day(terms, time.date(Clock.now()))
+    statement.default_day(form, terms, time.date(Clock.now()))
   }
 
   statement.of(form, to.offered, day)
@@ -160,13 +160,13 @@ data LifeChoice is Json { beneficiaries: List<Share> }
 fn choose_life(owner: Owner, edit tx: Tx, plan_id: Int, choice: LifeChoice) -> Outcome {
   (plan, now) = (owner.form.offered.life_plan(plan_id), Clock.now())
   decide(edit tx, owner, plan.id, (form, id) => {
-    if not form.life_plans.has(id) { owner.form.offered.terms.window.check_open(now) }
+    if not form.life_plans.has(id) { form.check_window(owner.form.offered.terms.window, now) }
     form.choose_life(id, choice.beneficiaries)
   })
 }
 
 fn drop_life(owner: Owner, edit tx: Tx, plan_id: Int) -> Outcome {
-  owner.form.offered.terms.window.check_open(Clock.now())
+  forms.check_window(edit tx, owner.form)
   plan = owner.form.offered.life_plan(plan_id)
   decide(edit tx, owner, plan.id, (form, id) => form.drop_life(id))
 }
@@ -205,14 +205,19 @@ fn NewEvent.subject(self, today: Date) -> Subject {
       :newcomer(listing.person(today), listing.relationship, new.health_plans)
     }
     (:divorce | :death, none, some(member_id)) => :member(member_id)
+    (:hire | :leave, none, none) => :employee
     else => fail error.bad_request(
-      "A new child or a marriage takes a `member`, and a divorce or a death takes a `member_id`."
+      "A new child or a marriage takes just a `member`, a divorce or a death just a `member_id`, and the rest neither."
     )
   }
 }
 
 fn report_event(reporter: Reporter, edit tx: Tx, new: NewEvent) -> Created<Outcome> {
   (to, today) = (reporter.form, time.date(Clock.now()))
+  if new.kind is :hire | :leave and not to.is_staff {
+    fail error.forbidden("Only the benefits staff can report that.")
+  }
+
   (day, subject) = (to.offered.terms.day_of(new.date), new.subject(today))
   if not to.is_staff { life_events.check_on_time(day, today.day_number()) }
   Created(Outcome.of(forms.report(edit tx, to, new.kind, day, subject), to))

@@ -2,10 +2,11 @@
 import error
 import json { Json }
 import sql { Row }
+import time
 import ./days { Day, Days }
 import ./form_rules { is_eligible, is_valid, keeps_flag }
 import ./life_events { Dates, Event }
-import ./offer { Offer, Redistribution, Year }
+import ./offer { Offer, Redistribution, Window, Year }
 import ./person { Employee, Person }
 import ./shares { Payee, Share, Shares }
 
@@ -71,6 +72,10 @@ pub data Form {
   health_plans: Set<Int> = Set(),  // Those that the employee is enrolled in.
   life_plans: Map<Int, Shares> = Map(),
   dates: Dates = Dates {},
+}
+
+pub fn Form.check_window(self, window: Window, now: Moment) {
+  if not @dates.is_new_hire(time.date(now).day_number()) { window.check_open(now) }
 }
 
 // ## Family
@@ -213,6 +218,7 @@ fn Form.check_only_partner(self, member: Member) {
 pub type Subject =
   | newcomer(person: Person, relationship: Relationship, plan_ids: List<Int>)
   | member(Int)
+  | employee
 
 pub fn Form.report(edit self, event: Event, subject: Subject, terms: Year) {
   match subject {
@@ -221,6 +227,10 @@ pub fn Form.report(edit self, event: Event, subject: Subject, terms: Year) {
       @add_member(person, relationship, plan_ids, terms, event)
     }
     :member(member_id) => @end_member(member_id, event, terms.rules.redistribution)
+    :employee => {
+      check_born(@employee.person, event)
+      @dates.add(event)
+    }
   }
 }
 

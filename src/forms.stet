@@ -21,6 +21,12 @@ pub fn read(edit tx: Tx, to: FormAccess) -> Form {
   error.found(loaded.first_where(form => form.employee.id == to.employee_id))
 }
 
+// The form is only read if the year's window is closed, to see if it's a new hire's.
+pub fn check_window(edit tx: Tx, to: FormAccess) {
+  (window, now) = (to.offered.terms.window, Clock.now())
+  window.check_open(now) catch _ { read(edit tx, to).check_window(window, now) }
+}
+
 // What a change comes to on the form that was edited. Its effects on other forms are private.
 pub type Changed { pub readonly form: Form, pub readonly consequences: List<Consequence> }
 

@@ -35,11 +35,16 @@ pub fn Dates.add(edit self, event: Event) {
 
 pub fn bad_event(why: error.Sentence) -> error.Error { error.conflict(why, code: "bad_event") }
 
-const days_to_report = 30
+const grace_days = 30
+
+// These are a form's dates, so their start is a hire.
+pub fn Dates.is_new_hire(self, today: Day) -> Bool {
+  @start is some(hire) and today <= hire.day + grace_days
+}
 
 // An employee has from an event's date through 30 days after it.
 pub fn check_on_time(day: Day, today: Day) {
-  if today < day or today > day + days_to_report {
+  if today < day or today > day + grace_days {
     fail error.conflict(
       "An event can be reported from its date through 30 days after it. Ask the benefits staff.",
       code: "window_closed",

@@ -92,6 +92,10 @@ test "2. an employee has 30 days to report a marriage, and staff have the whole 
 
     intruder = Employee { ..copy ann, client: bo.client }
     expect intruder.report("marriage", "2026-12-08", dan).status() == 404
+    for kind in ["hire", "leave"] {
+      expect ann.report(kind, "2027-01-07").status() == 403
+      expect intruder.report(kind, "2027-01-07").status() == 404
+    }
 
     accepted = [
       (ann, "2026-12-08"),
@@ -159,6 +163,91 @@ test "3. a divorce ends cover after its date, and flags the shares without movin
     expect staff.report("marriage", "2026-11-15", spouse_named("Eli")).status() == 201
     expect charges(ann) == months(3, "307.50") + months(2, "107.50") + months(7, "307.50")
     expect year_total(ann) == "3290.00"
+  })
+}
+
+test "4. when an employee leaves, their spouse's form takes over from the next day" {
+  in_plan_year(() => {
+    (ann, bo) = scene.married_couple()
+    _ = ann.choose(ppo, [ann.list(kid("Tim"))])
+    _ = bo.choose(ppo, [scene.spouse, bo.list(kid("Tim"))])
+    close_window()
+    reply = ann.by_staff().report("leave", "2026-10-15")
+    expect reply.text_at("statement.on") == "2026-10-15"
+    expect reply.text_at("statement.until") == "2026-10-15"
+      and not reply.json_at("statement").contains(`"from"`)
+    expect not reply.json_at("statement.family").contains(`"until"`)
+
+    totals = [ann, bo].map(each => each.statement_on("2026-10-15").json_at("monthly_total"))
+    expect totals == ["200.00", "100.00"]
+    expect ann.statement_on("2026-10-16").json_at("health") == "[]"
+    expect bo.coverage(on: "2026-10-16") == "family 400.00 Ann Tim"
+    expect year_total(ann) == "800.00" and year_total(bo) == "3600.00"
+
+    history = bo.client.get("{bo.form()}/history")
+    expect history.text_at("items.0.cause") == "repair"
+    expect messages(history, "items.0.consequences") == [
+      "You cover Ann under PPO. That applies from 2026-10-16 through 2027-06-30.",
+      "You cover Tim under PPO. That applies from 2026-10-16 through 2027-06-30.",
+      "PPO changed from employee only, at $100.00 a month, to family, at $400.00 a month. That applies from 2026-10-16 through 2027-06-30.",
+    ]
+
+    expect conflict_list()[0] == "open child_of_married_coworkers Ann/Tim Bo/Tim"
+    conflicts = admin().get("/years/2027/conflicts")
+    expect conflicts.text_at("items.0.conflict.first.until") == "2026-10-15"
+    expect not conflicts.json_at("items.0.conflict.second").contains(`"until"`)
+  })
+}
+
+test "5. a new hire can enroll through 30 days after their date, and pays from then" {
+  in_plan_year(() => {
+    close_window()
+    (cy, di, ed) = (hire("Cy"), hire("Di"), hire("Ed"))
+    expect refusal(cy.choose(ppo)) == "409 window_closed"
+    expect cy.by_staff().report("hire", "2026-12-15").text_at("statement.from") == "2026-12-15"
+    expect cy.choose(ppo).status() == 200
+    zoe = cy.list(kid("Zoe"))
+    expect cy.choose(ppo, [zoe]).status() == 200
+      and cy.designate([share(zoe, "100")]).status() == 200
+    expect charges(cy) == months(6, "0.00") + months(6, "207.50")
+    expect year_total(cy) == "1245.00"
+    expect cy.statement_on("2026-12-14").json_at("life") == "[]"
+    expect cy.client.delete("{cy.form()}/life/{scene.life}").status() == 200
+
+    _ = (di.by_staff().report("hire", "2026-12-07"), ed.by_staff().report("hire", "2026-12-08"))
+    expect refusal(di.choose(ppo)) == "409 window_closed"
+    expect refusal(di.designate([`{"payee":"estate","percent":100}`])) == "409 window_closed"
+    expect ed.choose(ppo).status() == 200
+  })
+}
+
+test "a form starts once and ends once, and its statement is for the nearest day that it counts" {
+  in_plan_year(() => {
+    close_window()
+    (ann, bo, baby) = (hire("Ann"), hire("Bo").by_staff(), hire("Cy", "2026-09-01").by_staff())
+    staff = ann.by_staff()
+    expect staff.report("hire", "2027-02-01").text_at("statement.on") == "2027-02-01"
+    expect ann.choose(ppo).status() == 200
+    expect refusal(staff.report("hire", "2027-02-01")) == "409 bad_event"
+    expect refusal(staff.report("leave", "2027-01-31")) == "409 bad_event"
+    expect staff.report("leave", "2027-02-01", member(1)).status() == 400
+    expect staff.report("leave", "2027-02-01").json_at("statement.year_total") == "100.00"
+    expect refusal(staff.report("leave", "2027-03-01")) == "409 bad_event"
+
+    expect bo.report("leave", "2026-08-01").status() == 201
+    expect refusal(bo.report("hire", "2026-08-02")) == "409 bad_event"
+    expect baby.report("hire", "2026-08-31").status() == 400
+  })
+}
+
+test "a spouse is covered as a dependent until they're hired, and an event dates only its own form" {
+  in_plan_year(() => {
+    (ann, bo) = scene.married_couple()
+    _ = (ann.choose(ppo, [scene.spouse]), bo.choose(ppo))
+    expect bo.by_staff().report("hire", "2026-09-01").status() == 201
+    expect bo.by_staff().report("divorce", "2026-07-01", member(scene.spouse)).status() == 201
+    expect charges(ann) == months(2, "300.00") + months(10, "100.00")
+    expect charges(bo) == months(2, "0.00") + months(10, "100.00")
   })
 }
 
@@ -252,7 +341,7 @@ test "8. a divorce on one form lets a later marriage on another take over" {
 
 // Going by the birthday rule a second time would give a different answer here (forms.tests).
 test "an event moves nobody's cover before its date, however tangled the forms" {
-  kind = each("new_child", "death")
+  kind = each("new_child", "death", "leave")
   with_server(() => {
     open_year(`{"shared_child":"earlier_birthday"}`)
     (ann, bo) = scene.married_couple()
@@ -265,7 +354,12 @@ test "an event moves nobody's cover before its date, however tangled the forms" 
     expect bo.by_staff().report("death", "2027-08-01", member(ma)).status() == 201
     expect [ann, bo].map(each => each.coverage(on: "2027-12-01")) == before  // She's an `other`.
 
-    about = if kind == "death" { member(al) } else { newcomer(kid("Mia"), "child", []) }
+    about = match kind {
+      "new_child" => newcomer(kid("Mia"), "child", [])
+      "death" => member(al)
+      else => ""
+    }
+
     expect bo.by_staff().report(kind, "2027-10-01", about).status() == 201
     expect [ann, bo].map(each => each.coverage(on: "2027-09-30")) == before
   })

@@ -15,6 +15,8 @@ pub data Statement {
   window: Window,
   revision: Int,
   on: Date,  // The day whose plans and monthly total are shown.
+  from: Date?,
+  until: Date?,
   employee: EmployeeView,
   family: List<FamilyLine>,
   health: List<HealthLine>,
@@ -65,28 +67,29 @@ pub data LifeLine {
 
 pub data BeneficiaryLine { payee: Payee, name: Text, percent: Percent, payout: Usd }
 
-pub fn default_day(terms: Year, today: Date) -> Day {
-  year = terms.period()
-  today.day_number().clamp(year.first, year.last)
+// Today, or the nearest day in the year on which the form counts.
+pub fn default_day(form: Form, terms: Year, today: Date) -> Day {
+  (year, counted) = (terms.period(), form.dates.days())
+  today.day_number().clamp(counted.from else year.first, counted.until else year.last)
 }
 
 pub fn of(form: Form, offered: Offer, day: Day) -> Statement {
-  // Each plan that was chosen has its line, and the total is what they all cost.
+  // Each plan that the form has that day has its line, and the total is what they all cost.
   claim result.health == health_lines(form, offered, day)
-  claim result.life == offered.life_plans.filter_map(plan => life_line(form, plan))
+  claim result.life == life_lines(form, offered, day)
   claim result.monthly_total
     == result.health.sum(line => line.monthly_price) + result.life.sum(line => line.monthly_price)
 
-  health = health_lines(form, offered, day)
-  life = offered.life_plans.filter_map(plan => life_line(form, plan))
-  charges = offered.terms.firsts_of_months()
-    .map(on => Charge { on, amount: total(health_lines(form, offered, on.day_number()), life) })
+  (health, life) = (health_lines(form, offered, day), life_lines(form, offered, day))
+  charges = offered.terms.firsts_of_months().map(on => charge(form, offered, on))
   Statement {
     year: offered.terms.year,
     starts_on: offered.terms.starts_on,
     window: offered.terms.window,
     revision: form.revision,
     on: days.date_of(day),
+    from: form.dates.days().from_date(),
+    until: form.dates.days().until_date(),
     employee: form.employee.view(),
     family: form.family.map(member => family_line(member, offered.terms)),
     monthly_total: total(health, life),
@@ -96,6 +99,11 @@ pub fn of(form: Form, offered: Offer, day: Day) -> Statement {
     life,
     declined: declined(form, offered),
   }
+}
+
+fn charge(form: Form, offered: Offer, on: Date) -> Charge {
+  day = on.day_number()
+  Charge { on, amount: total(health_lines(form, offered, day), life_lines(form, offered, day)) }
 }
 
 fn total(health: [HealthLine], life: [LifeLine]) -> Usd {
@@ -188,6 +196,11 @@ fn health_line(form: FormDay, plan: HealthPlan) -> HealthLine? {
       .filter(member => member.attached.has(plan.id) and not member.covered.has(plan.id))
       .map(member => named(member)),
   }
+}
+
+fn life_lines(form: Form, offered: Offer, day: Day) -> List<LifeLine> {
+  if not form.dates.days().has(day) { return [] }
+  offered.life_plans.filter_map(plan => life_line(form, plan))
 }
 
 fn life_line(form: Form, plan: LifePlan) -> LifeLine? {
