@@ -162,6 +162,19 @@ pub Reporter is verbs.Caller<Text> {
   }
 }
 
+// Staff alone. It's a form's caller, so that someone else's form still gets 404.
+pub check Overseer { pub form: FormAccess }
+
+pub Overseer is verbs.Caller<Text> {
+  checks = ["staff"]
+  fn admit(take by: MaybeStaff<Text>, given: FormPath, edit tx: Tx) -> Overseer {
+    take_turn(edit tx)
+    form = reach_form(edit tx, by, given)
+    if not form.is_staff { fail error.forbidden("Only the benefits staff can do that.") }
+    Overseer { form }
+  }
+}
+
 // Only the employee decides who would receive their payout, and they can at any time.
 pub type Owner { pub readonly form: FormAccess }
   claim not @form.is_staff

@@ -21,6 +21,7 @@ pub type Kind =
   | shares_set
   | shares_to_confirm
   | event_reported
+  | event_taken_back
 
 // It has dates if it's a change in cover or price for only part of the year.
 pub data Consequence {
@@ -131,10 +132,17 @@ fn for_events(before: Form, after: Form) -> List<Consequence> {
 }
 
 fn for_dates(name: Str, before: Dates, after: Dates) -> List<Consequence> {
-  after.events().filter(event => not before.events().has(event)).map(event => {
+  reported = after.events().filter(event => not before.events().has(event)).map(event => {
     side = if event.kind.is_start { "from" } else { "through" }
     message = "{name} counts {side} {date_of(event.day)}, because of {event.kind.label}."
     Consequence { kind: :event_reported, message }
+  })
+
+  reported + before.events().filter(event => not after.events().has(event)).map(event => {
+    side = if event.kind.is_start { "start" } else { "end" }
+    report = "the report of {event.kind.label} on {date_of(event.day)}"
+    message = "{name} has no {side} date now, because {report} was taken back."
+    Consequence { kind: :event_taken_back, message }
   })
 }
 

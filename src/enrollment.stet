@@ -7,7 +7,7 @@ import server/db { Page, Tx }
 import server/http { Created }
 import server/owned
 import server/verbs { Verbs }
-import ./access { Editor, FormAccess, Owner, Reader, Reporter }
+import ./access { Editor, FormAccess, Overseer, Owner, Reader, Reporter }
 import ./consequences { Consequence }
 import ./form { Form, Member, Relationship, Subject }
 import ./forms
@@ -31,6 +31,7 @@ pub fn add_routes(edit router: http.Router<Text>) {
   router.change("POST /years/:year/forms/:employee_id/life/:plan_id/beneficiaries", add_beneficiary)
   router.change("POST /years/:year/forms/:employee_id/life/:plan_id/confirm", confirm_shares)
   router.change("POST /years/:year/forms/:employee_id/events", report_event)
+  router.change("DELETE /years/:year/forms/:employee_id/events/:id", take_back_event)
 }
 
 // The reply to every change.
@@ -221,4 +222,9 @@ fn report_event(reporter: Reporter, edit tx: Tx, new: NewEvent) -> Created<Outco
   (day, subject) = (to.offered.terms.day_of(new.date), new.subject(today))
   if not to.is_staff { life_events.check_on_time(day, today.day_number()) }
   Created(Outcome.of(forms.report(edit tx, to, new.kind, day, subject), to))
+}
+
+fn take_back_event(overseer: Overseer, edit tx: Tx, id: Int) -> Outcome {
+  rule = overseer.form.offered.terms.rules.redistribution
+  change(edit tx, overseer.form, (form, _) => form.take_back(id, rule))
 }

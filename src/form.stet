@@ -245,6 +245,25 @@ fn Form.end_member(edit self, member_id: Int, event: Event, rule: Redistribution
   if event.kind is :death { @remove_shares_of(member_id, rule) } else { @flag_shares_of(member_id) }
 }
 
+// Removes whom the event added, or else clears its date. No share moves back.
+pub fn Form.take_back(edit self, event_id: Int, rule: Redistribution) {
+  if @family.first_where(member => member.dates.start?.id == event_id)?.id is some(member_id) {
+    return @remove_member(member_id, rule)
+  }
+
+  if @family.find_where(member => member.dates.end?.id == event_id) is some(at) {
+    @family[at].dates.end = none
+  } else if @dates.start?.id == event_id {
+    @dates.start = none
+  } else if @dates.end?.id == event_id {
+    @dates.end = none
+  } else {
+    fail error.not_found("This form has no such event.")
+  }
+
+  for member in @family { @check_only_partner(member) }
+}
+
 fn check_born(person: Person, event: Event) {
   if event.day < person.birth_date.day_number() {
     fail error.with_field(error.bad_request("That date is before their birth."), "date")

@@ -45,6 +45,8 @@ fn messages(reply: Reply, path: Str = "consequences") -> List<Text> {
 
 fn events() -> Reply { admin().get("/years/2027/events") }
 
+fn event_id(at: Int) -> Int { events().int_at("items.{at}.id") }
+
 fn spouse_named(name: Str, ssn: Str? = none) -> Text {
   newcomer(kid(name, "1984-03-03", ssn), "spouse")
 }
@@ -163,6 +165,7 @@ test "3. a divorce ends cover after its date, and flags the shares without movin
     expect staff.report("marriage", "2026-11-15", spouse_named("Eli")).status() == 201
     expect charges(ann) == months(3, "307.50") + months(2, "107.50") + months(7, "307.50")
     expect year_total(ann) == "3290.00"
+    expect refusal(staff.take_back(event_id(0))) == "409 second_partner"
   })
 }
 
@@ -267,6 +270,57 @@ test "6. a death redistributes shares at once, and ends cover after its date" {
     expect refusal(
       ann.client.post("{ann.form()}/life/{scene.life}/beneficiaries", share(dan, "10"))
     ) == "409 deceased"
+
+    expect ann.take_back(event_id(0)).status() == 403
+    expect messages(ann.by_staff().take_back(event_id(0)))[..2] == [
+      "Dan has no end date now, because the report of a death on 2026-12-31 was taken back.",
+      "You cover Dan under PPO. That applies from 2027-01-01 through 2027-06-30.",
+    ]
+
+    expect year_total(ann) == "4890.00"
+    expect ann.beneficiaries() == "Tim 60.00, the estate of Ann 40.00, to confirm"
+    expect events().json_at("items") == "[]"
+    expect ann.designate([share(dan, "100")]).status() == 200
+  })
+}
+
+test "taking back a marriage removes the spouse, with their share and their other event" {
+  in_plan_year(() => {
+    (ann, bo) = (alone_on_ppo("Ann"), hire("Bo"))
+    (staff, dan) = (ann.by_staff(), 1)
+    _ = staff.report("marriage", "2026-09-01", spouse_named("Dan"))
+    _ = (staff.report("divorce", "2026-12-01", member(dan)), ann.designate([share(dan, "100")]))
+    marriage = event_id(0)
+    expect Employee { ..copy ann, client: bo.client }.take_back(marriage).status() == 404
+    expect bo.by_staff().take_back(marriage).status() == 404
+
+    expect staff.take_back(marriage).json_at("statement.family") == "[]"
+    expect year_total(ann) == "1290.00" and events().json_at("items") == "[]"
+    expect ann.beneficiaries() == "the estate of Ann 100.00, to confirm"
+
+    // An id isn't used again, so a repeat can't take back a later event.
+    _ = staff.report("leave", "2026-09-01")
+    expect staff.take_back(marriage).status() == 404
+  })
+}
+
+test "taking back a hire or a leave restores those days, and whoever took a child over keeps them" {
+  (kind, date) = each(("hire", "2027-01-01"), ("leave", "2026-12-31"))
+  in_plan_year(() => {
+    (ann, bo) = (hire("Ann"), hire("Bo"))
+    for parent in [ann, bo] { _ = parent.choose(ppo, [parent.list(kid("Tim"))]) }
+    _ = ann.by_staff().report(kind, date)
+    expect ann.by_staff().take_back(event_id(0)).status() == 200
+    expect year_total(ann) == "1800.00" and year_total(bo) == "1800.00"
+  })
+}
+
+test "a leave can't be taken back if the form would then have two partners" {
+  in_plan_year(() => {
+    ann = alone_on_ppo("Ann").by_staff()
+    _ = (ann.list(kid("Dan"), "spouse"), ann.report("leave", "2026-09-01"))
+    expect ann.report("marriage", "2026-09-02", spouse_named("Eli")).status() == 201
+    expect refusal(ann.take_back(event_id(0))) == "409 second_partner"
   })
 }
 

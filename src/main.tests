@@ -104,7 +104,8 @@ fn set_up_employee(name: Str) -> Customer {
     staff_only: [
       "/accounts/*", "/employees/*", "/staff", "/years/:year/conflicts/*",
       "/years/:year/health-plans/*", "/years/:year/life-plans/*", "/years/:year/unconfirmed",
-      "/years/:year/events", "/years/:year/window", "POST /years",
+      "/years/:year/events", "/years/:year/forms/:employee_id/events/:id", "/years/:year/window",
+      "POST /years",
     ],
   }
 }

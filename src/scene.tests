@@ -165,6 +165,10 @@ pub fn Employee.report(self, kind: Str, date: Str, about: Str = "") -> Reply {
   @client.post("{@form()}/events", "\{\"kind\":\"{kind}\",\"date\":\"{date}\"{about}}")
 }
 
+pub fn Employee.take_back(self, event_id: Int) -> Reply {
+  @client.delete("{@form()}/events/{event_id}")
+}
+
 pub fn newcomer(entry: Entry, relationship: Str, plans: [Int] = [ppo]) -> Text {
   var listing = json.object().put("name", entry.name).put("birth_date", entry.birth_date)
   if entry.ssn is some(ssn) { listing = listing.put("ssn", ssn) }
