@@ -60,10 +60,15 @@ fn add_routes(edit router: http.Router<Text>) {
   router.ignore_idempotency_keys()
 
   accounts.add_routes(edit router)
-  employees.add_routes(edit router)
   years.add_routes(edit router)
-  enrollment.add_routes(edit router)
-  review.add_routes(edit router)
+
+  // These settle the linked forms once for each stretch of days, and a year can have 366.
+  router.with(http.Options { cpu: 5s }, group => {
+    employees.add_routes(edit group)
+    enrollment.add_routes(edit group)
+    review.add_routes(edit group)
+  })
+
   router.health("/healthz", () => true)
 }
 

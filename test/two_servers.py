@@ -1,7 +1,7 @@
 #!/usr/bin/env python3
 """Runs two copies of the built server on one database: a rush of couples, and the largest forms.
 
-Arguments name other cases to run instead, as in slow/charity.sh.
+Arguments name other cases to run instead, as the scripts in slow/ do.
 """
 import concurrent.futures
 import datetime
@@ -51,8 +51,8 @@ class Employee:
     def list(self, entry, relationship, plans):
         self.call("POST", "/family", {**entry, "relationship": relationship, "health_plans": plans})
 
-    def covered(self):
-        lines = self.call("GET", "/statement")["health"]
+    def covered(self, query=""):
+        lines = self.call("GET", f"/statement{query}")["health"]
         return [(line["plan_id"], each["name"]) for line in lines for each in line["covered_dependents"]]
 
 
@@ -139,6 +139,40 @@ def largest_forms(health, life, forms=4):
     assert count_conflicts() - conflicts == 50 * forms * (forms - 1) // 2 - (forms - 1)
 
 
+def busiest_year(health, life, forms=4):
+    """Several full forms list the same people, and between them have an event on nearly every day."""
+    children = [{"name": f"{n:02}" + "\U00020001" * 98, "birth_date": "2015-04-02"} for n in range(50)]
+    parents = [Employee(f"Busy parent {n}") for n in range(forms)]
+    date = lambda day: str(datetime.date(2027, 7, 1) + datetime.timedelta(day))
+    spans = {(p, n): ((n * forms + p) % 182, 182 + (n * 37 + p * 50) % 184) for p in range(forms) for n in range(50)}
+    by_staff = lambda parent, method, path, body=None: call(ADMIN, method, f"/years/2027/forms/{parent.id}{path}", body)
+    for p, parent in enumerate(parents):
+        for plan in health:
+            parent.call("PUT", f"/health/{plan}", {"dependents": []})
+        for n, child in enumerate(children):
+            member = {**child, "relationship": "child", "health_plans": health}
+            by_staff(parent, "POST", "/events", {"kind": "new_child", "date": date(spans[p, n][0]), "member": member})
+
+    first = parents[0]
+    for plan in life:
+        first.call("PUT", f"/life/{plan}", {"beneficiaries": [{"payee": {"member": n}, "percent": 2} for n in range(1, 51)]})
+    for (p, n), (_, last) in spans.items():
+        by_staff(parents[p], "POST", "/events", {"kind": "death", "date": date(last), "member_id": n + 1})
+
+    by_staff(first, "POST", "/events", {"kind": "hire", "date": date(0)})
+    assert first.call("GET", "/family/1/removal")["consequences"]
+    first.call("DELETE", f"/health/{health[0]}")
+    first.call("PUT", f"/health/{health[0]}", {"dependents": list(range(1, 51))})
+    first.call("GET", "/history")
+    call(ADMIN, "PATCH", f"/employees/{first.id}", {"name": "Busy parent"})
+    for day in range(0, 366, 15):
+        covered = [each for parent in parents for each in parent.covered(f"?on={date(day)}")]
+        listed = sorted({n for (_, n), (start, last) in spans.items() if start <= day <= last})
+        assert sorted(covered) == [(plan, children[n]["name"]) for plan in health for n in listed]
+
+    by_staff(first, "DELETE", f"/events/{call(ADMIN, 'GET', '/years/2027/events')['items'][0]['id']}")
+
+
 def popular_charity(health, donors=1000):
     """Many families name two beneficiaries, one with a number, and have nothing else in common."""
     conflicts = count_conflicts()
@@ -162,6 +196,7 @@ try:
     cases = {
         "rush": lambda: rush_of_couples(health[0]),
         "largest": lambda: largest_forms(health, life),
+        "events": lambda: busiest_year(health, life),
         "charity": lambda: popular_charity(health),
     }
     for name in sys.argv[1:] or ["rush", "largest"]:
