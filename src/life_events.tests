@@ -1,4 +1,5 @@
 // The numbered tests are the cases of the ticket on life events.
+import tasks
 import server/scenarios { Reply }
 import ./scene {
   Employee, admin, conflict_list, dental, hire, kid, member, newcomer, open_year, ppo, share,
@@ -416,5 +417,23 @@ test "an event moves nobody's cover before its date, however tangled the forms" 
 
     expect bo.by_staff().report(kind, "2027-10-01", about).status() == 201
     expect [ann, bo].map(each => each.coverage(on: "2027-09-30")) == before
+  })
+}
+
+test "when events for one child are reported at once, exactly one form covers them on each day" {
+  in_plan_year(() => {
+    parents = [alone_on_ppo("Ann"), alone_on_ppo("Bo"), alone_on_ppo("Cy")]
+    dates = ["2027-02-10", "2027-02-20", "2027-03-01"]
+    statuses = simulate(only: [], () => {
+      tasks.map_index(
+        3,
+        i => parents[i].report("new_child", dates[i], newcomer(kid("Tim"), "child")).status(),
+      )
+    })
+
+    expect statuses == [201, 201, 201]
+    for on in dates {
+      expect parents.count(parent => parent.coverage(on: on).ends_with("Tim")) == 1
+    }
   })
 }
