@@ -43,8 +43,12 @@ pub fn Period.as_days_of(self, year: Period) -> Days {
 
 // Cuts a year wherever one of these spans starts or ends, so that each piece's days are alike.
 pub fn Period.cut_by(self, spans: [Days]) -> List<Period> {
+  claim are_cut(result, self, spans) and end_of(result, self) >= @last
+
   var pieces = List<Period>(), first = @first
   while first <= @last {
+    invariant are_cut(pieces, self, spans) and first == end_of(pieces, self) + 1
+
     last = last_alike(spans, first, @last)
     pieces.push(Period { first, last })
     first = last + 1
@@ -53,9 +57,34 @@ pub fn Period.cut_by(self, spans: [Days]) -> List<Period> {
   pieces
 }
 
+pub spec fn end_of(pieces: [Period], year: Period) -> Day {
+  if pieces.is_empty() { year.first - 1 } else { pieces[pieces.size - 1].last }
+}
+
+// The pieces follow one another from the year's first day.
+spec fn are_cut(pieces: [Period], year: Period, spans: [Days]) -> Bool {
+  every at, piece in pieces {
+    piece.first == (if at == 0 { year.first } else { pieces[at - 1].last + 1 })
+      and year.first <= piece.first <= piece.last <= year.last
+      and every span in spans { is_uncut(span, piece.first, piece.last) }
+  }
+}
+
+// The span has all of these days, or none of them.
+pub spec fn is_uncut(span: Days, first: Day, last: Day) -> Bool {
+  not (span.from is some(from) and first < from <= last)
+    and not (span.until is some(until) and first <= until < last)
+}
+
 fn last_alike(spans: [Days], first: Day, limit: Day) -> Day {
+  proved require first <= limit
+  claim first <= result <= limit and every span in spans { is_uncut(span, first, result) }
+
   var last = limit
-  for span in spans {
+  for done, span in spans {
+    invariant first <= last <= limit
+    invariant every earlier in spans[..done] { is_uncut(earlier, first, last) }
+
     if span.from is some(from) and from > first { last = min(last, from - 1) }
     if span.until is some(until) and until >= first { last = min(last, until) }
   }

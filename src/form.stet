@@ -4,7 +4,10 @@ import json { Json }
 import sql { Row }
 import time
 import ./days { Day, Days }
-import ./form_rules { is_eligible, is_valid, keeps_flag }
+import ./form_rules {
+  flags_rewritten_entries, has_one_partner_at_most, has_rising_ids, is_eligible, is_in_cover,
+  is_valid, keeps_days_before, keeps_flag,
+}
 import ./life_events { Dates, Event }
 import ./offer { Offer, Redistribution, Window, Year }
 import ./person { Employee, Person }
@@ -31,11 +34,21 @@ pub data Member {
 }
 
 pub fn Member.is_covered(self, plan_id: Int, day: Day) -> Bool {
+  claim result == is_in_cover(self, plan_id, day)
+
   @covered.any(cover => cover.plan_id == plan_id and cover.days.has(day))
 }
 
 // Runs are added in order, and joined where they meet, so the same cover is always stored alike.
 pub fn Member.add_cover(edit self, plan_id: Int, days: Days) {
+  require not days.is_empty()
+  claim every id: Int, day: Day {
+    is_in_cover(self, id, day)
+      == (is_in_cover(old self, id, day) or (id == plan_id and days.has(day)))
+  }
+
+  claim every cover in @covered { cover.plan_id == plan_id or (old @covered).has(cover) }
+
   var joined = days
   if days.from is some(from)
       and @covered.keys()
@@ -200,6 +213,12 @@ fn Form.check_fits(self, new: Member) {
   @check_only_partner(new)
 }
 
+fn Form.check_partners(self) {
+  claim if succeeds and has_rising_ids(self) { has_one_partner_at_most(self) }
+
+  for member in @family { @check_only_partner(member) }
+}
+
 fn Form.check_only_partner(self, member: Member) {
   if not member.relationship.is_partner() { return }
   days = member.dates.days().shared_with(@dates.days())
@@ -220,7 +239,30 @@ pub type Subject =
   | member(Int)
   | employee
 
+pub spec fn Subject.fits(self, kind: life_events.Kind) -> Bool {
+  match self {
+    :newcomer(_, _, _) => kind is :new_child | :marriage
+    :member(_) => kind is :divorce | :death
+    :employee => kind is :hire | :leave
+  }
+}
+
 pub fn Form.report(edit self, event: Event, subject: Subject, terms: Year) {
+  proved require subject.fits(event.kind)
+  claim if succeeds and event.kind is not :hire { keeps_days_before(old self, self, event.day) }
+  claim every offered: Offer {
+    if succeeds and identical(offered.terms, terms) and is_valid(old self, offered) {
+      is_valid(self, offered)
+    }
+  }
+
+  claim if succeeds {
+    @employee.id == (old @employee).id
+      and @revision == old @revision
+      and (every plan_id: Int { keeps_flag(old self, self, plan_id) })
+      and flags_rewritten_entries(old self, self)
+  }
+
   match subject {
     :newcomer(person, relationship, plan_ids) => {
       check_born(person, event)
@@ -235,6 +277,18 @@ pub fn Form.report(edit self, event: Event, subject: Subject, terms: Year) {
 }
 
 fn Form.end_member(edit self, member_id: Int, event: Event, rule: Redistribution) {
+  // The dead get no payout, and a divorce moves no share, but is flagged wherever they have one.
+  claim if succeeds {
+    every plan_id, was in old @life_plans {
+      @life_plans.get(plan_id) is some(now)
+        and if event.kind is :death {
+          not now.pays(:member(member_id))
+        } else {
+          now.list == was.list and (now.needs_confirmation or not now.pays(:member(member_id)))
+        }
+    }
+  }
+
   at = @position_of(member_id)
   check_born(@family[at].person, event)
   if event.kind is :divorce and not @family[at].relationship.is_partner() {
@@ -247,6 +301,15 @@ fn Form.end_member(edit self, member_id: Int, event: Event, rule: Redistribution
 
 // Removes whom the event added, or else clears its date. No share moves back.
 pub fn Form.take_back(edit self, event_id: Int, rule: Redistribution) {
+  claim every offered: Offer {
+    if succeeds and is_valid(old self, offered) { is_valid(self, offered) }
+  }
+
+  claim if succeeds {
+    (every plan_id: Int { keeps_flag(old self, self, plan_id) })
+      and flags_rewritten_entries(old self, self)
+  }
+
   if @family.first_where(member => member.dates.start?.id == event_id)?.id is some(member_id) {
     return @remove_member(member_id, rule)
   }
@@ -261,7 +324,7 @@ pub fn Form.take_back(edit self, event_id: Int, rule: Redistribution) {
     fail error.not_found("This form has no such event.")
   }
 
-  for member in @family { @check_only_partner(member) }
+  @check_partners()
 }
 
 fn check_born(person: Person, event: Event) {

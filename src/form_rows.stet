@@ -8,7 +8,7 @@ import server/http { Staff }
 import server/row
 import server/tables
 import ./access { FormAccess }
-import ./days { Days, date_of }
+import ./days { Day, Days, date_of }
 import ./form { Cover, Form, Member, Relationship }
 import ./form_rules { covers_only_the_attached, is_fair_change }
 import ./life_events { Dates, Event }
@@ -220,8 +220,15 @@ pub fn unconfirmed(
 
 // Saves the forms that differ from `before`. A form is small, so its rows are replaced whole, and
 // deleting its own row deletes the others.
-pub fn save(edit tx: Tx, to: FormAccess, before: [Form], after: [Form], decided: ProofOnly<Int?>) {
-  proved require settle_year.are_settled(after, to.offered.terms.period())
+pub fn save(
+  edit tx: Tx,
+  to: FormAccess,
+  before: [Form],
+  after: [Form],
+  decided: ProofOnly<Int?>,
+  since: ProofOnly<Day?>,
+) {
+  proved require settle_year.are_settled(before, after, to.offered.terms.period(), since)
   proved require after.size == before.size and every at, form in after {
     covers_only_the_attached(form)
       and is_fair_change(before[at], form, to.offered, to.is_by(before[at].employee.id), decided)

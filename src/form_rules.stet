@@ -31,6 +31,10 @@ pub spec fn counts_on(form: Form, member: Member, day: Day) -> Bool {
   is_within(form.dates, day) and is_within(member.dates, day)
 }
 
+pub spec fn is_in_cover(member: Member, plan_id: Int, day: Day) -> Bool {
+  any cover in member.covered { cover.plan_id == plan_id and cover.days.has(day) }
+}
+
 pub spec fn is_valid(form: Form, offered: Offer) -> Bool {
   has_rising_ids(form)
     and has_one_partner_at_most(form)
@@ -45,7 +49,7 @@ pub spec fn has_rising_ids(form: Form) -> Bool {
   }
 }
 
-spec fn has_one_partner_at_most(form: Form) -> Bool {
+pub spec fn has_one_partner_at_most(form: Form) -> Bool {
   every a, first in form.family {
     every b, second in form.family {
       if first.relationship is :spouse | :domestic_partner
@@ -136,4 +140,28 @@ pub spec fn is_fair_change(
     and after.revision >= before.revision
     and (after.revision > before.revision
       or (after.life_plans == before.life_plans and lists_the_same_people(before, after)))
+}
+
+// ## Rule 10
+
+// An edit changes nobody's plans, or whether they count, on a day before `since`.
+pub spec fn keeps_days_before(before: Form, after: Form, since: Day?) -> Bool {
+  first = since else return true
+  identical(after.employee, before.employee)
+    and identical(after.health_plans, before.health_plans)
+    and (every day: Day {
+      if day < first { is_within(after.dates, day) == is_within(before.dates, day) }
+    })
+    and after.family.size >= before.family.size
+    and every m, member in after.family {
+      if m < before.family.size {
+        identical(member, Member { ..before.family[m], dates: member.dates }) and every day: Day {
+          if day < first {
+            is_within(member.dates, day) == is_within(before.family[m].dates, day)
+          }
+        }
+      } else {
+        member.dates.start is some(start) and start.day >= first
+      }
+    }
 }

@@ -64,6 +64,11 @@ pub fn report(
   day: Day,
   subject: Subject,
 ) -> Changed {
+  proved require subject.fits(kind)
+
+  // Rule 10. `form_rows.save` requires that no form is any different before `since`.
+  claim before form_rows.save(_, _, _, _, _, since) { kind is :hire or since == day }
+
   if not to.is_staff { history.check_quota(edit tx, to) }
   original = read(edit tx, to)
   var edited = copy original
@@ -73,8 +78,14 @@ pub fn report(
     to.offered.terms,
   )
   edited.revision += 1
-  since: Day? = if kind is :hire { none } else { day }
-  save_with_repairs(edit tx, to, original, edited, proof_only(none), since)
+  save_with_repairs(
+    edit tx,
+    to,
+    original,
+    edited,
+    proof_only(none),
+    if kind is :hire { none } else { day },
+  )
 }
 
 // Records staff's decision that this form should cover a member. It's dated after every earlier
@@ -143,6 +154,7 @@ fn save_with_repairs(
   since: Day? = none,
 ) -> Changed {
   proved require original.employee.id == to.employee_id
+  proved require form_rules.keeps_days_before(original, edited, since)
   proved require is_fair_change(
     original,
     edited,
@@ -167,7 +179,14 @@ fn save_with_repairs(
     )
   }
 
-  form_rows.save(edit tx, to, before, after, decided)
+  proof settle_year.earlier_days_are_kept(
+    before,
+    unrepaired,
+    after,
+    to.offered.terms.period(),
+    since,
+  )
+  form_rows.save(edit tx, to, before, after, decided, proof_only(since))
   conflict_rows.refresh(edit tx, to.offered.terms, after)
   for at, form in after {
     if form == before[at] { continue }
@@ -190,7 +209,12 @@ fn work_out(
     result.0.size > 0
       and identical(result.0[result.0.size - 1], original)
       and settle_year.differ_only_in_cover(result.0[..result.0.size - 1] + [edited], result.1)
-      and settle_year.are_settled(result.1, to.offered.terms.period())
+      and settle_year.are_settled(
+        result.0[..result.0.size - 1] + [edited],
+        result.1,
+        to.offered.terms.period(),
+        since,
+      )
   }
 
   // The forms that are settled together are all that the search led to.

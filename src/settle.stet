@@ -106,8 +106,41 @@ spec fn is_repair(before: FormDay, after: FormDay) -> Bool {
     }
 }
 
-proof fn cover_changes_no_entry(before: [FormDay], after: [FormDay]) {
-  require differ_only_in_cover(before, after)
+pub spec fn all_are_alike(before: [FormDay], after: [FormDay]) -> Bool {
+  after.size == before.size and every f, form in after { form_day.are_alike(before[f], form) }
+}
+
+// So a day that a change leaves as it was still keeps the rules.
+pub proof fn alike_forms_stay_settled(before: [FormDay], after: [FormDay]) {
+  require all_are_alike(before, after), are_settled(before)
+
+  claim are_settled(after)
+
+  same_people(before, after)
+  spec everyone = everyone_on(before)
+  prove every person: Person, plan_id: Int {
+    if is_insured(before, everyone, person, plan_id) {
+      is_insured(after, everyone, person, plan_id)
+    }
+  }
+
+  prove every person: Person, plan_id: Int {
+    if has_own_place(before, everyone, person, plan_id) {
+      has_own_place(after, everyone, person, plan_id)
+    }
+  }
+
+  prove nobody_is_covered_twice(after, everyone)
+  prove nobody_is_left_out(after, everyone)
+  prove nobody_shares_a_place(after, everyone)
+}
+
+proof fn same_people(before: [FormDay], after: [FormDay]) {
+  require after.size == before.size and every f, form in after {
+    identical(form.employee, before[f].employee)
+      and form.counts == before[f].counts
+      and have_same_people(before[f].family, form.family)
+  }
 
   claim identical(everyone_on(before), everyone_on(after))
 
@@ -116,18 +149,25 @@ proof fn cover_changes_no_entry(before: [FormDay], after: [FormDay]) {
   }
 }
 
-proof fn same_dependents(before: [MemberDay], after: [MemberDay]) {
-  require after.size == before.size
-  require every m, member in after {
-    member.counts == before[m].counts
-      and member.relationship == before[m].relationship
-      and identical(member.person, before[m].person)
+spec fn have_same_people(before: [MemberDay], after: [MemberDay]) -> Bool {
+  before.size <= after.size and every m, member in after {
+    if m < before.size {
+      member.counts == before[m].counts
+        and member.relationship == before[m].relationship
+        and identical(member.person, before[m].person)
+    } else {
+      not member.counts
+    }
   }
+}
+
+proof fn same_dependents(before: [MemberDay], after: [MemberDay]) {
+  require have_same_people(before, after)
 
   claim identical(dependents_in(before), dependents_in(after))
 
   if after.size > 0 {
-    same_dependents(before[..before.size - 1], after[..after.size - 1])
+    same_dependents(before[..min(before.size, after.size - 1)], after[..after.size - 1])
   }
 }
 
@@ -176,7 +216,7 @@ pub fn settle(forms: [FormDay], rule: SharedChild) -> List<FormDay> {
     }
   }
 
-  proof cover_changes_no_entry(forms, settled)
+  proof same_people(forms, settled)
   settled
 }
 

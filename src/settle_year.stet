@@ -3,18 +3,25 @@
 import ./days { Day, Days, Period }
 import ./form { Form, Member }
 import ./form_day { FormDay }
-import ./form_rules { covers_only_the_attached, is_fair_change }
+import ./form_rules { covers_only_the_attached, is_fair_change, is_in_cover, is_within }
 import ./offer { Offer, SharedChild }
 import ./settle as one_day
 
-// Rules 1 and 2, going by the entries and forms that count on this day.
-pub spec fn are_settled_on(forms: [Form], day: Day) -> Bool {
-  one_day.are_settled(forms.map(form => form_day.of(form, day)))
+spec fn on_day(forms: [Form], day: Day) -> [FormDay] { forms.map(form => form_day.of(form, day)) }
+
+// From `since`, each day keeps rules 1 and 2, going by the entries and forms that count on it. Each
+// earlier day is as it was, which is rule 10.
+pub spec fn are_settled(before: [Form], after: [Form], year: Period, since: Day?) -> Bool {
+  every day: Day {
+    if year.has(day) { is_settled_on(before, after, day, since) }
+  }
 }
 
-pub spec fn are_settled(forms: [Form], year: Period) -> Bool {
-  every day: Day {
-    if year.has(day) { are_settled_on(forms, day) }
+spec fn is_settled_on(before: [Form], after: [Form], day: Day, since: Day?) -> Bool {
+  if day >= (since else day) {
+    one_day.are_settled(on_day(after, day))
+  } else {
+    one_day.all_are_alike(on_day(before, day), on_day(after, day))
   }
 }
 
@@ -30,6 +37,28 @@ pub spec fn is_repair(before: Form, after: Form) -> Bool {
       identical(member, Member { ..before.family[m], covered: member.covered })
         and every cover in member.covered { member.attached.has(cover.plan_id) }
     }
+}
+
+// An edit that's only to days from `since` leaves the earlier ones as they were.
+pub proof fn earlier_days_are_kept(
+  before: [Form],
+  edited: [Form],
+  after: [Form],
+  year: Period,
+  since: Day?,
+) {
+  require are_settled(edited, after, year, since), edited.size == before.size
+  require every f, form in edited {
+    identical(before[f], form) or form_rules.keeps_days_before(before[f], form, since)
+  }
+
+  claim are_settled(before, after, year, since)
+
+  prove every day: Day {
+    if day < (since else day) {
+      one_day.all_are_alike(on_day(before, day), on_day(edited, day))
+    }
+  }
 }
 
 pub proof fn a_repair_is_fair(
@@ -51,18 +80,168 @@ pub proof fn a_repair_is_fair(
 // form whose household shares a person with theirs. Where nothing else decides, an earlier form
 // wins. The days before `since` keep the cover that they have.
 pub fn settle(forms: [Form], rule: SharedChild, year: Period, since: Day? = none) -> List<Form> {
-  claim are_settled(result, year)
+  claim are_settled(forms, result, year, since)
   claim differ_only_in_cover(forms, result)
 
   var settled = without_cover(forms)
-  open_days = Days { from: since }
-  for period in year.cut_by([open_days] + form_day.spans(forms)) {
-    var that_day = forms.map(form => form_day.of(form, period.first))
-    if open_days.has(period.first) { that_day = one_day.settle(that_day, rule) }
-    add_cover(edit settled, that_day, period.as_days_of(year))
+  spans = [Days { from: since }] + form_day.spans(forms)
+  periods = year.cut_by(spans)
+  prove spans.has(Days { from: since })
+    and every form in forms { form_day.has_spans_of(spans, form) }
+  for done, period in periods {
+    invariant differ_only_in_cover(forms, settled)
+    invariant is_settled_through(forms, settled, year, since, days.end_of(periods[..done], year))
+
+    prove is_steady(forms, period) by { uncut_days_are_alike(forms, spans, period) }
+    settle_period(edit settled, forms, rule, year, since, period)
   }
 
   settled
+}
+
+spec fn is_settled_through(
+  forms: [Form],
+  settled: [Form],
+  year: Period,
+  since: Day?,
+  last: Day,
+) -> Bool {
+  (every day: Day {
+    if year.has(day) and day <= last { is_settled_on(forms, settled, day, since) }
+  })
+    and every form in settled {
+      every member in form.family {
+        every plan_id: Int, day: Day {
+          if year.has(day) and day > last { not is_in_cover(member, plan_id, day) }
+        }
+      }
+    }
+}
+
+spec fn is_steady(forms: [Form], period: Period) -> Bool {
+  every day: Day {
+    if period.has(day) {
+      every form in forms { is_same_on(form, period.first, day) }
+    }
+  }
+}
+
+spec fn is_same_on(form: Form, first: Day, day: Day) -> Bool {
+  is_within(form.dates, day) == is_within(form.dates, first) and every member in form.family {
+    is_within(member.dates, day) == is_within(member.dates, first) and every plan_id: Int {
+      is_in_cover(member, plan_id, day) == is_in_cover(member, plan_id, first)
+    }
+  }
+}
+
+proof fn uncut_days_are_alike(forms: [Form], spans: [Days], period: Period) {
+  require every form in forms { form_day.has_spans_of(spans, form) }
+  require every span in spans { days.is_uncut(span, period.first, period.last) }
+
+  claim is_steady(forms, period)
+}
+
+fn settle_period(
+  edit settled: List<Form>,
+  forms: [Form],
+  rule: SharedChild,
+  year: Period,
+  since: Day?,
+  period: Period,
+) {
+  proved require year.first <= period.first <= period.last <= year.last
+  proved require is_steady(forms, period)
+    and days.is_uncut(Days { from: since }, period.first, period.last)
+  proved require differ_only_in_cover(forms, settled)
+  proved require is_settled_through(forms, settled, year, since, period.first - 1)
+  claim differ_only_in_cover(forms, settled)
+  claim is_settled_through(forms, settled, year, since, period.last)
+
+  as_it_was = forms.map(form => form_day.of(form, period.first))
+  decided = if period.first >= (since else period.first) {
+    one_day.settle(as_it_was, rule)
+  } else {
+    copy as_it_was
+  }
+
+  prove one_day.differ_only_in_cover(on_day(forms, period.first), decided)
+  spec earlier = settled
+  add_cover(edit settled, decided, period.as_days_of(year))
+  prove differ_only_in_cover(forms, settled)
+  prove every day: Day {
+    if year.has(day) and day < period.first { is_settled_on(forms, settled, day, since) }
+  } by {
+    if year.has(day) and day < period.first {
+      later_cover_changes_no_day(forms, earlier, settled, day, since)
+    }
+  }
+
+  prove every day: Day {
+    if period.has(day) { is_settled_on(forms, settled, day, since) }
+  } by {
+    if period.has(day) {
+      a_decision_holds_all_period(forms, settled, decided, period.first, day, since)
+    }
+  }
+}
+
+proof fn later_cover_changes_no_day(
+  forms: [Form],
+  earlier: [Form],
+  settled: [Form],
+  day: Day,
+  since: Day?,
+) {
+  require differ_only_in_cover(earlier, settled), is_settled_on(forms, earlier, day, since)
+  require every f, form in settled {
+    every m, member in form.family {
+      every plan_id: Int {
+        is_in_cover(member, plan_id, day) == is_in_cover(earlier[f].family[m], plan_id, day)
+      }
+    }
+  }
+
+  claim is_settled_on(forms, settled, day, since)
+
+  prove one_day.all_are_alike(on_day(earlier, day), on_day(settled, day))
+
+  if day >= (since else day) {
+    one_day.alike_forms_stay_settled(on_day(earlier, day), on_day(settled, day))
+  }
+}
+
+proof fn a_decision_holds_all_period(
+  forms: [Form],
+  settled: [Form],
+  decided: [FormDay],
+  first: Day,
+  day: Day,
+  since: Day?,
+) {
+  require differ_only_in_cover(forms, settled),
+    one_day.differ_only_in_cover(on_day(forms, first), decided)
+  require every form in forms { is_same_on(form, first, day) }
+  require if day >= (since else day) {
+    one_day.are_settled(decided)
+  } else {
+    identical(decided, on_day(forms, first))
+  }
+
+  require every f, form in settled {
+    every m, member in form.family {
+      every plan_id: Int {
+        is_in_cover(member, plan_id, day) == decided[f].family[m].covered.has(plan_id)
+      }
+    }
+  }
+
+  claim is_settled_on(forms, settled, day, since)
+
+  prove one_day.all_are_alike(decided, on_day(settled, day))
+
+  if day >= (since else day) {
+    one_day.alike_forms_stay_settled(decided, on_day(settled, day))
+  }
 }
 
 // The rule to settle by after an edit. Among tangled entries, the birthday rule may decide
@@ -86,9 +265,58 @@ fn without_cover(forms: [Form]) -> List<Form> {
 }
 
 fn add_cover(edit forms: List<Form>, decided: [FormDay], days: Days) {
-  for f, edit form in forms {
-    for m, edit member in form.family {
-      for plan_id in decided[f].family[m].covered { member.add_cover(plan_id, days) }
+  proved require decided.size == forms.size
+    and every f, form in forms { covers_only_the_attached(form) and fits(decided[f], form) }
+
+  claim differ_only_in_cover(old forms, forms)
+  claim every f, form in forms { has_added((old forms)[f], form, decided[f], days) }
+
+  for f, edit form in forms { add_to_form(edit form, decided[f], days) }
+}
+
+spec fn fits(decided: FormDay, form: Form) -> Bool {
+  decided.family.size == form.family.size and every m, member in decided.family {
+    every plan_id in member.covered { form.family[m].attached.has(plan_id) }
+  }
+}
+
+spec fn has_added(before: Form, after: Form, decided: FormDay, days: Days) -> Bool {
+  after.family.size == before.family.size
+    and after.family.size == decided.family.size
+    and every m, member in after.family {
+      every plan_id: Int, day: Day {
+        is_in_cover(member, plan_id, day)
+          == (is_in_cover(before.family[m], plan_id, day)
+            or (decided.family[m].covered.has(plan_id) and days.has(day)))
+      }
     }
+}
+
+fn add_to_form(edit form: Form, decided: FormDay, days: Days) {
+  proved require covers_only_the_attached(form) and fits(decided, form)
+  claim is_repair(old form, form) and has_added(old form, form, decided, days)
+
+  for m, edit member in form.family { add_to_member(edit member, decided.family[m].covered, days) }
+}
+
+fn add_to_member(edit member: Member, plan_ids: Set<Int>, days: Days) {
+  claim identical(member, Member { ..old member, covered: member.covered })
+  claim every cover in member.covered {
+    plan_ids.has(cover.plan_id) or (old member).covered.has(cover)
+  }
+
+  claim every plan_id: Int, day: Day {
+    is_in_cover(member, plan_id, day)
+      == (is_in_cover(old member, plan_id, day) or (plan_ids.has(plan_id) and days.has(day)))
+  }
+
+  for added in plan_ids {
+    invariant every plan_id: Int, day: Day {
+      is_in_cover(member, plan_id, day)
+        == (is_in_cover(old member, plan_id, day)
+          or (plan_ids.has(plan_id) and not _rest.has(plan_id) and days.has(day)))
+    }
+
+    member.add_cover(added, days)
   }
 }

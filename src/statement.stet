@@ -4,7 +4,7 @@ import time { Date }
 import ./days { Day }
 import ./form { Form, Member, Relationship }
 import ./form_day { FormDay, MemberDay }
-import ./form_rules { is_eligible, is_valid }
+import ./form_rules { is_eligible, is_valid, is_within }
 import ./offer { HealthKind, HealthPlan, Level, LifePlan, Offer, Usd, Window, Year }
 import ./person { EmployeeView }
 import ./shares { Payee, Percent, Share }
@@ -80,6 +80,16 @@ pub fn of(form: Form, offered: Offer, day: Day) -> Statement {
   claim result.monthly_total
     == result.health.sum(line => line.monthly_price) + result.life.sum(line => line.monthly_price)
 
+  // Rule 11. A charge is what the lines for its own day cost, whichever day is shown.
+  claim result.charges.map(each => each.on) == offered.terms.firsts_of_months()
+  claim every each in result.charges {
+    each.amount
+      == health_lines(form, offered, each.on.day_number()).sum(line => line.monthly_price)
+        + life_lines(form, offered, each.on.day_number()).sum(line => line.monthly_price)
+  }
+
+  claim result.year_total == result.charges.sum(each => each.amount)
+
   (health, life) = (health_lines(form, offered, day), life_lines(form, offered, day))
   charges = offered.terms.firsts_of_months().map(on => charge(form, offered, on))
   Statement {
@@ -143,6 +153,8 @@ fn health_lines(form: Form, offered: Offer, day: Day) -> List<HealthLine> {
     }
   }
 
+  claim result == offered.health_plans.filter_map(plan => health_line(form_day.of(form, day), plan))
+
   that_day = form_day.of(form, day)
   offered.health_plans.filter_map(plan => health_line(that_day, plan))
 }
@@ -199,6 +211,12 @@ fn health_line(form: FormDay, plan: HealthPlan) -> HealthLine? {
 }
 
 fn life_lines(form: Form, offered: Offer, day: Day) -> List<LifeLine> {
+  claim if is_within(form.dates, day) {
+    result == offered.life_plans.filter_map(plan => life_line(form, plan))
+  } else {
+    result.is_empty()
+  }
+
   if not form.dates.days().has(day) { return [] }
   offered.life_plans.filter_map(plan => life_line(form, plan))
 }
