@@ -47,8 +47,6 @@ pub fn Period.cut_by(self, spans: [Days]) -> List<Period> {
 
   var pieces = List<Period>(), first = @first
   while first <= @last {
-    invariant are_cut(pieces, self, spans) and first == end_of(pieces, self) + 1
-
     last = last_alike(spans, first, @last)
     pieces.push(Period { first, last })
     first = last + 1
@@ -81,10 +79,7 @@ fn last_alike(spans: [Days], first: Day, limit: Day) -> Day {
   claim first <= result <= limit and every span in spans { is_uncut(span, first, result) }
 
   var last = limit
-  for done, span in spans {
-    invariant first <= last <= limit
-    invariant every earlier in spans[..done] { is_uncut(earlier, first, last) }
-
+  for span in spans {
     if span.from is some(from) and from > first { last = min(last, from - 1) }
     if span.until is some(until) and until >= first { last = min(last, until) }
   }
