@@ -1,15 +1,9 @@
 # Notes
 
 ## Open questions
-1. Is the window open to a new hire before their date? The ticket only says when it closes, so it's
-   open from when staff report the hire.
-2. An entry has one end, so the death of an ex-spouse who is still a beneficiary gets `bad_event`, and
-   someone can't remarry their ex in the same year. Should either be possible? For a death, the employee
-   can change the shares, or staff can remove the entry, which takes away its earlier cover too.
-3. Should a correction be refused if it no longer fits an event, such as a birth date after it, or a
-   divorced spouse who becomes a child? It's accepted, and the event stays.
-4. Can a form have two partners on days when the form itself doesn't count? The ticket goes by the
-   forms that count, so it can. Taking back that `hire` or `leave` then gets `second_partner`.
+1. Is it all right that sending another number for an entry, while the window is closed, uses one of
+   the caller's 100 daily tries? The ticket only says 409 `window_closed`. But the right number gets 200,
+   so that refusal rules out a guess, and rule 9 has it count. Once the tries are gone, any number gets 429.
 
 ## Rules that must always hold
 1. On no day is anyone covered twice under the same plan, whether as an employee or as a dependent.
@@ -25,6 +19,8 @@
 9. Nobody can rule out a guess at a hidden number without using a try or leaving a saved edit.
 10. Reporting any event but a hire never changes anyone's cover or charge for a day before its date.
 11. Each month's charge matches the people covered on its first day.
+12. While the window is closed to me, I can't replace or erase a number, or correct anything else in an entry.
+13. Giving a number late leads to the same cover, prices and conflicts as giving it during the window.
 
 ## Other rules that a user would notice
 - A dependent needs no number, since a newborn has none. So a child who is "Tim" on one form and
@@ -49,7 +45,9 @@
 - An entry counts on the days that both it and its form do. On other days it's on no plan, ties no
   entries together and is in no conflict. The same goes for the employee's own record.
 - An entry or a form has at most one start and one end, which may be on the same day. An entry's dates
-  needn't be within its form's.
+  needn't be within its form's. So a former spouse's death can't be reported, nor a remarriage to them
+  that year.
+- A correction that no longer fits an event, such as a birth date after it, is accepted, and the event stays.
 - A divorce moves no share, but flags each life plan that pays them. A death redistributes their shares
   at once, whatever its date, and they can't be named again. Shares have no dates.
 - Taking back a `new_child` or a `marriage` is a removal, so it redistributes that person's shares.
@@ -77,8 +75,9 @@
 - A person can be covered under two different plans, even of the same kind. Choosing a health plan
   drops the employee's own other plan of that kind.
 - A domestic partner counts as a spouse, for levels and for marriage between coworkers. A form can
-  have only one of either on a day. It can't have the same person twice, even as an `other` or on
-  different days.
+  have only one of either on a day that it counts. They may overlap on other days, and taking back that
+  `hire` or `leave` then gets `second_partner`. A form can't have the same person twice, even as an
+  `other` or on different days.
 - Attaching someone who is ineligible is refused. A correction that makes them ineligible takes them
   off every health plan.
 - Staff's choice of who covers a dependent applies to every plan, and ends if that entry's name, birth
@@ -91,8 +90,11 @@
 - Redistributed shares are in force while they wait to be confirmed. Shares are also flagged if staff
   change a beneficiary's name, birth date or number.
 - Once the window has closed, an employee can't take or drop a life plan, and can only list someone new
-  by an event. An event doesn't let them choose another plan. A new hire's window stays open through 30
-  days after their date, though the statement's `window` is still the year's.
+  by an event. An event doesn't let them choose another plan. A new hire's window is open from when the
+  hire is reported through 30 days after its date, though the statement's `window` is still the year's.
+- While the window is closed to an employee, even before it opens, they can give a number to any entry
+  that has none. Like any correction, that applies to all of the entry's days, so it can change past
+  charges. Sending an entry's own number again repairs nothing, and works even past the limit on edits.
 - Staff hand out tokens, so they could sign in as an employee. That ends the employee's own token.
 - The admin's only token is `ADMIN_TOKEN`. No route replaces or revokes it.
 - Adding an employee, or correcting their details, repairs every plan year, including past ones.
@@ -107,5 +109,6 @@
 - These refusals use no try: a 400, a 404, `not_enrolled`, `not_eligible`, `too_many_members` and a
   closed window. A request with one of those faults gets the same refusal whether or not its number
   matches anyone. A repeated addition uses none either, and nor does an event that adds nobody.
+  The exception is the `window_closed` for giving an entry another number than it has, which uses one.
 - Numbers that look like placeholders, such as 123-45-6789 and 999-99-9999, are refused, and so is a
   birth date in the future or in the year 0.
