@@ -151,6 +151,25 @@ pub Editor is verbs.Caller<Text> {
   }
 }
 
+// An `Editor`, or else an employee who is late, and so may only give a missing number.
+pub check Corrector { pub form: FormAccess, pub is_late: Bool }
+
+pub Corrector is verbs.Caller<Text> {
+  checks = ["the form's employee or staff"]
+  fn admit(take by: MaybeStaff<Text>, given: FormPath, edit tx: Tx) -> Corrector {
+    take_turn(edit tx)
+    form = reach_form(edit tx, by, given)
+    if not form.is_staff {
+      forms.check_window(edit tx, form) catch e {
+        if e.client_code() != "window_closed" { fail e }
+        return Corrector { form, is_late: true }
+      }
+    }
+
+    Corrector { form, is_late: false }
+  }
+}
+
 // The employee or staff, whatever the window, since an event has a deadline of its own.
 pub check Reporter { pub form: FormAccess }
 

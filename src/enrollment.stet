@@ -7,12 +7,13 @@ import server/db { Page, Tx }
 import server/http { Created }
 import server/owned
 import server/verbs { Verbs }
-import ./access { Editor, FormAccess, Overseer, Owner, Reader, Reporter }
+import ./access { Corrector, Editor, FormAccess, Overseer, Owner, Reader, Reporter }
 import ./consequences { Consequence }
 import ./form { Form, Member, Relationship, Subject }
 import ./forms
 import ./history
 import ./life_events
+import ./offer
 import ./person { Details, Name, Person, Ssn }
 import ./shares { Share }
 import ./statement { Statement }
@@ -107,13 +108,19 @@ fn add_member(editor: Editor, edit tx: Tx, new: NewMember) -> Created<Outcome> {
 }
 
 fn correct_member(
-  editor: Editor,
+  corrector: Corrector,
   edit tx: Tx,
   member_id: Int,
+  body: http.Later<json.Doc>,
   patch: http.Patch<Listing>,
 ) -> Outcome {
+  if corrector.is_late {
+    if not has_only_a_number(body) { fail offer.window_closed() }
+    return give_late_number(edit tx, corrector.form, member_id, patch)
+  }
+
   today = time.date(Clock.now())
-  change(edit tx, editor.form, (form, to) => {
+  change(edit tx, corrector.form, (form, to) => {
     Member { person, relationship, .. } = copy form.member(member_id)
     corrected = patch.applied_to(Listing.of(person, relationship))
     form.correct_member(
@@ -126,6 +133,34 @@ fn correct_member(
     // Otherwise staff could send a payout to someone else by rewriting a beneficiary's entry.
     if to.is_staff and form.member(member_id).person != person { form.flag_shares_of(member_id) }
   })
+}
+
+data OnlyNumber is Json { ssn: json.RawJson }
+
+// It needn't be a good number, since a bad one gets the same 400 as it does during the window.
+fn has_only_a_number(body: http.Later<json.Doc>) -> Bool {
+  only = body.read().root().decode_strict<OnlyNumber>() catch _ { return false }
+  only.ssn.text() != "null"
+}
+
+fn give_late_number(
+  edit tx: Tx,
+  own: FormAccess,
+  member_id: Int,
+  patch: http.Patch<Listing>,
+) -> Outcome {
+  stored = forms.read(edit tx, own)
+  Member { person, relationship, .. } = stored.member(member_id)
+  ssn = patch.applied_to(Listing.of(person, relationship)).ssn
+    else panic("a late correction has a number")
+
+  // Even an empty change settles the linked forms again, which can move a child, so a repeat makes
+  // none.
+  if person.with_late_ssn(ssn) == person {
+    return Outcome { consequences: [], statement: statement_of(stored, own, none) }
+  }
+
+  change(edit tx, own, (form, to) => form.give_late_number(member_id, ssn, to.offered.terms))
 }
 
 fn remove_member(editor: Editor, edit tx: Tx, member_id: Int) -> Outcome {

@@ -62,7 +62,8 @@ fn is_free(refusal: error.Error, is_adding: Bool) -> Bool {
   if refusal.status is 400 | 404 { return refusal.source is not :store }
 
   match refusal.client_code() {
-    "window_closed" | "not_enrolled" | "not_eligible" | "too_many_members" => true
+    "window_closed" => error.field_of(refusal) != "ssn"  // That's for a number that was compared.
+    "not_enrolled" | "not_eligible" | "too_many_members" => true
     "already_listed" | "ssn_taken" => is_adding  // An import can be run again.
     else => false
   }

@@ -9,7 +9,7 @@ import ./scene {
 with scenarios
 
 // The year starts on 2026-07-01, and its window is open until `close_window`.
-fn in_plan_year(scene: fn()) {
+pub fn in_plan_year(scene: fn()) {
   with_server(() => {
     open_year(starts_on: "2026-07-01")
     scene()
@@ -17,13 +17,13 @@ fn in_plan_year(scene: fn()) {
 }
 
 // Makes today 2027-01-07.
-fn close_window() {
+pub fn close_window() {
   scenarios.move_clock(-24h * 53)
   june = `{"opens_at":"2026-06-01T00:00:00Z","closes_at":"2026-07-01T00:00:00Z"}`
   expect admin().put("/years/2027/window", june).status() == 200
 }
 
-fn alone_on_ppo(name: Str) -> Employee {
+pub fn alone_on_ppo(name: Str) -> Employee {
   employee = hire(name)
   expect employee.choose(ppo).status() == 200
   employee
@@ -36,9 +36,9 @@ fn charges(employee: Employee) -> List<Text> {
 
 fn months(count: Size, take amount: Text) -> List<Text> { List.filled(count, amount) }
 
-fn year_total(employee: Employee) -> Text { employee.statement().json_at("year_total") }
+pub fn year_total(employee: Employee) -> Text { employee.statement().json_at("year_total") }
 
-fn refusal(reply: Reply) -> Text { "{reply.status()} {reply.text_at("code")}" }
+pub fn refusal(reply: Reply) -> Text { "{reply.status()} {reply.text_at("code")}" }
 
 fn messages(reply: Reply, path: Str = "consequences") -> List<Text> {
   List.filled_by(reply.int_at("{path}.size"), i => reply.text_at("{path}.{i}.message"))

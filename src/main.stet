@@ -55,6 +55,8 @@ claim never uses person.Person.new except [
   enrollment.report_event,
 ]
 
+claim never uses person.Person.with_late_ssn except [enrollment.correct_member]
+
 fn add_routes(edit router: http.Router<Text>) {
   // A repeated edit to a form changes nothing or is refused, so retries need no keys.
   router.ignore_idempotency_keys()

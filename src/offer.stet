@@ -14,9 +14,11 @@ pub Window is Json
 pub Window is Row
 
 pub fn Window.check_open(self, now: Moment) {
-  if now < @opens_at or now >= @closes_at {
-    fail error.conflict("Open enrollment isn't open.", code: "window_closed")
-  }
+  if now < @opens_at or now >= @closes_at { fail window_closed() }
+}
+
+pub fn window_closed(why: error.Sentence = "Open enrollment isn't open.") -> error.Error {
+  error.conflict(why, code: "window_closed")
 }
 
 pub type AgeLimit = Int where 1 <= it <= 150

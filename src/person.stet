@@ -7,6 +7,7 @@ import sql { Row }
 import text_search
 import time { Date }
 import unicode
+import ./offer
 
 pub type Name = Text where is_name(it), "must be a name of at most 100 characters"
 pub type Ssn = Text where is_ssn(it), "must be a Social Security number, such as 219-09-9999"
@@ -34,8 +35,21 @@ pub fn Person.new(details: Details, today: Date) -> Person {
     name: unicode.trim(details.name),
     name_key: name_key(details.name),
     birth_date: details.birth_date,
-    ssn: details.ssn.map(ssn => ssn.replace("-", "")),
+    ssn: details.ssn.map(ssn => digits_of(ssn)),
   }
+}
+
+fn digits_of(ssn: Ssn) -> Text { ssn.replace("-", "") }
+
+// For when the window is closed. The refusal shows that `ssn` isn't theirs, so it names the field,
+// which makes it use a try (guesses.stet).
+pub fn Person.with_late_ssn(self, ssn: Ssn) -> Person {
+  digits = digits_of(ssn)
+  if @ssn is some(own) and own != digits {
+    fail error.with_field(offer.window_closed("Only the benefits staff can replace it now."), "ssn")
+  }
+
+  Person { ..self, ssn: digits }
 }
 
 pub fn Person.has_ssn(self) -> Bool { @ssn is not none }

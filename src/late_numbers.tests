@@ -1,0 +1,205 @@
+// An employee gives a missing number while the window is closed. The numbered tests are the cases
+// of that ticket.
+import json
+import server/scenarios { Reply }
+import ./life_events { alone_on_ppo, close_window, in_plan_year, refusal, year_total }
+import ./scene { Employee, admin, conflict_list, hire, kid, newcomer, ppo, share }
+
+with scenarios
+
+fn give(employee: Employee, member_id: Int, ssn: Str) -> Reply {
+  employee.correct(member_id, json.object().put("ssn", ssn).finish())
+}
+
+fn history(employee: Employee) -> Reply { employee.client.get("{employee.form()}/history") }
+
+// The statement has the revision.
+fn all_about(employee: Employee) -> (Text, Text) {
+  (employee.statement().body, history(employee).body)
+}
+
+// The child is their member 1.
+fn covering(name: Str, child: Str, ssn: Str? = none) -> Employee {
+  employee = hire(name)
+  expect employee.choose(ppo, [employee.list(kid(child, ssn: ssn))]).status() == 200
+  employee
+}
+
+test "1, 2. a parent gives a newborn's number, and sending it again changes nothing" {
+  in_plan_year(() => {
+    (ann, mia) = (alone_on_ppo("Ann"), 1)
+    close_window()
+    _ = ann.report("new_child", "2026-12-20", newcomer(kid("Mia", "2026-12-20"), "child"))
+    reply = give(ann, mia, "219-09-3333")
+    expect reply.status() == 200 and reply.int_at("consequences.size") == 1
+    expect reply.text_at("consequences.0.kind") == "corrected"
+    expect reply.text_at("statement.family.0.ssn_last_four") == "3333"
+    expect reply.text_at("statement.family.0.from") == "2026-12-20"
+    expect year_total(ann) == "1800.00"
+    expect history(ann).text_at("items.0.cause") == "employee"
+    expect history(ann).json_at("items.0.consequences") == reply.json_at("consequences")
+
+    before = all_about(ann)
+    for ssn in ["219-09-3333", "219093333"] {
+      again = give(ann, mia, ssn)
+      expect again.status() == 200 and again.json_at("consequences") == "[]"
+      expect again.json_at("statement") == reply.json_at("statement")
+      expect all_about(ann) == before
+    }
+  })
+}
+
+test "3. a late number is refused as it would be during the window" {
+  in_plan_year(() => {
+    (ann, bo, tim) = (covering("Ann", "Tim"), hire("Bo"), 1)
+    expect admin().patch("/employees/{ann.id}", `{"ssn":"219-09-9999"}`).status() == 200
+    send_all = [
+      (tim, `{"ssn":"123-45-6789"}`, 400),
+      (tim, `{"ssn":219093333}`, 400),
+      (tim, `{"ssn":""}`, 400),
+      (tim, `{"ssn":{}}`, 400),
+      (tim, `{"ssn":"null"}`, 400),
+      (tim, `{"ssn":"219-09-9999"}`, 409),
+      (99, `{"ssn":"219-09-3333"}`, 404),
+      (99, `{"ssn":"123-45-6789"}`, 404),
+    ]
+    during = send_all.map(((id, body, _)) => ann.correct(id, body).body)
+    close_window()
+    before = all_about(ann)
+    for at, (id, body, status) in send_all {
+      reply = ann.correct(id, body)
+      expect reply.status() == status and reply.body == during[at]
+    }
+
+    expect refusal(give(ann, tim, "219-09-9999")) == "409 already_listed"
+    expect give(Employee { ..copy ann, client: bo.client }, tim, "219-09-3333").status() == 404
+    expect all_about(ann) == before and not ann.statement().json_at("family").contains("ssn")
+  })
+}
+
+test "4. any other correction still finds the window closed" {
+  has_number = each(false, true)
+  in_plan_year(() => {
+    ann = covering("Ann", "Tim", if has_number { "219-09-3333" } else { none })
+    close_window()
+    before = all_about(ann)
+    for body in [
+      `{"ssn": "219-09-3333", "name": "Timothy Lee"}`,
+      `{"relationship": "other"}`,
+      `{"ssn": null}`,
+      `{}`,
+      `{"ssn":"219-09-3333","name":"Tim"}`,
+      `{"ssn":"219-09-3333","name":null}`,
+      `{"ssn":"219-09-3333","x":1}`,
+      `{"ssn":"219-09-3333","ssn":null}`,
+      `{"ssn":null,"ssn":"219-09-3333"}`,
+      `{"ssn" :  null }`,
+      `{"SSN":"219-09-3333"}`,
+      `["219-09-3333"]`,
+      `{"ssn":"219-09-3333"`,
+      "null",
+      "",
+    ] {
+      for member_id in [1, 99] {
+        expect refusal(ann.correct(member_id, body)) == "409 window_closed"
+      }
+    }
+
+    expect all_about(ann) == before
+  })
+}
+
+test "5. a late number shows that two entries are one child, and lowers a price" {
+  in_plan_year(() => {
+    (ann, bo) = (covering("Ann", "Tim Lee"), covering("Bo", "Timothy Lee", "219-09-1111"))
+    close_window()
+    expect conflict_list().is_empty() and year_total(ann) == "2400.00"
+    expect give(ann, 1, "219-09-1111").status() == 200
+    expect ann.statement().text_at("health.0.covered_elsewhere.0.name") == "Tim Lee"
+    expect year_total(ann) == "1200.00" and year_total(bo) == "2400.00"
+    expect conflict_list() == ["open listed_twice Ann/Tim Lee Bo/Timothy Lee"]
+  })
+}
+
+test "6. a late number shows that namesakes are two children, and raises a price" {
+  in_plan_year(() => {
+    (bo, ann) = (covering("Bo", "Tim Lee", "219-09-1111"), covering("Ann", "Tim Lee"))
+    close_window()
+    expect ann.statement().text_at("health.0.covered_elsewhere.0.name") == "Tim Lee"
+    expect give(ann, 1, "219-09-4444").status() == 200
+    for parent in [ann, bo] {
+      expect parent.coverage() == "employee_and_children 200.00 Tim Lee"
+      expect year_total(parent) == "2400.00"
+    }
+
+    expect conflict_list() == ["open possible_duplicate Bo/Tim Lee Ann/Tim Lee"]
+  })
+}
+
+test "7. a late number for a beneficiary moves no share, and raises no flag" {
+  in_plan_year(() => {
+    ann = hire("Ann")
+    rose = ann.list(kid("Rose", "1955-05-05"), "other")
+    _ = ann.designate([share(rose, "100")])
+    close_window()
+    expect give(ann, rose, "219-09-5555").text_at("statement.family.0.ssn_last_four") == "5555"
+    expect ann.beneficiaries() == "Rose 100.00"
+  })
+}
+
+test "only staff and a new hire can replace or erase a number after the window" {
+  in_plan_year(() => {
+    (ann, cy) = (covering("Ann", "Tim", "219-09-3333"), covering("Cy", "Zoe", "219-09-4444"))
+    close_window()
+    before = all_about(ann)
+    for ssn in ["219-09-5555", "220-09-3333", ann.entry.ssn else panic("Ann has one")] {
+      expect refusal(give(ann, 1, ssn)) == "409 window_closed"
+    }
+
+    expect all_about(ann) == before
+
+    _ = cy.by_staff().report("hire", "2026-12-08")
+    for editor in [ann.by_staff(), cy] {
+      expect give(editor, 1, "219-09-5555").text_at("statement.family.0.ssn_last_four") == "5555"
+      expect editor.correct(1, `{"ssn":null}`).status() == 200
+    }
+
+    scenarios.move_clock(24h)
+    expect give(cy, 1, "219-09-4444").status() == 200
+    expect refusal(give(cy, 1, "219-09-5555")) == "409 window_closed"
+  })
+}
+
+// The right number gets 200, so each refusal rules out a guess.
+test "another number uses a try, and a repeat, a bad number or any other correction doesn't" {
+  in_plan_year(() => {
+    ann = covering("Ann", "Tim", "219-09-3333")
+    close_window()
+    for n in 300..400 {
+      expect give(ann, 1, "219-09-3333").status() == 200
+      expect give(ann, 1, "123-45-6789").status() == 400
+      wrong = ann.correct(1, "\{\"ssn\":\"{n}-09-3333\",\"name\":\"Tim\"}")
+      expect refusal(wrong) == "409 window_closed"
+      expect ann.correct(1, `{"ssn":"219-09-3333","name":"Tim"}`).body == wrong.body
+      expect refusal(give(ann, 1, "{n}-09-3333")) == "409 window_closed"
+    }
+
+    expect give(ann, 1, "400-09-3333").status() == 429
+    expect give(ann, 1, "219-09-3333").status() == 429
+  })
+}
+
+// These are the tangled forms of forms.tests, where settling again would move a child.
+test "sending a number again moves nobody's cover, however tangled the forms" {
+  scene.with_server(() => {
+    scene.open_year(`{"shared_child":"earlier_birthday"}`)
+    (ann, bo) = scene.married_couple()
+    _ = ann.choose(ppo, [ann.list(kid("Tim")), ann.list(kid("Rosa", ssn: "219-09-9998"))])
+    _ = bo.choose(ppo, [bo.list(kid("Tim", ssn: "219-09-9998"))])
+    tim = bo.list(kid("Tim", ssn: "219-09-9999"))
+    scenarios.move_clock(24h * 31)
+    before = (all_about(ann), all_about(bo), conflict_list())
+    expect give(bo, tim, "219-09-9999").json_at("consequences") == "[]"
+    expect (all_about(ann), all_about(bo), conflict_list()) == before
+  })
+}
