@@ -1,6 +1,8 @@
 // An employee gives a missing number while the window is closed. The numbered tests are the cases
 // of that ticket.
 import json
+import random
+import tasks
 import server/scenarios { Reply }
 import ./life_events { alone_on_ppo, close_window, in_plan_year, refusal, year_total }
 import ./scene { Employee, admin, conflict_list, hire, kid, newcomer, ppo, share }
@@ -202,4 +204,113 @@ test "sending a number again moves nobody's cover, however tangled the forms" {
     expect give(bo, tim, "219-09-9999").json_at("consequences") == "[]"
     expect (all_about(ann), all_about(bo), conflict_list()) == before
   })
+}
+
+test "of two numbers that are sent at once, one is kept and the other is refused" {
+  in_plan_year(() => {
+    ann = covering("Ann", "Tim")
+    close_window()
+    edits = history(ann).int_at("items.size")
+    statuses = simulate(
+      only: [],
+      () => tasks.all(
+        () => give(ann, 1, "219-09-3333").status(),
+        () => give(ann, 1, "219-09-4444").status(),
+      ),
+    )
+
+    kept = ann.statement().text_at("family.0.ssn_last_four")
+    expect (statuses, kept) is ((200, 409), "3333") | ((409, 200), "4444")
+    expect history(ann).int_at("items.size") == edits + 1
+  })
+}
+
+// ## Rule 13
+
+fn pick(edit rng: random.Rng, choices: [Text]) -> Text { choices[rng.below(choices.size)] }
+
+const numbers: List<Text> = ["219-09-1111", "219-09-2222", "219-09-3333", "219-09-4444"]
+
+// Few names and numbers go around, so the forms are tangled. A request that's refused lists nobody.
+fn fill_in(edit rng: random.Rng, employee: Employee) {
+  staff = employee.by_staff()
+  _ = employee.choose(ppo)
+  for name in ["Tim", "Zoe", "Max"] {
+    entry = kid(name, ssn: if rng.below(4) == 0 { pick(edit rng, numbers) } else { none })
+    _ = match rng.below(4) {
+      0 => staff.report("new_child", "2026-10-15", newcomer(entry, "child"))
+      1 => employee.try_to_list(entry, "other")
+      else => employee.try_to_list(entry, "child")
+    }
+  }
+
+  statement = employee.statement()
+  ids = List.filled_by(statement.int_at("family.size"), i => Int(i) + 1)
+  _ = employee.choose(
+    ppo,
+    ids.filter(id => statement.text_at("family.{id - 1}.relationship") != "other"),
+  )
+  _ = employee.designate([share(ids[rng.below(ids.size)], "100")])
+  _ = staff.report("death", "2026-12-01", scene.member(ids[rng.below(ids.size)]))
+  if rng.below(4) == 0 { _ = staff.report("leave", "2026-12-15") }
+}
+
+fn has_number(employee: Employee, member_id: Int) -> Bool {
+  employee.statement().json_at("family.{member_id - 1}").contains("ssn_last_four")
+}
+
+// Tries a number for each entry that has none, and returns all that's seen after each.
+fn give_drawn_numbers(seed: u64, is_late: Bool) -> List<Text> {
+  var rng = random.new(seed), seen = List<Text>()
+  scene.with_server(() => {
+    scene.open_year(
+      if seed % 2 == 0 { `{"shared_child":"earlier_birthday"}` } else { `{}` },
+      "2026-07-01",
+    )
+    (ann, bo) = scene.married_couple()
+    everyone = [ann, bo, hire("Cy")]
+    for employee in everyone { fill_in(edit rng, employee) }
+    conflicts = admin().get("/years/2027/conflicts")
+    last = "items.{conflicts.int_at("items.size") - 1}"
+    _ = admin().post(
+      "/years/2027/conflicts/{conflicts.int_at("{last}.id")}/resolve",
+      json.object()
+        .put("cover_with", conflicts.int_at("{last}.conflict.second.employee_id"))
+        .finish(),
+    )
+
+    if is_late { scenarios.move_clock(24h * 31) }
+    expect (ann.choose(99).status() == 409) == is_late
+    for member_id in 1..=4 {
+      for giver in everyone {
+        if member_id > giver.statement().int_at("family.size") or has_number(giver, member_id) {
+          continue
+        }
+
+        reply = give(giver, member_id, pick(edit rng, numbers))
+        if reply.status() != 200 { expect refusal(reply) == "409 already_listed" }
+        seen.push("{reply.status()} {conflict_list()}")
+        for employee in everyone {
+          for date in ["2026-07-01", "2026-10-15", "2026-12-02", "2026-12-16"] {
+            seen.push(employee.statement_on(date).body)
+          }
+
+          seen.push(
+            history(employee).json_at("items.0.cause")
+              + history(employee).json_at("items.0.consequences")
+          )
+        }
+      }
+    }
+  })
+
+  seen
+}
+
+test "a number leads to the same statements, histories and conflicts, late or during the window" {
+  set_time_limit(5m)
+  seed = u64(each(0..12))
+  (late, during) = (give_drawn_numbers(seed, true), give_drawn_numbers(seed, false))
+  expect late == during
+  expect late.any(text => text.starts_with("200"))
 }
