@@ -157,6 +157,10 @@ pub check Corrector { pub form: FormAccess, pub is_late: Bool }
 pub Corrector is verbs.Caller<Text> {
   checks = ["the form's employee or staff"]
   fn admit(take by: MaybeStaff<Text>, given: FormPath, edit tx: Tx) -> Corrector {
+    claim if succeeds and not result.is_late {
+      result.form.is_staff or forms.check_window returned _
+    }
+
     take_turn(edit tx)
     form = reach_form(edit tx, by, given)
     if not form.is_staff {

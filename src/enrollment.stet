@@ -10,6 +10,8 @@ import server/verbs { Verbs }
 import ./access { Corrector, Editor, FormAccess, Overseer, Owner, Reader, Reporter }
 import ./consequences { Consequence }
 import ./form { Form, Member, Relationship, Subject }
+import ./form_rows
+import ./form_rules
 import ./forms
 import ./history
 import ./life_events
@@ -114,6 +116,13 @@ fn correct_member(
   body: http.Later<json.Doc>,
   patch: http.Patch<Listing>,
 ) -> Outcome {
+  // Rule 12.
+  claim before form_rows.save(_, _, before, after, _, _) {
+    if corrector.is_late {
+      every at, form in after { form_rules.keeps_entries(before[at], form) }
+    }
+  }
+
   if corrector.is_late {
     if not has_only_a_number(body) { fail offer.window_closed() }
     return give_late_number(edit tx, corrector.form, member_id, patch)
@@ -123,16 +132,23 @@ fn correct_member(
   change(edit tx, corrector.form, (form, to) => {
     Member { person, relationship, .. } = copy form.member(member_id)
     corrected = patch.applied_to(Listing.of(person, relationship))
-    form.correct_member(
-      member_id,
-      corrected.person(today),
-      corrected.relationship,
-      to.offered.terms,
-    )
-
-    // Otherwise staff could send a payout to someone else by rewriting a beneficiary's entry.
-    if to.is_staff and form.member(member_id).person != person { form.flag_shares_of(member_id) }
+    correct(edit form, to, member_id, corrected.person(today), corrected.relationship)
   })
+}
+
+// A late number goes through this like any other correction, which is rule 13.
+fn correct(
+  edit form: Form,
+  to: FormAccess,
+  member_id: Int,
+  person: Person,
+  relationship: Relationship,
+) {
+  was = copy form.member(member_id).person
+  form.correct_member(member_id, person, relationship, to.offered.terms)
+
+  // Otherwise staff could send a payout to someone else by rewriting a beneficiary's entry.
+  if to.is_staff and person != was { form.flag_shares_of(member_id) }
 }
 
 data OnlyNumber is Json { ssn: json.RawJson }
@@ -160,7 +176,10 @@ fn give_late_number(
     return Outcome { consequences: [], statement: statement_of(stored, own, none) }
   }
 
-  change(edit tx, own, (form, to) => form.give_late_number(member_id, ssn, to.offered.terms))
+  change(edit tx, own, (form, to) => {
+    member = copy form.member(member_id)
+    correct(edit form, to, member_id, member.person.with_late_ssn(ssn), member.relationship)
+  })
 }
 
 fn remove_member(editor: Editor, edit tx: Tx, member_id: Int) -> Outcome {

@@ -10,7 +10,7 @@ import ./form_rules {
 }
 import ./life_events { Dates, Event }
 import ./offer { Offer, Redistribution, Window, Year }
-import ./person { Employee, Person, Ssn }
+import ./person { Employee, Person }
 import ./shares { Payee, Share, Shares }
 
 // `other` is anyone else who may be a beneficiary, such as a parent.
@@ -170,12 +170,6 @@ pub fn Form.correct_member(
   if corrected.why_ineligible(terms) is not none { corrected.attached = Set() }
 
   @family[at] = corrected
-}
-
-// The one correction that an employee can make while the window is closed to them.
-pub fn Form.give_late_number(edit self, member_id: Int, ssn: Ssn, terms: Year) {
-  Member { person, relationship, .. } = copy @member(member_id)
-  @correct_member(member_id, person.with_late_ssn(ssn), relationship, terms)
 }
 
 pub fn Form.remove_member(edit self, member_id: Int, rule: Redistribution) {

@@ -165,3 +165,14 @@ pub spec fn keeps_days_before(before: Form, after: Form, since: Day?) -> Bool {
       }
     }
 }
+
+// ## Rule 12
+
+// Every entry is still there, and says what it did, though it may have gained a number.
+pub spec fn keeps_entries(before: Form, after: Form) -> Bool {
+  after.family.size >= before.family.size and every m, was in before.family {
+    after.family[m].id == was.id
+      and after.family[m].relationship == was.relationship
+      and person.keeps_details(was.person, after.family[m].person)
+  }
+}

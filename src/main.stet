@@ -13,6 +13,7 @@ import ./accounts
 import ./database
 import ./employees
 import ./enrollment
+import ./form
 import ./form_rows
 import ./forms
 import ./guesses
@@ -34,6 +35,9 @@ claim never uses forms.decide except [
 ]
 
 claim never uses form_rows.save except [forms.change, forms.decide, forms.report]
+
+// Rule 12 is proved of this route, and no other corrects an entry.
+claim never uses form.Form.correct_member except [enrollment.correct_member]
 
 // A whole number is only read to store it, to search by it, or as the starting point of a
 // correction.

@@ -52,6 +52,14 @@ pub fn Person.with_late_ssn(self, ssn: Ssn) -> Person {
   Person { ..self, ssn: digits }
 }
 
+// Nothing is different, unless it's that they had no number.
+pub spec fn keeps_details(before: Person, after: Person) -> Bool {
+  after.name == before.name
+    and after.name_key == before.name_key
+    and after.birth_date == before.birth_date
+    and (before.ssn is none or after.ssn == before.ssn)
+}
+
 pub fn Person.has_ssn(self) -> Bool { @ssn is not none }
 
 // No reply has more of a number than this.
