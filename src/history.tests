@@ -67,21 +67,40 @@ test "a parent whose child is taken for someone else isn't told that the child i
   })
 }
 
+fn leave_one_edit(employee_id: Int) {
+  with db.Pool = db.new_pool(), db.Db = test_db.of_scene() {
+    _ = db.execute("""
+      insert into history (year, employee_id, at, cause, consequences)
+      select 2027, {employee_id}, now(), 'employee', '[]' from generate_series(2, {max_daily_edits}::int)
+      """)
+  }
+}
+
 test "an employee's own edits have a daily quota, which doesn't stop staff" {
   with_server(() => {
     open_year()
     ann = hire("Ann")
-    with db.Pool = db.new_pool(), db.Db = test_db.of_scene() {
-      _ = db.execute("""
-        insert into history (year, employee_id, at, cause, consequences)
-        select 2027, {ann.id}, now(), 'employee', '[]' from generate_series(2, {max_daily_edits}::int)
-        """)
-    }
-
+    leave_one_edit(ann.id)
     expect ann.choose(ppo).status() == 200
     expect ann.drop(ppo).text_at("code") == "too_many_edits"
     expect admin().delete("{ann.form()}/health/{ppo}").status() == 200
     move_clock(25h)
     expect ann.choose(ppo).status() == 200
+  })
+}
+
+test "a late number counts toward that quota, and sending it again doesn't" {
+  with_server(() => {
+    open_year()
+    ann = hire("Ann")
+    (tim, zoe) = (ann.list(kid("Tim")), ann.list(kid("Zoe")))
+    move_clock(24h * 31)
+    leave_one_edit(ann.id)
+    for _ in 0..2 {
+      expect ann.correct(tim, `{"ssn":"219-09-3333"}`).status() == 200
+    }
+
+    expect ann.correct(tim, `{"ssn":"219-09-4444"}`).text_at("code") == "window_closed"
+    expect ann.correct(zoe, `{"ssn":"219-09-4444"}`).text_at("code") == "too_many_edits"
   })
 }

@@ -68,11 +68,24 @@ def start(port):
     raise AssertionError("the server didn't start")
 
 
+def window_until(last):
+    """It opened two days ago, and closes this many days from today."""
+    day = lambda days: f"{datetime.date.today() + datetime.timedelta(days)}T00:00:00Z"
+    return {"opens_at": day(-2), "closes_at": day(last)}
+
+
+def give_late_number(employee, member_id):
+    body = {"ssn": str(next(numbers))}
+    call(ADMIN, "PUT", "/years/2027/window", window_until(-1))
+    given, again = [employee.call("PATCH", f"/family/{member_id}", body) for _ in range(2)]
+    assert given["consequences"][0]["kind"] == "corrected"
+    assert again == {"consequences": [], "statement": given["statement"]}
+    call(ADMIN, "PUT", "/years/2027/window", window_until(2))
+
+
 def open_year():
     """Offers the most plans that a year can have, and returns the health and life plans' ids."""
-    today = datetime.date.today()
-    day = lambda days: f"{today + datetime.timedelta(days)}T00:00:00Z"
-    window = {"opens_at": day(-2), "closes_at": day(2)}
+    window = window_until(2)
     rules = {"shared_child": "earlier_birthday"}
     call(ADMIN, "POST", "/years", {"year": 2027, "starts_on": "2027-07-01", "window": window, "rules": rules})
     prices = dict.fromkeys(["employee_only", "employee_and_spouse", "employee_and_children", "family"], 10**9)
@@ -133,6 +146,7 @@ def largest_forms(health, life, forms=4):
         assert line["needs_confirmation"] and sum(each["percent"] for each in line["beneficiaries"]) == 100
     first.call("GET", "/history")
     call(ADMIN, "PATCH", f"/employees/{first.id}", {"name": "Parent"})
+    give_late_number(first, 2)
 
     covered = [each for parent in parents for each in parent.covered()]
     assert sorted(covered) == [(plan, child["name"]) for plan in health for child in children]
@@ -165,6 +179,7 @@ def busiest_year(health, life, forms=4):
     first.call("PUT", f"/health/{health[0]}", {"dependents": list(range(1, 51))})
     first.call("GET", "/history")
     call(ADMIN, "PATCH", f"/employees/{first.id}", {"name": "Busy parent"})
+    give_late_number(parents[1], 2)  # The first is a new hire, whose window is open.
     for day in range(0, 366, 15):
         covered = [each for parent in parents for each in parent.covered(f"?on={date(day)}")]
         listed = sorted({n for (_, n), (start, last) in spans.items() if start <= day <= last})
