@@ -61,3 +61,68 @@ I saw each of these. They follow README.md or NOTES.md, but could hurt someone.
 - Reading statements during changes, a stalled request body, a stranger, an unknown token and a restart.
 - Names in several scripts, the age limit's edge, the calendar's ends, odd percents and README.md's example.
 - 6,000 employees in one year, which stayed at about 200 changes a second. I didn't run slow/.
+
+## 2027-01-07, a second look
+I looked where the review above didn't: at which form wins, the list of conflicts, the history, staff's
+routes, crashes and the upgrade. There is one small new bug, and no code was changed, so the bug above is
+still there. The year and PPO are as above, and PPO costs 300 a month with a spouse.
+
+### Bug: an event that adds nobody uses a try, if it's sent with `"member": null`
+1. Bo lists a spouse as member 2. He sends `POST /events` with
+   `{"kind": "divorce", "date": "2026-12-20", "member_id": 2, "member": null}`, and gets 201. A client that
+   writes out its empty fields would send this.
+2. He sends it 101 more times, as a client that's stuck retrying would.
+3. He reports a `new_child`.
+
+**Right answer:** each repeat gets 409 `bad_event`, and the child gets 201. NOTES.md says that an event that
+adds nobody uses no try, and these have no number to guess with. Without `"member": null`, 105 refused
+divorces in a row all got 409.
+
+**What it did:** the first 100 repeats got 409, and the next got 429. So did the `new_child`. With no tries
+left, a valid divorce also gets 429 if it has the null, and 201 if it doesn't.
+
+### For the owner to decide
+I saw each of these. They follow README.md or NOTES.md, but could hurt someone.
+
+1. **Any staff member can work out a whole number.** Tries are counted by account, and staff can add staff.
+   Ann lists a spouse and Tim. Staff post a second spouse to her form, with a guess that ends in Tim's last
+   four digits. A wrong guess gets `second_partner`, and the right one `already_listed`. With a new account
+   for each 100 guesses, I had his number in 23 seconds and 22,000 guesses. Her history shows nothing. The
+   new accounts and the server's log are the only trace.
+2. **Changing an employee's name can cover her twice, and remove the conflict.** Ann Lee has PPO. Bo attaches
+   her to it as his spouse, with no number, so she's `covered_elsewhere`. She doesn't list him. Staff change
+   her name to Ann Ray. Now he covers her too, for the whole year, and his `year_total` rises from 1,200 to
+   3,600. He is told, but staff's list of conflicts is empty.
+3. **Someone who has left can enroll for next year.** Staff report that Ann left on 2026-12-31. Her token
+   still takes PPO and a life plan for the year from 2027-07-01, and that keeps her off her husband's PPO,
+   with a conflict. Her leave gets 400 in that year, and staff get 403 for dropping her life plan. The best
+   that they can do is a leave on its first day, which still charges her for July.
+4. **A divorce between coworkers reaches only one form, and staff see no conflict.** Bo covers Ann on PPO,
+   and his life plan pays her 100%. She reports their divorce. He still covers her and pays for it, and
+   his plan still pays her, with no flag.
+5. **A rehire in the same year can't be recorded.** Ann leaves on 2026-09-15, and her `hire` on 2027-01-04
+   gets 409 `bad_event`. Taking the leave back charges her for the months away. Reporting the hire after
+   that erases her cover and charges for July to September.
+6. **Twins whose names differ only by an accent can't both be listed at birth.** After Nguyễn An, who has no
+   number, a `new_child` for Nguyễn Ân gets 409 `already_listed`, even with a number.
+7. **Mending a mistyped birth date doesn't give a child's cover back.** After the window, staff type 1915 for
+   Tim's 2015, which takes him off PPO, and then put it right. He stays off, and the second reply says only
+   that the entry was corrected. Ann can't attach him again herself.
+8. **Mending an event's date costs the person their share.** To move Ann's marriage by a day, staff have to
+   take it back and report it again. Her husband's 100% goes to her estate, with a flag, and staff can't
+   restore it.
+
+### What I tried that held
+- About 12,400 accepted random edits, events and decisions on groups of four forms, under each rule for shared
+  children and for shares, checked on nine days against a separate model. They agreed on which form wins, on
+  each conflict's kind, plans and status, and on each share and flag. The history had each change in cover
+  on just its days, and a removal's preview equaled the removal. The model had no chains of matches or
+  possible duplicates. It let an overturned decision come back, as the program does, to look past that bug.
+- Two servers under 12 callers for a minute, while I killed one or cut every database connection each two
+  seconds. No accepted edit was lost or half saved, and each child ended up covered once.
+- Deleting a plan while it's being chosen, 150 times. Exactly one of the two succeeded each time.
+- A real upgrade from the build before life events. Cover, prices, shares, histories and 26 conflicts stayed
+  the same, also after `PATCH /employees/:id` with `{}`, and the old build wouldn't start again.
+- One employee who links 50 coworkers' forms and sends 64 changes at once. Others waited under a second.
+- Getting a number out by a JSON Patch, an error or the log. Odd prices, windows, rules and pages.
+- Both scripts in slow/ pass.
