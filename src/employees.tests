@@ -1,5 +1,6 @@
 import json
-import server/scenarios
+import server/scenarios { Reply }
+import ./life_events { alone_on_ppo, close_window, in_plan_year, refusal, year_total }
 import ./scene { admin, conflict_list, hire, kid, open_year, ppo, with_server }
 
 with scenarios
@@ -51,5 +52,50 @@ test "hiring someone repairs the forms that list them in two ways" {
       == 201
     expect ann.coverage() == "employee_and_children 200.00 Tim"
     expect bo.coverage() == "employee_only 100.00"
+  })
+}
+
+fn correct(employee: scene.Employee, patch: Str) -> Reply {
+  admin().patch("/employees/{employee.id}", patch)
+}
+
+fn ann_lee() -> scene.Employee {
+  ann = hire("Ann Lee", "1986-02-10")
+  expect correct(ann, `{"ssn":"219-09-9999"}`).status() == 200 and ann.choose(ppo).status() == 200
+  ann
+}
+
+test "an employee can't be renamed out of a match with a dependent, until that entry has a number" {
+  in_plan_year(() => {
+    (ann, bo) = (ann_lee(), hire("Bo"))
+    _ = bo.choose(ppo, [bo.list(kid("Ann Lee", "1986-02-10"), "spouse")])
+    close_window()
+    before = admin().get("/employees").body
+    for patch in [`{"name": "Ann Ray"}`, `{"birth_date": "1986-02-11"}`] {
+      reply = correct(ann, patch)
+      expect year_total(bo) == "1200.00"
+      expect refusal(reply) == "409 still_listed"
+      expect reply.text_at("error").starts_with("In 2027, member 1 of employee {bo.id} ")
+      expect admin().get("/employees").body == before
+      expect conflict_list() == ["open employee_as_dependent Ann Lee/Ann Lee Bo/Ann Lee"]
+    }
+
+    expect correct(ann, `{"name": "ANN LEE"}`).status() == 200
+    expect year_total(bo) == "1200.00"
+    expect conflict_list() == ["open employee_as_dependent ANN LEE/ANN LEE Bo/Ann Lee"]
+
+    expect bo.by_staff().correct(1, `{"ssn":"219-09-9999"}`).status() == 200
+    expect correct(ann, `{"name": "Ann Ray"}`).status() == 200
+    expect year_total(bo) == "1200.00"
+    expect conflict_list() == ["open employee_as_dependent Ann Ray/Ann Ray Bo/Ann Lee"]
+  })
+}
+
+test "an `other` with no number doesn't stop a change of name" {
+  in_plan_year(() => {
+    (ann, bo) = (ann_lee(), alone_on_ppo("Bo"))
+    _ = bo.list(kid("Ann Lee", "1986-02-10"), "other")
+    close_window()
+    expect correct(ann, `{"name": "Ann Ray"}`).status() == 200
   })
 }
