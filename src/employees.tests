@@ -99,3 +99,44 @@ test "an `other` with no number doesn't stop a change of name" {
     expect correct(ann, `{"name": "Ann Ray"}`).status() == 200
   })
 }
+
+// Bo's entry is for Ann, who has the plan herself. So whatever staff call her, he mustn't pay for
+// it.
+test "no correction of a name or a birth date puts an employee on a coworker's plan as well" {
+  (year, relationship) = (each(2027, 2028), each("spouse", "domestic_partner", "child", "other"))
+  with_server(() => {
+    rules = `{"covers_domestic_partners":true}`
+    open_year(rules)
+    next_year = scene.open_another_year(2028, "2028-07-01", rules)
+    plan_id = if year == 2027 { ppo } else { next_year.ppo }
+    (ann, bo) = (hire("Ann Lee", "2005-02-10").in_year(year), hire("Bo").in_year(year))
+    _ = (ann.choose(plan_id), bo.list(kid("Tim")))
+    patches = [
+      (`{}`, false),
+      (`{"name":"ann  lée."}`, false),
+      (`{"name":"Ann Ray"}`, true),
+      (`{"birth_date":"2005-02-11"}`, true),
+      (`{"name":"Ann Ray","birth_date":"2006-02-10"}`, true),
+      (`{"name":"Ann Ray","ssn":"219-09-9999"}`, true),
+      (`{"ssn":"219-09-9999"}`, false),
+    ]
+
+    for ssn in [none, ann.entry.ssn] {
+      id = bo.list(kid("ANN LEE", "2005-02-10", ssn), relationship)
+      expect bo.choose(plan_id, if relationship == "other" { [] } else { [id] }).status() == 200
+      for (patch, is_new_name_or_date) in patches {
+        if ssn is not none and patch.contains("ssn") { continue }  // That says it isn't her.
+        reply = correct(ann, patch)
+        expect year_total(bo) == "1200.00"
+        if is_new_name_or_date and ssn is none and relationship != "other" {
+          expect refusal(reply) == "409 still_listed"
+          expect reply.text_at("error").starts_with("In {year}, member {id} of employee {bo.id} ")
+        } else {
+          expect reply.status() == 200 and correct(ann, json.encode(ann.entry)).status() == 200
+        }
+      }
+
+      _ = bo.remove(id)
+    }
+  })
+}

@@ -30,7 +30,7 @@ pub fn admin() -> TestClient { with_token("admin", admin_token) }
 pub data Entry { name: Text, birth_date: Text, ssn: Text? = none }
 pub Entry is json.Json
 
-pub data Employee { id: Int, client: TestClient, entry: Entry }
+pub data Employee { id: Int, client: TestClient, entry: Entry, year: Int = 2027 }
 
 // Each name gets a number of its own.
 pub fn hire(name: Str, born: Str = "1985-06-15") -> Employee {
@@ -49,6 +49,8 @@ pub const life = 4
 
 pub const march: Str = `{"opens_at":"2027-03-01T00:00:00Z","closes_at":"2027-04-01T00:00:00Z"}`
 
+const life_plan: Str = `{"name":"Life","payout":100000,"monthly_price":7.50}`
+
 // Sets up the plan year that starts on 2027-07-01, whose window is open for March.
 pub fn open_year(rules: Str = `{}`, starts_on: Str = "2027-07-01") {
   year =
@@ -57,7 +59,6 @@ pub fn open_year(rules: Str = `{}`, starts_on: Str = "2027-07-01") {
   expect add_health_plan("PPO", "medical", 100).int_at("id") == ppo
   expect add_health_plan("HMO", "medical", 50).int_at("id") == hmo
   expect add_health_plan("Dental", "dental", 10).int_at("id") == dental
-  life_plan = `{"name":"Life","payout":100000,"monthly_price":7.50}`
   expect admin().post("/years/2027/life-plans", life_plan).int_at("id") == life
 }
 
@@ -72,7 +73,21 @@ pub fn add_health_plan(name: Str, kind: Str, price: Int, year: Int = 2027) -> Re
   admin().post("/years/{year}/health-plans", plan.finish())
 }
 
-pub fn Employee.form(self) -> Text { "/years/2027/forms/{@id}" }
+pub data Plans { ppo: Int, life: Int }
+
+// Sets up another plan year, with the same window and its own PPO and Life.
+pub fn open_another_year(year: Int, starts_on: Str, rules: Str = `{}`) -> Plans {
+  terms = "\{\"year\":{year},\"starts_on\":\"{starts_on}\",\"window\":{march},\"rules\":{rules}}"
+  expect admin().post("/years", terms).status() == 201
+  Plans {
+    ppo: add_health_plan("PPO", "medical", 100, year).int_at("id"),
+    life: admin().post("/years/{year}/life-plans", life_plan).int_at("id"),
+  }
+}
+
+pub fn Employee.in_year(self, year: Int) -> Employee { Employee { ..copy self, year } }
+
+pub fn Employee.form(self) -> Text { "/years/{@year}/forms/{@id}" }
 
 pub fn Employee.statement(self) -> Reply { @client.get("{@form()}/statement") }
 

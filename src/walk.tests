@@ -111,12 +111,23 @@ fn Wishes.choose(edit self, edit rng: random.Rng, editor: Employee, plan_id: Int
 }
 
 // Staff get the employee's birth date wrong, or put it right. The wrong ones come before any of the
-// right ones in the year, so this can change who wins by the birthday rule.
-fn Wishes.correct_birth_date(edit self) {
+// right ones in the year, so this can change who wins by the birthday rule. Whoever recognized the
+// employee has to go on doing so.
+fn Wishes.correct_birth_date(edit self, everyone: [Wishes]) {
   right = @employee.entry.birth_date
-  @born = if @born == right { "1980-01-0{@employee.id}" } else { right }
-  patch = json.object().put("birth_date", @born).finish()
-  expect admin().patch("/employees/{@employee.id}", patch).status() == 200
+  corrected = Wishes {
+    ..copy self,
+    born: if @born == right { "1980-01-0{@employee.id}" } else { right },
+  }
+
+  patch = json.object().put("birth_date", corrected.born).finish()
+  reply = admin().patch("/employees/{@employee.id}", patch)
+  if everyone.any(other => other.recognizes(self) and not other.recognizes(corrected)) {
+    expect reply.status() == 409 and reply.text_at("code") == "still_listed"
+  } else {
+    expect reply.status() == 200
+    self = corrected
+  }
 }
 
 // The first has whatever the others, at 7.77 percent each, leave.
@@ -336,6 +347,7 @@ fn Wishes.edit_at_random(
   edit rng: random.Rng,
   child: Entry,
   coworker: Entry,
+  everyone: [Wishes],
   is_open: Bool,
 ) {
   plan_id = pick(edit rng, [ppo, dental])
@@ -355,7 +367,7 @@ fn Wishes.edit_at_random(
     }
     16 | 17 => @retype(editor, someone.name, retyped(edit rng, someone), is_staff)
     18 => @reclassify(editor, someone.name, is_adult)
-    19 => @correct_birth_date()
+    19 => @correct_birth_date(everyone)
     20 => if rng.below(4) > 0 { @designate(is_open) } else { @drop_life(is_open) }
     21 | 22 => @add_beneficiary(someone.name)
     else => {
@@ -402,7 +414,7 @@ test "the rules hold after each of many random edits" {
       if rng.below(20) == 0 {
         resolve_one(edit rng, edit everyone, step)
       } else {
-        everyone[edited].edit_at_random(edit rng, child, coworker, is_open)
+        everyone[edited].edit_at_random(edit rng, child, coworker, copy everyone, is_open)
       }
 
       pick_winners(edit everyone, edited, by_birthday)
