@@ -98,6 +98,8 @@
 - Staff hand out tokens, so they could sign in as an employee. That ends the employee's own token.
 - The admin's only token is `ADMIN_TOKEN`. No route replaces or revokes it.
 - Adding an employee, or correcting their details, repairs every plan year, including past ones.
+- `still_listed` comes after `ssn_taken`, and uses a try. It's for any entry of a dependent, even one
+  that's on no plan or whose days have ended.
 - A year's rules and a plan's prices can't be edited.
 - A form has at most 50 people, and a year at most 50 plans. An employee can make 500 edits to a form
   in 24 hours. Staff's saved edits have no limit, since they're recorded. An amount is at most a

@@ -62,6 +62,8 @@ fn correct_employee(
     check_ssn_is_free(staff, edit tx, after.person)
   }
 
+  forms.check_keeps_matches(edit tx, before.person, after.person)
+
   // A form is read with the employee's row, so that's saved last.
   repair_every_year(staff, edit tx, after)
   tx.save(employees, before, after)

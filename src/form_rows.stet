@@ -180,6 +180,19 @@ pub fn find_forms_naming(edit tx: Tx, year: Int, people: [Person]) -> List<Int> 
     """)
 }
 
+pub data MemberKey { year: Int, employee_id: Int, id: Int }
+pub MemberKey is Row
+
+// Returns a dependent, in any year, who has this person's name and birth date and no number.
+pub fn find_unnumbered(edit tx: Tx, person: Person) -> MemberKey? {
+  tx.one<MemberKey>("""
+    select year, employee_id, id from {MemberRow.rows()}
+    where name_key = {person.name_key} and birth_date = {person.birth_date}
+      and ssn is null and relationship <> 'other'
+    order by year, employee_id, id limit 1
+    """)
+}
+
 pub fn last_assigned_at(edit tx: Tx, year: Int) -> Moment? {
   tx.one<Moment>("""
     select assigned_at from {MemberRow.rows()}

@@ -27,6 +27,17 @@ pub fn check_window(edit tx: Tx, to: FormAccess) {
   window.check_open(now) catch _ { read(edit tx, to).check_window(window, now) }
 }
 
+// Nothing would settle whether an entry with no number is still this employee, once they have
+// another name or birth date, and so they could be covered twice.
+pub fn check_keeps_matches(edit tx: Tx, employee: Person, corrected: Person) {
+  if person.are_namesakes(employee, corrected) { return }
+  entry = form_rows.find_unnumbered(edit tx, employee) else return
+  fail error.conflict(
+    "In {entry.year}, member {entry.id} of employee {entry.employee_id} has no number, and would stop matching this employee. Give that entry a number first.",
+    code: "still_listed",
+  )
+}
+
 // What a change comes to on the form that was edited. Its effects on other forms are private.
 pub type Changed { pub readonly form: Form, pub readonly consequences: List<Consequence> }
 

@@ -69,6 +69,20 @@ test "a correction that's refused for its number still uses a try" {
   })
 }
 
+// The right number gets `ssn_taken`, so this refusal rules out a guess.
+test "a change of name that's refused as `still_listed` uses a try" {
+  with_server(() => {
+    open_year()
+    (ann, staff) = (hire("Ann"), new_staff())
+    _ = hire("Bo").list(kid("Ann", ann.entry.birth_date), "spouse")
+    statuses = List.filled_by(
+      101,
+      n => staff.patch("/employees/{ann.id}", json.encode(kid("Al", ssn: "{300 + n}-09-9999"))).status(),
+    )
+    expect statuses == List.filled(100, 409) + [429]
+  })
+}
+
 // No request is known to get that far, so this narrows a column.
 test "a value that only the database refuses uses a try, since its number has been compared" {
   with_server(() => {
