@@ -40,13 +40,13 @@ pub fn year_total(employee: Employee) -> Text { employee.statement().json_at("ye
 
 pub fn refusal(reply: Reply) -> Text { "{reply.status()} {reply.text_at("code")}" }
 
-fn messages(reply: Reply, path: Str = "consequences") -> List<Text> {
+pub fn messages(reply: Reply, path: Str = "consequences") -> List<Text> {
   List.filled_by(reply.int_at("{path}.size"), i => reply.text_at("{path}.{i}.message"))
 }
 
 fn events() -> Reply { admin().get("/years/2027/events") }
 
-fn event_id(at: Int) -> Int { events().int_at("items.{at}.id") }
+pub fn event_id(at: Int) -> Int { events().int_at("items.{at}.id") }
 
 fn spouse_named(name: Str, ssn: Str? = none) -> Text {
   newcomer(kid(name, "1984-03-03", ssn), "spouse")

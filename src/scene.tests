@@ -152,8 +152,8 @@ pub fn share(member_id: Int, percent: Str) -> Text {
   "\{\"payee\":\{\"member\":{member_id}},\"percent\":{percent}}"
 }
 
-pub fn Employee.designate(self, shares: [Text]) -> Reply {
-  @client.put("{@form()}/life/{life}", `{"beneficiaries":[` + shares.join(",") + `]}`)
+pub fn Employee.designate(self, shares: [Text], plan_id: Int = life) -> Reply {
+  @client.put("{@form()}/life/{plan_id}", `{"beneficiaries":[` + shares.join(",") + `]}`)
 }
 
 pub fn Employee.confirm(self, revision: Int) -> Reply {
