@@ -1,7 +1,11 @@
 // A death or a divorce reaches the employee's forms for later years.
+import json
+import random
 import server/scenarios { Reply }
 import ./life_events { close_window, event_id, in_plan_year, messages, year_total }
-import ./scene { Employee, Plans, admin, hire, kid, life, member, open_another_year, ppo, share }
+import ./scene {
+  Employee, Entry, Plans, admin, hire, kid, life, member, newcomer, open_another_year, ppo, share,
+}
 
 with scenarios
 
@@ -25,6 +29,8 @@ fn married_in_both_years() -> (Employee, Employee) {
 
 fn history(employee: Employee) -> Reply { employee.client.get("{employee.form()}/history") }
 
+fn all_about(employee: Employee) -> Text { employee.statement().body + history(employee).body }
+
 test "a death removes the person from next year's form, and taking it back doesn't undo that" {
   in_plan_year(() => {
     (ann, next) = married_in_both_years()
@@ -43,10 +49,10 @@ test "a death removes the person from next year's form, and taking it back doesn
       "Life now pays 100.00% to the estate of Ann. Please confirm that, or change it.",
     ]
 
-    before = (next.statement().body, history(next).body)
+    before = all_about(next)
     expect ann.by_staff().take_back(event_id(0)).status() == 200
     expect year_total(ann) == "3690.00"
-    expect (next.statement().body, history(next).body) == before
+    expect all_about(next) == before
   })
 }
 
@@ -63,5 +69,122 @@ test "a divorce takes the person off next year's health plans, and flags their s
       "PPO changed from employee and spouse, at $300.00 a month, to employee only, at $100.00 a month.",
       "Life now pays 100.00% to Hal Lee. Please confirm that, or change it.",
     ]
+  })
+}
+
+// ## Drawn forms
+
+data OtherYear { number: Int, plans: Plans, is_later: Bool }
+
+// The events are on 2026-12-20. Years may overlap, and needn't be numbered in order.
+fn other_years() -> List<OtherYear> {
+  [
+    (2026, "2025-07-01", false),
+    (2030, "2026-12-20", false),
+    (2025, "2026-12-21", true),
+    (2028, "2027-07-01", true),
+  ].map(((number, starts_on, is_later)) => {
+    OtherYear { number, plans: open_another_year(number, starts_on), is_later }
+  })
+}
+
+// Each round has two names and two numbers of its own.
+fn draw_entry(edit rng: random.Rng, round: Int) -> Entry {
+  name = ["Hal", "HAL", "Harold"][rng.below(3)]
+  ssn = "{300 + round}-09-111{rng.below(2)}"
+  kid("{name} {round}", ssn: if rng.below(2) == 0 { ssn } else { none })
+}
+
+fn do_match(a: Entry, b: Entry) -> Bool {
+  if a.ssn is not none and b.ssn is not none { return a.ssn == b.ssn }
+  a.name.lower_ascii() == b.name.lower_ascii()
+}
+
+// Returns the ids of the entries that match `person`. One that's refused lists nobody.
+fn fill_in(
+  edit rng: random.Rng,
+  form: Employee,
+  plans: Plans,
+  round: Int,
+  person: Entry,
+) -> List<Int> {
+  var last = 0, matching = List<Int>(), attached = List<Int>()
+  for _ in 0..3 {
+    (entry, relationship) =
+      (draw_entry(edit rng, round), ["spouse", "child", "other"][rng.below(3)])
+    if form.try_to_list(entry, relationship).status() != 201 { continue }
+    last += 1
+    if do_match(entry, person) { matching.push(last) }
+    if relationship != "other" and rng.below(4) > 0 { attached.push(last) }
+  }
+
+  shares = [share(1 + rng.below(last), "60"), `{"payee":"estate","percent":40}`]
+  expect form.choose(plans.ppo, attached).status() == 200
+  expect form.designate(shares, plans.life).status() == 200
+  matching
+}
+
+// What an employee has asked for, by member id, whoever then covers each person.
+data Choices { listed: List<Int>, attached: List<Int>, paid: List<Int>, is_flagged: Bool }
+
+fn choices(form: Employee) -> Choices {
+  statement = json.parse(form.statement().body)
+  (health, life_line) = (statement.at("health").item(0), statement.at("life").item(0))
+  Choices {
+    listed: member_ids(statement.at("family")),
+    attached: (
+      member_ids(health.at("covered_dependents")) + member_ids(health.at("covered_elsewhere"))
+    ).sorted(),
+    paid: life_line.at("beneficiaries")
+      .items()
+      .filter_map(each => each.at("payee").at("member").as_int()),
+    is_flagged: life_line.at("needs_confirmation").bool(),
+  }
+}
+
+fn member_ids(lines: json.Node) -> List<Int> { lines.list(line => line.at("member_id").int()) }
+
+fn Choices.after(self, kind: Str, ended: [Int]) -> Choices {
+  Choices {
+    listed: @listed.filter(id => kind != "death" or not ended.has(id)),
+    attached: @attached.filter(id => not ended.has(id)),
+    paid: @paid.filter(id => kind != "death" or not ended.has(id)),
+    is_flagged: @paid.any(id => ended.has(id)),
+  }
+}
+
+test "a death or a divorce ends just that person's entries in later years, and nothing else does" {
+  set_time_limit(5m)
+  kind = each("death", "divorce", "leave", "new_child")
+  in_plan_year(() => {
+    years = other_years()
+    var rng = random.new(u64(kind.size))
+    for round in 0..if kind is "death" | "divorce" { 12 } else { 2 } {
+      (ann, bo) = (hire("A".repeat(round + 1)), hire("B".repeat(round + 1)))
+      person = draw_entry(edit rng, round)
+      relationship = if kind == "death" and rng.below(3) == 0 { "other" } else { "spouse" }
+      about = match kind {
+        "leave" => ""
+        "new_child" => newcomer(person, "child", [])
+        else => member(ann.list(person, relationship))
+      }
+
+      var expected = List<(Employee, Choices)>(), untouched = List<(Employee, Text)>()
+      for year in years {
+        (own, coworkers) = (ann.in_year(year.number), bo.in_year(year.number))
+        matching = fill_in(edit rng, own, year.plans, round, person)
+        _ = fill_in(edit rng, coworkers, year.plans, round, person)
+        expected.push((coworkers, choices(coworkers)))
+        if year.is_later and kind is "death" | "divorce" and not matching.is_empty() {
+          expected.push((own, choices(own).after(kind, matching)))
+        } else {
+          for form in [own, coworkers] { untouched.push((form, all_about(form))) }
+        }
+      }
+
+      expect ann.by_staff().report(kind, "2026-12-20", about).status() == 201
+      for (form, wanted) in expected { expect choices(form) == wanted }
+      for (form, before) in untouched { expect all_about(form) == before }
+    }
   })
 }
