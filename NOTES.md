@@ -21,6 +21,8 @@
 11. Each month's charge matches the people covered on its first day.
 12. While the window is closed to me, I can't replace or erase a number, or correct anything else in an entry.
 13. Giving a number late leads to the same cover, prices and conflicts as giving it during the window.
+14. Reporting a death or a divorce leaves that person on no health plan, and with no unflagged share, on
+    my forms for later years.
 
 ## Other rules that a user would notice
 - A dependent needs no number, since a newborn has none. So a child who is "Tim" on one form and
@@ -40,8 +42,11 @@
 - After the window closes, staff can correct family and health plans, and employees can still decide
   their beneficiaries. Only an event has a date. Any other change, and staff's choice of who covers,
   applies to all of an entry's or a form's days.
-- An event dates only its own form, even if a coworker lists the same person, and only its own year.
-  A new year starts with a blank form.
+- An event dates only its own form, even if a coworker lists the same person. A new year starts with a
+  blank form.
+- A death or a divorce reaches every entry on a later form that matches the person directly, even an
+  `other`, and doesn't follow a chain. That form's history shows it as an edit by whoever reported it.
+  An employee's counts toward that form's limit on edits, but is never refused for it.
 - An entry counts on the days that both it and its form do. On other days it's on no plan, ties no
   entries together and is in no conflict. The same goes for the employee's own record.
 - An entry or a form has at most one start and one end, which may be on the same day. An entry's dates

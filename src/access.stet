@@ -9,6 +9,7 @@ import server/http { MaybeStaff, SignedIn, Staff }
 import server/row
 import server/tables
 import server/verbs
+import ./days { Day }
 import ./forms
 import ./offer { Offer }
 import ./years as stored_years
@@ -114,6 +115,11 @@ pub fn FormAccess.year(self) -> Int { @offered.terms.year }
 
 pub spec fn FormAccess.is_by(self, employee_id: Int) -> Bool {
   not @is_staff and @employee_id == employee_id
+}
+
+// The same employee's forms for the plan years that start after `day`, whatever their windows.
+pub fn later_forms(edit tx: Tx, to: FormAccess, day: Day) -> List<FormAccess> {
+  stored_years.load_offers_after(edit tx, day).map(offered => FormAccess { offered, employee_id: to.employee_id, is_staff: to.is_staff })
 }
 
 data FormPath { year: Int, employee_id: Int }

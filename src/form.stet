@@ -299,6 +299,19 @@ fn Form.end_member(edit self, member_id: Int, event: Event, rule: Redistribution
   if event.kind is :death { @remove_shares_of(member_id, rule) } else { @flag_shares_of(member_id) }
 }
 
+// What a death or a divorce before this form's year does to it. More than one entry may match.
+pub fn Form.part_with(edit self, gone: Person, kind: life_events.Kind, rule: Redistribution) {
+  for member in copy @family {
+    if not person.is_same(member.person, gone) { continue }
+    if kind is :death {
+      @remove_member(member.id, rule)
+    } else {
+      @member(member.id).attached = Set()
+      @flag_shares_of(member.id)
+    }
+  }
+}
+
 // Removes whom the event added, or else clears its date. No share moves back.
 pub fn Form.take_back(edit self, event_id: Int, rule: Redistribution) {
   claim every offered: Offer {

@@ -67,7 +67,8 @@ pub fn decide(
   save_with_repairs(edit tx, owner.form, original, edited, proof_only(plan_id))
 }
 
-// Like `change`, for a life event. Only a hire reaches back before its date.
+// Like `change`, for a life event. Only a hire reaches back before its date, and only a death or a
+// divorce reaches later years.
 pub fn report(
   edit tx: Tx,
   to: FormAccess,
@@ -78,7 +79,9 @@ pub fn report(
   proved require subject.fits(kind)
 
   // Rule 10. `form_rows.save` requires that no form is any different before `since`.
-  claim before form_rows.save(_, _, _, _, _, since) { kind is :hire or since == day }
+  claim before form_rows.save(_, saved, _, _, _, since) {
+    kind is :hire or since == day or saved.offered.terms.period().first > day
+  }
 
   if not to.is_staff { history.check_quota(edit tx, to) }
   original = read(edit tx, to)
@@ -89,6 +92,12 @@ pub fn report(
     to.offered.terms,
   )
   edited.revision += 1
+  if subject is :member(member_id) {
+    for later in access.later_forms(edit tx, to, day) {
+      part_with(edit tx, later, original.member(member_id).person, kind)
+    }
+  }
+
   save_with_repairs(
     edit tx,
     to,
@@ -97,6 +106,16 @@ pub fn report(
     proof_only(none),
     if kind is :hire { none } else { day },
   )
+}
+
+// This form's quota of edits isn't checked, since it mustn't stop a report in another year.
+fn part_with(edit tx: Tx, to: FormAccess, gone: Person, kind: life_events.Kind) {
+  rule = to.offered.terms.rules.redistribution
+  original = read(edit tx, to)
+  edited = edited_by(original, to, (form, _) => form.part_with(gone, kind, rule))
+
+  // Even an empty change settles the linked forms again, which can move a child.
+  if edited != original { _ = save_with_repairs(edit tx, to, original, edited, proof_only(none)) }
 }
 
 // Records staff's decision that this form should cover a member. It's dated after every earlier

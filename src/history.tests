@@ -67,11 +67,11 @@ test "a parent whose child is taken for someone else isn't told that the child i
   })
 }
 
-fn leave_one_edit(employee_id: Int) {
+fn leave_one_edit(employee_id: Int, year: Int = 2027) {
   with db.Pool = db.new_pool(), db.Db = test_db.of_scene() {
     _ = db.execute("""
       insert into history (year, employee_id, at, cause, consequences)
-      select 2027, {employee_id}, now(), 'employee', '[]' from generate_series(2, {max_daily_edits}::int)
+      select {year}, {employee_id}, now(), 'employee', '[]' from generate_series(2, {max_daily_edits}::int)
       """)
   }
 }
@@ -102,5 +102,18 @@ test "a late number counts toward that quota, and sending it again doesn't" {
 
     expect ann.correct(tim, `{"ssn":"219-09-4444"}`).text_at("code") == "window_closed"
     expect ann.correct(zoe, `{"ssn":"219-09-4444"}`).text_at("code") == "too_many_edits"
+  })
+}
+
+test "a later form's quota doesn't stop a death from reaching it" {
+  with_server(() => {
+    open_year(starts_on: "2026-07-01")
+    _ = scene.open_another_year(2028, "2027-07-01")
+    ann = hire("Ann")
+    (next, tim) = (ann.in_year(2028), ann.list(kid("Tim")))
+    leave_one_edit(ann.id, 2028)
+    expect next.remove(next.list(kid("Tim"))).text_at("code") == "too_many_edits"
+    expect ann.report("death", "2027-03-01", scene.member(tim)).status() == 201
+    expect next.statement().json_at("family") == "[]"
   })
 }

@@ -1,6 +1,7 @@
 // A death or a divorce reaches the employee's forms for later years.
 import json
 import random
+import tasks
 import server/scenarios { Reply }
 import ./life_events { close_window, event_id, in_plan_year, messages, year_total }
 import ./scene {
@@ -69,6 +70,62 @@ test "a divorce takes the person off next year's health plans, and flags their s
       "PPO changed from employee and spouse, at $300.00 a month, to employee only, at $100.00 a month.",
       "Life now pays 100.00% to Hal Lee. Please confirm that, or change it.",
     ]
+  })
+}
+
+test "a coworker who was waiting takes over next year, and is told" {
+  kind = each("death", "divorce")
+  in_plan_year(() => {
+    (ann, _) = married_in_both_years()
+    bo = hire("Bo").in_year(2028).by_staff()
+    plan_id = admin().get("/years/2028").int_at("health_plans.0.id")
+    _ = bo.choose(plan_id, [bo.list(kid("Hal Lee", "1984-01-01"), "spouse")])
+    expect year_total(bo) == "1200.00"
+      and admin().get("/years/2028/conflicts").int_at("items.size") == 1
+
+    expect ann.report(kind, "2026-12-20", member(hal)).status() == 201
+    expect year_total(bo) == "3600.00" and history(bo).text_at("items.0.cause") == "repair"
+    expect admin().get("/years/2028/conflicts").int_at("items.size") == Int(kind == "divorce")
+  })
+}
+
+test "a report that's refused changes no later form" {
+  in_plan_year(() => {
+    (ann, next) = married_in_both_years()
+    _ = ann.by_staff().correct(hal, `{"relationship":"other"}`)
+    before = all_about(next)
+    expect ann.report("divorce", "2026-12-20", member(hal)).text_at("code") == "bad_event"
+    expect ann.report("death", "2026-12-07", member(hal)).text_at("code") == "window_closed"
+    expect all_about(next) == before
+  })
+}
+
+test "whatever fails, a death is saved in both years or in neither" {
+  set_time_limit(5m)
+  in_plan_year(() => {
+    (ann, next) = married_in_both_years()
+    reply = simulate(() => ann.report("death", "2026-12-20", member(hal)))
+    scenarios.wait(31s)  // If its connection was reset, the report may run on for up to 30 s.
+    totals = (year_total(ann), year_total(next))
+    expect totals == ("2490.00", "1290.00")
+      or (totals == ("3690.00", "3690.00") and reply.end is not :status(201))
+  })
+}
+
+test "a death that races with naming that person for next year leaves them no share" {
+  in_plan_year(() => {
+    (ann, next) = married_in_both_years()
+    plan_id = next.statement().int_at("life.0.plan_id")
+    (named, reported) = simulate(
+      only: [],
+      () => tasks.all(
+        () => next.designate([share(hal, "100")], plan_id).status(),
+        () => ann.report("death", "2026-12-20", member(hal)).status(),
+      ),
+    )
+
+    expect named is 200 | 404 and reported == 201
+    expect next.beneficiaries() == "the estate of Ann 100.00, to confirm"
   })
 }
 

@@ -8,6 +8,7 @@ import server/owned
 import server/row
 import server/verbs { Verbs }
 import ./access
+import ./days { Day }
 import ./offer { Amount, HealthKind, HealthPlan, LifePlan, Offer, Prices, Window, Year }
 import ./person { Name }
 
@@ -23,8 +24,24 @@ pub fn add_routes(edit router: http.Router<Text>) {
 }
 
 pub fn load_offer(edit tx: Tx, year: Int) -> Offer {
+  with_plans(edit tx, error.found(tx.find<Year>(access.years(), year)))
+}
+
+pub fn load_offers_after(edit tx: Tx, day: Day) -> List<Offer> {
+  claim if succeeds { every offered in result { offered.terms.period().first > day } }
+
+  var later = List<Offer>()
+  for terms in tx.all<Year>("select * from {access.years()} order by year") {
+    if terms.period().first > day { later.push(with_plans(edit tx, terms)) }
+  }
+
+  later
+}
+
+fn with_plans(edit tx: Tx, terms: Year) -> Offer {
+  year = terms.year
   Offer {
-    terms: error.found(tx.find<Year>(access.years(), year)),
+    terms,
     health_plans: tx.all<HealthPlan>(
       "select * from {access.health_plans()} where year = {year} order by id"
     ),
