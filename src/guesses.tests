@@ -9,7 +9,7 @@ with scenarios
 
 fn new_staff() -> TestClient {
   id = admin().post("/staff", `{"name":"Sam"}`).int_at("id")
-  with_token("Sam", admin().post("/accounts/{id}/token", "").text_at("token"))
+  with_token("Sam {id}", admin().post("/accounts/{id}/token", "").text_at("token"))
 }
 
 test "a file of bad birth dates or placeholder numbers doesn't lock staff out" {
@@ -77,9 +77,31 @@ test "a change of name that's refused as `still_listed` uses a try" {
     _ = hire("Bo").list(kid("Ann", ann.entry.birth_date), "spouse")
     statuses = List.filled_by(
       101,
-      n => staff.patch("/employees/{ann.id}", json.encode(kid("Al", ssn: "{300 + n}-09-9999"))).status(),
+      n => staff.patch("/employees/{ann.id}", json.encode(kid("Al", ssn: "{300 + n}-09-9999")))
+        .status(),
     )
     expect statuses == List.filled(100, 409) + [429]
+  })
+}
+
+fn guess_by_spouse(caller: TestClient, form: Employee, ssn: Str) -> Reply {
+  Employee { ..copy form, client: caller }.try_to_list(kid("Eli", ssn: ssn), "spouse")
+}
+
+test "staff share their tries, even with an account that's added later" {
+  with_server(() => {
+    open_year()
+    (ann, first, second) = (hire("Ann"), new_staff(), new_staff())
+    _ = (ann.list(kid("Dan"), "spouse"), ann.list(kid("Tim", ssn: "219-09-3333")))
+    for n in 0..60 {
+      expect guess_by_spouse(first, ann, "{300 + n}-09-3333").text_at("code") == "second_partner"
+    }
+
+    statuses = List.filled_by(60, n => guess_by_spouse(second, ann, "{400 + n}-09-3333").status())
+    expect statuses == List.filled(40, 409) + List.filled(20, 429)
+    expect guess_by_spouse(new_staff(), ann, "219-09-3333").status() == 429
+    expect ann.by_staff().try_to_list(kid("Zoe"), "child").status() == 201
+    expect ann.try_to_list(kid("Max"), "child").status() == 201
   })
 }
 
