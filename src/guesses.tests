@@ -1,5 +1,6 @@
 import json
 import random
+import tasks
 import server/db
 import server/scenarios { Reply, TestClient }
 import server/test_db
@@ -102,6 +103,58 @@ test "staff share their tries, even with an account that's added later" {
     expect guess_by_spouse(new_staff(), ann, "219-09-3333").status() == 429
     expect ann.by_staff().try_to_list(kid("Zoe"), "child").status() == 201
     expect ann.try_to_list(kid("Max"), "child").status() == 201
+  })
+}
+
+// Each of these is refused in one way if its number is wrong, and in another if it's right. Ann has
+// a spouse, a child who is member 2, and a coworker who lists her with no number.
+fn guess_by_route(route: Int, caller: TestClient, ann: Employee, ssn: Str) -> Reply {
+  form = Employee { ..copy ann, client: caller }
+  match route {
+    0 => guess_by_spouse(caller, ann, ssn)
+    1 => form.correct(2, json.object().put("relationship", "spouse").put("ssn", ssn).finish())
+    2 => form.report("marriage", "2027-08-01", scene.newcomer(kid("Eli", ssn: ssn), "spouse", []))
+    else => caller.patch("/employees/{ann.id}", json.encode(kid("Al", ssn: ssn)))
+  }
+}
+
+test "whatever accounts staff add, they rule out 100 guesses between them" {
+  seed = each(1, 2)
+  with_server(() => {
+    open_year()
+    ann = hire("Ann")
+    _ = (
+      ann.list(kid("Dan"), "spouse"),
+      ann.list(kid("Zoe")),
+      ann.list(kid("Tim", ssn: "219-09-3333")),
+    )
+    _ = hire("Bo").list(kid("Ann", ann.entry.birth_date), "spouse")
+
+    var rng = random.new(u64(seed)), maker = new_staff(), ruled_out = 0
+    var callers: List<TestClient> = [copy maker]
+    for round in 0..40 {
+      is_staff = rng.below(4) > 0
+      added = if is_staff {
+        maker.post("/staff", `{"name":"Sam"}`)
+      } else {
+        maker.post("/employees", json.encode(kid("Cy {round}", ssn: "{500 + round}-09-9999")))
+      }
+
+      token = maker.post("/accounts/{added.int_at("id")}/token", "").text_at("token")
+      callers.push(with_token("Caller {round}", token))
+      if is_staff { maker = callers[callers.size - 1] }
+
+      guesses = List.filled_by(8, _ => (rng.below(4), rng.below(callers.size)))
+      statuses = tasks.map_index(8, i => {
+        (route, caller) = guesses[i]
+        guess_by_route(route, callers[caller], ann, "{300 + round}-09-333{i}").status()
+      })
+
+      expect statuses.all(status => status is 403 | 404 | 409 | 429)
+      ruled_out += statuses.count(status => status == 409)
+    }
+
+    expect ruled_out == 100
   })
 }
 
