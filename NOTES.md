@@ -1,9 +1,7 @@
 # Notes
 
 ## Open questions
-1. Is it all right that sending another number for an entry, while the window is closed, uses one of
-   the caller's 100 daily tries? The ticket only says 409 `window_closed`. But the right number gets 200,
-   so that refusal rules out a guess, and rule 9 has it count. Once the tries are gone, any number gets 429.
+None.
 
 ## Rules that must always hold
 1. On no day is anyone covered twice under the same plan, whether as an employee or as a dependent.
@@ -23,6 +21,7 @@
 13. Giving a number late leads to the same cover, prices and conflicts as giving it during the window.
 14. Reporting a death or a divorce leaves that person on no health plan, and with no unflagged share, on
     my forms for later years.
+15. Adding accounts gains nobody more unrecorded guesses at someone else's number.
 
 ## Other rules that a user would notice
 - A dependent needs no number, since a newborn has none. So a child who is "Tim" on one form and
@@ -110,9 +109,10 @@
   in 24 hours. Staff's saved edits have no limit, since they're recorded. An amount is at most a
   billion dollars.
 - A caller can be refused 100 times when adding or correcting a person, including by an event, and gets
-  100 more tries over each day. Past that, those requests get 429. A request counts while it runs, so
-  an import has to send fewer than 100 at once. Each copy of the server counts for itself, and starts
-  again when it's restarted.
+  100 more tries over each day. Past that, those requests get 429. All staff accounts share one such
+  allowance, so one of them can use it up for the rest. The admin and each employee have their own.
+  A request counts while it runs, so staff's imports have to send fewer than 100 at once between them.
+  Each copy of the server counts for itself, and starts again when it's restarted.
 - These refusals use no try: a 400, a 404, `not_enrolled`, `not_eligible`, `too_many_members` and a
   closed window. A request with one of those faults gets the same refusal whether or not its number
   matches anyone. A repeated addition uses none either, and nor does an event that adds nobody.

@@ -41,6 +41,15 @@ pub fn sign_in(request: http.SignInRequest, admin_token: keys.Key) -> auth.SignI
   })
 }
 
+// Names the allowance of tries that a caller uses (guesses.stet). Staff share one, since they can
+// add accounts. They can add employees too, but an employee can only guess on their own form.
+pub fn allowance_of(caller_id: Str) -> Text {
+  id = caller_id.to_int() else panic("`sign_in` gives an account's id")
+  has_own = id == admin_id
+    or db.one<Int>("select id from {Employees.rows()} where id = {id}") is not none
+  if has_own { caller_id } else { "staff" }
+}
+
 pub type Accounts {}
 
 Accounts is tables.OfMember {

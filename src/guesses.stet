@@ -4,6 +4,7 @@ import error
 import json { Json }
 import server/http
 import server/rate
+import ./access
 
 const refusals = rate.Rate { name: "guesses", n: 100, per: 24h, burst: 100 }
 
@@ -34,10 +35,11 @@ pub Limited is http.Order<Text> {
       if adds_nobody(arrived.body()) { return arrived.run(steps, route) }
     }
 
-    is_adding = route.method == "POST"
+    (allowance, is_adding) = (access.allowance_of(caller), route.method == "POST")
 
     // It's charged first, so that guesses which come together can't all get in.
-    receipt = rate.try_charge(refusals, caller, 1) else fail rate.over_limit_error(refusals, caller)
+    receipt =
+      rate.try_charge(refusals, allowance, 1) else fail rate.over_limit_error(refusals, allowance)
     reply = arrived.run(steps, route) catch e {
       if is_free(e, is_adding) { rate.refund(refusals, receipt) } else { rate.commit(receipt) }
       fail e

@@ -118,7 +118,7 @@ fn guess_by_route(route: Int, caller: TestClient, ann: Employee, ssn: Str) -> Re
   }
 }
 
-test "whatever accounts staff add, they rule out 100 guesses between them" {
+test "however many accounts are added, staff rule out 100 guesses between them" {
   seed = each(1, 2)
   with_server(() => {
     open_year()
@@ -137,7 +137,7 @@ test "whatever accounts staff add, they rule out 100 guesses between them" {
       added = if is_staff {
         maker.post("/staff", `{"name":"Sam"}`)
       } else {
-        maker.post("/employees", json.encode(kid("Cy {round}", ssn: "{500 + round}-09-9999")))
+        admin().post("/employees", json.encode(kid("Cy {round}", ssn: "{500 + round}-09-9999")))
       }
 
       token = maker.post("/accounts/{added.int_at("id")}/token", "").text_at("token")
