@@ -1,4 +1,5 @@
 import server/scenarios { Reply }
+import ./life_events { close_window, in_plan_year, year_total }
 import ./scene {
   admin, conflict_list, hire, kid, married_couple, open_year, ppo, spouse, with_server,
 }
@@ -107,6 +108,29 @@ test "staff's latest decision wins, even on a server whose clock is behind" {
       expect resolve_first(winner.id).status() == 200
       expect winner.coverage() == "employee_and_children 200.00 Tim"
     }
+  })
+}
+
+test "a decision that staff overturned doesn't come back when the later one's entry is corrected" {
+  is_typo = each(false, true)
+  in_plan_year(() => {
+    (ann, bo) = (hire("Ann"), hire("Bo"))
+    ssn: Str? = if is_typo { "219-09-3333" } else { none }
+    _ = ann.choose(ppo, [ann.list(kid(if is_typo { "Tim Le" } else { "Tim Lee" }, ssn: ssn))])
+    _ = bo.choose(ppo, [bo.list(kid("Tim Lee", ssn: ssn))])
+    close_window()
+    for winner in [bo, ann] { expect resolve_first(winner.id).status() == 200 }
+
+    reply = if is_typo {
+      ann.by_staff().correct(1, `{"name":"Tim Lee"}`)
+    } else {
+      ann.correct(1, `{"ssn": "219-09-3333"}`)
+    }
+
+    expect ann.coverage() == "employee_and_children 200.00 Tim Lee"
+    expect year_total(ann) == "2400.00" and year_total(bo) == "1200.00"
+    expect reply.status() == 200 and reply.int_at("consequences.size") == 1
+    expect reply.text_at("consequences.0.kind") == "corrected"
   })
 }
 
