@@ -160,7 +160,8 @@ fn Household.choose(edit self, edit rng: random.Rng) {
   expect (if @has_ppo { @employee.choose(ppo, ids) } else { @employee.drop(ppo) }).status() == 200
 }
 
-fn Household.win_a_conflict(edit self, step: Int) {
+// Returns whom it was about.
+fn Household.win_a_conflict(edit self, step: Int) -> Text? {
   list = json.parse(admin().get("/years/2027/conflicts").body)
   for item in list.at("items").items() {
     if item.at("conflict").at("kind").text() == "employee_as_dependent" { continue }
@@ -170,7 +171,19 @@ fn Household.win_a_conflict(edit self, step: Int) {
       expect admin().post("/years/2027/conflicts/{item.at("id").int()}/resolve", body).status()
         == 200
       @listed[side.at("name").text()].assigned_in = step
-      return
+      return side.at("name").text()
+    }
+  }
+
+  none
+}
+
+// A choice replaces any earlier one of an entry that it competes with.
+fn replace_choices(edit all: List<Household>, chosen: Int, name: Text) {
+  shared_days = shown_dates.filter(day => all[chosen].counts(name, day))
+  for at, edit other in all {
+    if at != chosen and shared_days.any(day => other.counts(name, day)) {
+      other.listed[name].assigned_in = none
     }
   }
 }
@@ -288,7 +301,9 @@ test "the rules hold on each day, after each of many random events" {
         9..=12 => household.take_back(edit rng)
         13 | 14 => household.list(someone, is_spouse, none)
         15..=17 => household.choose(edit rng)
-        18 => household.win_a_conflict(step)
+        18 => if household.win_a_conflict(step) is some(name) {
+          replace_choices(edit all, edited, name)
+        }
         else => if household.listed.swap_remove(someone.name) is some(removed) {
           expect household.employee.remove(removed.id).status() == 200
         }

@@ -237,8 +237,7 @@ fn pick_winners(edit everyone: List<Wishes>, edited: Int, by_birthday: Bool) {
 
 // ## Checking the statements
 
-fn Wishes.name_of(self, member: json.Node) -> Text {
-  id = member.int()
+fn Wishes.name_of(self, id: Int) -> Text {
   @listed.keys().first_where(name => @listed[name].id == id)
     else panic("the statement names a stranger")
 }
@@ -251,7 +250,7 @@ fn Wishes.check_statement(self, own_name: Text) -> List<(Int, Text)> {
     plan_id = line.at("plan_id").int()
     var names = List<Text>()
     for dependent in line.at("covered_dependents").items() {
-      names.push(@name_of(dependent.at("member_id")))
+      names.push(@name_of(dependent.at("member_id").int()))
     }
 
     expect names.all(name => @plans[plan_id].has(name))
@@ -277,7 +276,7 @@ fn Wishes.check_statement(self, own_name: Text) -> List<(Int, Text)> {
     for beneficiary in line.at("beneficiaries").items() {
       hundredths += (beneficiary.at("percent").float() * 100.0).round()
       if beneficiary.at("payee").as_text() != "estate" {
-        paid.add(@name_of(beneficiary.at("payee").at("member")))
+        paid.add(@name_of(beneficiary.at("payee").at("member").int()))
       }
     }
 
@@ -335,10 +334,15 @@ fn resolve_one(edit rng: random.Rng, edit everyone: List<Wishes>, step: Int) {
   expect reply.status() == if is_assignable { 200 } else { 409 }
   if not is_assignable { return }
 
-  edit wishes = everyone.first_where(each => each.employee.id == chosen)
+  winning = everyone.first_where(each => each.employee.id == chosen)
     else panic("the conflict names a stranger")
-  for _, edit listed in wishes.listed {
-    if listed.id == list.int_at("{side}.member_id") { listed.assigned_in = step }
+  name = winning.name_of(list.int_at("{side}.member_id"))
+
+  // It replaces any earlier choice of who covers that dependent.
+  for edit wishes in everyone {
+    if edit wishes.listed.get(name) is some(listed) and listed.is_eligible {
+      listed.assigned_in = if wishes.employee.id == chosen { step } else { none }
+    }
   }
 }
 

@@ -1,0 +1,81 @@
+// A choice that staff have replaced never decides cover again.
+import json
+import random
+import server/scenarios
+import ./scene { Employee, Entry, admin, hire, kid, open_year, ppo, with_server }
+
+with scenarios
+
+// Resolves the conflict between these two employees.
+fn choose(winner: Employee, loser: Employee) {
+  list = json.parse(admin().get("/years/2027/conflicts").body)
+  for item in list.at("items").items() {
+    sides = ["first", "second"].map(side => item.at("conflict").at(side).at("employee_id").int())
+    if not sides.has(winner.id) or not sides.has(loser.id) { continue }
+    body = json.object().put("cover_with", winner.id).finish()
+    expect admin().post("/years/2027/conflicts/{item.at("id").int()}/resolve", body).status() == 200
+    return
+  }
+
+  panic("they have a conflict")
+}
+
+// Three coworkers who all attach one child. The first two are married.
+data Family { parents: List<Employee>, child: Entry, child_ids: List<Int> }
+
+fn Family.new(number: Int) -> Family {
+  parents = [("Ann", "1986-02-10"), ("Bo", "1984-11-05"), ("Cy", "1990-01-31")].map(
+    ((name, born)) => hire("{name}{"z".repeat(number)}", born)
+  )
+  for at in 0..2 { _ = parents[at].list(parents[1 - at].entry, "spouse") }
+  child = kid("Tim {number}")
+  child_ids = parents.map(parent => parent.list(child))
+  for at, parent in parents { _ = parent.choose(ppo, [child_ids[at]]) }
+  Family { parents, child, child_ids }
+}
+
+// Returns who covers the child afterward, early and late in the year.
+fn Family.change(edit self, at: Int, action: Int) -> List<Bool> {
+  (parent, id) = (copy @parents[at], @child_ids[at])
+  match action {
+    0 | 1 => _ =
+      parent.correct(id, json.object().put("name", "{@child.name}{".".repeat(action)}").finish())
+    2 => {
+      _ = parent.remove(id)
+      @child_ids[at] = parent.list(@child)
+    }
+    3 => _ = parent.choose(ppo)
+    4 => _ = parent.by_staff().report("leave", "2027-12-15")
+    else => _ = parent.choose(ppo, [id])
+  }
+
+  @parents.flat_map(
+    each => ["2027-07-01", "2028-06-30"].map(
+      on => each.statement_on(on).json_at("health").contains("employee_and_children")
+    )
+  )
+}
+
+test "whatever happens later, cover is as it would be if the replaced choice had never been made" {
+  set_time_limit(5m)
+  rule = each("first_attached", "earlier_birthday")
+  with_server(() => {
+    open_year(json.object().put("shared_child", rule).finish())
+    var rng = random.new(u64(rule.size))
+    for round in 0..12 {
+      var overturned = Family(2 * round), plain = Family(2 * round + 1), order = [0, 1, 2]
+      rng.shuffle(edit order)
+      (first, last, third) = (order[0], order[1], order[2])
+
+      // The last choice needn't be made in a conflict that the first is part of.
+      loser = if rng.below(2) == 0 { first } else { third }
+      choose(overturned.parents[first], overturned.parents[third])
+      for family in [overturned, plain] { choose(family.parents[last], family.parents[loser]) }
+
+      for _ in 0..6 {
+        (at, action) = (if rng.below(2) == 0 { last } else { rng.below(3) }, rng.below(7))
+        expect overturned.change(at, action) == plain.change(at, action)
+      }
+    }
+  })
+}
