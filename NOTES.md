@@ -22,6 +22,7 @@ None.
 14. Reporting a death or a divorce leaves that person on no health plan, and with no unflagged share, on
     my forms for later years.
 15. Adding accounts gains nobody more unrecorded guesses at someone else's number.
+16. A choice that staff have replaced never decides cover again.
 
 ## Other rules that a user would notice
 - A dependent needs no number, since a newborn has none. So a child who is "Tim" on one form and
@@ -85,7 +86,8 @@ None.
 - Attaching someone who is ineligible is refused. A correction that makes them ineligible takes them
   off every health plan.
 - Staff's choice of who covers a dependent applies to every plan, and ends if that entry's name, birth
-  date or number is changed.
+  date or number is changed. It also ends, for all of its days, when staff choose another entry that's
+  the same person on any day that both count. Accepting a conflict as it is ends no choice.
 - A conflict is listed if it holds on any day, as it stands on the last such day. It goes away when its
   cause does, and a resolved one reopens if anything in it changes, including a side's days. A
   `possible_duplicate` counts as two people, and both can be covered, until an entry is corrected.

@@ -264,5 +264,21 @@ pub Migrations is db.Schema {
         create sequence event_ids
         """,
     ).block_rollback(),
+    // Staff's choice used to be kept after they had replaced it by a later one.
+    db.step(
+      "end_replaced_choices",
+      """
+        update member set assigned_at = null
+        from conflict, (values ('first', 'second'), ('second', 'first')) sides (own, rival), member later
+        where conflict.conflict ->> 'kind' in ('listed_twice', 'child_of_married_coworkers')
+          and member.year = conflict.year
+          and member.employee_id = (conflict.conflict -> own ->> 'employee_id')::bigint
+          and member.id = (conflict.conflict -> own ->> 'member_id')::bigint
+          and later.year = conflict.year
+          and later.employee_id = (conflict.conflict -> rival ->> 'employee_id')::bigint
+          and later.id = (conflict.conflict -> rival ->> 'member_id')::bigint
+          and later.assigned_at > member.assigned_at
+        """,
+    ),
   ]
 }

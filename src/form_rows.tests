@@ -88,7 +88,7 @@ test "a search finds just the forms whose entry for a person could affect who is
 }
 
 // Ann and Bo both attach Tim. Bo covers him, and staff have accepted that.
-const undated_rows: Sql = """
+pub const undated_rows: Sql = """
   insert into account values (2, 'Ann', 'employee'), (3, 'Bo', 'employee');
   insert into employee select id, name, lower(name), '1985-06-15', '21909000' || id from account where id > 1;
   insert into plan_year values (2027, '2027-07-01', now(), now(), 26, false, 'first_attached', 'equal');

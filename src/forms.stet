@@ -4,6 +4,7 @@ import error
 import server/db { Tx }
 import ./access { FormAccess, Owner }
 import ./conflict_rows
+import ./conflicts
 import ./consequences { Consequence }
 import ./days { Day }
 import ./form { Form, Subject }
@@ -118,8 +119,9 @@ fn part_with(edit tx: Tx, to: FormAccess, gone: Person, kind: life_events.Kind) 
   if edited != original { _ = save_with_repairs(edit tx, to, original, edited, proof_only(none)) }
 }
 
-// Records staff's decision that this form should cover a member. It's dated after every earlier
-// one, even if that was made by a server whose clock is ahead.
+// Records staff's decision that this form should cover a member, in place of any earlier one about
+// that person. It's dated after every earlier one, even if that was made by a server whose clock is
+// ahead, since two entries may turn out to be one person later.
 pub fn assign(edit tx: Tx, to: FormAccess, member_id: Int) {
   proved require to.is_staff
 
@@ -128,6 +130,12 @@ pub fn assign(edit tx: Tx, to: FormAccess, member_id: Int) {
     max(now, last + 1us)
   } else {
     now
+  }
+
+  own = read(edit tx, to)
+  linked = linked_forms(edit tx, to.year(), own, own) + [own]
+  for (employee_id, id) in conflicts.chosen_entries(linked, to.offered.terms.period(), to.employee_id, member_id) {
+    form_rows.end_assignment(edit tx, to.year(), employee_id, id)
   }
 
   _ = change(edit tx, to, (form, _) => form.member(member_id).assigned_at = at)

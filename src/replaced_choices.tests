@@ -1,7 +1,9 @@
 // A choice that staff have replaced never decides cover again.
 import json
 import random
+import sql
 import server/scenarios
+import ./form_rows
 import ./scene { Employee, Entry, admin, hire, kid, open_year, ppo, with_server }
 
 with scenarios
@@ -77,5 +79,48 @@ test "whatever happens later, cover is as it would be if the replaced choice had
         expect overturned.change(at, action) == plain.change(at, action)
       }
     }
+  })
+}
+
+test "a choice stands if a later one is about another child, or other days" {
+  is_same_child = each(false, true)
+  with_server(() => {
+    open_year(`{"shared_child":"earlier_birthday"}`)
+    (ann, bo) = scene.married_couple()
+    cy = hire("Cy")
+    for parent in [ann, bo] { _ = parent.choose(ppo, [parent.list(kid("Tim"))]) }
+    choose(bo, ann)
+
+    _ = bo.by_staff().report("leave", "2027-12-15")
+    child = kid(if is_same_child { "Tim" } else { "Zoe" })
+    _ = (cy.by_staff().report("hire", "2027-12-16"), cy.choose(ppo, [cy.list(child)]))
+    _ = ann.try_to_list(child, "child")
+    choose(cy, ann)
+    expect bo.coverage(on: "2027-07-01") == "employee_and_children 200.00 Tim"
+  })
+}
+
+// Ann and Bo are employees 2 and 3. Staff chose each in turn, and the last one covers Tim.
+const bo_chosen_last: Sql = "update member set assigned_at = to_timestamp(employee_id)"
+
+const ann_chosen_last: Sql = """
+  update member set assigned_at = to_timestamp(5 - employee_id);
+  update coverage set employee_id = 2 where member_id = 1
+  """
+
+test "a choice that was replaced before an upgrade doesn't come back after it" {
+  (last, first) = each((2, 3), (3, 2))
+  choices = if last == 2 { ann_chosen_last } else { bo_chosen_last }
+  scene.with_upgraded_server(15, [form_rows.undated_rows, choices], () => {
+    // The last choice still stands, so it takes Tim back.
+    for dependents in ["[]", "[1]"] {
+      _ = admin().put("/years/2027/forms/{last}/health/{ppo}", "\{\"dependents\":{dependents}}")
+    }
+
+    expect admin().patch("/years/2027/forms/{last}/family/1", `{"ssn":"219-09-3333"}`).status()
+      == 200
+    totals =
+      [last, first].map(id => admin().get("/years/2027/forms/{id}/statement").json_at("year_total"))
+    expect totals == ["2400.00", "1200.00"]
   })
 }
