@@ -206,6 +206,57 @@ test "a divorce with a null `member` can be repeated without using a try" {
   })
 }
 
+// The same fields in either order, with spaces or a byte-order mark, and with escapes.
+fn spellings(fields: [Text]) -> List<Text> {
+  plain = "\{{fields.join(",")}}"
+  [
+    plain,
+    " \{\n{fields.reversed().join(" ,\n")} } ",
+    "\u{feff}{plain}",
+    plain.replace("member", `m\u0065mber`).replace("marriage", `m\u0061rriage`),
+  ]
+}
+
+// Each of these is refused, so none changes the form. Ann has a spouse, and a child who is
+// member 2.
+test "an event needs a try just if it adds someone, however it's written" {
+  with_server(() => {
+    open_year()
+    (ann, staff) = (hire("Ann"), new_staff())
+    _ = (ann.list(kid("Dan"), "spouse"), ann.list(kid("Tim")))
+    _ = (ann.by_staff().report("hire", "2027-07-01"), ann.by_staff().report("leave", "2028-06-30"))
+    _ = ann.by_staff().report("death", "2027-08-01", scene.member(2))
+    for n in 0..100 { _ = guess_by_spouse(staff, ann, "{300 + n}-09-3333") }
+
+    eli = scene.newcomer(kid("Eli", ssn: "219-09-5555"), "spouse", []).trim_prefix(",")
+    members: List<Text> = ["", `"member":null`, eli]
+    extras: List<Text> = ["", `"member_id":2`, `"member_id":null`, `"note":null`]
+    for kind in ["new_child", "marriage", "divorce", "death", "hire", "leave", "adoption"] {
+      for member in members {
+        for extra in extras {
+          fields = ["\"kind\":\"{kind}\"", `"date":"2027-08-01"`, member, extra]
+          for body in spellings(fields.filter(field => not field.is_empty())) {
+            with_none = staff.post("{ann.form()}/events", body)
+            if kind is "new_child" | "marriage" and member == eli {
+              expect with_none.status() == 429
+            } else {
+              expect with_none.status() is 400 | 409
+              expect with_none.body == admin().post("{ann.form()}/events", body).body
+            }
+          }
+        }
+      }
+    }
+
+    // A second `member` or `kind` can't hide a guess.
+    for repeat in [`"member":null`, `"kind":"divorce"`] {
+      for body in spellings([repeat, `"kind":"marriage"`, `"date":"2027-08-01"`, eli]) {
+        expect staff.post("{ann.form()}/events", body).status() == 429
+      }
+    }
+  })
+}
+
 // ## Drawn requests
 
 // `has_fault` is for the faults that use no try, and is worked out without the server's code.
