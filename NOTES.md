@@ -117,7 +117,9 @@ None.
   Each copy of the server counts for itself, and starts again when it's restarted.
 - These refusals use no try: a 400, a 404, `not_enrolled`, `not_eligible`, `too_many_members` and a
   closed window. A request with one of those faults gets the same refusal whether or not its number
-  matches anyone. A repeated addition uses none either, and nor does an event that adds nobody.
-  The exception is the `window_closed` for giving an entry another number than it has, which uses one.
+  matches anyone. A repeated addition uses none either. The exception is the `window_closed` for giving
+  an entry another number than it has, which uses one.
+- An event that adds nobody uses no try and needs none, however it's written. A body that isn't JSON, or
+  that repeats a field, can't be read as an event, so it needs a try to get its 400, but uses none.
 - Numbers that look like placeholders, such as 123-45-6789 and 999-99-9999, are refused, and so is a
   birth date in the future or in the year 0.

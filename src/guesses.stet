@@ -1,10 +1,11 @@
 // Limits guesses at a hidden Social Security number. The way in which a request is refused shows
 // whether its number matched, and a refusal leaves nothing in the history or the quota of edits.
 import error
-import json { Json }
+import json
 import server/http
 import server/rate
 import ./access
+import ./life_events
 
 const refusals = rate.Rate { name: "guesses", n: 100, per: 24h, burst: 100 }
 
@@ -50,12 +51,13 @@ pub Limited is http.Order<Text> {
   }
 }
 
-data EventWithNoMember is Json { kind: Text, date: Text, member_id: Int? = none }
+// A body that can't be read is taken to have a number. So is one that repeats a field.
+fn adds_nobody(body: [u8]) -> Bool {
+  event = json.parse(body) catch _ { return false }
 
-// A body with any other field is taken to have a number.
-fn adds_nobody(event: [u8]) -> Bool {
-  _ = json.decode_strict<EventWithNoMember>(event) catch _ { return false }
-  true
+  // The route refuses it.
+  kind = event.at("kind").decode<life_events.Kind>() catch _ { return true }
+  kind is not :new_child | :marriage or not event.at("member").has_value()
 }
 
 // A refusal that's free whatever the number is has to be made before the number is compared.
