@@ -45,8 +45,8 @@ pub fn sign_in(request: http.SignInRequest, admin_token: keys.Key) -> auth.SignI
 // add accounts. They can add employees too, but an employee can only guess on their own form.
 pub fn allowance_of(caller_id: Str) -> Text {
   id = caller_id.to_int() else panic("`sign_in` gives an account's id")
-  has_own = id == admin_id
-    or db.one<Int>("select id from {Employees.rows()} where id = {id}") is not none
+  has_own =
+    id == admin_id or db.one<Int>("select id from {Employees.rows()} where id = {id}") is not none
   if has_own { caller_id } else { "staff" }
 }
 
@@ -128,7 +128,8 @@ pub spec fn FormAccess.is_by(self, employee_id: Int) -> Bool {
 
 // The same employee's forms for the plan years that start after `day`, whatever their windows.
 pub fn later_forms(edit tx: Tx, to: FormAccess, day: Day) -> List<FormAccess> {
-  stored_years.load_offers_after(edit tx, day).map(offered => FormAccess { offered, employee_id: to.employee_id, is_staff: to.is_staff })
+  stored_years.load_offers_after(edit tx, day)
+    .map(offered => FormAccess { offered, employee_id: to.employee_id, is_staff: to.is_staff })
 }
 
 data FormPath { year: Int, employee_id: Int }

@@ -91,9 +91,11 @@ pub fn chosen_entries(
   var found = Set<(Int, Int)>()
   for period in year.cut_by(form_day.spans(forms)) {
     that_day = forms.map(form => form_day.of(form, period.first))
-    dependents = that_day.flat_map(form => form.dependents().map(member => (form.employee.id, member)))
-    (_, sought) = dependents.first_where(((id, member)) => id == employee_id and member.id == member_id)
-      else continue
+    dependents =
+      that_day.flat_map(form => form.dependents().map(member => (form.employee.id, member)))
+    (_, sought) = dependents.first_where(
+      ((id, member)) => id == employee_id and member.id == member_id
+    ) else continue
     identity = Identity(sought.person, that_day.flat_map(form => form.household()))
     for (id, member) in dependents {
       if member.assigned_at is not none and identity.includes(member.person) {

@@ -116,7 +116,9 @@ fn part_with(edit tx: Tx, to: FormAccess, gone: Person, kind: life_events.Kind) 
   edited = edited_by(original, to, (form, _) => form.part_with(gone, kind, rule))
 
   // Even an empty change settles the linked forms again, which can move a child.
-  if edited != original { _ = save_with_repairs(edit tx, to, original, edited, proof_only(none)) }
+  if edited != original {
+    _ = save_with_repairs(edit tx, to, original, edited, proof_only(none))
+  }
 }
 
 // Records staff's decision that this form should cover a member, in place of any earlier one about
@@ -134,7 +136,12 @@ pub fn assign(edit tx: Tx, to: FormAccess, member_id: Int) {
 
   own = read(edit tx, to)
   linked = linked_forms(edit tx, to.year(), own, own) + [own]
-  for (employee_id, id) in conflicts.chosen_entries(linked, to.offered.terms.period(), to.employee_id, member_id) {
+  for (employee_id, id) in conflicts.chosen_entries(
+    linked,
+    to.offered.terms.period(),
+    to.employee_id,
+    member_id,
+  ) {
     form_rows.end_assignment(edit tx, to.year(), employee_id, id)
   }
 

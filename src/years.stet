@@ -28,7 +28,9 @@ pub fn load_offer(edit tx: Tx, year: Int) -> Offer {
 }
 
 pub fn load_offers_after(edit tx: Tx, day: Day) -> List<Offer> {
-  claim if succeeds { every offered in result { offered.terms.period().first > day } }
+  claim if succeeds {
+    every offered in result { offered.terms.period().first > day }
+  }
 
   var later = List<Offer>()
   for terms in tx.all<Year>("select * from {access.years()} order by year") {
