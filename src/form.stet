@@ -301,7 +301,25 @@ fn Form.end_member(edit self, member_id: Int, event: Event, rule: Redistribution
 
 // What a death or a divorce before this form's year does to it. More than one entry may match.
 pub fn Form.part_with(edit self, gone: Person, kind: life_events.Kind, rule: Redistribution) {
-  for member in copy @family {
+  claim if succeeds and has_rising_ids(old self) { form_rules.is_parted_with(self, gone) }
+
+  // A divorce removes nobody, and moves no share.
+  claim if succeeds and kind is not :death {
+    @family.size == (old @family).size and every plan_id, was in old @life_plans {
+      @life_plans.get(plan_id) is some(now) and now.list == was.list
+    }
+  }
+
+  for done, member in copy @family {
+    invariant if has_rising_ids(old self) {
+      has_rising_ids(self) and every now in @family {
+        if person.is_same_person(now.person, gone) {
+          form_rules.is_let_go(self, now)
+            or any at in done..(old @family).size { identical((old @family)[at], now) }
+        }
+      }
+    }
+
     if not person.is_same(member.person, gone) { continue }
     if kind is :death {
       @remove_member(member.id, rule)

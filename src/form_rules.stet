@@ -4,7 +4,7 @@ import ./days { Day }
 import ./form { Form, Member }
 import ./life_events { Dates }
 import ./offer { HealthKind, Offer, Year }
-import ./person { Employee }
+import ./person { Employee, Person }
 
 // A child is eligible if the birthday on which they reach the limit comes after the year starts.
 pub spec fn is_eligible(member: Member, terms: Year) -> Bool {
@@ -174,5 +174,20 @@ pub spec fn keeps_entries(before: Form, after: Form) -> Bool {
     after.family[m].id == was.id
       and after.family[m].relationship == was.relationship
       and person.keeps_details(was.person, after.family[m].person)
+  }
+}
+
+// ## Rule 14
+
+// No entry for this person is attached to a health plan, or has a share that isn't flagged.
+pub spec fn is_parted_with(form: Form, gone: Person) -> Bool {
+  every member in form.family {
+    if person.is_same_person(member.person, gone) { is_let_go(form, member) }
+  }
+}
+
+pub spec fn is_let_go(form: Form, member: Member) -> Bool {
+  member.attached.is_empty() and every _, now in form.life_plans {
+    now.needs_confirmation or every share in now.list { share.payee != :member(member.id) }
   }
 }

@@ -111,6 +111,13 @@ pub fn report(
 
 // This form's quota of edits isn't checked, since it mustn't stop a report in another year.
 fn part_with(edit tx: Tx, to: FormAccess, gone: Person, kind: life_events.Kind) {
+  // Rule 14.
+  claim before form_rows.save(_, _, before, after, _, _) {
+    if form_rules.has_rising_ids(before[before.size - 1]) {
+      form_rules.is_parted_with(after[after.size - 1], gone)
+    }
+  }
+
   rule = to.offered.terms.rules.redistribution
   original = read(edit tx, to)
   edited = edited_by(original, to, (form, _) => form.part_with(gone, kind, rule))
