@@ -44,9 +44,10 @@ class Employee:
         self.id = call(ADMIN, "POST", "/employees", self.entry)["id"]
         self.token = call(ADMIN, "POST", f"/accounts/{self.id}/token")["token"]
         self.server = server
+        self.year = 2027
 
     def call(self, method, path, body=None):
-        return call(self.token, method, f"/years/2027/forms/{self.id}{path}", body, self.server)
+        return call(self.token, method, f"/years/{self.year}/forms/{self.id}{path}", body, self.server)
 
     def list(self, entry, relationship, plans):
         self.call("POST", "/family", {**entry, "relationship": relationship, "health_plans": plans})
@@ -83,17 +84,17 @@ def give_late_number(employee, member_id):
     call(ADMIN, "PUT", "/years/2027/window", window_until(2))
 
 
-def open_year():
+def open_year(year=2027):
     """Offers the most plans that a year can have, and returns the health and life plans' ids."""
     window = window_until(2)
     rules = {"shared_child": "earlier_birthday"}
-    call(ADMIN, "POST", "/years", {"year": 2027, "starts_on": "2027-07-01", "window": window, "rules": rules})
+    call(ADMIN, "POST", "/years", {"year": year, "starts_on": f"{year}-07-01", "window": window, "rules": rules})
     prices = dict.fromkeys(["employee_only", "employee_and_spouse", "employee_and_children", "family"], 10**9)
     health = [{"name": kind, "kind": kind, "monthly_prices": prices} for kind in ["medical", "dental", "vision"]]
     life = [{"name": f"Life {n}", "payout": 10**9, "monthly_price": 10**9} for n in range(47)]
     return (
-        [call(ADMIN, "POST", "/years/2027/health-plans", plan)["id"] for plan in health],
-        [call(ADMIN, "POST", "/years/2027/life-plans", plan)["id"] for plan in life],
+        [call(ADMIN, "POST", f"/years/{year}/health-plans", plan)["id"] for plan in health],
+        [call(ADMIN, "POST", f"/years/{year}/life-plans", plan)["id"] for plan in life],
     )
 
 
@@ -104,6 +105,19 @@ def count_conflicts():
         count += len(page["items"])
         if not page.get("next"):
             return count
+        query = f"?after={page['next']}"
+
+
+def overturn_a_choice(parents):
+    """Staff give a child to each of the first two parents in turn."""
+    query = ""
+    while True:
+        page = call(ADMIN, "GET", f"/years/2027/conflicts{query}")
+        for item in page["items"]:
+            if [item["conflict"][side]["employee_id"] for side in ["first", "second"]] == [each.id for each in parents[:2]]:
+                for parent in parents[:2]:
+                    call(ADMIN, "POST", f"/years/2027/conflicts/{item['id']}/resolve", {"cover_with": parent.id})
+                return
         query = f"?after={page['next']}"
 
 
@@ -146,11 +160,37 @@ def largest_forms(health, life, forms=4):
         assert line["needs_confirmation"] and sum(each["percent"] for each in line["beneficiaries"]) == 100
     first.call("GET", "/history")
     call(ADMIN, "PATCH", f"/employees/{first.id}", {"name": "Parent"})
+    overturn_a_choice(parents)
     give_late_number(first, 2)
 
     covered = [each for parent in parents for each in parent.covered()]
     assert sorted(covered) == [(plan, child["name"]) for plan in health for child in children]
     assert count_conflicts() - conflicts == 50 * forms * (forms - 1) // 2 - (forms - 1)
+
+
+def death_in_later_years(years=2, forms=2):
+    """Full forms list the same people in each later year, and one of those people dies in this one."""
+    children = [{"name": f"{n:02}" + "\U00020002" * 98, "birth_date": "2015-04-02"} for n in range(50)]
+    parents = [Employee(f"Early parent {n}") for n in range(forms)]
+    first, later = parents[0], range(2028, 2028 + years)
+    first.list(children[0], "child", [])
+    for year in later:
+        health, life = open_year(year)
+        for parent in parents:
+            parent.year = year
+            for plan in health:
+                parent.call("PUT", f"/health/{plan}", {"dependents": []})
+            for child in children:
+                parent.list(child, "child", health)
+        for plan in life:
+            first.call("PUT", f"/life/{plan}", {"beneficiaries": [{"payee": {"member": n}, "percent": 2} for n in range(1, 51)]})
+
+    call(ADMIN, "POST", f"/years/2027/forms/{first.id}/events", {"kind": "death", "date": "2027-12-20", "member_id": 1})
+    for year in later:
+        first.year = parents[1].year = year
+        statement = first.call("GET", "/statement")
+        assert len(statement["family"]) == 49 and all(line["needs_confirmation"] for line in statement["life"])
+        assert [name for _, name in parents[1].covered()] == [children[0]["name"]] * len(health)
 
 
 def busiest_year(health, life, forms=4):
@@ -179,6 +219,7 @@ def busiest_year(health, life, forms=4):
     first.call("PUT", f"/health/{health[0]}", {"dependents": list(range(1, 51))})
     first.call("GET", "/history")
     call(ADMIN, "PATCH", f"/employees/{first.id}", {"name": "Busy parent"})
+    overturn_a_choice(parents)
     give_late_number(parents[1], 2)  # The first is a new hire, whose window is open.
     for day in range(0, 366, 15):
         covered = [each for parent in parents for each in parent.covered(f"?on={date(day)}")]
@@ -211,10 +252,11 @@ try:
     cases = {
         "rush": lambda: rush_of_couples(health[0]),
         "largest": lambda: largest_forms(health, life),
+        "later": death_in_later_years,
         "events": lambda: busiest_year(health, life),
         "charity": lambda: popular_charity(health),
     }
-    for name in sys.argv[1:] or ["rush", "largest"]:
+    for name in sys.argv[1:] or ["rush", "largest", "later"]:
         slowest.clear()
         began = time.monotonic()
         cases[name]()
