@@ -186,6 +186,7 @@ pub spec fn is_parted_with(form: Form, gone: Person) -> Bool {
   }
 }
 
+// It's on no health plan, and each life plan that pays it is flagged.
 pub spec fn is_let_go(form: Form, member: Member) -> Bool {
   member.attached.is_empty() and every _, now in form.life_plans {
     now.needs_confirmation or every share in now.list { share.payee != :member(member.id) }

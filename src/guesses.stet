@@ -55,7 +55,7 @@ pub Limited is http.Order<Text> {
 fn adds_nobody(body: [u8]) -> Bool {
   event = json.parse(body) catch _ { return false }
 
-  // The route refuses it.
+  // The route refuses an unknown kind before it compares any number.
   kind = event.at("kind").decode<life_events.Kind>() catch _ { return true }
   kind is not :new_child | :marriage or not event.at("member").has_value()
 }
