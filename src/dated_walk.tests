@@ -4,7 +4,9 @@
 import json
 import random
 import server/scenarios { Reply }
-import ./scene { Employee, Entry, admin, hire, kid, member, newcomer, open_year, ppo, with_server }
+import ./scene {
+  Employee, Entry, admin, hire, kid, member, newcomer, open_year, pick, ppo, with_server,
+}
 
 with scenarios
 
@@ -69,10 +71,6 @@ fn Household.named(self, member_id: Int) -> Text {
 }
 
 // ## Edits
-
-fn pick<T: Copy + Owned>(edit rng: random.Rng, choices: [T]) -> T {
-  choices[rng.below(choices.size)]
-}
 
 // Makes the change, unless it would give the form two spouses on one day.
 fn Household.become(edit self, take changed: Household, reply: Reply) {

@@ -1,7 +1,9 @@
 import json
 import server/scenarios { Reply }
-import ./life_events { alone_on_ppo, close_window, in_plan_year, refusal, year_total }
-import ./scene { admin, conflict_list, hire, kid, open_year, ppo, with_server }
+import ./scene {
+  admin, alone_on_ppo, close_window, conflict_list, hire, in_plan_year, kid, open_year, ppo,
+  refusal, with_server,
+}
 
 with scenarios
 
@@ -73,7 +75,7 @@ test "an employee can't be renamed out of a match with a dependent, until that e
     before = admin().get("/employees").body
     for patch in [`{"name": "Ann Ray"}`, `{"birth_date": "1986-02-11"}`] {
       reply = correct(ann, patch)
-      expect year_total(bo) == "1200.00"
+      expect bo.year_total() == "1200.00"
       expect refusal(reply) == "409 still_listed"
       expect reply.text_at("error").starts_with("In 2027, member 1 of employee {bo.id} ")
       expect admin().get("/employees").body == before
@@ -81,12 +83,12 @@ test "an employee can't be renamed out of a match with a dependent, until that e
     }
 
     expect correct(ann, `{"name": "ANN LEE"}`).status() == 200
-    expect year_total(bo) == "1200.00"
+    expect bo.year_total() == "1200.00"
     expect conflict_list() == ["open employee_as_dependent ANN LEE/ANN LEE Bo/Ann Lee"]
 
     expect bo.by_staff().correct(1, `{"ssn":"219-09-9999"}`).status() == 200
     expect correct(ann, `{"name": "Ann Ray"}`).status() == 200
-    expect year_total(bo) == "1200.00"
+    expect bo.year_total() == "1200.00"
     expect conflict_list() == ["open employee_as_dependent Ann Ray/Ann Ray Bo/Ann Lee"]
   })
 }
@@ -127,7 +129,7 @@ test "no correction of a name or a birth date puts an employee on a coworker's p
       for (patch, is_new_name_or_date) in patches {
         if ssn is not none and patch.contains("ssn") { continue }  // That says it isn't her.
         reply = correct(ann, patch)
-        expect year_total(bo) == "1200.00"
+        expect bo.year_total() == "1200.00"
         if is_new_name_or_date and ssn is none and relationship != "other" {
           expect refusal(reply) == "409 still_listed"
           expect reply.text_at("error").starts_with("In {year}, member {id} of employee {bo.id} ")

@@ -2,7 +2,7 @@ import json
 import server/db
 import server/scenarios { move_clock }
 import server/test_db
-import ./scene { admin, dental, hire, hmo, kid, life, open_year, ppo, share, with_server }
+import ./scene { admin, dental, hire, hmo, kid, life, open_year, ppo, refusal, share, with_server }
 
 with scenarios
 
@@ -65,14 +65,14 @@ test "a coworker can't add a partner or anyone else to my form, or correct an en
     open_year()
     (ann, bo) = (hire("Ann"), hire("Bo"))
     tim = ann.list(kid("Tim"))
-    (statement, history) = (ann.statement().body, ann.client.get("{ann.form()}/history").body)
+    (statement, history) = (ann.statement().body, ann.history().body)
 
     intruder = scene.Employee { ..copy ann, client: bo.client }
     expect intruder.try_to_list(kid("Cy", "1980-01-01"), relationship).status() == 404
     expect intruder.correct(tim, json.object().put("relationship", relationship).finish()).status()
       == 404
     expect ann.statement().body == statement
-    expect ann.client.get("{ann.form()}/history").body == history
+    expect ann.history().body == history
   })
 }
 

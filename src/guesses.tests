@@ -4,8 +4,10 @@ import tasks
 import server/db
 import server/scenarios { Reply, TestClient }
 import server/test_db
-import ./life_events
-import ./scene { Employee, admin, dental, hire, kid, open_year, ppo, with_server, with_token }
+import ./scene {
+  Employee, admin, close_window, dental, hire, in_plan_year, kid, open_year, ppo, refusal,
+  with_server, with_token,
+}
 
 with scenarios
 
@@ -191,14 +193,14 @@ test "an event that adds nobody neither uses a try nor needs one" {
 }
 
 test "a divorce with a null `member` can be repeated without using a try" {
-  life_events.in_plan_year(() => {
+  in_plan_year(() => {
     bo = hire("Bo")
     _ = (bo.choose(ppo), bo.list(kid("Di", "1984-03-03"), "spouse"))
-    life_events.close_window()
+    close_window()
     divorce = `{"kind": "divorce", "date": "2026-12-20", "member_id": 1, "member": null}`
     expect bo.client.post("{bo.form()}/events", divorce).status() == 201
     for _ in 0..104 {
-      expect life_events.refusal(bo.client.post("{bo.form()}/events", divorce)) == "409 bad_event"
+      expect refusal(bo.client.post("{bo.form()}/events", divorce)) == "409 bad_event"
     }
 
     mia = scene.newcomer(kid("Mia", "2026-12-20"), "child")

@@ -1,13 +1,11 @@
 import server/db
 import server/scenarios { Reply, move_clock }
 import server/test_db
-import ./scene { admin, hire, hmo, kid, married_couple, open_year, ppo, share, spouse, with_server }
+import ./scene {
+  admin, hire, hmo, kid, married_couple, messages, open_year, ppo, share, spouse, with_server,
+}
 
 with scenarios
-
-fn messages(reply: Reply, path: Str = "consequences") -> List<Text> {
-  List.filled_by(reply.int_at("{path}.size"), i => reply.text_at("{path}.{i}.message"))
-}
 
 test "a preview shows what a removal would do, and the removal does just that" {
   with_server(() => {
@@ -45,7 +43,7 @@ test "the history has each change once, with the repairs that coworkers and staf
     expect not bo.choose(ppo).contains("300.00")
     _ = admin().delete("{ann.form()}/health/{ppo}")
 
-    history = ann.client.get("{ann.form()}/history")
+    history = ann.history()
     causes = List.filled_by(history.int_at("items.size"), i => history.text_at("items.{i}.cause"))
     expect causes == ["staff", "repair", "employee", "employee"]
     expect messages(history, "items.1.consequences") == [

@@ -4,20 +4,15 @@ import json
 import random
 import tasks
 import server/scenarios { Reply }
-import ./life_events { alone_on_ppo, close_window, in_plan_year, refusal, year_total }
-import ./scene { Employee, admin, conflict_list, hire, kid, newcomer, ppo, share }
+import ./scene {
+  Employee, admin, alone_on_ppo, close_window, conflict_list, hire, in_plan_year, kid, newcomer,
+  pick, ppo, refusal, share,
+}
 
 with scenarios
 
 fn give(employee: Employee, member_id: Int, ssn: Str) -> Reply {
   employee.correct(member_id, json.object().put("ssn", ssn).finish())
-}
-
-fn history(employee: Employee) -> Reply { employee.client.get("{employee.form()}/history") }
-
-// The statement has the revision.
-fn all_about(employee: Employee) -> (Text, Text) {
-  (employee.statement().body, history(employee).body)
 }
 
 // The child is their member 1.
@@ -37,16 +32,16 @@ test "1, 2. a parent gives a newborn's number, and sending it again changes noth
     expect reply.text_at("consequences.0.kind") == "corrected"
     expect reply.text_at("statement.family.0.ssn_last_four") == "3333"
     expect reply.text_at("statement.family.0.from") == "2026-12-20"
-    expect year_total(ann) == "1800.00"
-    expect history(ann).text_at("items.0.cause") == "employee"
-    expect history(ann).json_at("items.0.consequences") == reply.json_at("consequences")
+    expect ann.year_total() == "1800.00"
+    expect ann.history().text_at("items.0.cause") == "employee"
+    expect ann.history().json_at("items.0.consequences") == reply.json_at("consequences")
 
-    before = all_about(ann)
+    before = ann.statement_and_history()
     for ssn in ["219-09-3333", "219093333"] {
       again = give(ann, mia, ssn)
       expect again.status() == 200 and again.json_at("consequences") == "[]"
       expect again.json_at("statement") == reply.json_at("statement")
-      expect all_about(ann) == before
+      expect ann.statement_and_history() == before
     }
   })
 }
@@ -67,7 +62,7 @@ test "3. a late number is refused as it would be during the window" {
     ]
     during = send_all.map(((id, body, _)) => ann.correct(id, body).body)
     close_window()
-    before = all_about(ann)
+    before = ann.statement_and_history()
     for at, (id, body, status) in send_all {
       reply = ann.correct(id, body)
       expect reply.status() == status and reply.body == during[at]
@@ -75,7 +70,8 @@ test "3. a late number is refused as it would be during the window" {
 
     expect refusal(give(ann, tim, "219-09-9999")) == "409 already_listed"
     expect give(Employee { ..copy ann, client: bo.client }, tim, "219-09-3333").status() == 404
-    expect all_about(ann) == before and not ann.statement().json_at("family").contains("ssn")
+    expect ann.statement_and_history() == before
+      and not ann.statement().json_at("family").contains("ssn")
   })
 }
 
@@ -84,7 +80,7 @@ test "4. any other correction still finds the window closed" {
   in_plan_year(() => {
     ann = covering("Ann", "Tim", if has_number { "219-09-3333" } else { none })
     close_window()
-    before = all_about(ann)
+    before = ann.statement_and_history()
     for body in [
       `{"ssn": "219-09-3333", "name": "Timothy Lee"}`,
       `{"relationship": "other"}`,
@@ -107,7 +103,7 @@ test "4. any other correction still finds the window closed" {
       }
     }
 
-    expect all_about(ann) == before
+    expect ann.statement_and_history() == before
   })
 }
 
@@ -115,10 +111,10 @@ test "5. a late number shows that two entries are one child, and lowers a price"
   in_plan_year(() => {
     (ann, bo) = (covering("Ann", "Tim Lee"), covering("Bo", "Timothy Lee", "219-09-1111"))
     close_window()
-    expect conflict_list().is_empty() and year_total(ann) == "2400.00"
+    expect conflict_list().is_empty() and ann.year_total() == "2400.00"
     expect give(ann, 1, "219-09-1111").status() == 200
     expect ann.statement().text_at("health.0.covered_elsewhere.0.name") == "Tim Lee"
-    expect year_total(ann) == "1200.00" and year_total(bo) == "2400.00"
+    expect ann.year_total() == "1200.00" and bo.year_total() == "2400.00"
     expect conflict_list() == ["open listed_twice Ann/Tim Lee Bo/Timothy Lee"]
   })
 }
@@ -131,7 +127,7 @@ test "6. a late number shows that namesakes are two children, and raises a price
     expect give(ann, 1, "219-09-4444").status() == 200
     for parent in [ann, bo] {
       expect parent.coverage() == "employee_and_children 200.00 Tim Lee"
-      expect year_total(parent) == "2400.00"
+      expect parent.year_total() == "2400.00"
     }
 
     expect conflict_list() == ["open possible_duplicate Bo/Tim Lee Ann/Tim Lee"]
@@ -153,12 +149,12 @@ test "only staff and a new hire can replace or erase a number after the window" 
   in_plan_year(() => {
     (ann, cy) = (covering("Ann", "Tim", "219-09-3333"), covering("Cy", "Zoe", "219-09-4444"))
     close_window()
-    before = all_about(ann)
+    before = ann.statement_and_history()
     for ssn in ["219-09-5555", "220-09-3333", ann.entry.ssn else panic("Ann has one")] {
       expect refusal(give(ann, 1, ssn)) == "409 window_closed"
     }
 
-    expect all_about(ann) == before
+    expect ann.statement_and_history() == before
 
     _ = cy.by_staff().report("hire", "2026-12-08")
     for editor in [ann.by_staff(), cy] {
@@ -200,9 +196,9 @@ test "sending a number again moves nobody's cover, however tangled the forms" {
     _ = bo.choose(ppo, [bo.list(kid("Tim", ssn: "219-09-9998"))])
     tim = bo.list(kid("Tim", ssn: "219-09-9999"))
     scenarios.move_clock(24h * 31)
-    before = (all_about(ann), all_about(bo), conflict_list())
+    before = (ann.statement_and_history(), bo.statement_and_history(), conflict_list())
     expect give(bo, tim, "219-09-9999").json_at("consequences") == "[]"
-    expect (all_about(ann), all_about(bo), conflict_list()) == before
+    expect (ann.statement_and_history(), bo.statement_and_history(), conflict_list()) == before
   })
 }
 
@@ -210,7 +206,7 @@ test "of two numbers that are sent at once, one is kept and the other is refused
   in_plan_year(() => {
     ann = covering("Ann", "Tim")
     close_window()
-    edits = history(ann).int_at("items.size")
+    edits = ann.history().int_at("items.size")
     statuses = simulate(
       only: [],
       () => tasks.all(
@@ -221,13 +217,11 @@ test "of two numbers that are sent at once, one is kept and the other is refused
 
     kept = ann.statement().text_at("family.0.ssn_last_four")
     expect (statuses, kept) is ((200, 409), "3333") | ((409, 200), "4444")
-    expect history(ann).int_at("items.size") == edits + 1
+    expect ann.history().int_at("items.size") == edits + 1
   })
 }
 
 // ## Rule 13
-
-fn pick(edit rng: random.Rng, choices: [Text]) -> Text { choices[rng.below(choices.size)] }
 
 const numbers: List<Text> = ["219-09-1111", "219-09-2222", "219-09-3333", "219-09-4444"]
 
@@ -296,8 +290,8 @@ fn give_drawn_numbers(seed: u64, is_late: Bool) -> List<Text> {
           }
 
           seen.push(
-            history(employee).json_at("items.0.cause")
-              + history(employee).json_at("items.0.consequences")
+            employee.history().json_at("items.0.cause")
+              + employee.history().json_at("items.0.consequences")
           )
         }
       }

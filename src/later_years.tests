@@ -3,9 +3,9 @@ import json
 import random
 import tasks
 import server/scenarios { Reply }
-import ./life_events { close_window, event_id, in_plan_year, messages, year_total }
 import ./scene {
-  Employee, Entry, Plans, admin, hire, kid, life, member, newcomer, open_another_year, ppo, share,
+  Employee, Entry, Plans, admin, close_window, event_id, hire, in_plan_year, kid, life, member,
+  messages, newcomer, open_another_year, ppo, share,
 }
 
 with scenarios
@@ -21,39 +21,35 @@ fn married_in_both_years() -> (Employee, Employee) {
   _ = next.list(kid("Hal Lee", "1984-01-01"), "spouse")
   for (form, plans) in [(ann, Plans { ppo, life }), (next, next_year)] {
     _ = (form.choose(plans.ppo, [hal]), form.designate([share(hal, "100")], plans.life))
-    expect year_total(form) == "3690.00"
+    expect form.year_total() == "3690.00"
   }
 
   close_window()
   (ann, next)
 }
 
-fn history(employee: Employee) -> Reply { employee.client.get("{employee.form()}/history") }
-
-fn all_about(employee: Employee) -> Text { employee.statement().body + history(employee).body }
-
 test "a death removes the person from next year's form, and taking it back doesn't undo that" {
   in_plan_year(() => {
     (ann, next) = married_in_both_years()
     reply = ann.report("death", "2026-12-20", member(hal))
     expect reply.status() == 201 and reply.json_at("statement") == ann.statement().body
-    expect reply.json_at("consequences") == history(ann).json_at("items.0.consequences")
-    expect year_total(ann) == "2490.00"
-    expect year_total(next) == "1290.00" and next.statement().json_at("family") == "[]"
+    expect reply.json_at("consequences") == ann.history().json_at("items.0.consequences")
+    expect ann.year_total() == "2490.00"
+    expect next.year_total() == "1290.00" and next.statement().json_at("family") == "[]"
     expect next.beneficiaries() == "the estate of Ann 100.00, to confirm"
     expect admin().get("/years/2028/unconfirmed").int_at("items.0.employee_id") == ann.id
-    expect history(next).text_at("items.0.cause") == "employee"
-    expect messages(history(next), "items.0.consequences") == [
+    expect next.history().text_at("items.0.cause") == "employee"
+    expect messages(next.history(), "items.0.consequences") == [
       "Hal Lee was removed.",
       "Hal Lee was taken off PPO.",
       "PPO changed from employee and spouse, at $300.00 a month, to employee only, at $100.00 a month.",
       "Life now pays 100.00% to the estate of Ann. Please confirm that, or change it.",
     ]
 
-    before = all_about(next)
+    before = next.statement_and_history()
     expect ann.by_staff().take_back(event_id(0)).status() == 200
-    expect year_total(ann) == "3690.00"
-    expect all_about(next) == before
+    expect ann.year_total() == "3690.00"
+    expect next.statement_and_history() == before
   })
 }
 
@@ -61,11 +57,11 @@ test "a divorce takes the person off next year's health plans, and flags their s
   in_plan_year(() => {
     (ann, next) = married_in_both_years()
     expect ann.report("divorce", "2026-12-20", member(hal)).status() == 201
-    expect year_total(ann) == "2490.00"
-    expect year_total(next) == "1290.00" and next.coverage() == "employee_only 100.00"
+    expect ann.year_total() == "2490.00"
+    expect next.year_total() == "1290.00" and next.coverage() == "employee_only 100.00"
     expect next.statement().text_at("family.0.name") == "Hal Lee"
     expect next.beneficiaries() == "Hal Lee 100.00, to confirm"
-    expect messages(history(next), "items.0.consequences") == [
+    expect messages(next.history(), "items.0.consequences") == [
       "Hal Lee was taken off PPO.",
       "PPO changed from employee and spouse, at $300.00 a month, to employee only, at $100.00 a month.",
       "Life now pays 100.00% to Hal Lee. Please confirm that, or change it.",
@@ -80,11 +76,11 @@ test "a coworker who was waiting takes over next year, and is told" {
     bo = hire("Bo").in_year(2028).by_staff()
     plan_id = admin().get("/years/2028").int_at("health_plans.0.id")
     _ = bo.choose(plan_id, [bo.list(kid("Hal Lee", "1984-01-01"), "spouse")])
-    expect year_total(bo) == "1200.00"
+    expect bo.year_total() == "1200.00"
       and admin().get("/years/2028/conflicts").int_at("items.size") == 1
 
     expect ann.report(kind, "2026-12-20", member(hal)).status() == 201
-    expect year_total(bo) == "3600.00" and history(bo).text_at("items.0.cause") == "repair"
+    expect bo.year_total() == "3600.00" and bo.history().text_at("items.0.cause") == "repair"
     expect admin().get("/years/2028/conflicts").int_at("items.size") == Int(kind == "divorce")
   })
 }
@@ -93,10 +89,10 @@ test "a report that's refused changes no later form" {
   in_plan_year(() => {
     (ann, next) = married_in_both_years()
     _ = ann.by_staff().correct(hal, `{"relationship":"other"}`)
-    before = all_about(next)
+    before = next.statement_and_history()
     expect ann.report("divorce", "2026-12-20", member(hal)).text_at("code") == "bad_event"
     expect ann.report("death", "2026-12-07", member(hal)).text_at("code") == "window_closed"
-    expect all_about(next) == before
+    expect next.statement_and_history() == before
   })
 }
 
@@ -106,7 +102,7 @@ test "whatever fails, a death is saved in both years or in neither" {
     (ann, next) = married_in_both_years()
     reply = simulate(() => ann.report("death", "2026-12-20", member(hal)))
     scenarios.wait(31s)  // If its connection was reset, the report may run on for up to 30 s.
-    totals = (year_total(ann), year_total(next))
+    totals = (ann.year_total(), next.year_total())
     expect totals == ("2490.00", "1290.00")
       or (totals == ("3690.00", "3690.00") and reply.end is not :status(201))
   })
@@ -226,7 +222,7 @@ test "a death or a divorce ends just that person's entries in later years, and n
         else => member(ann.list(person, relationship))
       }
 
-      var expected = List<(Employee, Choices)>(), untouched = List<(Employee, Text)>()
+      var expected = List<(Employee, Choices)>(), untouched = List<(Employee, (Text, Text))>()
       for year in years {
         (own, coworkers) = (ann.in_year(year.number), bo.in_year(year.number))
         matching = fill_in(edit rng, own, year.plans, round, person)
@@ -235,13 +231,13 @@ test "a death or a divorce ends just that person's entries in later years, and n
         if year.is_later and kind is "death" | "divorce" and not matching.is_empty() {
           expected.push((own, choices(own).after(kind, matching)))
         } else {
-          for form in [own, coworkers] { untouched.push((form, all_about(form))) }
+          for form in [own, coworkers] { untouched.push((form, form.statement_and_history())) }
         }
       }
 
       expect ann.by_staff().report(kind, "2026-12-20", about).status() == 201
       for (form, wanted) in expected { expect choices(form) == wanted }
-      for (form, before) in untouched { expect all_about(form) == before }
+      for (form, before) in untouched { expect form.statement_and_history() == before }
     }
   })
 }

@@ -2,32 +2,11 @@
 import tasks
 import server/scenarios { Reply }
 import ./scene {
-  Employee, admin, conflict_list, dental, hire, kid, member, newcomer, open_year, ppo, share,
-  with_server,
+  Employee, admin, alone_on_ppo, close_window, conflict_list, dental, event_id, events, hire,
+  in_plan_year, kid, member, messages, newcomer, open_year, ppo, refusal, share, with_server,
 }
 
 with scenarios
-
-// The year starts on 2026-07-01, and its window is open until `close_window`.
-pub fn in_plan_year(scene: fn()) {
-  with_server(() => {
-    open_year(starts_on: "2026-07-01")
-    scene()
-  })
-}
-
-// Makes today 2027-01-07.
-pub fn close_window() {
-  scenarios.move_clock(-24h * 53)
-  june = `{"opens_at":"2026-06-01T00:00:00Z","closes_at":"2026-07-01T00:00:00Z"}`
-  expect admin().put("/years/2027/window", june).status() == 200
-}
-
-pub fn alone_on_ppo(name: Str) -> Employee {
-  employee = hire(name)
-  expect employee.choose(ppo).status() == 200
-  employee
-}
 
 fn charges(employee: Employee) -> List<Text> {
   statement = employee.statement()
@@ -35,18 +14,6 @@ fn charges(employee: Employee) -> List<Text> {
 }
 
 fn months(count: Size, take amount: Text) -> List<Text> { List.filled(count, amount) }
-
-pub fn year_total(employee: Employee) -> Text { employee.statement().json_at("year_total") }
-
-pub fn refusal(reply: Reply) -> Text { "{reply.status()} {reply.text_at("code")}" }
-
-pub fn messages(reply: Reply, path: Str = "consequences") -> List<Text> {
-  List.filled_by(reply.int_at("{path}.size"), i => reply.text_at("{path}.{i}.message"))
-}
-
-fn events() -> Reply { admin().get("/years/2027/events") }
-
-pub fn event_id(at: Int) -> Int { events().int_at("items.{at}.id") }
 
 fn spouse_named(name: Str, ssn: Str? = none) -> Text {
   newcomer(kid(name, "1984-03-03", ssn), "spouse")
@@ -70,7 +37,7 @@ test "1. a new child is covered from their date, and charged for from the next f
     expect ann.statement_on("2026-12-19").json_at("health.0.covered_elsewhere") == "[]"
     expect ann.coverage(on: "2026-12-20") == "employee_and_children 200.00 Mia"
     expect charges(ann) == months(6, "100.00") + months(6, "200.00")
-    expect year_total(ann) == "1800.00"
+    expect ann.year_total() == "1800.00"
     expect ann.statement_on("2027-07-01").status() == 400
 
     expect events().json_at("items")
@@ -165,7 +132,7 @@ test "3. a divorce ends cover after its date, and flags the shares without movin
       == "409 second_partner"
     expect staff.report("marriage", "2026-11-15", spouse_named("Eli")).status() == 201
     expect charges(ann) == months(3, "307.50") + months(2, "107.50") + months(7, "307.50")
-    expect year_total(ann) == "3290.00"
+    expect ann.year_total() == "3290.00"
     expect refusal(staff.take_back(event_id(0))) == "409 second_partner"
   })
 }
@@ -186,9 +153,9 @@ test "4. when an employee leaves, their spouse's form takes over from the next d
     expect totals == ["200.00", "100.00"]
     expect ann.statement_on("2026-10-16").json_at("health") == "[]"
     expect bo.coverage(on: "2026-10-16") == "family 400.00 Ann Tim"
-    expect year_total(ann) == "800.00" and year_total(bo) == "3600.00"
+    expect ann.year_total() == "800.00" and bo.year_total() == "3600.00"
 
-    history = bo.client.get("{bo.form()}/history")
+    history = bo.history()
     expect history.text_at("items.0.cause") == "repair"
     expect messages(history, "items.0.consequences") == [
       "You cover Ann under PPO. That applies from 2026-10-16 through 2027-06-30.",
@@ -214,7 +181,7 @@ test "5. a new hire can enroll through 30 days after their date, and pays from t
     expect cy.choose(ppo, [zoe]).status() == 200
       and cy.designate([share(zoe, "100")]).status() == 200
     expect charges(cy) == months(6, "0.00") + months(6, "207.50")
-    expect year_total(cy) == "1245.00"
+    expect cy.year_total() == "1245.00"
     expect cy.statement_on("2026-12-14").json_at("life") == "[]"
     expect cy.client.delete("{cy.form()}/life/{scene.life}").status() == 200
 
@@ -266,7 +233,7 @@ test "6. a death redistributes shares at once, and ends cover after its date" {
     expect ann.beneficiaries() == "Tim 60.00, the estate of Ann 40.00, to confirm"
     expect ann.coverage(on: "2026-12-31") == "family 400.00 Dan Tim"
     expect ann.coverage(on: "2027-01-01") == "employee_and_children 200.00 Tim"
-    expect year_total(ann) == "3690.00"
+    expect ann.year_total() == "3690.00"
     expect refusal(ann.designate([share(dan, "100")])) == "409 deceased"
     expect refusal(
       ann.client.post("{ann.form()}/life/{scene.life}/beneficiaries", share(dan, "10"))
@@ -278,7 +245,7 @@ test "6. a death redistributes shares at once, and ends cover after its date" {
       "You cover Dan under PPO. That applies from 2027-01-01 through 2027-06-30.",
     ]
 
-    expect year_total(ann) == "4890.00"
+    expect ann.year_total() == "4890.00"
     expect ann.beneficiaries() == "Tim 60.00, the estate of Ann 40.00, to confirm"
     expect events().json_at("items") == "[]"
     expect ann.designate([share(dan, "100")]).status() == 200
@@ -296,7 +263,7 @@ test "taking back a marriage removes the spouse, with their share and their othe
     expect bo.by_staff().take_back(marriage).status() == 404
 
     expect staff.take_back(marriage).json_at("statement.family") == "[]"
-    expect year_total(ann) == "1290.00" and events().json_at("items") == "[]"
+    expect ann.year_total() == "1290.00" and events().json_at("items") == "[]"
     expect ann.beneficiaries() == "the estate of Ann 100.00, to confirm"
 
     // An id isn't used again, so a repeat can't take back a later event.
@@ -312,7 +279,7 @@ test "taking back a hire or a leave restores those days, and whoever took a chil
     for parent in [ann, bo] { _ = parent.choose(ppo, [parent.list(kid("Tim"))]) }
     _ = ann.by_staff().report(kind, date)
     expect ann.by_staff().take_back(event_id(0)).status() == 200
-    expect year_total(ann) == "1800.00" and year_total(bo) == "1800.00"
+    expect ann.year_total() == "1800.00" and bo.year_total() == "1800.00"
   })
 }
 
@@ -363,13 +330,13 @@ test "7. a child stays with whoever covers them on each day, until staff choose"
     expect dates.map(on => ann.coverage(on: on).ends_with("Tim Lee")) == [false, true, true, false]
     expect dates.map(on => bo.coverage(on: on).ends_with("Tim Lee")) == [false, false, false, true]
     expect ann.statement_on("2026-11-01").text_at("health.0.covered_elsewhere.0.name") == "Tim Lee"
-    expect year_total(ann) == "1400.00" and year_total(bo) == "2000.00"
+    expect ann.year_total() == "1400.00" and bo.year_total() == "2000.00"
     expect conflict_list() == ["open listed_twice Ann/Tim Lee Bo/Tim Lee"]
     expect [0, 1].map(i => events().int_at("items.{i}.employee_id")) == [bo.id, ann.id]
 
     expect admin().post("/years/2027/conflicts/1/resolve", "\{\"cover_with\":{ann.id}}").status()
       == 200
-    expect year_total(ann) == "2200.00" and year_total(bo) == "1200.00"
+    expect ann.year_total() == "2200.00" and bo.year_total() == "1200.00"
   })
 }
 
@@ -390,7 +357,7 @@ test "8. a divorce on one form lets a later marriage on another take over" {
     expect dates.map(on => ann.coverage(on: on).ends_with("Dan")) == [true, false, false, false]
     expect dates.map(on => bo.coverage(on: on).ends_with("Dan")) == [false, false, false, true]
     expect conflict_list().is_empty()
-    expect year_total(ann) == "1800.00" and year_total(bo) == "2600.00"
+    expect ann.year_total() == "1800.00" and bo.year_total() == "2600.00"
   })
 }
 

@@ -30,7 +30,7 @@ test "whatever fails, a removal and its repairs are saved together, and once" {
     expect bo.coverage() == "employee_and_children 200.00 Tim"
     expect ann.beneficiaries() == "the estate of Ann 100.00, to confirm"
     expect conflict_list().is_empty()
-    expect bo.client.get("{bo.form()}/history").body.count(`"repair"`) == 1
+    expect bo.history().body.count(`"repair"`) == 1
   })
 }
 

@@ -35,7 +35,7 @@ fn what_ann_sees(is_bo: Bool) -> List<Text> {
     ]
 
     seen = replies.map(reply => "{reply.status()} {reply.body}")
-    history = json.parse(ann.client.get("{ann.form()}/history").body)
+    history = json.parse(ann.history().body)
     for item in history.at("items").items() {
       // The two worlds' clocks differ.
       seen.push("{item.json()}".replace(item.at("at").text(), ""))
@@ -79,8 +79,8 @@ test "no reply has more of a number than its last four digits" {
       ann.statement(),
       ann.client.get("{ann.form()}/family/{tim}/removal"),
       ann.remove(tim),
-      ann.client.get("{ann.form()}/history"),
-      bo.client.get("{bo.form()}/history"),
+      ann.history(),
+      bo.history(),
     ]
 
     expect replies.count(reply => reply.status() >= 400) == 8

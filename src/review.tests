@@ -1,7 +1,7 @@
 import server/scenarios { Reply }
-import ./life_events { close_window, in_plan_year, year_total }
 import ./scene {
-  admin, conflict_list, hire, kid, married_couple, open_year, ppo, spouse, with_server,
+  admin, close_window, conflict_list, hire, in_plan_year, kid, married_couple, open_year, ppo,
+  spouse, with_server,
 }
 
 with scenarios
@@ -128,7 +128,7 @@ test "a decision that staff overturned doesn't come back when the later one's en
     }
 
     expect ann.coverage() == "employee_and_children 200.00 Tim Lee"
-    expect year_total(ann) == "2400.00" and year_total(bo) == "1200.00"
+    expect ann.year_total() == "2400.00" and bo.year_total() == "1200.00"
     expect reply.status() == 200 and reply.int_at("consequences.size") == 1
     expect reply.text_at("consequences.0.kind") == "corrected"
   })

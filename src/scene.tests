@@ -1,6 +1,7 @@
 // Helpers for the tests that run the real server beside an empty database, on a simulated network
 // and clock. The clock starts on 2027-03-01.
 import json
+import random
 import sql
 import server/db { Schema }
 import server/scenarios { Reply, TestClient, as_user }
@@ -19,6 +20,8 @@ pub fn with_upgraded_server(migrations: Size, inserts: [Sql], scene: fn()) {
   steps = database.Migrations.steps[..migrations]
   test_db.run(main.main, steps, settings: ["ADMIN_TOKEN={admin_token}"], inserts: inserts, scene)
 }
+
+// ## Callers
 
 pub fn with_token(name: Str, token: Str) -> TestClient {
   as_user(name).with_header("authorization", "Bearer {token}")
@@ -40,6 +43,8 @@ pub fn hire(name: Str, born: Str = "1985-06-15") -> Employee {
   token = admin().post("/accounts/{id}/token", "").text_at("token")
   Employee { id, client: with_token(name, token), entry }
 }
+
+// ## Plan years
 
 // The ids that `open_year` gives its plans.
 pub const ppo = 1
@@ -85,6 +90,23 @@ pub fn open_another_year(year: Int, starts_on: Str, rules: Str = `{}`) -> Plans 
   }
 }
 
+// The year starts on 2026-07-01, and its window is open until `close_window`.
+pub fn in_plan_year(scene: fn()) {
+  with_server(() => {
+    open_year(starts_on: "2026-07-01")
+    scene()
+  })
+}
+
+// Makes today 2027-01-07.
+pub fn close_window() {
+  scenarios.move_clock(-24h * 53)
+  june = `{"opens_at":"2026-06-01T00:00:00Z","closes_at":"2026-07-01T00:00:00Z"}`
+  expect admin().put("/years/2027/window", june).status() == 200
+}
+
+// ## Forms
+
 pub fn Employee.in_year(self, year: Int) -> Employee { Employee { ..copy self, year } }
 
 pub fn Employee.form(self) -> Text { "/years/{@year}/forms/{@id}" }
@@ -94,6 +116,13 @@ pub fn Employee.statement(self) -> Reply { @client.get("{@form()}/statement") }
 pub fn Employee.statement_on(self, date: Str) -> Reply {
   @client.get("{@form()}/statement?on={date}")
 }
+
+pub fn Employee.year_total(self) -> Text { @statement().json_at("year_total") }
+
+pub fn Employee.history(self) -> Reply { @client.get("{@form()}/history") }
+
+// For showing that nothing was saved. The statement has the revision.
+pub fn Employee.statement_and_history(self) -> (Text, Text) { (@statement().body, @history().body) }
 
 pub fn kid(name: Str, born: Str = "2015-04-02", ssn: Str? = none) -> Entry {
   Entry { name, birth_date: born, ssn }
@@ -137,6 +166,12 @@ pub fn Employee.coverage(self, at: Int = 0, on: Str? = none) -> Text {
   summary
 }
 
+pub fn alone_on_ppo(name: Str) -> Employee {
+  employee = hire(name)
+  expect employee.choose(ppo).status() == 200
+  employee
+}
+
 // Two coworkers who list each other. Ann's birthday comes first in the year.
 pub fn married_couple() -> (Employee, Employee) {
   (ann, bo) = (hire("Ann", "1986-02-10"), hire("Bo", "1984-11-05"))
@@ -175,6 +210,8 @@ pub fn Employee.beneficiaries(self) -> Text {
 // The same form, as staff call it.
 pub fn Employee.by_staff(self) -> Employee { Employee { ..copy self, client: admin() } }
 
+// ## Life events
+
 // `about` is the rest of the body, from `newcomer` or `member`.
 pub fn Employee.report(self, kind: Str, date: Str, about: Str = "") -> Reply {
   @client.post("{@form()}/events", "\{\"kind\":\"{kind}\",\"date\":\"{date}\"{about}}")
@@ -192,6 +229,12 @@ pub fn newcomer(entry: Entry, relationship: Str, plans: [Int] = [ppo]) -> Text {
 
 pub fn member(id: Int) -> Text { ",\"member_id\":{id}" }
 
+pub fn events() -> Reply { admin().get("/years/2027/events") }
+
+pub fn event_id(at: Int) -> Int { events().int_at("items.{at}.id") }
+
+// ## Conflicts
+
 // Sums up each conflict, as in "open listed_twice Ann/Tim Bo/Tim".
 pub fn conflict_list(query: Str = "") -> List<Text> {
   reply = admin().get("/years/2027/conflicts{query}")
@@ -203,4 +246,16 @@ pub fn conflict_list(query: Str = "") -> List<Text> {
 
     "{reply.text_at("items.{i}.status")} {reply.text_at("{at}.kind")} {sides.join(" ")}"
   })
+}
+
+// ## Replies and random choices
+
+pub fn refusal(reply: Reply) -> Text { "{reply.status()} {reply.text_at("code")}" }
+
+pub fn messages(reply: Reply, path: Str = "consequences") -> List<Text> {
+  List.filled_by(reply.int_at("{path}.size"), i => reply.text_at("{path}.{i}.message"))
+}
+
+pub fn pick<T: Copy + Owned>(edit rng: random.Rng, choices: [T]) -> T {
+  choices[rng.below(choices.size)]
 }

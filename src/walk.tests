@@ -4,8 +4,8 @@ import json
 import random
 import server/scenarios
 import ./scene {
-  Employee, Entry, admin, conflict_list, dental, hire, kid, life, march, open_year, ppo, share,
-  with_server,
+  Employee, Entry, admin, conflict_list, dental, hire, kid, life, march, open_year, pick, ppo,
+  share, with_server,
 }
 
 with scenarios
@@ -27,10 +27,6 @@ data Wishes {
   covered: Set<(Int, Text)> = Set(),  // The attachments that should have won.
   beneficiaries: Set<Text>? = none,
   must_confirm: Bool = false,
-}
-
-fn pick<T: Copy + Owned>(edit rng: random.Rng, choices: [T]) -> T {
-  choices[rng.below(choices.size)]
 }
 
 // The same person is typed in differently from one time to the next.
