@@ -5,7 +5,7 @@ import json
 import random
 import server/scenarios { Reply }
 import ./scene {
-  Employee, Entry, admin, hire, kid, member, newcomer, open_year, pick, ppo, with_server,
+  Employee, Entry, admin, hire, kid, member, newcomer, open_year, pick, ppo, resolve, with_server,
 }
 
 with scenarios
@@ -165,9 +165,7 @@ fn Household.win_a_conflict(edit self, step: Int) -> Text? {
     if item.at("conflict").at("kind").text() == "employee_as_dependent" { continue }
     for side in [item.at("conflict").at("first"), item.at("conflict").at("second")] {
       if side.at("employee_id").int() != @employee.id { continue }
-      body = json.object().put("cover_with", @employee.id).finish()
-      expect admin().post("/years/2027/conflicts/{item.at("id").int()}/resolve", body).status()
-        == 200
+      expect resolve(item.at("id").int(), @employee.id).status() == 200
       @listed[side.at("name").text()].assigned_in = step
       return side.at("name").text()
     }

@@ -5,7 +5,7 @@ import server/scenarios
 import server/test_db
 import ./scene {
   Employee, Entry, admin, conflict_list, dental, hire, kid, married_couple, open_year, ppo, spouse,
-  with_server,
+  tangle_children, with_server,
 }
 
 with scenarios
@@ -195,17 +195,13 @@ test "an `other` makes no child a match for two people, but can't repeat someone
   })
 }
 
-// Ann's Tim could be either of Bo's, and her Rosa has the number of one. Going by the birthday rule
-// a second time would give a different answer here.
 test "listing, correcting or removing an `other` moves nobody's cover, however tangled the forms" {
   step = each("list", "correct", "remove")
   with_server(() => {
     open_year(`{"shared_child":"earlier_birthday"}`)
     (ann, bo) = married_couple()
     ma = bo.list(kid("Ma", "1950-01-01"), "other")
-    _ = ann.choose(ppo, [ann.list(kid("Tim")), ann.list(kid("Rosa", ssn: "219-09-9998"))])
-    _ = bo.choose(ppo, [bo.list(kid("Tim", ssn: "219-09-9998"))])
-    _ = bo.list(kid("Tim", ssn: "219-09-9999"))
+    _ = tangle_children(ann, bo)
 
     before = (ann.coverage(), bo.coverage())
     reply = match step {

@@ -6,7 +6,7 @@ import tasks
 import server/scenarios { Reply }
 import ./scene {
   Employee, admin, alone_on_ppo, close_window, conflict_list, hire, in_plan_year, kid, newcomer,
-  pick, ppo, refusal, share,
+  pick, ppo, refusal, resolve, share, tangle_children,
 }
 
 with scenarios
@@ -187,14 +187,11 @@ test "another number uses a try, and a repeat, a bad number or any other correct
   })
 }
 
-// These are the tangled forms of forms.tests, where settling again would move a child.
 test "sending a number again moves nobody's cover, however tangled the forms" {
   scene.with_server(() => {
     scene.open_year(`{"shared_child":"earlier_birthday"}`)
     (ann, bo) = scene.married_couple()
-    _ = ann.choose(ppo, [ann.list(kid("Tim")), ann.list(kid("Rosa", ssn: "219-09-9998"))])
-    _ = bo.choose(ppo, [bo.list(kid("Tim", ssn: "219-09-9998"))])
-    tim = bo.list(kid("Tim", ssn: "219-09-9999"))
+    tim = tangle_children(ann, bo)
     scenarios.move_clock(24h * 31)
     before = (ann.statement_and_history(), bo.statement_and_history(), conflict_list())
     expect give(bo, tim, "219-09-9999").json_at("consequences") == "[]"
@@ -266,11 +263,9 @@ fn give_drawn_numbers(seed: u64, is_late: Bool) -> List<Text> {
     for employee in everyone { fill_in(edit rng, employee) }
     conflicts = admin().get("/years/2027/conflicts")
     last = "items.{conflicts.int_at("items.size") - 1}"
-    _ = admin().post(
-      "/years/2027/conflicts/{conflicts.int_at("{last}.id")}/resolve",
-      json.object()
-        .put("cover_with", conflicts.int_at("{last}.conflict.second.employee_id"))
-        .finish(),
+    _ = resolve(
+      conflicts.int_at("{last}.id"),
+      conflicts.int_at("{last}.conflict.second.employee_id"),
     )
 
     if is_late { scenarios.move_clock(24h * 31) }

@@ -3,7 +3,8 @@ import tasks
 import server/scenarios { Reply }
 import ./scene {
   Employee, admin, alone_on_ppo, close_window, conflict_list, dental, event_id, events, hire,
-  in_plan_year, kid, member, messages, newcomer, open_year, ppo, refusal, share, with_server,
+  in_plan_year, kid, member, messages, newcomer, open_year, ppo, refusal, resolve, share,
+  tangle_children, with_server,
 }
 
 with scenarios
@@ -334,8 +335,7 @@ test "7. a child stays with whoever covers them on each day, until staff choose"
     expect conflict_list() == ["open listed_twice Ann/Tim Lee Bo/Tim Lee"]
     expect [0, 1].map(i => events().int_at("items.{i}.employee_id")) == [bo.id, ann.id]
 
-    expect admin().post("/years/2027/conflicts/1/resolve", "\{\"cover_with\":{ann.id}}").status()
-      == 200
+    expect resolve(1, ann.id).status() == 200
     expect ann.year_total() == "2200.00" and bo.year_total() == "1200.00"
   })
 }
@@ -361,16 +361,13 @@ test "8. a divorce on one form lets a later marriage on another take over" {
   })
 }
 
-// Going by the birthday rule a second time would give a different answer here (forms.tests).
 test "an event moves nobody's cover before its date, however tangled the forms" {
   kind = each("new_child", "death", "leave")
   with_server(() => {
     open_year(`{"shared_child":"earlier_birthday"}`)
     (ann, bo) = scene.married_couple()
     (ma, al) = (bo.list(kid("Ma", "1950-01-01"), "other"), bo.list(kid("Al")))
-    _ = ann.choose(ppo, [ann.list(kid("Tim")), ann.list(kid("Rosa", ssn: "219-09-9998"))])
-    _ = bo.choose(ppo, [bo.list(kid("Tim", ssn: "219-09-9998"))])
-    _ = bo.list(kid("Tim", ssn: "219-09-9999"))
+    _ = tangle_children(ann, bo)
 
     before = [ann, bo].map(each => each.coverage(on: "2027-09-30"))
     expect bo.by_staff().report("death", "2027-08-01", member(ma)).status() == 201

@@ -4,7 +4,8 @@ import server/access_test { Customer }
 import server/request_search
 import server/scenarios
 import ./scene {
-  admin, conflict_list, dental, hire, kid, life, married_couple, open_year, ppo, share, with_server,
+  admin, conflict_list, dental, hire, kid, life, married_couple, open_year, ppo, resolve, share,
+  with_server,
 }
 
 with scenarios
@@ -94,10 +95,7 @@ fn set_up_employee(name: Str) -> Customer {
 
   _ = hire("{name} C").list(kid("{name} B"))
   conflict = admin().get("/years/2027/conflicts?status=open").int_at("items.0.id")
-  _ = admin().post(
-    "/years/2027/conflicts/{conflict}/resolve",
-    json.object().put("cover_with", employee.id).finish(),
-  )
+  _ = resolve(conflict, employee.id)
   Customer {
     people: [employee.client],
     staff: [admin()],

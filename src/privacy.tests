@@ -1,6 +1,6 @@
 import json
 import server/scenarios
-import ./scene { admin, hire, kid, open_year, ppo, share, with_server }
+import ./scene { admin, hire, kid, open_year, ppo, resolve, share, with_server }
 
 with scenarios
 
@@ -14,8 +14,7 @@ fn what_ann_sees(is_bo: Bool) -> List<Text> {
     for parent in [ann, bo, cy] { _ = parent.choose(ppo, [parent.list(kid("Tim"))]) }
 
     (tim, winner) = (1, if is_bo { bo } else { cy })
-    _ = admin()
-      .post("/years/2027/conflicts/3/resolve", json.object().put("cover_with", winner.id).finish())
+    _ = resolve(3, winner.id)
     expect winner.coverage() == "employee_and_children 200.00 Tim"
 
     replies = [
@@ -67,7 +66,7 @@ test "no reply has more of a number than its last four digits" {
       bo.choose(ppo, [1, 2]),
       ann.designate([share(tim, "100")]),
       admin().get("/years/2027/conflicts"),
-      admin().post("/years/2027/conflicts/1/resolve", `{}`),
+      resolve(1, none),
       ann.correct(tim, `{"name":""}`),
       ann.correct(tim, `{"birth_date":"2099-01-01"}`),
       ann.correct(tim, `{"ssn":"731-58-9998"}`),

@@ -4,7 +4,7 @@ import random
 import sql
 import server/scenarios
 import ./form_rows
-import ./scene { Employee, Entry, admin, hire, kid, open_year, ppo, with_server }
+import ./scene { Employee, Entry, admin, hire, kid, open_year, ppo, resolve, with_server }
 
 with scenarios
 
@@ -14,8 +14,7 @@ fn choose(winner: Employee, loser: Employee) {
   for item in list.at("items").items() {
     sides = ["first", "second"].map(side => item.at("conflict").at(side).at("employee_id").int())
     if not sides.has(winner.id) or not sides.has(loser.id) { continue }
-    body = json.object().put("cover_with", winner.id).finish()
-    expect admin().post("/years/2027/conflicts/{item.at("id").int()}/resolve", body).status() == 200
+    expect resolve(item.at("id").int(), winner.id).status() == 200
     return
   }
 

@@ -72,8 +72,7 @@ test "a nickname or a mistyped number is a possible duplicate, and twins aren't"
 }
 
 fn resolve_first(cover_with: Int?) -> Reply {
-  body = json.encode(Resolution { cover_with })
-  admin().post("/years/2027/conflicts/{first_conflict("id")}/resolve", body)
+  scene.resolve(admin().get("/years/2027/conflicts").int_at("items.0.id"), cover_with)
 }
 
 test "staff's latest decision outranks the birthday rule, until the entry is changed" {
@@ -199,8 +198,8 @@ test "staff can accept a conflict as it is, but can't put an employee on another
     (ann, bo) = married_couple()
     _ = (ann.choose(ppo, [spouse]), bo.choose(ppo))
     expect resolve_first(ann.id).text_at("code") == "not_assignable"
-    expect ann.client.post("/years/2027/conflicts/1/resolve", `{}`).status() == 403
-    expect admin().post("/years/2028/conflicts/1/resolve", `{}`).status() == 404
+    expect scene.resolve(1, none, caller: ann.client).status() == 403
+    expect scene.resolve(1, none, year: 2028).status() == 404
     expect resolve_first(none).text_at("status") == "resolved"
     expect ann.coverage() == "employee_only 100.00"
   })

@@ -183,6 +183,15 @@ pub fn married_couple() -> (Employee, Employee) {
 // The member id that each of that couple gives the other.
 pub const spouse = 1
 
+// Tangles that couple's children so that, under the birthday rule, settling their forms once more
+// would move a child. Ann's Tim could be either of Bo's two, and her Rosa has the number of one.
+// Returns the id of Bo's other Tim, who is on no plan, and whose number is 219-09-9999.
+pub fn tangle_children(ann: Employee, bo: Employee) -> Int {
+  _ = ann.choose(ppo, [ann.list(kid("Tim")), ann.list(kid("Rosa", ssn: "219-09-9998"))])
+  _ = bo.choose(ppo, [bo.list(kid("Tim", ssn: "219-09-9998"))])
+  bo.list(kid("Tim", ssn: "219-09-9999"))
+}
+
 pub fn share(member_id: Int, percent: Str) -> Text {
   "\{\"payee\":\{\"member\":{member_id}},\"percent\":{percent}}"
 }
@@ -234,6 +243,17 @@ pub fn events() -> Reply { admin().get("/years/2027/events") }
 pub fn event_id(at: Int) -> Int { events().int_at("items.{at}.id") }
 
 // ## Conflicts
+
+// `cover_with` is the employee whom staff choose. Without one, they accept the conflict as it is.
+pub fn resolve(
+  conflict_id: Int,
+  cover_with: Int?,
+  year: Int = 2027,
+  caller: TestClient = admin(),
+) -> Reply {
+  body = if cover_with is some(id) { json.object().put("cover_with", id) } else { json.object() }
+  caller.post("/years/{year}/conflicts/{conflict_id}/resolve", body.finish())
+}
 
 // Sums up each conflict, as in "open listed_twice Ann/Tim Bo/Tim".
 pub fn conflict_list(query: Str = "") -> List<Text> {

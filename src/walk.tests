@@ -5,7 +5,7 @@ import random
 import server/scenarios
 import ./scene {
   Employee, Entry, admin, conflict_list, dental, hire, kid, life, march, open_year, pick, ppo,
-  share, with_server,
+  resolve, share, with_server,
 }
 
 with scenarios
@@ -321,10 +321,7 @@ fn resolve_one(edit rng: random.Rng, edit everyone: List<Wishes>, step: Int) {
   item = "items.{rng.below(list.int_at("items.size"))}"
   side = "{item}.conflict.{pick<Text>(edit rng, ["first", "second"])}"
   chosen = list.int_at("{side}.employee_id")
-  reply = admin().post(
-    "/years/2027/conflicts/{list.int_at("{item}.id")}/resolve",
-    json.object().put("cover_with", chosen).finish(),
-  )
+  reply = resolve(list.int_at("{item}.id"), chosen)
   is_assignable =
     list.text_at("{item}.conflict.kind") is "listed_twice" | "child_of_married_coworkers"
   expect reply.status() == if is_assignable { 200 } else { 409 }
