@@ -1,7 +1,7 @@
 import json
 import server/scenarios { Reply }
 import ./scene {
-  admin, alone_on_ppo, close_window, conflict_list, hire, in_plan_year, kid, open_year, ppo,
+  admin, adult, alone_on_ppo, close_window, conflict_list, hire, in_plan_year, kid, open_year, ppo,
   refusal, with_server,
 }
 
@@ -25,7 +25,7 @@ test "correcting an employee repairs the forms that turn out to list them" {
   with_server(() => {
     open_year()
     (ann, bo) = (hire("Ann"), hire("Bo", "1984-05-11"))
-    _ = ann.choose(ppo, [ann.list(kid("Robert", "1984-11-05"), "spouse")])
+    _ = ann.choose(ppo, [ann.list(adult("Robert", "1984-11-05"), "spouse")])
     _ = bo.choose(ppo)
     expect ann.coverage() == "employee_and_spouse 300.00 Robert"
 
@@ -46,11 +46,13 @@ test "hiring someone repairs the forms that list them in two ways" {
   with_server(() => {
     open_year()
     (ann, bo) = (hire("Ann"), hire("Bo"))
-    _ = ann.choose(ppo, [ann.list(kid("Tim", "2005-04-02"))])
-    _ = bo.choose(ppo, [bo.list(kid("Timothy", "2005-04-02", "219-09-9999"))])
+    _ = ann.choose(ppo, [ann.list(adult("Tim", "2005-04-02"))])
+    _ = bo.choose(ppo, [bo.list(adult("Timothy", "2005-04-02", "219-09-9999"))])
     expect bo.coverage() == "employee_and_children 200.00 Timothy"
 
-    expect admin().post("/employees", json.encode(kid("Tim", "2005-04-02", "219-09-9999"))).status()
+    expect admin()
+        .post("/employees", json.encode(adult("Tim", "2005-04-02", "219-09-9999")))
+        .status()
       == 201
     expect ann.coverage() == "employee_and_children 200.00 Tim"
     expect bo.coverage() == "employee_only 100.00"
@@ -70,7 +72,7 @@ fn ann_lee() -> scene.Employee {
 test "an employee can't be renamed out of a match with a dependent, until that entry has a number" {
   in_plan_year(() => {
     (ann, bo) = (ann_lee(), hire("Bo"))
-    _ = bo.choose(ppo, [bo.list(kid("Ann Lee", "1986-02-10"), "spouse")])
+    _ = bo.choose(ppo, [bo.list(adult("Ann Lee", "1986-02-10"), "spouse")])
     close_window()
     before = admin().get("/employees").body
     for patch in [`{"name": "Ann Ray"}`, `{"birth_date": "1986-02-11"}`] {
@@ -96,7 +98,7 @@ test "an employee can't be renamed out of a match with a dependent, until that e
 test "an `other` with no number doesn't stop a change of name" {
   in_plan_year(() => {
     (ann, bo) = (ann_lee(), alone_on_ppo("Bo"))
-    _ = bo.list(kid("Ann Lee", "1986-02-10"), "other")
+    _ = bo.list(adult("Ann Lee", "1986-02-10"), "other")
     close_window()
     expect correct(ann, `{"name": "Ann Ray"}`).status() == 200
   })
@@ -124,7 +126,7 @@ test "no correction of a name or a birth date puts an employee on a coworker's p
     ]
 
     for ssn in [none, ann.entry.ssn] {
-      id = bo.list(kid("ANN LEE", "2005-02-10", ssn), relationship)
+      id = bo.list(adult("ANN LEE", "2005-02-10", ssn), relationship)
       expect bo.choose(plan_id, if relationship == "other" { [] } else { [id] }).status() == 200
       for (patch, is_new_name_or_date) in patches {
         if ssn is not none and patch.contains("ssn") { continue }  // That says it isn't her.

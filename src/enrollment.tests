@@ -2,7 +2,9 @@ import json
 import server/db
 import server/scenarios { move_clock }
 import server/test_db
-import ./scene { admin, dental, hire, hmo, kid, life, open_year, ppo, refusal, share, with_server }
+import ./scene {
+  admin, adult, dental, hire, hmo, kid, life, open_year, ppo, refusal, share, with_server,
+}
 
 with scenarios
 
@@ -28,11 +30,11 @@ test "a form has each person once, and one spouse or partner" {
     open_year()
     ann = hire("Ann")
     (_, zoe) = (ann.list(kid("Tim")), ann.list(kid("Zoe")))
-    _ = ann.list(kid("Bo", "1984-01-01"), "spouse")
+    _ = ann.list(adult("Bo", "1984-01-01"), "spouse")
     expect ann.try_to_list(kid("TIM"), "other").text_at("code") == "already_listed"
     expect ann.try_to_list(ann.entry, "other").text_at("code") == "already_listed"
     expect ann.correct(zoe, `{"name":"tim"}`).text_at("code") == "already_listed"
-    expect ann.try_to_list(kid("Cy"), "domestic_partner").text_at("code") == "second_partner"
+    expect ann.try_to_list(adult("Cy"), "domestic_partner").text_at("code") == "second_partner"
     expect ann.correct(zoe, `{"relationship":"spouse"}`).text_at("code") == "second_partner"
   })
 }
@@ -68,7 +70,7 @@ test "a coworker can't add a partner or anyone else to my form, or correct an en
     (statement, history) = (ann.statement().body, ann.history().body)
 
     intruder = scene.Employee { ..copy ann, client: bo.client }
-    expect intruder.try_to_list(kid("Cy", "1980-01-01"), relationship).status() == 404
+    expect intruder.try_to_list(adult("Cy", "1980-01-01"), relationship).status() == 404
     expect intruder.correct(tim, json.object().put("relationship", relationship).finish()).status()
       == 404
     expect ann.statement().body == statement
@@ -80,7 +82,7 @@ test "the level and the price follow the family" {
   with_server(() => {
     open_year()
     ann = hire("Ann")
-    (bo, tim) = (ann.list(kid("Bo", "1984-01-01"), "spouse"), ann.list(kid("Tim")))
+    (bo, tim) = (ann.list(adult("Bo", "1984-01-01"), "spouse"), ann.list(kid("Tim")))
     _ = ann.choose(ppo)
     expect ann.coverage() == "employee_only 100.00"
     _ = ann.choose(ppo, [bo, tim])
@@ -116,7 +118,7 @@ test "the monthly total has every health and life plan, and each beneficiary has
   with_server(() => {
     open_year()
     ann = hire("Ann")
-    (bo, tim) = (ann.list(kid("Bo"), "spouse"), ann.list(kid("Tim")))
+    (bo, tim) = (ann.list(adult("Bo"), "spouse"), ann.list(kid("Tim")))
     _ = (ann.choose(ppo, [bo, tim]), ann.choose(dental, [tim]))
     _ = ann.designate([share(tim, "33.33"), share(bo, "66.67")])
     expect ann.statement().json_at("monthly_total") == "427.50"
@@ -132,13 +134,13 @@ test "the employer's rules say who can be covered, and a refusal changes nothing
     open_year(json.object().put("covers_domestic_partners", covers_partners).finish())
     ann = hire("Ann")
     (younger, older) = (ann.list(kid("Tim", "2001-07-02")), ann.list(kid("Zoe", "2001-07-01")))
-    (partner, mother) = (ann.list(kid("Bo"), "domestic_partner"), ann.list(kid("Ma"), "other"))
+    (partner, niece) = (ann.list(adult("Bo"), "domestic_partner"), ann.list(kid("Mia"), "other"))
     expect ann.choose(ppo, [partner]).status() == if covers_partners { 200 } else { 409 }
     expect ann.choose(ppo, [younger]).status() == 200
 
     before = ann.statement().body
     expect ann.choose(hmo, [older]).text_at("code") == "not_eligible"
-    expect ann.choose(hmo, [mother]).text_at("code") == "not_eligible"
+    expect ann.choose(hmo, [niece]).text_at("code") == "not_eligible"
     baby = `{"name":"Al","birth_date":"2027-02-28","relationship":"child","health_plans":[3]}`
     expect ann.client.post("{ann.form()}/family", baby).text_at("code") == "not_enrolled"
     listed = baby.replace("Al", "Tim").replace("2027-02-28", "2001-07-02")
@@ -151,7 +153,7 @@ test "removing a beneficiary moves the shares, which are flagged until they're c
   with_server(() => {
     open_year()
     ann = hire("Ann")
-    (bo, tim, zoe) = (ann.list(kid("Bo"), "spouse"), ann.list(kid("Tim")), ann.list(kid("Zoe")))
+    (bo, tim, zoe) = (ann.list(adult("Bo"), "spouse"), ann.list(kid("Tim")), ann.list(kid("Zoe")))
     _ = ann.designate([share(bo, "50"), share(tim, "30"), share(zoe, "20")])
     _ = ann.remove(ann.list(kid("Al")))
     expect ann.beneficiaries() == "Bo 50.00, Tim 30.00, Zoe 20.00"

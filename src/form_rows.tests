@@ -1,7 +1,7 @@
 import server/scenarios
 import server/test_db
 import ./person { someone }
-import ./scene { admin, dental, hire, kid, march, open_year, ppo, share, with_server }
+import ./scene { admin, adult, dental, hire, kid, march, open_year, ppo, share, with_server }
 
 with scenarios
 
@@ -14,7 +14,7 @@ test "the database gives back each part of a form, and no other year's or employ
     next_year = `{"name":"Al","birth_date":"2015-04-02","relationship":"child"}`
     expect ann.client.post("/years/2028/forms/{ann.id}/family", next_year).status() == 201
 
-    (tim, zoe) = (ann.list(kid("Tim", ssn: "219-09-9999")), ann.list(kid("Zoë"), "spouse"))
+    (tim, zoe) = (ann.list(kid("Tim", ssn: "219-09-9999")), ann.list(adult("Zoë"), "spouse"))
     _ = (ann.choose(ppo, [tim, zoe]), ann.choose(dental, [tim]), ann.designate([share(zoe, "100")]))
     saved = ann.client.post("{ann.form()}/life/{scene.life}/beneficiaries", share(tim, "0.01"))
     expect ann.statement().body == saved.json_at("statement")
@@ -31,7 +31,7 @@ test "the database gives back each part of a form, and no other year's or employ
         },
         Member {
           id: zoe,
-          person: someone("Zoë", "2015-04-02"),
+          person: someone("Zoë", "1984-03-03"),
           relationship: :spouse,
           attached: Set.of([ppo]),
           covered: Set.of([Cover { plan_id: ppo, days: Days {} }]),
@@ -56,7 +56,9 @@ fn small_world() -> List<Person> {
   people
 }
 
-fn typed(entry: Person) -> scene.Entry { kid(entry.name, "{entry.birth_date}", entry.whole_ssn()) }
+fn typed(entry: Person) -> scene.Entry {
+  scene.Entry { name: entry.name, birth_date: "{entry.birth_date}", ssn: entry.whole_ssn() }
+}
 
 test "a search finds just the forms whose entry for a person could affect who is covered" {
   relationship = each("child", "spouse", "domestic_partner", "other")

@@ -4,8 +4,8 @@ import server/db
 import server/scenarios
 import server/test_db
 import ./scene {
-  Employee, Entry, admin, conflict_list, dental, hire, kid, married_couple, open_year, ppo, spouse,
-  tangle_children, with_server,
+  Employee, Entry, admin, adult, conflict_list, dental, hire, kid, married_couple, open_year, ppo,
+  spouse, tangle_children, with_server,
 }
 
 with scenarios
@@ -190,7 +190,7 @@ test "an `other` makes no child a match for two people, but can't repeat someone
     expect bo.coverage() == "employee_only 100.00"
     expect conflict_list() == ["open listed_twice Ann/Max Lee Bo/Max Lee"]
 
-    repeated = bo.try_to_list(kid("Pat Lee", "1960-01-01", "219-09-2222"), "other")
+    repeated = bo.try_to_list(adult("Pat Lee", "1960-01-01", "219-09-2222"), "other")
     expect repeated.status() == 409 and repeated.text_at("code") == "already_listed"
   })
 }
@@ -200,12 +200,12 @@ test "listing, correcting or removing an `other` moves nobody's cover, however t
   with_server(() => {
     open_year(`{"shared_child":"earlier_birthday"}`)
     (ann, bo) = married_couple()
-    ma = bo.list(kid("Ma", "1950-01-01"), "other")
+    ma = bo.list(adult("Ma", "1950-01-01"), "other")
     _ = tangle_children(ann, bo)
 
     before = (ann.coverage(), bo.coverage())
     reply = match step {
-      "list" => bo.try_to_list(kid("Pa", "1950-01-01"), "other")
+      "list" => bo.try_to_list(adult("Pa", "1950-01-01"), "other")
       "correct" => bo.correct(ma, `{"name":"Pa"}`)
       else => bo.remove(ma)
     }

@@ -5,7 +5,7 @@ import server/db
 import server/scenarios { Reply, TestClient }
 import server/test_db
 import ./scene {
-  Employee, admin, close_window, dental, hire, in_plan_year, kid, open_year, ppo, refusal,
+  Employee, admin, adult, close_window, dental, hire, in_plan_year, kid, open_year, ppo, refusal,
   with_server, with_token,
 }
 
@@ -22,15 +22,15 @@ test "a file of bad birth dates or placeholder numbers doesn't lock staff out" {
     staff = new_staff()
     for n in 0..300 {
       entry = if n < 150 {
-        kid("E {n}", "02/10/1986", "{300 + n}-09-9999")
+        adult("E {n}", "02/10/1986", "{300 + n}-09-9999")
       } else {
-        kid("E {n}", "1986-02-10", "999-99-9999")
+        adult("E {n}", "1986-02-10", "999-99-9999")
       }
 
       expect staff.post("/employees", json.encode(entry)).status() == 400
     }
 
-    expect staff.post("/employees", json.encode(kid("Ann", "1986-02-10", "219-09-9999"))).status()
+    expect staff.post("/employees", json.encode(adult("Ann", "1986-02-10", "219-09-9999"))).status()
       == 201
   })
 }
@@ -78,10 +78,10 @@ test "a change of name that's refused as `still_listed` uses a try" {
   with_server(() => {
     open_year()
     (ann, staff) = (hire("Ann"), new_staff())
-    _ = hire("Bo").list(kid("Ann", ann.entry.birth_date), "spouse")
+    _ = hire("Bo").list(adult("Ann", ann.entry.birth_date), "spouse")
     statuses = List.filled_by(
       101,
-      n => staff.patch("/employees/{ann.id}", json.encode(kid("Al", ssn: "{300 + n}-09-9999")))
+      n => staff.patch("/employees/{ann.id}", json.encode(adult("Al", ssn: "{300 + n}-09-9999")))
         .status(),
     )
     expect statuses == List.filled(100, 409) + [429]
@@ -89,14 +89,14 @@ test "a change of name that's refused as `still_listed` uses a try" {
 }
 
 fn guess_by_spouse(caller: TestClient, form: Employee, ssn: Str) -> Reply {
-  Employee { ..copy form, client: caller }.try_to_list(kid("Eli", ssn: ssn), "spouse")
+  Employee { ..copy form, client: caller }.try_to_list(adult("Eli", ssn: ssn), "spouse")
 }
 
 test "staff share their tries, even with an account that's added later" {
   with_server(() => {
     open_year()
     (ann, first, second) = (hire("Ann"), new_staff(), new_staff())
-    _ = (ann.list(kid("Dan"), "spouse"), ann.list(kid("Tim", ssn: "219-09-3333")))
+    _ = (ann.list(adult("Dan"), "spouse"), ann.list(kid("Tim", ssn: "219-09-3333")))
     for n in 0..60 {
       expect guess_by_spouse(first, ann, "{300 + n}-09-3333").text_at("code") == "second_partner"
     }
@@ -116,8 +116,8 @@ fn guess_by_route(route: Int, caller: TestClient, ann: Employee, ssn: Str) -> Re
   match route {
     0 => guess_by_spouse(caller, ann, ssn)
     1 => form.correct(2, json.object().put("relationship", "spouse").put("ssn", ssn).finish())
-    2 => form.report("marriage", "2027-08-01", scene.newcomer(kid("Eli", ssn: ssn), "spouse", []))
-    else => caller.patch("/employees/{ann.id}", json.encode(kid("Al", ssn: ssn)))
+    2 => form.report("marriage", "2027-08-01", scene.newcomer(adult("Eli", ssn: ssn), "spouse", []))
+    else => caller.patch("/employees/{ann.id}", json.encode(adult("Al", ssn: ssn)))
   }
 }
 
@@ -127,11 +127,11 @@ test "however many accounts are added, staff rule out 100 guesses between them" 
     open_year()
     ann = hire("Ann")
     _ = (
-      ann.list(kid("Dan"), "spouse"),
+      ann.list(adult("Dan"), "spouse"),
       ann.list(kid("Zoe")),
       ann.list(kid("Tim", ssn: "219-09-3333")),
     )
-    _ = hire("Bo").list(kid("Ann", ann.entry.birth_date), "spouse")
+    _ = hire("Bo").list(adult("Ann", ann.entry.birth_date), "spouse")
 
     var rng = random.new(u64(seed)), maker = new_staff(), ruled_out = 0
     var callers: List<TestClient> = [copy maker]
@@ -140,7 +140,7 @@ test "however many accounts are added, staff rule out 100 guesses between them" 
       added = if is_staff {
         maker.post("/staff", `{"name":"Sam"}`)
       } else {
-        admin().post("/employees", json.encode(kid("Cy {round}", ssn: "{500 + round}-09-9999")))
+        admin().post("/employees", json.encode(adult("Cy {round}", ssn: "{500 + round}-09-9999")))
       }
 
       token = maker.post("/accounts/{added.int_at("id")}/token", "").text_at("token")
@@ -170,7 +170,9 @@ test "a value that only the database refuses uses a try, since its number has be
 
     statuses = List.filled_by(
       101,
-      n => admin().post("/employees", json.encode(kid("Anne", ssn: "{300 + n}-09-9999"))).status(),
+      n => admin()
+        .post("/employees", json.encode(adult("Anne", ssn: "{300 + n}-09-9999")))
+        .status(),
     )
     expect statuses == List.filled(100, 400) + [429]
   })
@@ -180,8 +182,8 @@ test "an event that adds nobody neither uses a try nor needs one" {
   with_server(() => {
     open_year()
     ann = hire("Ann").by_staff()
-    (dan, tim) = (ann.list(kid("Dan"), "spouse"), ann.list(kid("Tim")))
-    eli = scene.newcomer(kid("Eli", ssn: "219-09-5555"), "spouse", [])
+    (dan, tim) = (ann.list(adult("Dan"), "spouse"), ann.list(kid("Tim")))
+    eli = scene.newcomer(adult("Eli", ssn: "219-09-5555"), "spouse", [])
     for _ in 0..100 {
       expect ann.report("divorce", "2027-08-01", scene.member(tim)).text_at("code") == "bad_event"
       expect ann.report("marriage", "2027-08-01", eli).text_at("code") == "second_partner"
@@ -195,7 +197,7 @@ test "an event that adds nobody neither uses a try nor needs one" {
 test "a divorce with a null `member` can be repeated without using a try" {
   in_plan_year(() => {
     bo = hire("Bo")
-    _ = (bo.choose(ppo), bo.list(kid("Di", "1984-03-03"), "spouse"))
+    _ = (bo.choose(ppo), bo.list(adult("Di"), "spouse"))
     close_window()
     divorce = `{"kind": "divorce", "date": "2026-12-20", "member_id": 1, "member": null}`
     expect bo.client.post("{bo.form()}/events", divorce).status() == 201
@@ -225,12 +227,12 @@ test "an event needs a try just if it adds someone, however it's written" {
   with_server(() => {
     open_year()
     (ann, staff) = (hire("Ann"), new_staff())
-    _ = (ann.list(kid("Dan"), "spouse"), ann.list(kid("Tim")))
+    _ = (ann.list(adult("Dan"), "spouse"), ann.list(kid("Tim")))
     _ = (ann.by_staff().report("hire", "2027-07-01"), ann.by_staff().report("leave", "2028-06-30"))
     _ = ann.by_staff().report("death", "2027-08-01", scene.member(2))
     for n in 0..100 { _ = guess_by_spouse(staff, ann, "{300 + n}-09-3333") }
 
-    eli = scene.newcomer(kid("Eli", ssn: "219-09-5555"), "spouse", []).trim_prefix(",")
+    eli = scene.newcomer(adult("Eli", ssn: "219-09-5555"), "spouse", []).trim_prefix(",")
     members: List<Text> = ["", `"member":null`, eli]
     extras: List<Text> = ["", `"member_id":2`, `"member_id":null`, `"note":null`]
     for kind in ["new_child", "marriage", "divorce", "death", "hire", "leave", "adoption"] {
@@ -363,7 +365,7 @@ test "a request that uses no try and saves nothing gets one reply, whoever's num
     open_year()
     (ann, bo, full, staff) = (hire("Ann"), hire("Bo"), hire("Cy"), new_staff())
     _ = (ann.choose(ppo), ann.list(kid("Zoe")), ann.list(kid("Tim")))
-    for employee in [ann, full] { _ = employee.list(kid("Di", ssn: "219-09-4444"), "spouse") }
+    for employee in [ann, full] { _ = employee.list(adult("Di", ssn: "219-09-4444"), "spouse") }
     for n in 1..50 { _ = full.list(kid("Child {n}")) }
     hidden: List<Text> = [
       ann.entry.ssn else panic("Ann has one"),

@@ -2,7 +2,8 @@ import server/db
 import server/scenarios { Reply, move_clock }
 import server/test_db
 import ./scene {
-  admin, hire, hmo, kid, married_couple, messages, open_year, ppo, share, spouse, with_server,
+  admin, adult, hire, hmo, kid, married_couple, messages, open_year, ppo, share, spouse,
+  with_server,
 }
 
 with scenarios
@@ -11,7 +12,7 @@ test "a preview shows what a removal would do, and the removal does just that" {
   with_server(() => {
     open_year()
     ann = hire("Ann")
-    (bo, tim) = (ann.list(kid("Bo"), "spouse"), ann.list(kid("Tim")))
+    (bo, tim) = (ann.list(adult("Bo"), "spouse"), ann.list(kid("Tim")))
     _ = ann.choose(ppo, [bo, tim])
     _ = ann.designate([share(bo, "70"), share(tim, "30")])
 

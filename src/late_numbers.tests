@@ -5,8 +5,8 @@ import random
 import tasks
 import server/scenarios { Reply }
 import ./scene {
-  Employee, admin, alone_on_ppo, close_window, conflict_list, hire, in_plan_year, kid, newcomer,
-  pick, ppo, refusal, resolve, share, tangle_children,
+  Employee, admin, adult, alone_on_ppo, close_window, conflict_list, hire, in_plan_year, kid,
+  newcomer, pick, ppo, refusal, resolve, share, tangle_children,
 }
 
 with scenarios
@@ -137,7 +137,7 @@ test "6. a late number shows that namesakes are two children, and raises a price
 test "7. a late number for a beneficiary moves no share, and raises no flag" {
   in_plan_year(() => {
     ann = hire("Ann")
-    rose = ann.list(kid("Rose", "1955-05-05"), "other")
+    rose = ann.list(adult("Rose", "1955-05-05"), "other")
     _ = ann.designate([share(rose, "100")])
     close_window()
     expect give(ann, rose, "219-09-5555").text_at("statement.family.0.ssn_last_four") == "5555"

@@ -4,7 +4,7 @@ import random
 import tasks
 import server/scenarios { Reply }
 import ./scene {
-  Employee, Entry, Plans, admin, close_window, event_id, hire, in_plan_year, kid, life, member,
+  Employee, Entry, Plans, admin, adult, close_window, event_id, hire, in_plan_year, life, member,
   messages, newcomer, open_another_year, ppo, share,
 }
 
@@ -17,8 +17,8 @@ const hal = 1
 fn married_in_both_years() -> (Employee, Employee) {
   (ann, next_year) = (hire("Ann"), open_another_year(2028, "2027-07-01"))
   next = ann.in_year(2028)
-  _ = ann.list(kid("Hal Lee", "1984-01-01", "219-09-2222"), "spouse")
-  _ = next.list(kid("Hal Lee", "1984-01-01"), "spouse")
+  _ = ann.list(adult("Hal Lee", "1984-01-01", "219-09-2222"), "spouse")
+  _ = next.list(adult("Hal Lee", "1984-01-01"), "spouse")
   for (form, plans) in [(ann, Plans { ppo, life }), (next, next_year)] {
     _ = (form.choose(plans.ppo, [hal]), form.designate([share(hal, "100")], plans.life))
     expect form.year_total() == "3690.00"
@@ -75,7 +75,7 @@ test "a coworker who was waiting takes over next year, and is told" {
     (ann, _) = married_in_both_years()
     bo = hire("Bo").in_year(2028).by_staff()
     plan_id = admin().get("/years/2028").int_at("health_plans.0.id")
-    _ = bo.choose(plan_id, [bo.list(kid("Hal Lee", "1984-01-01"), "spouse")])
+    _ = bo.choose(plan_id, [bo.list(adult("Hal Lee", "1984-01-01"), "spouse")])
     expect bo.year_total() == "1200.00"
       and admin().get("/years/2028/conflicts").int_at("items.size") == 1
 
@@ -141,11 +141,15 @@ fn other_years() -> List<OtherYear> {
   })
 }
 
-// Each round has two names and two numbers of its own.
+// Each round has two names and two numbers of its own. They are young enough for any relationship.
 fn draw_entry(edit rng: random.Rng, round: Int) -> Entry {
   name = ["Hal", "HAL", "Harold"][rng.below(3)]
   ssn = "{300 + round}-09-111{rng.below(2)}"
-  kid("{name} {round}", ssn: if rng.below(2) == 0 { ssn } else { none })
+  Entry {
+    name: "{name} {round}",
+    birth_date: "2015-04-02",
+    ssn: if rng.below(2) == 0 { ssn } else { none },
+  }
 }
 
 fn do_match(a: Entry, b: Entry) -> Bool {

@@ -2,7 +2,7 @@
 import tasks
 import server/scenarios { Reply }
 import ./scene {
-  Employee, admin, alone_on_ppo, close_window, conflict_list, dental, event_id, events, hire,
+  Employee, admin, adult, alone_on_ppo, close_window, conflict_list, dental, event_id, events, hire,
   in_plan_year, kid, member, messages, newcomer, open_year, ppo, refusal, resolve, share,
   tangle_children, with_server,
 }
@@ -16,9 +16,7 @@ fn charges(employee: Employee) -> List<Text> {
 
 fn months(count: Size, take amount: Text) -> List<Text> { List.filled(count, amount) }
 
-fn spouse_named(name: Str, ssn: Str? = none) -> Text {
-  newcomer(kid(name, "1984-03-03", ssn), "spouse")
-}
+fn spouse_named(name: Str, ssn: Str? = none) -> Text { newcomer(adult(name, ssn: ssn), "spouse") }
 
 test "1. a new child is covered from their date, and charged for from the next first of a month" {
   in_plan_year(() => {
@@ -86,7 +84,7 @@ test "2. an employee has 30 days to report a marriage, and staff have the whole 
 test "a newcomer has to fit the event, and is refused as any new member would be" {
   in_plan_year(() => {
     ann = alone_on_ppo("Ann")
-    _ = ann.list(kid("Dan", "1984-03-03"), "spouse")
+    _ = ann.list(adult("Dan"), "spouse")
     close_window()
     (mia, date) = (kid("Mia", "2026-12-20"), "2026-12-20")
     bad = [
@@ -104,7 +102,7 @@ test "a newcomer has to fit the event, and is refused as any new member would be
       ann.report("new_child", date, newcomer(mia, "child", [dental])),
       ann.report("new_child", date, newcomer(kid("Al", "2000-07-01"), "child")),
       ann.report("marriage", date, spouse_named("Dan")),
-      ann.report("marriage", date, newcomer(kid("Eli"), "domestic_partner", [])),
+      ann.report("marriage", date, newcomer(adult("Eli"), "domestic_partner", [])),
     ]
 
     expect refused.map(reply => refusal(reply))
@@ -118,7 +116,7 @@ test "a newcomer has to fit the event, and is refused as any new member would be
 test "3. a divorce ends cover after its date, and flags the shares without moving them" {
   in_plan_year(() => {
     ann = hire("Ann")
-    dan = ann.list(kid("Dan", "1984-03-03"), "spouse")
+    dan = ann.list(adult("Dan"), "spouse")
     _ = (ann.choose(ppo, [dan]), ann.designate([share(dan, "100")]))
     close_window()
     staff = ann.by_staff()
@@ -226,7 +224,7 @@ test "a spouse is covered as a dependent until they're hired, and an event dates
 test "6. a death redistributes shares at once, and ends cover after its date" {
   in_plan_year(() => {
     ann = hire("Ann")
-    (dan, tim) = (ann.list(kid("Dan", "1984-03-03"), "spouse"), ann.list(kid("Tim")))
+    (dan, tim) = (ann.list(adult("Dan"), "spouse"), ann.list(kid("Tim")))
     _ = ann.choose(ppo, [dan, tim])
     _ = ann.designate([share(dan, "50"), share(tim, "30"), `{"payee":"estate","percent":20}`])
     close_window()
@@ -287,7 +285,7 @@ test "taking back a hire or a leave restores those days, and whoever took a chil
 test "a leave can't be taken back if the form would then have two partners" {
   in_plan_year(() => {
     ann = alone_on_ppo("Ann").by_staff()
-    _ = (ann.list(kid("Dan"), "spouse"), ann.report("leave", "2026-09-01"))
+    _ = (ann.list(adult("Dan"), "spouse"), ann.report("leave", "2026-09-01"))
     expect ann.report("marriage", "2026-09-02", spouse_named("Eli")).status() == 201
     expect refusal(ann.take_back(event_id(0))) == "409 second_partner"
   })
@@ -311,7 +309,7 @@ test "an entry ends once, not before its start or birth, and only a partner's en
     expect charges(ann) == months(2, "100.00") + ["300.00"] + months(9, "100.00")
 
     // The old routes apply to all of an entry's days.
-    expect refusal(ann.try_to_list(kid("Eli"), "spouse")) == "409 second_partner"
+    expect refusal(ann.try_to_list(adult("Eli"), "spouse")) == "409 second_partner"
     expect refusal(ann.correct(mia, `{"relationship":"spouse"}`)) == "409 second_partner"
     expect ann.correct(dan, `{"name":"Daniel"}`).text_at("statement.family.0.until") == "2026-09-01"
     expect messages(ann.choose(ppo))[0]
@@ -343,7 +341,7 @@ test "7. a child stays with whoever covers them on each day, until staff choose"
 test "8. a divorce on one form lets a later marriage on another take over" {
   in_plan_year(() => {
     (ann, bo) = (hire("Ann"), alone_on_ppo("Bo"))
-    dan = ann.list(kid("Dan", "1984-03-03", "219-09-2222"), "spouse")
+    dan = ann.list(adult("Dan", ssn: "219-09-2222"), "spouse")
     _ = ann.choose(ppo, [dan])
     close_window()
     expect bo.by_staff()
@@ -366,7 +364,7 @@ test "an event moves nobody's cover before its date, however tangled the forms" 
   with_server(() => {
     open_year(`{"shared_child":"earlier_birthday"}`)
     (ann, bo) = scene.married_couple()
-    (ma, al) = (bo.list(kid("Ma", "1950-01-01"), "other"), bo.list(kid("Al")))
+    (ma, al) = (bo.list(adult("Ma", "1950-01-01"), "other"), bo.list(kid("Al")))
     _ = tangle_children(ann, bo)
 
     before = [ann, bo].map(each => each.coverage(on: "2027-09-30"))

@@ -4,8 +4,8 @@ import server/access_test { Customer }
 import server/request_search
 import server/scenarios
 import ./scene {
-  admin, conflict_list, dental, hire, kid, life, married_couple, open_year, ppo, resolve, share,
-  with_server,
+  admin, adult, conflict_list, dental, hire, kid, life, married_couple, open_year, ppo, resolve,
+  share, with_server,
 }
 
 with scenarios
@@ -82,7 +82,7 @@ fn set_up_employee(name: Str) -> Customer {
   )
 
   // Without a spouse here, the access test adds one, and is then refused when it tries that again.
-  _ = employee.list(kid("{name} E", "1980-01-01", ssn.replace("219", "221")), "spouse")
+  _ = employee.list(adult("{name} E", "1980-01-01", ssn.replace("219", "221")), "spouse")
 
   _ = employee.statement_on("2027-08-01")
   adopted = scene.newcomer(kid("{name} F", ssn: ssn.replace("219", "222")), "child")

@@ -1,6 +1,6 @@
 import json
 import server/scenarios
-import ./scene { admin, hire, kid, open_year, ppo, resolve, share, with_server }
+import ./scene { admin, adult, hire, kid, open_year, ppo, resolve, share, with_server }
 
 with scenarios
 
@@ -96,10 +96,10 @@ test "nobody gets more than 100 guesses a day at a number without leaving a reco
     open_year()
     (ann, bo) = (hire("Ann"), hire("Bo"))
     tim = ann.list(kid("Tim"))
-    _ = ann.list(kid("Di"), "spouse")
+    _ = ann.list(adult("Di"), "spouse")
     var statuses = List<Int>()
     for n in 300..401 {
-      guess = kid("Al", ssn: "{n}-09-9999")
+      guess = adult("Al", ssn: "{n}-09-9999")
       as_spouse = json.object().put("ssn", "{n}-09-9999").put("relationship", "spouse").finish()
       reply = match route {
         "list" => ann.try_to_list(guess, "spouse")
@@ -126,7 +126,7 @@ test "the limit on guesses doesn't stop staff from running a long import, or run
     for status in [201, 409] {
       for n in 0..150 {
         expect admin()
-            .post("/employees", json.encode(kid("E {n}", "1980-01-01", "{300 + n}-09-9999")))
+            .post("/employees", json.encode(adult("E {n}", "1980-01-01", "{300 + n}-09-9999")))
             .status()
           == status
         child = json.object()

@@ -1,7 +1,7 @@
 import server/scenarios { Reply }
 import ./scene {
-  admin, close_window, conflict_list, hire, in_plan_year, kid, married_couple, open_year, ppo,
-  spouse, with_server,
+  admin, adult, close_window, conflict_list, hire, in_plan_year, kid, married_couple, open_year,
+  ppo, spouse, with_server,
 }
 
 with scenarios
@@ -40,7 +40,7 @@ test "a coworker is a conflict only on a plan that they're enrolled in, and a sh
   with_server(() => {
     open_year()
     (ann, bo) = married_couple()
-    for employee in [ann, bo] { _ = employee.list(kid("Ma", "1950-01-01"), "other") }
+    for employee in [ann, bo] { _ = employee.list(adult("Ma", "1950-01-01"), "other") }
     _ = ann.choose(ppo, [spouse])
     expect conflict_list().is_empty()
     _ = bo.choose(ppo)
@@ -210,7 +210,7 @@ test "a coworker whose spouse lists them under another name is a possible duplic
     open_year()
     (ann, bo) = (hire("Ann"), hire("Bo"))
     _ = bo.list(ann.entry, "spouse")
-    _ = ann.list(kid("Robert", bo.entry.birth_date), "spouse")
+    _ = ann.list(adult("Robert", bo.entry.birth_date), "spouse")
     expect conflict_list() == ["open possible_duplicate Ann/Robert Bo/Bo"]
     _ = (ann.correct(spouse, `{"name":"Bo"}`), bo.correct(spouse, `{"name":"Annie","ssn":null}`))
     expect conflict_list() == ["open possible_duplicate Ann/Ann Bo/Annie"]

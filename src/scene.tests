@@ -33,6 +33,14 @@ pub fn admin() -> TestClient { with_token("admin", admin_token) }
 pub data Entry { name: Text, birth_date: Text, ssn: Text? = none }
 pub Entry is json.Json
 
+pub fn kid(name: Str, born: Str = "2015-04-02", ssn: Str? = none) -> Entry {
+  Entry { name, birth_date: born, ssn }
+}
+
+pub fn adult(name: Str, born: Str = "1984-03-03", ssn: Str? = none) -> Entry {
+  Entry { name, birth_date: born, ssn }
+}
+
 pub data Employee { id: Int, client: TestClient, entry: Entry, year: Int = 2027 }
 
 // Each name gets a number of its own.
@@ -123,10 +131,6 @@ pub fn Employee.history(self) -> Reply { @client.get("{@form()}/history") }
 
 // For showing that nothing was saved. The statement has the revision.
 pub fn Employee.statement_and_history(self) -> (Text, Text) { (@statement().body, @history().body) }
-
-pub fn kid(name: Str, born: Str = "2015-04-02", ssn: Str? = none) -> Entry {
-  Entry { name, birth_date: born, ssn }
-}
 
 pub fn Employee.try_to_list(self, entry: Entry, relationship: Str) -> Reply {
   var listing = json.object().put("name", entry.name).put("birth_date", entry.birth_date)
