@@ -5,8 +5,8 @@ import server/db
 import server/scenarios { Reply, TestClient }
 import server/test_db
 import ./scene {
-  Employee, admin, adult, close_window, dental, hire, in_plan_year, kid, open_year, ppo, refusal,
-  with_server, with_token,
+  Employee, admin, adult, close_window, dental, hire, in_plan_year, kid, march, newcomer, open_year,
+  ppo, refusal, with_server, with_token,
 }
 
 with scenarios
@@ -14,6 +14,69 @@ with scenarios
 fn new_staff() -> TestClient {
   id = admin().post("/staff", `{"name":"Sam"}`).int_at("id")
   with_token("Sam {id}", admin().post("/accounts/{id}/token", "").text_at("token"))
+}
+
+// Each of these guesses has a second fault, so it saves nothing even if it's wrong.
+test "nobody gets more than 100 guesses a day at a number without leaving a record" {
+  route = each("list", "correct", "report", "hire", "correct employee")
+  with_server(() => {
+    open_year()
+    (ann, bo) = (hire("Ann"), hire("Bo"))
+    tim = ann.list(kid("Tim"))
+    _ = ann.list(adult("Di"), "spouse")
+    var statuses = List<Int>()
+    for n in 300..401 {
+      guess = adult("Al", ssn: "{n}-09-9999")
+      as_spouse = json.object().put("ssn", "{n}-09-9999").put("relationship", "spouse").finish()
+      reply = match route {
+        "list" => ann.try_to_list(guess, "spouse")
+        "correct" => admin().patch("{ann.form()}/family/{tim}", as_spouse)
+        "report" => ann.by_staff().report("marriage", "2027-08-01", newcomer(guess, "spouse", []))
+        "hire" => ann.client.post("/employees", json.encode(guess))
+        else => admin().patch("/employees/{ann.id}", json.encode(kid("Tim", ssn: guess.ssn)))
+      }
+
+      statuses.push(reply.status())
+    }
+
+    expect statuses == List.filled(100, if route == "hire" { 403 } else { 409 }) + [429]
+    expect bo.try_to_list(kid("Zoe"), "child").status() == 201
+    expect ann.choose(ppo, [tim]).status() == 200
+  })
+}
+
+test "the limit on guesses doesn't stop staff from running a long import, or running it again" {
+  set_time_limit(120s)
+  with_server(() => {
+    open_year()
+    for status in [201, 409] {
+      for n in 0..150 {
+        expect admin()
+            .post("/employees", json.encode(adult("E {n}", "1980-01-01", "{300 + n}-09-9999")))
+            .status()
+          == status
+        child = json.object()
+          .put("name", "C {n}")
+          .put("birth_date", "2015-04-02")
+          .put("relationship", "child")
+        expect admin().post("/years/2027/forms/{n + 2}/family", child.finish()).status() == status
+      }
+    }
+  })
+}
+
+test "tries while the window is closed aren't guesses, and don't shut anyone out once it opens" {
+  with_server(() => {
+    open_year()
+    ann = hire("Ann")
+    expect admin().put("/years/2027/window", march.replace("03-01", "03-02")).status() == 200
+    for _ in 0..101 {
+      expect ann.try_to_list(kid("Tim"), "child").text_at("code") == "window_closed"
+    }
+
+    expect admin().put("/years/2027/window", march).status() == 200
+    expect ann.try_to_list(kid("Tim"), "child").status() == 201
+  })
 }
 
 test "a file of bad birth dates or placeholder numbers doesn't lock staff out" {
@@ -116,7 +179,7 @@ fn guess_by_route(route: Int, caller: TestClient, ann: Employee, ssn: Str) -> Re
   match route {
     0 => guess_by_spouse(caller, ann, ssn)
     1 => form.correct(2, json.object().put("relationship", "spouse").put("ssn", ssn).finish())
-    2 => form.report("marriage", "2027-08-01", scene.newcomer(adult("Eli", ssn: ssn), "spouse", []))
+    2 => form.report("marriage", "2027-08-01", newcomer(adult("Eli", ssn: ssn), "spouse", []))
     else => caller.patch("/employees/{ann.id}", json.encode(adult("Al", ssn: ssn)))
   }
 }
@@ -183,7 +246,7 @@ test "an event that adds nobody neither uses a try nor needs one" {
     open_year()
     ann = hire("Ann").by_staff()
     (dan, tim) = (ann.list(adult("Dan"), "spouse"), ann.list(kid("Tim")))
-    eli = scene.newcomer(adult("Eli", ssn: "219-09-5555"), "spouse", [])
+    eli = newcomer(adult("Eli", ssn: "219-09-5555"), "spouse", [])
     for _ in 0..100 {
       expect ann.report("divorce", "2027-08-01", scene.member(tim)).text_at("code") == "bad_event"
       expect ann.report("marriage", "2027-08-01", eli).text_at("code") == "second_partner"
@@ -205,7 +268,7 @@ test "a divorce with a null `member` can be repeated without using a try" {
       expect refusal(bo.client.post("{bo.form()}/events", divorce)) == "409 bad_event"
     }
 
-    mia = scene.newcomer(kid("Mia", "2026-12-20"), "child")
+    mia = newcomer(kid("Mia", "2026-12-20"), "child")
     expect bo.report("new_child", "2026-12-20", mia).status() == 201
   })
 }
@@ -232,7 +295,7 @@ test "an event needs a try just if it adds someone, however it's written" {
     _ = ann.by_staff().report("death", "2027-08-01", scene.member(2))
     for n in 0..100 { _ = guess_by_spouse(staff, ann, "{300 + n}-09-3333") }
 
-    eli = scene.newcomer(adult("Eli", ssn: "219-09-5555"), "spouse", []).trim_prefix(",")
+    eli = newcomer(adult("Eli", ssn: "219-09-5555"), "spouse", []).trim_prefix(",")
     members: List<Text> = ["", `"member":null`, eli]
     extras: List<Text> = ["", `"member_id":2`, `"member_id":null`, `"note":null`]
     for kind in ["new_child", "marriage", "divorce", "death", "hire", "leave", "adoption"] {

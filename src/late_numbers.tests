@@ -1,5 +1,4 @@
-// An employee gives a missing number while the window is closed. The numbered tests are the cases
-// of that ticket.
+// An employee gives a missing number while the window is closed.
 import json
 import random
 import tasks
@@ -22,7 +21,7 @@ fn covering(name: Str, child: Str, ssn: Str? = none) -> Employee {
   employee
 }
 
-test "1, 2. a parent gives a newborn's number, and sending it again changes nothing" {
+test "a parent gives a newborn's number, and sending it again changes nothing" {
   in_plan_year(() => {
     (ann, mia) = (alone_on_ppo("Ann"), 1)
     close_window()
@@ -46,7 +45,7 @@ test "1, 2. a parent gives a newborn's number, and sending it again changes noth
   })
 }
 
-test "3. a late number is refused as it would be during the window" {
+test "a late number is refused as it would be during the window" {
   in_plan_year(() => {
     (ann, bo, tim) = (covering("Ann", "Tim"), hire("Bo"), 1)
     expect admin().patch("/employees/{ann.id}", `{"ssn":"219-09-9999"}`).status() == 200
@@ -75,7 +74,7 @@ test "3. a late number is refused as it would be during the window" {
   })
 }
 
-test "4. any other correction still finds the window closed" {
+test "any other correction still finds the window closed" {
   has_number = each(false, true)
   in_plan_year(() => {
     ann = covering("Ann", "Tim", if has_number { "219-09-3333" } else { none })
@@ -107,7 +106,7 @@ test "4. any other correction still finds the window closed" {
   })
 }
 
-test "5. a late number shows that two entries are one child, and lowers a price" {
+test "a late number shows that two entries are one child, and lowers a price" {
   in_plan_year(() => {
     (ann, bo) = (covering("Ann", "Tim Lee"), covering("Bo", "Timothy Lee", "219-09-1111"))
     close_window()
@@ -119,7 +118,7 @@ test "5. a late number shows that two entries are one child, and lowers a price"
   })
 }
 
-test "6. a late number shows that namesakes are two children, and raises a price" {
+test "a late number shows that namesakes are two children, and raises a price" {
   in_plan_year(() => {
     (bo, ann) = (covering("Bo", "Tim Lee", "219-09-1111"), covering("Ann", "Tim Lee"))
     close_window()
@@ -134,7 +133,7 @@ test "6. a late number shows that namesakes are two children, and raises a price
   })
 }
 
-test "7. a late number for a beneficiary moves no share, and raises no flag" {
+test "a late number for a beneficiary moves no share, and raises no flag" {
   in_plan_year(() => {
     ann = hire("Ann")
     rose = ann.list(adult("Rose", "1955-05-05"), "other")

@@ -1,4 +1,3 @@
-// The numbered tests are the cases of the ticket on life events.
 import tasks
 import server/scenarios { Reply }
 import ./scene {
@@ -18,7 +17,7 @@ fn months(count: Size, take amount: Text) -> List<Text> { List.filled(count, amo
 
 fn spouse_named(name: Str, ssn: Str? = none) -> Text { newcomer(adult(name, ssn: ssn), "spouse") }
 
-test "1. a new child is covered from their date, and charged for from the next first of a month" {
+test "a new child is covered from their date, and charged for from the next first of a month" {
   in_plan_year(() => {
     ann = alone_on_ppo("Ann")
     close_window()
@@ -46,7 +45,7 @@ test "1. a new child is covered from their date, and charged for from the next f
   })
 }
 
-test "2. an employee has 30 days to report a marriage, and staff have the whole year" {
+test "an employee has 30 days to report a marriage, and staff have the whole year" {
   in_plan_year(() => {
     (ann, bo) = (alone_on_ppo("Ann"), hire("Bo"))
     close_window()
@@ -113,7 +112,7 @@ test "a newcomer has to fit the event, and is refused as any new member would be
   })
 }
 
-test "3. a divorce ends cover after its date, and flags the shares without moving them" {
+test "a divorce ends cover after its date, and flags the shares without moving them" {
   in_plan_year(() => {
     ann = hire("Ann")
     dan = ann.list(adult("Dan"), "spouse")
@@ -136,7 +135,7 @@ test "3. a divorce ends cover after its date, and flags the shares without movin
   })
 }
 
-test "4. when an employee leaves, their spouse's form takes over from the next day" {
+test "when an employee leaves, their spouse's form takes over from the next day" {
   in_plan_year(() => {
     (ann, bo) = scene.married_couple()
     _ = ann.choose(ppo, [ann.list(kid("Tim"))])
@@ -169,7 +168,7 @@ test "4. when an employee leaves, their spouse's form takes over from the next d
   })
 }
 
-test "5. a new hire can enroll through 30 days after their date, and pays from then" {
+test "a new hire can enroll through 30 days after their date, and pays from then" {
   in_plan_year(() => {
     close_window()
     (cy, di, ed) = (hire("Cy"), hire("Di"), hire("Ed"))
@@ -221,7 +220,7 @@ test "a spouse is covered as a dependent until they're hired, and an event dates
   })
 }
 
-test "6. a death redistributes shares at once, and ends cover after its date" {
+test "a death redistributes shares at once, and ends cover after its date" {
   in_plan_year(() => {
     ann = hire("Ann")
     (dan, tim) = (ann.list(adult("Dan"), "spouse"), ann.list(kid("Tim")))
@@ -317,7 +316,7 @@ test "an entry ends once, not before its start or birth, and only a partner's en
   })
 }
 
-test "7. a child stays with whoever covers them on each day, until staff choose" {
+test "a child stays with whoever covers them on each day, until staff choose" {
   in_plan_year(() => {
     (ann, bo) = (alone_on_ppo("Ann"), alone_on_ppo("Bo"))
     close_window()
@@ -338,7 +337,7 @@ test "7. a child stays with whoever covers them on each day, until staff choose"
   })
 }
 
-test "8. a divorce on one form lets a later marriage on another take over" {
+test "a divorce on one form lets a later marriage on another take over" {
   in_plan_year(() => {
     (ann, bo) = (hire("Ann"), alone_on_ppo("Bo"))
     dan = ann.list(adult("Dan", ssn: "219-09-2222"), "spouse")

@@ -1,6 +1,6 @@
 import json
 import server/scenarios
-import ./scene { admin, adult, hire, kid, open_year, ppo, resolve, share, with_server }
+import ./scene { admin, hire, kid, open_year, ppo, resolve, share, with_server }
 
 with scenarios
 
@@ -86,69 +86,5 @@ test "no reply has more of a number than its last four digits" {
     for hidden in ["73158", "731-58", (ann.entry.ssn else panic("Ann has a number"))[..5]] {
       expect not replies.any(reply => reply.body.contains(hidden))
     }
-  })
-}
-
-// Each of these guesses has a second fault, so it saves nothing even if it's wrong.
-test "nobody gets more than 100 guesses a day at a number without leaving a record" {
-  route = each("list", "correct", "report", "hire", "correct employee")
-  with_server(() => {
-    open_year()
-    (ann, bo) = (hire("Ann"), hire("Bo"))
-    tim = ann.list(kid("Tim"))
-    _ = ann.list(adult("Di"), "spouse")
-    var statuses = List<Int>()
-    for n in 300..401 {
-      guess = adult("Al", ssn: "{n}-09-9999")
-      as_spouse = json.object().put("ssn", "{n}-09-9999").put("relationship", "spouse").finish()
-      reply = match route {
-        "list" => ann.try_to_list(guess, "spouse")
-        "correct" => admin().patch("{ann.form()}/family/{tim}", as_spouse)
-        "report" =>
-          ann.by_staff().report("marriage", "2027-08-01", scene.newcomer(guess, "spouse", []))
-        "hire" => ann.client.post("/employees", json.encode(guess))
-        else => admin().patch("/employees/{ann.id}", json.encode(kid("Tim", ssn: guess.ssn)))
-      }
-
-      statuses.push(reply.status())
-    }
-
-    expect statuses == List.filled(100, if route == "hire" { 403 } else { 409 }) + [429]
-    expect bo.try_to_list(kid("Zoe"), "child").status() == 201
-    expect ann.choose(ppo, [tim]).status() == 200
-  })
-}
-
-test "the limit on guesses doesn't stop staff from running a long import, or running it again" {
-  set_time_limit(120s)
-  with_server(() => {
-    open_year()
-    for status in [201, 409] {
-      for n in 0..150 {
-        expect admin()
-            .post("/employees", json.encode(adult("E {n}", "1980-01-01", "{300 + n}-09-9999")))
-            .status()
-          == status
-        child = json.object()
-          .put("name", "C {n}")
-          .put("birth_date", "2015-04-02")
-          .put("relationship", "child")
-        expect admin().post("/years/2027/forms/{n + 2}/family", child.finish()).status() == status
-      }
-    }
-  })
-}
-
-test "tries while the window is closed aren't guesses, and don't shut anyone out once it opens" {
-  with_server(() => {
-    open_year()
-    ann = hire("Ann")
-    expect admin().put("/years/2027/window", scene.march.replace("03-01", "03-02")).status() == 200
-    for _ in 0..101 {
-      expect ann.try_to_list(kid("Tim"), "child").text_at("code") == "window_closed"
-    }
-
-    expect admin().put("/years/2027/window", scene.march).status() == 200
-    expect ann.try_to_list(kid("Tim"), "child").status() == 201
   })
 }
