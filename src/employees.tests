@@ -1,8 +1,8 @@
 import json
 import server/scenarios { Reply }
 import ./scene {
-  admin, adult, alone_on_ppo, close_window, conflict_list, hire, in_plan_year, kid, open_year, ppo,
-  refusal, with_server,
+  admin, adult, alone_on_ppo, close_window, conflict_list, hire, in_plan_year, kid, member,
+  open_in_january, open_year, ppo, refusal, with_server,
 }
 
 with scenarios
@@ -101,6 +101,30 @@ test "an `other` with no number doesn't stop a change of name" {
     _ = bo.list(adult("Ann Lee", "1986-02-10"), "other")
     close_window()
     expect correct(ann, `{"name": "Ann Ray"}`).status() == 200
+  })
+}
+
+test "a divorced spouse's entry with no number still stops a change of name" {
+  in_plan_year(() => {
+    open_in_january()
+    (ann, bo) = (ann_lee(), alone_on_ppo("Bo"))
+    former = bo.list(adult("Ann Lee", "1986-02-10"), "spouse")
+    expect bo.report("divorce", "2026-12-20", member(former)).status() == 201
+    expect refusal(correct(ann, `{"name": "Ann Ray"}`)) == "409 still_listed"
+  })
+}
+
+test "another number makes an employee a possible duplicate of her entry, and both are covered" {
+  in_plan_year(() => {
+    open_in_january()
+    (ann, bo) = (alone_on_ppo("Ann"), hire("Bo"))
+    _ = bo.choose(ppo, [bo.list(ann.entry, "spouse")])
+    expect bo.year_total() == "1200.00"
+    expect conflict_list() == ["open employee_as_dependent Ann/Ann Bo/Ann"]
+
+    expect correct(ann, `{"ssn":"219-09-9999"}`).status() == 200
+    expect bo.year_total() == "3600.00"
+    expect conflict_list() == ["open possible_duplicate Ann/Ann Bo/Ann"]
   })
 }
 

@@ -3,7 +3,8 @@ import server/db
 import server/scenarios { move_clock }
 import server/test_db
 import ./scene {
-  admin, adult, dental, hire, hmo, kid, life, open_year, ppo, refusal, share, with_server,
+  admin, adult, dental, hire, hmo, in_plan_year, kid, life, open_in_january, open_year, ppo,
+  refusal, share, with_server,
 }
 
 with scenarios
@@ -146,6 +147,19 @@ test "the employer's rules say who can be covered, and a refusal changes nothing
     listed = baby.replace("Al", "Tim").replace("2027-02-28", "2001-07-02")
     expect ann.client.post("{ann.form()}/family", listed).text_at("code") == "not_enrolled"
     expect ann.statement().body == before
+  })
+}
+
+test "mending a mistyped birth date doesn't give back the cover that it took away" {
+  in_plan_year(() => {
+    open_in_january()
+    ann = hire("Ann")
+    tim = ann.list(kid("Tim", "2015-04-02"))
+    expect ann.choose(ppo, [tim]).json_at("statement.year_total") == "2400.00"
+    for patch in [`{"birth_date":"1915-04-02"}`, `{"birth_date":"2015-04-02"}`] {
+      expect ann.by_staff().correct(tim, patch).status() == 200
+      expect ann.year_total() == "1200.00"
+    }
   })
 }
 

@@ -4,8 +4,8 @@ import random
 import tasks
 import server/scenarios { Reply }
 import ./scene {
-  Employee, Entry, Plans, admin, adult, close_window, event_id, hire, in_plan_year, life, member,
-  messages, newcomer, open_another_year, ppo, share,
+  Employee, Entry, Plans, admin, adult, alone_on_ppo, close_window, event_id, hire, in_plan_year,
+  kid, life, member, messages, newcomer, open_another_year, open_in_january, ppo, refusal, share,
 }
 
 with scenarios
@@ -66,6 +66,38 @@ test "a divorce takes the person off next year's health plans, and flags their s
       "PPO changed from employee and spouse, at $300.00 a month, to employee only, at $100.00 a month.",
       "Life now pays 100.00% to Hal Lee. Please confirm that, or change it.",
     ]
+  })
+}
+
+test "each year divides a dead person's share by its own rule" {
+  in_plan_year(() => {
+    next_year = open_another_year(2028, "2027-07-01", `{"redistribution":"equal"}`)
+    open_in_january([2027, 2028])
+    ann = alone_on_ppo("Ann")
+    next = ann.in_year(2028)
+    for (form, plan_id) in [(ann, life), (next, next_year.life)] {
+      (_, tim) = (form.list(adult("Hal"), "spouse"), form.list(kid("Tim")))
+      shares = [share(hal, "50"), share(tim, "30"), `{"payee":"estate","percent":20}`]
+      expect form.designate(shares, plan_id).status() == 200
+    }
+
+    expect ann.report("death", "2026-12-20", member(hal)).status() == 201
+    expect ann.beneficiaries() == "Tim 60.00, the estate of Ann 40.00, to confirm"
+    expect next.beneficiaries() == "Tim 55.00, the estate of Ann 45.00, to confirm"
+  })
+}
+
+test "a divorced spouse keeps a new one off next year's form, until that entry is corrected" {
+  in_plan_year(() => {
+    _ = open_another_year(2028, "2027-07-01")
+    open_in_january([2027, 2028])
+    ann = alone_on_ppo("Ann")
+    next = ann.in_year(2028)
+    for form in [ann, next] { _ = form.list(adult("Hal"), "spouse") }
+    expect ann.report("divorce", "2026-12-20", member(hal)).status() == 201
+    expect refusal(next.try_to_list(adult("Eli"), "spouse")) == "409 second_partner"
+    expect next.correct(hal, `{"relationship":"other"}`).status() == 200
+    expect next.try_to_list(adult("Eli"), "spouse").status() == 201
   })
 }
 

@@ -1,7 +1,7 @@
 import server/scenarios { Reply }
 import ./scene {
-  admin, adult, close_window, conflict_list, hire, in_plan_year, kid, married_couple, open_year,
-  ppo, spouse, with_server,
+  admin, adult, alone_on_ppo, close_window, conflict_list, hire, in_plan_year, kid, married_couple,
+  open_in_january, open_year, ppo, spouse, with_server,
 }
 
 with scenarios
@@ -130,6 +130,36 @@ test "a decision that staff overturned doesn't come back when the later one's en
     expect ann.year_total() == "2400.00" and bo.year_total() == "1200.00"
     expect reply.status() == 200 and reply.int_at("consequences.size") == 1
     expect reply.text_at("consequences.0.kind") == "corrected"
+  })
+}
+
+test "choosing a form that hasn't attached the child moves nobody until it does" {
+  in_plan_year(() => {
+    open_in_january()
+    (ann, bo) = (hire("Ann"), alone_on_ppo("Bo"))
+    _ = ann.choose(ppo, [ann.list(kid("Tim"))])
+    tim = bo.list(kid("Tim"))
+    expect resolve_first(bo.id).status() == 200
+    expect conflict_list() == ["resolved listed_twice Ann/Tim Bo/Tim"]
+    expect ann.year_total() == "2400.00" and bo.year_total() == "1200.00"
+
+    expect bo.choose(ppo, [tim]).status() == 200
+    expect ann.year_total() == "1200.00" and bo.year_total() == "2400.00"
+    expect conflict_list() == ["open listed_twice Ann/Tim Bo/Tim"]
+  })
+}
+
+test "staff's choice outlasts accepting the conflict, and taking the child off the plan" {
+  in_plan_year(() => {
+    open_in_january()
+    (ann, bo, tim) = (hire("Ann"), hire("Bo"), 1)
+    for parent in [ann, bo] { _ = parent.choose(ppo, [parent.list(kid("Tim"))]) }
+    expect resolve_first(bo.id).status() == 200 and resolve_first(none).status() == 200
+
+    _ = bo.choose(ppo)
+    expect ann.year_total() == "2400.00" and bo.year_total() == "1200.00"
+    _ = bo.choose(ppo, [tim])
+    expect ann.year_total() == "1200.00" and bo.year_total() == "2400.00"
   })
 }
 

@@ -62,8 +62,6 @@ pub const life = 4
 
 pub const march: Str = `{"opens_at":"2027-03-01T00:00:00Z","closes_at":"2027-04-01T00:00:00Z"}`
 
-const life_plan: Str = `{"name":"Life","payout":100000,"monthly_price":7.50}`
-
 // Sets up the plan year that starts on 2027-07-01, whose window is open for March.
 pub fn open_year(rules: Str = `{}`, starts_on: Str = "2027-07-01") {
   year =
@@ -72,7 +70,7 @@ pub fn open_year(rules: Str = `{}`, starts_on: Str = "2027-07-01") {
   expect add_health_plan("PPO", "medical", 100).int_at("id") == ppo
   expect add_health_plan("HMO", "medical", 50).int_at("id") == hmo
   expect add_health_plan("Dental", "dental", 10).int_at("id") == dental
-  expect admin().post("/years/2027/life-plans", life_plan).int_at("id") == life
+  expect add_life_plan("Life").int_at("id") == life
 }
 
 // It costs 3 times `price` with a spouse, twice with children, and 4 times with both.
@@ -86,6 +84,11 @@ pub fn add_health_plan(name: Str, kind: Str, price: Int, year: Int = 2027) -> Re
   admin().post("/years/{year}/health-plans", plan.finish())
 }
 
+pub fn add_life_plan(name: Str, year: Int = 2027) -> Reply {
+  plan = "\{\"name\":\"{name}\",\"payout\":100000,\"monthly_price\":7.50}"
+  admin().post("/years/{year}/life-plans", plan)
+}
+
 pub data Plans { ppo: Int, life: Int }
 
 // Sets up another plan year, with the same window and its own PPO and Life.
@@ -94,7 +97,7 @@ pub fn open_another_year(year: Int, starts_on: Str, rules: Str = `{}`) -> Plans 
   expect admin().post("/years", terms).status() == 201
   Plans {
     ppo: add_health_plan("PPO", "medical", 100, year).int_at("id"),
-    life: admin().post("/years/{year}/life-plans", life_plan).int_at("id"),
+    life: add_life_plan("Life", year).int_at("id"),
   }
 }
 
@@ -111,6 +114,15 @@ pub fn close_window() {
   scenarios.move_clock(-24h * 53)
   june = `{"opens_at":"2026-06-01T00:00:00Z","closes_at":"2026-07-01T00:00:00Z"}`
   expect admin().put("/years/2027/window", june).status() == 200
+}
+
+// Makes today 2027-01-07, with these years' windows open.
+pub fn open_in_january(years: [Int] = [2027]) {
+  scenarios.move_clock(-24h * 53)
+  january = `{"opens_at":"2027-01-01T00:00:00Z","closes_at":"2027-02-01T00:00:00Z"}`
+  for year in years {
+    expect admin().put("/years/{year}/window", january).status() == 200
+  }
 }
 
 // ## Forms

@@ -1,5 +1,5 @@
 import server/scenarios
-import ./scene { admin, hire, hmo, life, march, open_year, with_server }
+import ./scene { admin, hire, hmo, life, march, open_year, refusal, with_server }
 
 with scenarios
 
@@ -39,5 +39,17 @@ test "staff move the window, and take back a plan" {
     expect offered.text_at("terms.window.closes_at").starts_with("2027-05-01")
     expect offered.int_at("health_plans.size") == 2 and offered.int_at("life_plans.size") == 0
     expect admin().put("/years/2028/window", march).status() == 404
+  })
+}
+
+test "a year has at most 50 plans, health and life together, and taking one back makes room" {
+  with_server(() => {
+    open_year()
+    for n in 4..50 { expect scene.add_life_plan("Life {n}").status() == 201 }
+    expect refusal(scene.add_life_plan("One more")) == "409 too_many_plans"
+    expect refusal(scene.add_health_plan("One more", "vision", 5)) == "409 too_many_plans"
+
+    expect admin().delete("/years/2027/life-plans/{life}").status() == 204
+    expect scene.add_health_plan("One more", "vision", 5).status() == 201
   })
 }
