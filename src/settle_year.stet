@@ -5,7 +5,7 @@ import ./form { Form, Member }
 import ./form_day { FormDay }
 import ./form_rules { covers_only_the_attached, is_fair_change, is_in_cover, is_within }
 import ./offer { Offer, SharedChild }
-import ./settle as one_day
+import ./settle_day
 
 spec fn on_day(forms: [Form], day: Day) -> [FormDay] { forms.map(form => form_day.of(form, day)) }
 
@@ -19,9 +19,9 @@ pub spec fn are_settled(before: [Form], after: [Form], year: Period, since: Day?
 
 spec fn is_settled_on(before: [Form], after: [Form], day: Day, since: Day?) -> Bool {
   if day >= (since else day) {
-    one_day.are_settled(on_day(after, day))
+    settle_day.each_is_covered_once(on_day(after, day))
   } else {
-    one_day.all_are_alike(on_day(before, day), on_day(after, day))
+    settle_day.all_are_alike(on_day(before, day), on_day(after, day))
   }
 }
 
@@ -56,7 +56,7 @@ pub proof fn earlier_days_are_kept(
 
   prove every day: Day {
     if day < (since else day) {
-      one_day.all_are_alike(on_day(before, day), on_day(edited, day))
+      settle_day.all_are_alike(on_day(before, day), on_day(edited, day))
     }
   }
 }
@@ -160,12 +160,12 @@ fn settle_period(
 
   as_it_was = forms.map(form => form_day.of(form, period.first))
   decided = if period.first >= (since else period.first) {
-    one_day.settle(as_it_was, rule)
+    settle_day.cover_each_once(as_it_was, rule)
   } else {
     copy as_it_was
   }
 
-  prove one_day.differ_only_in_cover(on_day(forms, period.first), decided)
+  prove settle_day.are_day_repairs(on_day(forms, period.first), decided)
   spec earlier = settled
   add_cover(edit settled, decided, period.as_days_of(year))
   prove differ_only_in_cover(forms, settled)
@@ -204,10 +204,10 @@ proof fn later_cover_changes_no_day(
 
   claim is_settled_on(forms, settled, day, since)
 
-  prove one_day.all_are_alike(on_day(earlier, day), on_day(settled, day))
+  prove settle_day.all_are_alike(on_day(earlier, day), on_day(settled, day))
 
   if day >= (since else day) {
-    one_day.alike_forms_stay_settled(on_day(earlier, day), on_day(settled, day))
+    settle_day.alike_forms_stay_settled(on_day(earlier, day), on_day(settled, day))
   }
 }
 
@@ -220,10 +220,10 @@ proof fn a_decision_holds_all_period(
   since: Day?,
 ) {
   require differ_only_in_cover(forms, settled),
-    one_day.differ_only_in_cover(on_day(forms, first), decided)
+    settle_day.are_day_repairs(on_day(forms, first), decided)
   require every form in forms { is_same_on(form, first, day) }
   require if day >= (since else day) {
-    one_day.are_settled(decided)
+    settle_day.each_is_covered_once(decided)
   } else {
     identical(decided, on_day(forms, first))
   }
@@ -238,10 +238,10 @@ proof fn a_decision_holds_all_period(
 
   claim is_settled_on(forms, settled, day, since)
 
-  prove one_day.all_are_alike(decided, on_day(settled, day))
+  prove settle_day.all_are_alike(decided, on_day(settled, day))
 
   if day >= (since else day) {
-    one_day.alike_forms_stay_settled(decided, on_day(settled, day))
+    settle_day.alike_forms_stay_settled(decided, on_day(settled, day))
   }
 }
 

@@ -77,7 +77,7 @@ spec fn has_own_place(forms: [FormDay], everyone: [Person], person: Person, plan
 }
 
 // Both rules hold, going by the employees and dependents on these forms.
-pub spec fn are_settled(forms: [FormDay]) -> Bool {
+pub spec fn each_is_covered_once(forms: [FormDay]) -> Bool {
   nobody_is_covered_twice(forms, everyone_on(forms))
     and nobody_is_left_out(forms, everyone_on(forms))
     and nobody_shares_a_place(forms, everyone_on(forms))
@@ -93,11 +93,11 @@ spec fn is_insured(forms: [FormDay], everyone: [Person], person: Person, plan_id
 }
 
 // Nobody is put on a plan that they weren't attached to, and nothing else is different.
-pub spec fn differ_only_in_cover(before: [FormDay], after: [FormDay]) -> Bool {
-  after.size == before.size and every f, form in after { is_repair(before[f], form) }
+pub spec fn are_day_repairs(before: [FormDay], after: [FormDay]) -> Bool {
+  after.size == before.size and every f, form in after { is_day_repair(before[f], form) }
 }
 
-spec fn is_repair(before: FormDay, after: FormDay) -> Bool {
+spec fn is_day_repair(before: FormDay, after: FormDay) -> Bool {
   identical(after, FormDay { ..before, family: after.family })
     and after.family.size == before.family.size
     and every m, member in after.family {
@@ -112,9 +112,9 @@ pub spec fn all_are_alike(before: [FormDay], after: [FormDay]) -> Bool {
 
 // So a day that a change leaves as it was still keeps the rules.
 pub proof fn alike_forms_stay_settled(before: [FormDay], after: [FormDay]) {
-  require all_are_alike(before, after), are_settled(before)
+  require all_are_alike(before, after), each_is_covered_once(before)
 
-  claim are_settled(after)
+  claim each_is_covered_once(after)
 
   same_people(before, after)
   spec everyone = everyone_on(before)
@@ -174,9 +174,9 @@ proof fn same_dependents(before: [MemberDay], after: [MemberDay]) {
 // Returns the forms with each member's `covered` worked out again. `forms` has to include every
 // form whose household shares a person with theirs. Where nothing else decides, an earlier form
 // wins.
-pub fn settle(forms: [FormDay], rule: SharedChild) -> List<FormDay> {
-  claim are_settled(result)
-  claim differ_only_in_cover(forms, result)
+pub fn cover_each_once(forms: [FormDay], rule: SharedChild) -> List<FormDay> {
+  claim each_is_covered_once(result)
+  claim are_day_repairs(forms, result)
 
   everyone = forms.flat_map(form => form.household())
   prove everyone == everyone_on(forms)
@@ -184,7 +184,7 @@ pub fn settle(forms: [FormDay], rule: SharedChild) -> List<FormDay> {
   // An entry that could be either of two people goes last, or it would keep both off the plan.
   clear = in_order(requests(forms, everyone, are_unclear: false), forms, everyone, rule)
   unclear = in_order(requests(forms, everyone, are_unclear: true), forms, everyone, rule)
-  var settled = without_cover(forms)
+  var settled = uncovered(forms)
   cover_in_turn(edit settled, everyone, clear)
   spec first_round = settled
   prove every f, form in settled {
@@ -220,8 +220,8 @@ pub fn settle(forms: [FormDay], rule: SharedChild) -> List<FormDay> {
   settled
 }
 
-fn without_cover(forms: [FormDay]) -> List<FormDay> {
-  claim differ_only_in_cover(forms, result)
+fn uncovered(forms: [FormDay]) -> List<FormDay> {
+  claim are_day_repairs(forms, result)
   claim every form in result {
     every member in form.family { member.covered.is_empty() }
   }
@@ -233,7 +233,7 @@ fn without_cover(forms: [FormDay]) -> List<FormDay> {
 }
 
 spec fn keeps_cover(before: [FormDay], after: [FormDay]) -> Bool {
-  differ_only_in_cover(before, after) and every f, form in before {
+  are_day_repairs(before, after) and every f, form in before {
     every m, member in form.family {
       every plan_id in member.covered { after[f].family[m].covered.has(plan_id) }
     }
@@ -254,7 +254,7 @@ proof fn more_cover_takes_no_place(before: [FormDay], after: [FormDay], everyone
 
 fn cover_in_turn(edit forms: List<FormDay>, everyone: [Person], queue: [Request]) {
   proved require nobody_is_covered_twice(forms, everyone)
-  proved require differ_only_in_cover(forms, forms)  // They cover only the attached.
+  proved require are_day_repairs(forms, forms)  // They cover only the attached.
   proved require every request in queue { is_made(forms, request) }
   claim keeps_cover(old forms, forms) and nobody_is_covered_twice(forms, everyone)
   claim every request in queue {
@@ -275,7 +275,7 @@ fn cover_in_turn(edit forms: List<FormDay>, everyone: [Person], queue: [Request]
 }
 
 spec fn grants_only(before: [FormDay], after: [FormDay], queue: [Request]) -> Bool {
-  differ_only_in_cover(before, after) and every f, form in after {
+  are_day_repairs(before, after) and every f, form in after {
     every m, member in form.family {
       every plan_id in member.covered {
         before[f].family[m].covered.has(plan_id)
