@@ -41,7 +41,7 @@ data Listed {
   is_spouse: Bool,
   span: Span,
   is_attached: Bool,
-  assigned_in: Int? = none,  // The step in which staff chose this form to cover them.
+  chosen_in: Int? = none,  // The step in which staff chose this form to cover them.
 }
 
 data Household {
@@ -166,7 +166,7 @@ fn Household.win_a_conflict(edit self, step: Int) -> Text? {
     for side in [item.at("conflict").at("first"), item.at("conflict").at("second")] {
       if side.at("employee_id").int() != @employee.id { continue }
       expect resolve(item.at("id").int(), @employee.id).status() == 200
-      @listed[side.at("name").text()].assigned_in = step
+      @listed[side.at("name").text()].chosen_in = step
       return side.at("name").text()
     }
   }
@@ -179,7 +179,7 @@ fn replace_choices(edit all: List<Household>, chosen: Int, name: Text) {
   shared_days = shown_dates.filter(day => all[chosen].counts(name, day))
   for at, edit other in all {
     if at != chosen and shared_days.any(day => other.counts(name, day)) {
-      other.listed[name].assigned_in = none
+      other.listed[name].chosen_in = none
     }
   }
 }
@@ -193,10 +193,8 @@ fn winner(all: [Household], edited: Int, by_birthday: Bool, name: Text, day: Tex
   wanting = List
     .filled_by(all.size, at => Int(at))
     .filter(at => all[at].counts(name, day) and all[at].listed[name].is_attached)
-  assigned = wanting.filter(at => all[at].listed[name].assigned_in is not none)
-  if assigned.max_by(at => all[at].listed[name].assigned_in else 0) is some(latest) {
-    return latest
-  }
+  by_staff = wanting.filter(at => all[at].listed[name].chosen_in is not none)
+  if by_staff.max_by(at => all[at].listed[name].chosen_in else 0) is some(latest) { return latest }
 
   holder = wanting.first_where(at => all[at].covered.has((day, name)))
     else try wanting.min_by(at => (at == edited, at))

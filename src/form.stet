@@ -29,7 +29,7 @@ pub data Member {
   relationship: Relationship,
   attached: Set<Int> = Set(),   // The health plans that the employee wants them on.
   covered: Set<Cover> = Set(),  // When this form covers them under those (settle_year.stet).
-  assigned_at: Moment? = none,  // When staff decided that this form should cover them.
+  chosen_at: Moment? = none,    // When staff chose this entry to cover them (staff_choice.stet).
   dates: Dates = Dates {},
 }
 
@@ -142,7 +142,7 @@ pub fn Form.add_member(
   @family.push(member)
 }
 
-// Someone who is no longer eligible is taken off every health plan. A decision by staff was about
+// Someone who is no longer eligible is taken off every health plan. A choice by staff was about
 // the person as they were entered, so it ends if that changes.
 pub fn Form.correct_member(
   edit self,
@@ -166,7 +166,7 @@ pub fn Form.correct_member(
   at = @position_of(member_id)
   var corrected = Member { ..@family[at], person, relationship }
   @check_fits(corrected)
-  if person != @family[at].person { corrected.assigned_at = none }
+  if person != @family[at].person { corrected.chosen_at = none }
   if corrected.why_ineligible(terms) is not none { corrected.attached = Set() }
 
   @family[at] = corrected

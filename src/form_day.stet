@@ -22,7 +22,7 @@ pub data MemberDay {
   counts: Bool,
   attached: Set<Int>,
   covered: Set<Int>,
-  assigned_at: Moment?,
+  chosen_at: Moment?,
 }
 
 pub spec fn shows(shown: FormDay, form: Form, day: Day) -> Bool {
@@ -104,7 +104,7 @@ fn member_on(member: Member, form_days: Days, day: Day) -> MemberDay {
     counts: days.has(day),
     covered: attached.filter(plan_id => member.is_covered(plan_id, day)),
     attached,
-    assigned_at: member.assigned_at,
+    chosen_at: member.chosen_at,
   }
 }
 

@@ -19,15 +19,16 @@ import ./shares { Portion, Share, Shares }
 data FormRow is Row { year: Int, employee_id: Int, revision: Int, last_member_id: Int }
 FormRow is tables.Shared { name = "form" }
 
-data MemberRow is Row {
+data MemberRow {
   year: Int,
   employee_id: Int,
   id: Int,
   person: Person,
   relationship: Relationship,
-  assigned_at: Moment?,
+  chosen_at: Moment?,
 }
 
+MemberRow is Row { chosen_at as "assigned_at" }
 MemberRow is tables.Shared { name = "member" }
 
 data HealthRow is Row { year: Int, employee_id: Int, plan_id: Int }
@@ -123,7 +124,7 @@ fn Rows.to_forms(self, employees: [Employee]) -> List<Form> {
       id: row.id,
       person: row.person,
       relationship: row.relationship,
-      assigned_at: row.assigned_at,
+      chosen_at: row.chosen_at,
     })
   }
 
@@ -193,7 +194,7 @@ pub fn find_unnumbered(edit tx: Tx, person: Person) -> MemberKey? {
     """)
 }
 
-pub fn last_assigned_at(edit tx: Tx, year: Int) -> Moment? {
+pub fn last_chosen_at(edit tx: Tx, year: Int) -> Moment? {
   tx.one<Moment>("""
     select assigned_at from {MemberRow.rows()}
     where year = {year} and assigned_at is not null order by assigned_at desc limit 1
@@ -201,7 +202,7 @@ pub fn last_assigned_at(edit tx: Tx, year: Int) -> Moment? {
 }
 
 // This leaves cover as it is, so the form has to be settled again afterward.
-pub fn end_assignment(edit tx: Tx, year: Int, employee_id: Int, member_id: Int) {
+pub fn end_choice(edit tx: Tx, year: Int, employee_id: Int, member_id: Int) {
   tx.must_change("""
     update {MemberRow.rows()} set assigned_at = null
     where year = {year} and employee_id = {employee_id} and id = {member_id}
@@ -320,7 +321,7 @@ fn Rows.add(edit self, year: Int, form: Form) {
       id: member.id,
       person: member.person,
       relationship: member.relationship,
-      assigned_at: member.assigned_at,
+      chosen_at: member.chosen_at,
     })
 
     @add_events(year, employee_id, member.id, member.dates)

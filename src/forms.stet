@@ -14,6 +14,7 @@ import ./history
 import ./life_events { Event }
 import ./person { Person }
 import ./settle_year
+import ./staff_choice
 
 pub fn read(edit tx: Tx, to: FormAccess) -> Form {
   claim if succeeds { result.employee.id == to.employee_id }
@@ -128,14 +129,14 @@ fn part_with(edit tx: Tx, to: FormAccess, gone: Person, kind: life_events.Kind) 
   }
 }
 
-// Records staff's decision that this form should cover a member, in place of any earlier one about
+// Records staff's choice that this form should cover a member, in place of any earlier one about
 // that person. It's dated after every earlier one, even if that was made by a server whose clock is
 // ahead, since two entries may turn out to be one person later.
-pub fn assign(edit tx: Tx, to: FormAccess, member_id: Int) {
+pub fn choose_cover(edit tx: Tx, to: FormAccess, member_id: Int) {
   proved require to.is_staff
 
   now = Clock.now()
-  at = if form_rows.last_assigned_at(edit tx, to.year()) is some(last) {
+  at = if form_rows.last_chosen_at(edit tx, to.year()) is some(last) {
     max(now, last + 1us)
   } else {
     now
@@ -143,16 +144,16 @@ pub fn assign(edit tx: Tx, to: FormAccess, member_id: Int) {
 
   own = read(edit tx, to)
   linked = linked_forms(edit tx, to.year(), own, own) + [own]
-  for (employee_id, id) in conflicts.chosen_entries(
+  for (employee_id, id) in staff_choice.chosen_entries(
     linked,
     to.offered.terms.period(),
     to.employee_id,
     member_id,
   ) {
-    form_rows.end_assignment(edit tx, to.year(), employee_id, id)
+    form_rows.end_choice(edit tx, to.year(), employee_id, id)
   }
 
-  _ = change(edit tx, to, (form, _) => form.member(member_id).assigned_at = at)
+  _ = change(edit tx, to, (form, _) => form.member(member_id).chosen_at = at)
 }
 
 // Returns what `change` would, and saves nothing.

@@ -25,7 +25,7 @@ import ./years
 claim before forms.change(_, _, _) inside db.change { access.take_turn returned _ }
 claim before forms.decide(_, _, _, _) inside db.change { access.take_turn returned _ }
 claim before forms.report(_, _, _, _, _) inside db.change { access.take_turn returned _ }
-claim before forms.assign(_, _, _) inside db.change { access.take_turn returned _ }
+claim before forms.choose_cover(_, _, _) inside db.change { access.take_turn returned _ }
 claim before form_rows.save(_, _, _, _, _, _) inside db.change { access.take_turn returned _ }
 
 // Rule 5. `form_rows.save` lets a decided plan's flag fall, and only these three routes decide one.

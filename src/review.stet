@@ -45,7 +45,7 @@ fn resolve(staff: Staff<Text>, edit tx: Tx, year: Int, id: Int, resolution: Reso
   conflict = error.found(tx.find<Stored>(rows, id)).conflict.value
   if resolution.cover_with is some(employee_id) {
     member_id = dependent_on(conflict, employee_id)
-    forms.assign(edit tx, access.form_for_staff(staff, edit tx, year, employee_id), member_id)
+    forms.choose_cover(edit tx, access.form_for_staff(staff, edit tx, year, employee_id), member_id)
   }
 
   resolved = row.required(

@@ -75,7 +75,7 @@ fn resolve_first(cover_with: Int?) -> Reply {
   scene.resolve(admin().get("/years/2027/conflicts").int_at("items.0.id"), cover_with)
 }
 
-test "staff's latest decision outranks the birthday rule, until the entry is changed" {
+test "staff's latest choice outranks the birthday rule, until the entry is changed" {
   with_server(() => {
     open_year(`{"shared_child":"earlier_birthday"}`)
     (ann, bo) = married_couple()
@@ -85,7 +85,7 @@ test "staff's latest decision outranks the birthday rule, until the entry is cha
 
     for (winner, loser) in [(bo, ann), (ann, bo), (bo, ann)] {
       expect resolve_first(winner.id).json_at("conflict.plans.0.covered_by") == "[{winner.id}]"
-      _ = loser.choose(scene.dental)  // The decision outlasts the next repair.
+      _ = loser.choose(scene.dental)  // The choice outlasts the next repair.
       expect winner.coverage() == "employee_and_children 200.00 Tim"
       expect loser.coverage() == "employee_only 100.00"
     }
@@ -97,7 +97,7 @@ test "staff's latest decision outranks the birthday rule, until the entry is cha
   })
 }
 
-test "staff's latest decision wins, even on a server whose clock is behind" {
+test "staff's latest choice wins, even on a server whose clock is behind" {
   with_server(() => {
     open_year()
     (ann, bo) = (hire("Ann"), hire("Bo"))
@@ -110,7 +110,7 @@ test "staff's latest decision wins, even on a server whose clock is behind" {
   })
 }
 
-test "a decision that staff overturned doesn't come back when the later one's entry is corrected" {
+test "a choice that staff overturned doesn't come back when the later one's entry is corrected" {
   is_typo = each(false, true)
   in_plan_year(() => {
     (ann, bo) = (hire("Ann"), hire("Bo"))

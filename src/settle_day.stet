@@ -366,9 +366,9 @@ fn in_order(
   queue.sorted_by(request => (staff_rank(forms, request), rank(forms, everyone, request, rule)))
 }
 
-// The lowest goes first, so staff's decisions come before the rest, with the latest in front.
+// The lowest goes first, so staff's choices come before the rest, with the latest in front.
 fn staff_rank(forms: [FormDay], request: Request) -> (Int, Int) {
-  at = forms[request.form].family[request.member].assigned_at else return (1, 0)
+  at = forms[request.form].family[request.member].chosen_at else return (1, 0)
   (0, -at.micros())
 }
 

@@ -159,15 +159,15 @@ fn settle_period(
   claim is_settled_through(forms, settled, year, since, period.last)
 
   as_it_was = forms.map(form => form_day.of(form, period.first))
-  decided = if period.first >= (since else period.first) {
+  that_day = if period.first >= (since else period.first) {
     settle_day.cover_each_once(as_it_was, rule)
   } else {
     copy as_it_was
   }
 
-  prove settle_day.are_day_repairs(on_day(forms, period.first), decided)
+  prove settle_day.are_day_repairs(on_day(forms, period.first), that_day)
   spec earlier = settled
-  add_cover(edit settled, decided, period.as_days_of(year))
+  add_cover(edit settled, that_day, period.as_days_of(year))
   prove differ_only_in_cover(forms, settled)
   prove every day: Day {
     if year.has(day) and day < period.first { is_settled_on(forms, settled, day, since) }
@@ -181,7 +181,7 @@ fn settle_period(
     if period.has(day) { is_settled_on(forms, settled, day, since) }
   } by {
     if period.has(day) {
-      a_decision_holds_all_period(forms, settled, decided, period.first, day, since)
+      one_day_holds_all_period(forms, settled, that_day, period.first, day, since)
     }
   }
 }
@@ -211,37 +211,37 @@ proof fn later_cover_changes_no_day(
   }
 }
 
-proof fn a_decision_holds_all_period(
+proof fn one_day_holds_all_period(
   forms: [Form],
   settled: [Form],
-  decided: [FormDay],
+  that_day: [FormDay],
   first: Day,
   day: Day,
   since: Day?,
 ) {
   require differ_only_in_cover(forms, settled),
-    settle_day.are_day_repairs(on_day(forms, first), decided)
+    settle_day.are_day_repairs(on_day(forms, first), that_day)
   require every form in forms { is_same_on(form, first, day) }
   require if day >= (since else day) {
-    settle_day.each_is_covered_once(decided)
+    settle_day.each_is_covered_once(that_day)
   } else {
-    identical(decided, on_day(forms, first))
+    identical(that_day, on_day(forms, first))
   }
 
   require every f, form in settled {
     every m, member in form.family {
       every plan_id: Int {
-        is_in_cover(member, plan_id, day) == decided[f].family[m].covered.has(plan_id)
+        is_in_cover(member, plan_id, day) == that_day[f].family[m].covered.has(plan_id)
       }
     }
   }
 
   claim is_settled_on(forms, settled, day, since)
 
-  prove settle_day.all_are_alike(decided, on_day(settled, day))
+  prove settle_day.all_are_alike(that_day, on_day(settled, day))
 
   if day >= (since else day) {
-    settle_day.alike_forms_stay_settled(decided, on_day(settled, day))
+    settle_day.alike_forms_stay_settled(that_day, on_day(settled, day))
   }
 }
 
@@ -265,39 +265,39 @@ fn without_cover(forms: [Form]) -> List<Form> {
   })
 }
 
-fn add_cover(edit forms: List<Form>, decided: [FormDay], days: Days) {
-  proved require decided.size == forms.size
-    and every f, form in forms { covers_only_the_attached(form) and fits(decided[f], form) }
+fn add_cover(edit forms: List<Form>, that_day: [FormDay], days: Days) {
+  proved require that_day.size == forms.size
+    and every f, form in forms { covers_only_the_attached(form) and fits(that_day[f], form) }
 
   claim differ_only_in_cover(old forms, forms)
-  claim every f, form in forms { has_added((old forms)[f], form, decided[f], days) }
+  claim every f, form in forms { has_added((old forms)[f], form, that_day[f], days) }
 
-  for f, edit form in forms { add_to_form(edit form, decided[f], days) }
+  for f, edit form in forms { add_to_form(edit form, that_day[f], days) }
 }
 
-spec fn fits(decided: FormDay, form: Form) -> Bool {
-  decided.family.size == form.family.size and every m, member in decided.family {
+spec fn fits(that_day: FormDay, form: Form) -> Bool {
+  that_day.family.size == form.family.size and every m, member in that_day.family {
     every plan_id in member.covered { form.family[m].attached.has(plan_id) }
   }
 }
 
-spec fn has_added(before: Form, after: Form, decided: FormDay, days: Days) -> Bool {
+spec fn has_added(before: Form, after: Form, that_day: FormDay, days: Days) -> Bool {
   after.family.size == before.family.size
-    and after.family.size == decided.family.size
+    and after.family.size == that_day.family.size
     and every m, member in after.family {
       every plan_id: Int, day: Day {
         is_in_cover(member, plan_id, day)
           == (is_in_cover(before.family[m], plan_id, day)
-            or (decided.family[m].covered.has(plan_id) and days.has(day)))
+            or (that_day.family[m].covered.has(plan_id) and days.has(day)))
       }
     }
 }
 
-fn add_to_form(edit form: Form, decided: FormDay, days: Days) {
-  proved require covers_only_the_attached(form) and fits(decided, form)
-  claim is_repair(old form, form) and has_added(old form, form, decided, days)
+fn add_to_form(edit form: Form, that_day: FormDay, days: Days) {
+  proved require covers_only_the_attached(form) and fits(that_day, form)
+  claim is_repair(old form, form) and has_added(old form, form, that_day, days)
 
-  for m, edit member in form.family { add_to_member(edit member, decided.family[m].covered, days) }
+  for m, edit member in form.family { add_to_member(edit member, that_day.family[m].covered, days) }
 }
 
 fn add_to_member(edit member: Member, plan_ids: Set<Int>, days: Days) {

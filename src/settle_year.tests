@@ -117,7 +117,7 @@ fn tangled_forms(edit rng: random.Rng) -> List<Form> {
 
       attach(edit form, child, :child, is_covered: rng.below(3) == 0)
       if rng.below(12) == 0 {
-        form.member(form.last_member_id).assigned_at = Moment.from_ms(id * 10 + form.last_member_id)
+        form.member(form.last_member_id).chosen_at = Moment.from_ms(id * 10 + form.last_member_id)
       }
     }
 

@@ -14,7 +14,7 @@ data Listed {
   id: Int,
   typed: Entry,
   is_eligible: Bool = true,
-  assigned_in: Int? = none,  // The step in which staff chose this form to cover them.
+  chosen_in: Int? = none,  // The step in which staff chose this form to cover them.
 }
 
 // What one employee has asked for. People are known by their real names.
@@ -73,7 +73,7 @@ fn Wishes.retype(edit self, editor: Employee, name: Str, typed: Entry, is_staff:
   if typed == listed.typed { return }
 
   listed.typed = typed
-  listed.assigned_in = none
+  listed.chosen_in = none
   if is_staff and @beneficiaries is some(names) and names.has(name) { @must_confirm = true }
 }
 
@@ -201,8 +201,8 @@ fn winner(everyone: [Wishes], edited: Int, by_birthday: Bool, plan_id: Int, name
 
   wanting =
     List.filled_by(everyone.size, at => Int(at)).filter(at => everyone[at].wants(plan_id, name))
-  assigned = wanting.filter(at => everyone[at].listed[name].assigned_in is not none)
-  if assigned.max_by(at => everyone[at].listed[name].assigned_in else 0) is some(latest) {
+  by_staff = wanting.filter(at => everyone[at].listed[name].chosen_in is not none)
+  if by_staff.max_by(at => everyone[at].listed[name].chosen_in else 0) is some(latest) {
     return latest
   }
 
@@ -322,10 +322,9 @@ fn resolve_one(edit rng: random.Rng, edit everyone: List<Wishes>, step: Int) {
   side = "{item}.conflict.{pick<Text>(edit rng, ["first", "second"])}"
   chosen = list.int_at("{side}.employee_id")
   reply = resolve(list.int_at("{item}.id"), chosen)
-  is_assignable =
-    list.text_at("{item}.conflict.kind") is "listed_twice" | "child_of_married_coworkers"
-  expect reply.status() == if is_assignable { 200 } else { 409 }
-  if not is_assignable { return }
+  can_choose = list.text_at("{item}.conflict.kind") is "listed_twice" | "child_of_married_coworkers"
+  expect reply.status() == if can_choose { 200 } else { 409 }
+  if not can_choose { return }
 
   winning = everyone.first_where(each => each.employee.id == chosen)
     else panic("the conflict names a stranger")
@@ -334,7 +333,7 @@ fn resolve_one(edit rng: random.Rng, edit everyone: List<Wishes>, step: Int) {
   // It replaces any earlier choice of who covers that dependent.
   for edit wishes in everyone {
     if edit wishes.listed.get(name) is some(listed) and listed.is_eligible {
-      listed.assigned_in = if wishes.employee.id == chosen { step } else { none }
+      listed.chosen_in = if wishes.employee.id == chosen { step } else { none }
     }
   }
 }

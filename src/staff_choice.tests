@@ -9,7 +9,7 @@ import ./scene { Employee, Entry, admin, hire, kid, open_year, ppo, resolve, wit
 with scenarios
 
 // Resolves the conflict between these two employees.
-fn choose(winner: Employee, loser: Employee) {
+fn choose_between(winner: Employee, loser: Employee) {
   list = json.parse(admin().get("/years/2027/conflicts").body)
   for item in list.at("items").items() {
     sides = ["first", "second"].map(side => item.at("conflict").at(side).at("employee_id").int())
@@ -70,8 +70,10 @@ test "whatever happens later, cover is as it would be if the replaced choice had
 
       // The last choice needn't be made in a conflict that the first is part of.
       loser = if rng.below(2) == 0 { first } else { third }
-      choose(overturned.parents[first], overturned.parents[third])
-      for family in [overturned, plain] { choose(family.parents[last], family.parents[loser]) }
+      choose_between(overturned.parents[first], overturned.parents[third])
+      for family in [overturned, plain] {
+        choose_between(family.parents[last], family.parents[loser])
+      }
 
       for _ in 0..6 {
         (at, action) = (if rng.below(2) == 0 { last } else { rng.below(3) }, rng.below(7))
@@ -88,13 +90,13 @@ test "a choice stands if a later one is about another child, or other days" {
     (ann, bo) = scene.married_couple()
     cy = hire("Cy")
     for parent in [ann, bo] { _ = parent.choose(ppo, [parent.list(kid("Tim"))]) }
-    choose(bo, ann)
+    choose_between(bo, ann)
 
     _ = bo.by_staff().report("leave", "2027-12-15")
     child = kid(if is_same_child { "Tim" } else { "Zoe" })
     _ = (cy.by_staff().report("hire", "2027-12-16"), cy.choose(ppo, [cy.list(child)]))
     _ = ann.try_to_list(child, "child")
-    choose(cy, ann)
+    choose_between(cy, ann)
     expect bo.coverage(on: "2027-07-01") == "employee_and_children 200.00 Tim"
   })
 }
