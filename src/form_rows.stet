@@ -201,14 +201,6 @@ pub fn last_chosen_at(edit tx: Tx, year: Int) -> Moment? {
     """)
 }
 
-// This leaves cover as it is, so the form has to be settled again afterward.
-pub fn end_choice(edit tx: Tx, year: Int, employee_id: Int, member_id: Int) {
-  tx.must_change("""
-    update {MemberRow.rows()} set assigned_at = null
-    where year = {year} and employee_id = {employee_id} and id = {member_id}
-    """)
-}
-
 // Changes take turns, so these are in the order that events are saved.
 pub fn next_event_id(edit tx: Tx) -> Int {
   row.required(tx.execute_one<Int>("select nextval('event_ids')"))

@@ -1,5 +1,6 @@
-// Reads and changes the stored forms. Every change goes through `change`, `decide` or `report`,
-// which also repair the coworkers' forms that it affects.
+// Reads and changes the stored forms. Every change goes through `change`, `decide`, `report` or
+// `choose_cover`. They all end in `save_with_repairs`, which also repairs the coworkers' forms that
+// the change affects.
 import error
 import server/db { Tx }
 import ./access { FormAccess, Owner }
@@ -129,31 +130,15 @@ fn part_with(edit tx: Tx, to: FormAccess, gone: Person, kind: life_events.Kind) 
   }
 }
 
-// Records staff's choice that this form should cover a member, in place of any earlier one about
-// that person. It's dated after every earlier one, even if that was made by a server whose clock is
-// ahead, since two entries may turn out to be one person later.
+// Like `change`, for staff's choice that this form should cover a member. It also ends the choices
+// that it replaces, on whichever forms they are.
 pub fn choose_cover(edit tx: Tx, to: FormAccess, member_id: Int) {
   proved require to.is_staff
 
-  now = Clock.now()
-  at = if form_rows.last_chosen_at(edit tx, to.year()) is some(last) {
-    max(now, last + 1us)
-  } else {
-    now
-  }
-
-  own = read(edit tx, to)
-  linked = linked_forms(edit tx, to.year(), own, own) + [own]
-  for (employee_id, id) in staff_choice.chosen_entries(
-    linked,
-    to.offered.terms.period(),
-    to.employee_id,
-    member_id,
-  ) {
-    form_rows.end_choice(edit tx, to.year(), employee_id, id)
-  }
-
-  _ = change(edit tx, to, (form, _) => form.member(member_id).chosen_at = at)
+  at = staff_choice.time_after(form_rows.last_chosen_at(edit tx, to.year()), Clock.now())
+  original = read(edit tx, to)
+  edited = edited_by(original, to, (form, _) => form.member(member_id).chosen_at = at)
+  _ = save_with_repairs(edit tx, to, original, edited, proof_only(none), chosen_id: member_id)
 }
 
 // Returns what `change` would, and saves nothing.
@@ -164,7 +149,7 @@ pub fn preview(
 ) -> Changed {
   original = read(edit tx, to)
   edited = edited_by(original, to, edit_form)
-  (_, after) = work_out(edit tx, to, original, edited)
+  after = work_out(edit tx, to, original, edited).after
   own_part(original, proof_only(edited), after[after.size - 1], to)
 }
 
@@ -198,6 +183,8 @@ fn decided_by(
   edited
 }
 
+// `decided` is a life plan that the employee is deciding, `since` is the first day that the edit
+// affects, and `chosen_id` is a member whom staff have just chosen this form to cover.
 fn save_with_repairs(
   edit tx: Tx,
   to: FormAccess,
@@ -205,9 +192,11 @@ fn save_with_repairs(
   edited: Form,
   decided: ProofOnly<Int?>,
   since: Day? = none,
+  chosen_id: Int? = none,
 ) -> Changed {
   proved require original.employee.id == to.employee_id
   proved require form_rules.keeps_days_before(original, edited, since)
+  proved require since is none or chosen_id is none
   proved require is_fair_change(
     original,
     edited,
@@ -216,12 +205,19 @@ fn save_with_repairs(
     decided,
   )
 
-  (before, after) = work_out(edit tx, to, original, edited, since)
-  spec unrepaired = before[..before.size - 1] + [edited]
+  Stages { before, unrepaired, after } = work_out(edit tx, to, original, edited, since, chosen_id)
   prove every at, form in after {
     form_rules.covers_only_the_attached(form)
       and is_fair_change(before[at], form, to.offered, to.is_by(before[at].employee.id), decided)
   } by {
+    staff_choice.ending_choices_is_fair(
+      before[at],
+      (before[..before.size - 1] + [edited])[at],
+      unrepaired[at],
+      to.offered,
+      to.is_by(before[at].employee.id),
+      decided,
+    )
     settle_year.a_repair_is_fair(
       before[at],
       unrepaired[at],
@@ -242,47 +238,64 @@ fn save_with_repairs(
   form_rows.save(edit tx, to, before, after, decided, proof_only(since))
   conflict_rows.refresh(edit tx, to.offered.terms, after)
   for at, form in after {
-    if form == before[at] { continue }
-    history.record(edit tx, to.offered, cause_for(form, to), before[at], form)
+    // A coworker is told only of the repair.
+    cause = cause_for(form, to)
+    was = if cause is :repair { unrepaired[at] } else { before[at] }
+    if form != was { history.record(edit tx, to.offered, cause, was, form) }
   }
 
-  own_part(original, proof_only(edited), after[after.size - 1], to)
+  own_part(original, proof_only(unrepaired[after.size - 1]), after[after.size - 1], to)
 }
 
-// Returns the linked forms before and after an edit. The edited form is last, so that correcting an
-// entry into someone whom a coworker covers doesn't take that person from them.
+// The linked forms as they're stored, as an edit leaves them, and once they're repaired. The edited
+// form is last, so that correcting an entry into someone whom a coworker covers doesn't take that
+// person from them.
+data Stages { before: List<Form>, unrepaired: List<Form>, after: List<Form> }
+
 fn work_out(
   edit tx: Tx,
   to: FormAccess,
   original: Form,
   edited: Form,
   since: Day? = none,
-) -> (List<Form>, List<Form>) {
+  chosen_id: Int? = none,
+) -> Stages {
   claim if succeeds {
-    result.0.size > 0
-      and identical(result.0[result.0.size - 1], original)
-      and settle_year.differ_only_in_cover(result.0[..result.0.size - 1] + [edited], result.1)
-      and settle_year.are_settled(
-        result.0[..result.0.size - 1] + [edited],
-        result.1,
-        to.offered.terms.period(),
-        since,
-      )
+    result.before.size > 0
+      and identical(result.before[result.before.size - 1], original)
+      and settle_year.differ_only_in_cover(result.unrepaired, result.after)
+      and settle_year.are_settled(result.unrepaired, result.after, to.offered.terms.period(), since)
+  }
+
+  // Before the repair, a coworker's form can only lose a choice by staff, and only to a new one.
+  claim if succeeds and chosen_id is none {
+    identical(result.unrepaired, result.before[..result.before.size - 1] + [edited])
+  }
+
+  claim if succeeds {
+    staff_choice.only_end_choices(
+      result.before[..result.before.size - 1] + [edited],
+      result.unrepaired,
+    )
   }
 
   // The forms that are settled together are all that the search led to.
   claim if succeeds {
     was_searched(edited)
-      and has_all_found(result.0, original.employee.id)
-      and every form in result.0 { was_searched(form) }
+      and has_all_found(result.before, original.employee.id)
+      and every form in result.before { was_searched(form) }
   }
 
-  coworkers = linked_forms(edit tx, to.year(), original, edited)
+  (coworkers, year) =
+    (linked_forms(edit tx, to.year(), original, edited), to.offered.terms.period())
+  var unrepaired = coworkers + [edited]
+  if chosen_id is some(member_id) {
+    staff_choice.end_replaced(edit unrepaired, year, to.employee_id, member_id)
+  }
+
   rule = settle_year.rule_after(original, edited, to.offered.terms.rules.shared_child)
-  (
-    coworkers + [original],
-    settle_year.settle(coworkers + [edited], rule, to.offered.terms.period(), since),
-  )
+  after = settle_year.settle(unrepaired, rule, year, since)
+  Stages { before: coworkers + [original], unrepaired, after }
 }
 
 // This is all that a reply is made from. Coworkers' forms decide whether each attachment is covered

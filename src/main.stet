@@ -35,7 +35,12 @@ claim never uses forms.decide except [
   enrollment.confirm_shares,
 ]
 
-claim never uses form_rows.save except [forms.change, forms.decide, forms.report]
+claim never uses form_rows.save except [
+  forms.change,
+  forms.decide,
+  forms.report,
+  forms.choose_cover,
+]
 
 // Rule 12 is proved of this route, and no other corrects an entry.
 claim never uses form.Form.correct_member except [enrollment.correct_member]
