@@ -44,15 +44,14 @@ pub fn check_keeps_matches(edit tx: Tx, employee: Person, corrected: Person) {
 // What a change comes to on the form that was edited. Its effects on other forms are private.
 pub type Changed { pub readonly form: Form, pub readonly consequences: List<Consequence> }
 
-// `edit_form` is given `to` again, since a proof knows nothing of what a closure captures.
+// `edit_form` has to use the `FormAccess` that it's given (see `edited_by`).
 pub fn change(
   edit tx: Tx,
   to: FormAccess,
   edit_form: fn(edit Form, FormAccess) fails error.Error,
 ) -> Changed {
-  if not to.is_staff { history.check_quota(edit tx, to) }
-  original = read(edit tx, to)
-  edited = edited_by(original, to, edit_form)
+  original = read_to_edit(edit tx, to)
+  edited = edited_by(original, to, (form, own, _) => edit_form(edit form, own))
   save_with_repairs(edit tx, to, original, edited, proof_only(none))
 }
 
@@ -64,9 +63,11 @@ pub fn decide(
   plan_id: Int,
   edit_plan: fn(edit Form, Int) fails error.Error,
 ) -> Changed {
-  history.check_quota(edit tx, owner.form)
-  original = read(edit tx, owner.form)
-  edited = decided_by(original, owner.form, plan_id, edit_plan)
+  original = read_to_edit(edit tx, owner.form)
+  edited = edited_by(original, owner.form, plan_id, (form, _, decided) => {
+    edit_plan(edit form, decided else panic("`plan_id` is passed back"))
+  })
+
   save_with_repairs(edit tx, owner.form, original, edited, proof_only(plan_id))
 }
 
@@ -86,29 +87,17 @@ pub fn report(
     kind is :hire or since == day or saved.offered.terms.period().first > day
   }
 
-  if not to.is_staff { history.check_quota(edit tx, to) }
-  original = read(edit tx, to)
-  var edited = copy original
-  edited.report(
-    Event { id: form_rows.next_event_id(edit tx), kind, day },
-    subject,
-    to.offered.terms,
-  )
-  edited.revision += 1
+  original = read_to_edit(edit tx, to)
+  event = Event { id: form_rows.next_event_id(edit tx), kind, day }
+  edited = edited_by(original, to, (form, own, _) => form.report(event, subject, own.offered.terms))
   if subject is :member(member_id) {
     for later in access.later_forms(edit tx, to, day) {
       part_with(edit tx, later, original.member(member_id).person, kind)
     }
   }
 
-  save_with_repairs(
-    edit tx,
-    to,
-    original,
-    edited,
-    proof_only(none),
-    if kind is :hire { none } else { day },
-  )
+  since: Day? = if kind is :hire { none } else { day }
+  save_with_repairs(edit tx, to, original, edited, proof_only(none), since)
 }
 
 // This form's quota of edits isn't checked, since it mustn't stop a report in another year.
@@ -122,7 +111,7 @@ fn part_with(edit tx: Tx, to: FormAccess, gone: Person, kind: life_events.Kind) 
 
   rule = to.offered.terms.rules.redistribution
   original = read(edit tx, to)
-  edited = edited_by(original, to, (form, _) => form.part_with(gone, kind, rule))
+  edited = edited_by(original, to, (form, _, _) => form.part_with(gone, kind, rule))
 
   // Even an empty change settles the linked forms again, which can move a child.
   if edited != original {
@@ -137,7 +126,7 @@ pub fn choose_cover(edit tx: Tx, to: FormAccess, member_id: Int) {
 
   at = staff_choice.time_after(form_rows.last_chosen_at(edit tx, to.year()), Clock.now())
   original = read(edit tx, to)
-  edited = edited_by(original, to, (form, _) => form.member(member_id).chosen_at = at)
+  edited = edited_by(original, to, (form, _, _) => form.member(member_id).chosen_at = at)
   _ = save_with_repairs(edit tx, to, original, edited, proof_only(none), chosen_id: member_id)
 }
 
@@ -148,37 +137,35 @@ pub fn preview(
   edit_form: fn(edit Form, FormAccess) fails error.Error,
 ) -> Changed {
   original = read(edit tx, to)
-  edited = edited_by(original, to, edit_form)
+  edited = edited_by(original, to, (form, own, _) => edit_form(edit form, own))
   after = work_out(edit tx, to, original, edited).after
   own_part(original, proof_only(edited), after[after.size - 1], to)
 }
 
-// This claim is proved for each route's edit, including any that's added later.
+// Only the employee's own edits have a quota.
+fn read_to_edit(edit tx: Tx, to: FormAccess) -> Form {
+  claim if succeeds { result.employee.id == to.employee_id }
+
+  if not to.is_staff { history.check_quota(edit tx, to) }
+  read(edit tx, to)
+}
+
+// Every edit is made here, and this claim is proved for each route's, including any that's added
+// later. `edit_form` is given `to` and `decided` again, since a proof knows nothing of what a
+// closure captures.
 fn edited_by(
   original: Form,
   to: FormAccess,
-  edit_form: fn(edit Form, FormAccess) fails error.Error,
+  decided: Int? = none,
+  edit_form: fn(edit Form, FormAccess, Int?) fails error.Error,
 ) -> Form {
+  proved require decided is none or not to.is_staff
   claim if succeeds {
-    is_fair_change(original, result, to.offered, not to.is_staff, none)
+    is_fair_change(original, result, to.offered, not to.is_staff, decided)
   }
 
   var edited = copy original
-  edit_form(edit edited, to)
-  if edited != original { edited.revision += 1 }
-  edited
-}
-
-fn decided_by(
-  original: Form,
-  to: FormAccess,
-  plan_id: Int,
-  edit_plan: fn(edit Form, Int) fails error.Error,
-) -> Form {
-  claim if succeeds { is_fair_change(original, result, to.offered, true, plan_id) }
-
-  var edited = copy original
-  edit_plan(edit edited, plan_id)
+  edit_form(edit edited, to, decided)
   if edited != original { edited.revision += 1 }
   edited
 }
