@@ -170,8 +170,7 @@ fn give_late_number(
   ssn = patch.applied_to(Listing.of(person, relationship)).ssn
     else panic("a late correction has a number")
 
-  // Even an empty change settles the linked forms again, which can move a child, so a repeat makes
-  // none.
+  // A repeat saves nothing, since that could move a child (settle_year.stet, "Settling again").
   if person.with_late_ssn(ssn) == person {
     return Outcome { consequences: [], statement: statement_of(stored, own, none) }
   }

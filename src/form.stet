@@ -8,7 +8,7 @@ import ./form_rules {
   flags_rewritten_entries, has_one_partner_at_most, has_rising_ids, is_eligible, is_in_cover,
   is_valid, keeps_days_before, keeps_flag,
 }
-import ./life_events { Dates, Event }
+import ./life_events { Dates, Event, Parting }
 import ./offer { Offer, Redistribution, Window, Year }
 import ./person { Employee, Person }
 import ./shares { Payee, Share, Shares }
@@ -300,11 +300,11 @@ fn Form.end_member(edit self, member_id: Int, event: Event, rule: Redistribution
 }
 
 // What a death or a divorce before this form's year does to it. More than one entry may match.
-pub fn Form.part_with(edit self, gone: Person, kind: life_events.Kind, rule: Redistribution) {
+pub fn Form.part_with(edit self, gone: Person, parting: Parting, rule: Redistribution) {
   claim if succeeds and has_rising_ids(old self) { form_rules.is_parted_with(self, gone) }
 
   // A divorce removes nobody, and moves no share.
-  claim if succeeds and kind is not :death {
+  claim if succeeds and parting is :divorce {
     @family.size == (old @family).size and every plan_id, was in old @life_plans {
       @life_plans.get(plan_id) is some(now) and now.list == was.list
     }
@@ -321,11 +321,12 @@ pub fn Form.part_with(edit self, gone: Person, kind: life_events.Kind, rule: Red
     }
 
     if not person.is_same(member.person, gone) { continue }
-    if kind is :death {
-      @remove_member(member.id, rule)
-    } else {
-      @member(member.id).attached = Set()
-      @flag_shares_of(member.id)
+    match parting {
+      :death => @remove_member(member.id, rule)
+      :divorce => {
+        @member(member.id).attached = Set()
+        @flag_shares_of(member.id)
+      }
     }
   }
 }

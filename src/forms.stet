@@ -12,7 +12,7 @@ import ./form { Form, Subject }
 import ./form_rows
 import ./form_rules { is_fair_change }
 import ./history
-import ./life_events { Event }
+import ./life_events { Event, Parting }
 import ./person { Person }
 import ./settle_year
 import ./staff_choice
@@ -90,9 +90,9 @@ pub fn report(
   original = read_to_edit(edit tx, to)
   event = Event { id: form_rows.next_event_id(edit tx), kind, day }
   edited = edited_by(original, to, (form, own, _) => form.report(event, subject, own.offered.terms))
-  if subject is :member(member_id) {
+  if subject is :member(member_id) and kind.parting is some(parting) {
     for later in access.later_forms(edit tx, to, day) {
-      part_with(edit tx, later, original.member(member_id).person, kind)
+      part_with(edit tx, later, original.member(member_id).person, parting)
     }
   }
 
@@ -101,7 +101,7 @@ pub fn report(
 }
 
 // This form's quota of edits isn't checked, since it mustn't stop a report in another year.
-fn part_with(edit tx: Tx, to: FormAccess, gone: Person, kind: life_events.Kind) {
+fn part_with(edit tx: Tx, to: FormAccess, gone: Person, parting: Parting) {
   // Rule 14.
   claim before form_rows.save(_, _, before, after, _, _) {
     if form_rules.has_rising_ids(before[before.size - 1]) {
@@ -111,9 +111,9 @@ fn part_with(edit tx: Tx, to: FormAccess, gone: Person, kind: life_events.Kind) 
 
   rule = to.offered.terms.rules.redistribution
   original = read(edit tx, to)
-  edited = edited_by(original, to, (form, _, _) => form.part_with(gone, kind, rule))
+  edited = edited_by(original, to, (form, _, _) => form.part_with(gone, parting, rule))
 
-  // Even an empty change settles the linked forms again, which can move a child.
+  // Saving a form that's no different could move a child (settle_year.stet, "Settling again").
   if edited != original {
     _ = save_with_repairs(edit tx, to, original, edited, proof_only(none))
   }

@@ -4,13 +4,16 @@ import json { Json }
 import sql { Row }
 import ./days { Day, Days }
 
-pub table Kind | label: Str              | is_start: Bool {
-  new_child    | "a new child"           | true
-  marriage     | "a marriage"            | true
-  divorce      | "a divorce"             | false
-  death        | "a death"               | false
-  hire         | "a hire"                | true
-  leave        | "the end of employment" | false
+// The two ways to lose a family member, which reach later years too.
+pub type Parting = divorce | death
+
+pub table Kind | label: Str              | is_start: Bool | parting: Parting? {
+  new_child    | "a new child"           | true           | none
+  marriage     | "a marriage"            | true           | none
+  divorce      | "a divorce"             | false          | :divorce
+  death        | "a death"               | false          | :death
+  hire         | "a hire"                | true           | none
+  leave        | "the end of employment" | false          | none
 }
 
 pub Kind is Json

@@ -245,14 +245,6 @@ proof fn one_day_holds_all_period(
   }
 }
 
-// The rule to settle by after an edit. Among tangled entries, the birthday rule may decide
-// otherwise when it's applied again, so an edit to an `other` leaves each child with whoever covers
-// them.
-pub fn rule_after(original: Form, edited: Form, rule: SharedChild) -> SharedChild {
-  is_to_an_other = edited.family != original.family and edited.dependents() == original.dependents()
-  if is_to_an_other { :first_attached } else { rule }
-}
-
 fn without_cover(forms: [Form]) -> List<Form> {
   claim differ_only_in_cover(forms, result)
   claim every form in result {
@@ -320,4 +312,22 @@ fn add_to_member(edit member: Member, plan_ids: Set<Int>, days: Days) {
 
     member.add_cover(added, days)
   }
+}
+
+// ## Settling again
+
+// Settling forms that are already settled can move a child, but only under the birthday rule. That
+// rule gives an entry the place of the first match for it on the spouse's form, and a place depends
+// on who is covered now (`settle_day.rank`). If the spouse has two matches, or the one that lent
+// its place then loses, the next round goes in another order, and may end differently.
+//
+// Every save settles the linked forms, even if its edit changed nothing, which is how staff repair
+// them after an upgrade. So each of the three changes that mustn't move anyone avoids that round:
+// - A death or a divorce doesn't save a later form that it leaves as it was (`forms.part_with`).
+// - A late number that's sent again saves nothing (`enrollment.give_late_number`).
+// - An edit to an `other` has to be saved, so it's settled by the rule that this returns, which
+//   leaves each child with whoever covers them.
+pub fn rule_after(original: Form, edited: Form, rule: SharedChild) -> SharedChild {
+  is_to_an_other = edited.family != original.family and edited.dependents() == original.dependents()
+  if is_to_an_other { :first_attached } else { rule }
 }

@@ -143,6 +143,22 @@ test "listing an `other` changes no form's cover, whichever order the forms are 
   }
 }
 
+// Bo's second Tim has just been listed, so Ann's Tim could now be either of his.
+test "settling again can move a child under the birthday rule, and not otherwise" {
+  var ann = enrolled(1, "1985-01-01"), bo = enrolled(2, "1985-12-01")
+  attach(edit ann, tim(), :child, is_covered: true)
+  attach(edit ann, someone("Rosa", "2015-04-02", "219-09-9998"), :child)
+  attach(edit bo, someone("Tim", "2015-04-02", "219-09-9998"), :child)
+  list_on(edit bo, someone("Tim", "2015-04-02", "219-09-9999"), :child)
+  list_on(edit ann, bo.employee.person, :spouse)
+  list_on(edit bo, ann.employee.person, :spouse)
+
+  once = settle([ann, bo], :earlier_birthday, year)
+  expect once[1].family[0].is_covered(plan, 0)
+  expect settle(once, :earlier_birthday, year)[0].family[1].is_covered(plan, 0)
+  expect settle(once, :first_attached, year) == once
+}
+
 fn runs(form: Form) -> List<Days> { form.family[0].covered.map(cover => cover.days) }
 
 test "each day goes to whoever covers the child on it, among the entries and forms that count" {
