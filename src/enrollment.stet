@@ -13,6 +13,7 @@ import ./form { Form, Member, Relationship, Subject }
 import ./form_rows
 import ./form_rules
 import ./forms
+import ./guesses
 import ./history
 import ./life_events
 import ./offer
@@ -114,6 +115,7 @@ fn correct_member(
   edit tx: Tx,
   member_id: Int,
   body: http.Later<json.Doc>,
+  late_number: http.Later<http.Patch<LateNumber>>,
   patch: http.Patch<Listing>,
 ) -> Outcome {
   // Rule 12.
@@ -125,7 +127,7 @@ fn correct_member(
 
   if corrector.is_late {
     if not has_only_a_number(body) { fail offer.window_closed() }
-    return give_late_number(edit tx, corrector.form, member_id, patch)
+    return give_late_number(edit tx, corrector.form, member_id, late_number.read())
   }
 
   today = time.date(Clock.now())
@@ -159,19 +161,22 @@ fn has_only_a_number(body: http.Later<json.Doc>) -> Bool {
   only.ssn.text() != "null"
 }
 
+// It's read as a patch, like any correction, so that a bad one is refused in the same words.
+data LateNumber is Json { ssn: Ssn? = none }
+
 fn give_late_number(
   edit tx: Tx,
   own: FormAccess,
   member_id: Int,
-  patch: http.Patch<Listing>,
+  patch: http.Patch<LateNumber>,
 ) -> Outcome {
   stored = forms.read(edit tx, own)
-  Member { person, relationship, .. } = stored.member(member_id)
-  ssn = patch.applied_to(Listing.of(person, relationship)).ssn
-    else panic("a late correction has a number")
+  person = stored.member(member_id).person
+  ssn = patch.applied_to(LateNumber {}).ssn else fail offer.window_closed()
+  if person.has_ssn() {
+    if not person.has_this_ssn(ssn) { fail guesses.wrong_late_number() }
 
-  // A repeat saves nothing, since that could move a child (settle_year.stet, "Settling again").
-  if person.with_late_ssn(ssn) == person {
+    // A repeat saves nothing, since that could move a child (settle_year.stet, "Settling again").
     return Outcome { consequences: [], statement: statement_of(stored, own, none) }
   }
 
@@ -244,7 +249,7 @@ data NewEvent is Json {
 
 fn NewEvent.subject(self, today: Date) -> Subject {
   match (@kind, @member, @member_id) {
-    (:new_child | :marriage, some(new), none) => {
+    (_, some(new), none) if @kind.adds_member => {
       listing = new.listing.value
       fits = if @kind is :marriage {
         listing.relationship.is_partner()

@@ -6,6 +6,7 @@ import server/http
 import server/rate
 import ./access
 import ./life_events
+import ./offer
 
 const refusals = rate.Rate { name: "guesses", n: 100, per: 24h, burst: 100 }
 
@@ -57,7 +58,13 @@ fn adds_nobody(body: [u8]) -> Bool {
 
   // The route refuses an unknown kind before it compares any number.
   kind = event.at("kind").decode<life_events.Kind>() catch _ { return true }
-  kind is not :new_child | :marriage or not event.at("member").has_value()
+  not kind.adds_member or not event.at("member").has_value()
+}
+
+// The refusal of a late number for an entry that has another. Unlike the other `window_closed`
+// refusals, it rules out a guess, and so uses a try.
+pub fn wrong_late_number() -> error.Error {
+  error.with_field(offer.window_closed("Only the benefits staff can replace it now."), "ssn")
 }
 
 // A refusal that's free whatever the number is has to be made before the number is compared.
@@ -66,7 +73,7 @@ fn is_free(refusal: error.Error, is_adding: Bool) -> Bool {
   if refusal.status is 400 | 404 { return refusal.source is not :store }
 
   match refusal.client_code() {
-    "window_closed" => error.field_of(refusal) != "ssn"  // That's for a number that was compared.
+    "window_closed" => refusal.public_message() != wrong_late_number().public_message()
     "not_enrolled" | "not_eligible" | "too_many_members" => true
     "already_listed" | "ssn_taken" => is_adding  // An import can be run again.
     else => false

@@ -49,12 +49,14 @@ test "a late number is refused as it would be during the window" {
   in_plan_year(() => {
     (ann, bo, tim) = (covering("Ann", "Tim"), hire("Bo"), 1)
     expect admin().patch("/employees/{ann.id}", `{"ssn":"219-09-9999"}`).status() == 200
+    nested = `{"ssn":` + "[".repeat(100) + "]".repeat(100) + "}"
     send_all = [
       (tim, `{"ssn":"123-45-6789"}`, 400),
       (tim, `{"ssn":219093333}`, 400),
       (tim, `{"ssn":""}`, 400),
       (tim, `{"ssn":{}}`, 400),
       (tim, `{"ssn":"null"}`, 400),
+      (tim, nested[..], 400),
       (tim, `{"ssn":"219-09-9999"}`, 409),
       (99, `{"ssn":"219-09-3333"}`, 404),
       (99, `{"ssn":"123-45-6789"}`, 404),

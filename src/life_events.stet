@@ -7,13 +7,13 @@ import ./days { Day, Days }
 // The two ways to lose a family member, which reach later years too.
 pub type Parting = divorce | death
 
-pub table Kind | label: Str              | is_start: Bool | parting: Parting? {
-  new_child    | "a new child"           | true           | none
-  marriage     | "a marriage"            | true           | none
-  divorce      | "a divorce"             | false          | :divorce
-  death        | "a death"               | false          | :death
-  hire         | "a hire"                | true           | none
-  leave        | "the end of employment" | false          | none
+pub table Kind | label: Str              | is_start: Bool | adds_member: Bool | parting: Parting? {
+  new_child    | "a new child"           | true           | true              | none
+  marriage     | "a marriage"            | true           | true              | none
+  divorce      | "a divorce"             | false          | false             | :divorce
+  death        | "a death"               | false          | false             | :death
+  hire         | "a hire"                | true           | false             | none
+  leave        | "the end of employment" | false          | false             | none
 }
 
 pub Kind is Json

@@ -65,6 +65,7 @@ claim never uses person.Person.new except [
   enrollment.report_event,
 ]
 
+claim never uses person.Person.has_this_ssn except [enrollment.correct_member]
 claim never uses person.Person.with_late_ssn except [enrollment.correct_member]
 
 fn add_routes(edit router: http.Router<Text>) {

@@ -7,7 +7,6 @@ import sql { Row }
 import text_search
 import time { Date }
 import unicode
-import ./offer
 
 pub type Name = Text where is_name(it), "must be a name of at most 100 characters"
 pub type Ssn = Text where is_ssn(it), "must be a Social Security number, such as 219-09-9999"
@@ -41,15 +40,12 @@ pub fn Person.new(details: Details, today: Date) -> Person {
 
 fn digits_of(ssn: Ssn) -> Text { ssn.replace("-", "") }
 
-// For when the window is closed. The refusal shows that `ssn` isn't theirs, so it names the field,
-// which makes it use a try (guesses.stet).
-pub fn Person.with_late_ssn(self, ssn: Ssn) -> Person {
-  digits = digits_of(ssn)
-  if @ssn is some(own) and own != digits {
-    fail error.with_field(offer.window_closed("Only the benefits staff can replace it now."), "ssn")
-  }
+// The answer rules out or confirms a guess, so a claim in main.stet lists who may ask.
+pub fn Person.has_this_ssn(self, ssn: Ssn) -> Bool { @ssn == digits_of(ssn) }
 
-  Person { ..self, ssn: digits }
+// For when the window is closed, so a number that they have stays.
+pub fn Person.with_late_ssn(self, ssn: Ssn) -> Person {
+  Person { ..self, ssn: @ssn else digits_of(ssn) }
 }
 
 // Nothing is different, unless it's that they had no number.
