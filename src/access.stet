@@ -162,7 +162,7 @@ pub Editor is verbs.Caller<Text> {
   fn admit(take by: MaybeStaff<Text>, given: FormPath, edit tx: Tx) -> Editor {
     take_turn(edit tx)
     form = reach_form(edit tx, by, given)
-    if not form.is_staff { forms.check_window(edit tx, form) }
+    if not form.is_staff and not forms.is_window_open(edit tx, form) { fail offer.window_closed() }
     Editor { form }
   }
 }
@@ -174,19 +174,13 @@ pub Corrector is verbs.Caller<Text> {
   checks = ["the form's employee or staff"]
   fn admit(take by: MaybeStaff<Text>, given: FormPath, edit tx: Tx) -> Corrector {
     claim if succeeds and not result.is_late {
-      result.form.is_staff or forms.check_window returned _
+      result.form.is_staff or forms.is_window_open returned true
     }
 
     take_turn(edit tx)
     form = reach_form(edit tx, by, given)
-    if not form.is_staff {
-      forms.check_window(edit tx, form) catch e {
-        if e.client_code() != "window_closed" { fail e }
-        return Corrector { form, is_late: true }
-      }
-    }
-
-    Corrector { form, is_late: false }
+    is_late = not form.is_staff and not forms.is_window_open(edit tx, form)
+    Corrector { form, is_late }
   }
 }
 

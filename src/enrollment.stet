@@ -218,14 +218,18 @@ data LifeChoice is Json { beneficiaries: List<Share> }
 
 fn choose_life(owner: Owner, edit tx: Tx, plan_id: Int, choice: LifeChoice) -> Outcome {
   (plan, now) = (owner.form.offered.life_plan(plan_id), Clock.now())
+  window = owner.form.offered.terms.window
   decide(edit tx, owner, plan.id, (form, id) => {
-    if not form.life_plans.has(id) { form.check_window(owner.form.offered.terms.window, now) }
+    if not form.life_plans.has(id) and not form.is_window_open(window, now) {
+      fail offer.window_closed()
+    }
+
     form.choose_life(id, choice.beneficiaries)
   })
 }
 
 fn drop_life(owner: Owner, edit tx: Tx, plan_id: Int) -> Outcome {
-  forms.check_window(edit tx, owner.form)
+  if not forms.is_window_open(edit tx, owner.form) { fail offer.window_closed() }
   plan = owner.form.offered.life_plan(plan_id)
   decide(edit tx, owner, plan.id, (form, id) => form.drop_life(id))
 }

@@ -87,8 +87,9 @@ pub data Form {
   dates: Dates = Dates {},
 }
 
-pub fn Form.check_window(self, window: Window, now: Moment) {
-  if not @dates.is_new_hire(time.date(now).day_number()) { window.check_open(now) }
+// A new hire has a window of their own.
+pub fn Form.is_window_open(self, window: Window, now: Moment) -> Bool {
+  window.is_open(now) or @dates.is_new_hire(time.date(now).day_number())
 }
 
 // ## Family

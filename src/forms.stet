@@ -25,9 +25,9 @@ pub fn read(edit tx: Tx, to: FormAccess) -> Form {
 }
 
 // The form is only read if the year's window is closed, to see if it's a new hire's.
-pub fn check_window(edit tx: Tx, to: FormAccess) {
+pub fn is_window_open(edit tx: Tx, to: FormAccess) -> Bool {
   (window, now) = (to.offered.terms.window, Clock.now())
-  window.check_open(now) catch _ { read(edit tx, to).check_window(window, now) }
+  window.is_open(now) or read(edit tx, to).is_window_open(window, now)
 }
 
 // Nothing would settle whether an entry with no number is still this employee, once they have

@@ -13,9 +13,7 @@ pub data Window { opens_at: Moment, closes_at: Moment }
 pub Window is Json
 pub Window is Row
 
-pub fn Window.check_open(self, now: Moment) {
-  if now < @opens_at or now >= @closes_at { fail window_closed() }
-}
+pub fn Window.is_open(self, now: Moment) -> Bool { @opens_at <= now < @closes_at }
 
 pub fn window_closed(why: error.Sentence = "Open enrollment isn't open.") -> error.Error {
   error.conflict(why, code: "window_closed")

@@ -1,11 +1,9 @@
 test "the window includes the moment that it opens, and not the moment that it closes" {
   opens_at = Moment.epoch() + 24h
   window = Window { opens_at, closes_at: opens_at + 1h }
-  window.check_open(each(opens_at, opens_at + 1h - 1us))
-  expect window.check_open(each(opens_at - 1us, opens_at + 1h)) fails error.Error {
-    status: 409,
-    ..,
-  }
+  expect window.is_open(each(opens_at, opens_at + 1h - 1us))
+  expect not window.is_open(each(opens_at - 1us, opens_at + 1h))
+  expect window_closed().status == 409
 }
 
 fn year_from(starts_on: Date) -> Year {
