@@ -134,15 +134,40 @@ pub fn later_forms(edit tx: Tx, to: FormAccess, day: Day) -> List<FormAccess> {
 
 data FormPath { year: Int, employee_id: Int }
 
+// A new hire's own window counts as `in_window`.
+type When = any_time | in_window | not_at_all
+
+// Who may do what to a form, and when. Each row has a caller's type below. Three of them leave part
+// of the rule to the route, since it depends on what's sent:
+// - A `Corrector` who is late may only give a missing number.
+// - A `Reporter` who is the employee has 30 days to report, and can't report a hire or a leave.
+// - An `Owner` can only take or drop a life plan while the window is open.
+table Action      | by_employee: When | by_staff: When | takes_turn: Bool {
+  read            | :any_time         | :any_time      | false
+  enroll          | :in_window        | :any_time      | true
+  correct         | :any_time         | :any_time      | true
+  report_event    | :any_time         | :any_time      | true
+  take_back_event | :not_at_all       | :any_time      | true
+  decide_shares   | :any_time         | :not_at_all    | true
+}
+
 // Someone else's form gets 404, as if it didn't exist.
-fn reach_form(edit tx: Tx, by: MaybeStaff<Text>, path: FormPath) -> FormAccess {
+fn admit_to(action: Action, edit tx: Tx, by: MaybeStaff<Text>, path: FormPath) -> FormAccess {
+  if action.takes_turn { take_turn(edit tx) }
   is_staff = by.staff is not none
   if not is_staff and by.caller.id != "{path.employee_id}" { fail error.not_found() }
-  FormAccess {
-    offered: stored_years.load_offer(edit tx, path.year),
-    employee_id: path.employee_id,
-    is_staff,
+
+  offered = stored_years.load_offer(edit tx, path.year)
+  form = FormAccess { offered, employee_id: path.employee_id, is_staff }
+  allowed = if is_staff { action.by_staff } else { action.by_employee }
+  match allowed {
+    :any_time => {}
+    :in_window => if not forms.is_window_open(edit tx, form) { fail offer.window_closed() }
+    :not_at_all if is_staff => fail error.forbidden("Only the employee can do that.")
+    :not_at_all => fail error.forbidden("Only the benefits staff can do that.")
   }
+
+  form
 }
 
 pub check Reader { pub form: FormAccess }
@@ -150,24 +175,21 @@ pub check Reader { pub form: FormAccess }
 pub Reader is verbs.Caller<Text> {
   checks = ["the form's employee or staff"]
   fn admit(take by: MaybeStaff<Text>, given: FormPath, edit tx: Tx) -> Reader {
-    Reader { form: reach_form(edit tx, by, given) }
+    Reader { form: admit_to(:read, edit tx, by, given) }
   }
 }
 
-// The employee during open enrollment or as a new hire, or staff at any time.
+// Adds and removes family, and chooses health plans.
 pub check Editor { pub form: FormAccess }
 
 pub Editor is verbs.Caller<Text> {
   checks = ["the form's employee or staff", "open window or staff"]
   fn admit(take by: MaybeStaff<Text>, given: FormPath, edit tx: Tx) -> Editor {
-    take_turn(edit tx)
-    form = reach_form(edit tx, by, given)
-    if not form.is_staff and not forms.is_window_open(edit tx, form) { fail offer.window_closed() }
-    Editor { form }
+    Editor { form: admit_to(:enroll, edit tx, by, given) }
   }
 }
 
-// An `Editor`, or else an employee who is late, and so may only give a missing number.
+// They're late if they're the employee, and the window is closed to them.
 pub check Corrector { pub form: FormAccess, pub is_late: Bool }
 
 pub Corrector is verbs.Caller<Text> {
@@ -177,48 +199,39 @@ pub Corrector is verbs.Caller<Text> {
       result.form.is_staff or forms.is_window_open returned true
     }
 
-    take_turn(edit tx)
-    form = reach_form(edit tx, by, given)
+    form = admit_to(:correct, edit tx, by, given)
     is_late = not form.is_staff and not forms.is_window_open(edit tx, form)
     Corrector { form, is_late }
   }
 }
 
-// The employee or staff, whatever the window, since an event has a deadline of its own.
 pub check Reporter { pub form: FormAccess }
 
 pub Reporter is verbs.Caller<Text> {
   checks = ["the form's employee or staff"]
   fn admit(take by: MaybeStaff<Text>, given: FormPath, edit tx: Tx) -> Reporter {
-    take_turn(edit tx)
-    Reporter { form: reach_form(edit tx, by, given) }
+    Reporter { form: admit_to(:report_event, edit tx, by, given) }
   }
 }
 
-// Staff alone. It's a form's caller, so that someone else's form still gets 404.
+// It's a form's caller, and not a plain `Staff`, so that someone else's form still gets 404.
 pub check Overseer { pub form: FormAccess }
 
 pub Overseer is verbs.Caller<Text> {
   checks = ["staff"]
   fn admit(take by: MaybeStaff<Text>, given: FormPath, edit tx: Tx) -> Overseer {
-    take_turn(edit tx)
-    form = reach_form(edit tx, by, given)
-    if not form.is_staff { fail error.forbidden("Only the benefits staff can do that.") }
-    Overseer { form }
+    Overseer { form: admit_to(:take_back_event, edit tx, by, given) }
   }
 }
 
-// Only the employee decides who would receive their payout, and they can at any time.
+// Only the employee decides who would receive their payout.
 pub type Owner { pub readonly form: FormAccess }
   claim not @form.is_staff
 
 pub Owner is verbs.Caller<Text> {
   checks = ["the form's employee"]
   fn admit(take by: MaybeStaff<Text>, given: FormPath, edit tx: Tx) -> Owner {
-    take_turn(edit tx)
-    form = reach_form(edit tx, by, given)
-    if form.is_staff { fail error.forbidden("Only the employee can do that.") }
-    Owner { form }
+    Owner { form: admit_to(:decide_shares, edit tx, by, given) }
   }
 }
 
