@@ -1,7 +1,7 @@
 #!/usr/bin/env python3
-"""Runs two copies of the built server on one database: a rush of couples, and the largest forms.
+"""Runs two servers on one database: a rush of couples, the largest forms, and a death in later years.
 
-Arguments name other cases to run instead, as the scripts in slow/ do.
+They're copies of the built program. Arguments name other cases to run instead, as the scripts in slow/ do.
 """
 import concurrent.futures
 import datetime
@@ -48,6 +48,9 @@ class Employee:
 
     def call(self, method, path, body=None):
         return call(self.token, method, f"/years/{self.year}/forms/{self.id}{path}", body, self.server)
+
+    def by_staff(self, method, path, body=None):
+        return call(ADMIN, method, f"/years/{self.year}/forms/{self.id}{path}", body)
 
     def list(self, entry, relationship, plans):
         self.call("POST", "/family", {**entry, "relationship": relationship, "health_plans": plans})
@@ -121,6 +124,31 @@ def overturn_a_choice(parents):
         query = f"?after={page['next']}"
 
 
+def most_children(letter):
+    """As many as a form can have, under the longest names. Each case has a letter of its own."""
+    return [{"name": f"{n:02}" + letter * 98, "birth_date": "2015-04-02"} for n in range(50)]
+
+
+def fill_forms(parents, children, health, life, starts_on=None):
+    """Each parent attaches every child to every health plan, and the first names them all on every life plan.
+
+    With `starts_on`, staff report each child by an event, on the date that it gives for that parent and child.
+    """
+    for p, parent in enumerate(parents):
+        for plan in health:
+            parent.call("PUT", f"/health/{plan}", {"dependents": []})
+        for n, child in enumerate(children):
+            if starts_on:
+                member = {**child, "relationship": "child", "health_plans": health}
+                parent.by_staff("POST", "/events", {"kind": "new_child", "date": starts_on(p, n), "member": member})
+            else:
+                parent.list(child, "child", health)
+
+    shares = [{"payee": {"member": n}, "percent": 2} for n in range(1, 51)]
+    for plan in life:
+        parents[0].call("PUT", f"/life/{plan}", {"beneficiaries": shares})
+
+
 def rush_of_couples(plan, couples=100):
     """Each couple fills in their forms at the same time, through different servers."""
     pairs = [(Employee(f"Ann {n}", 0), Employee(f"Bo {n}", 1)) for n in range(couples)]
@@ -142,19 +170,12 @@ def rush_of_couples(plan, couples=100):
 
 def largest_forms(health, life, forms=4):
     """Several full forms list the same people, under the longest names, on every plan."""
-    children = [{"name": f"{n:02}" + "\U00020000" * 98, "birth_date": "2015-04-02"} for n in range(50)]
+    children = most_children("\U00020000")
     parents = [Employee(f"Parent {n}") for n in range(forms)]
     conflicts = count_conflicts()
-    for parent in parents:
-        for plan in health:
-            parent.call("PUT", f"/health/{plan}", {"dependents": []})
-        for child in children:
-            parent.list(child, "child", health)
+    fill_forms(parents, children, health, life)
 
     first = parents[0]
-    for plan in life:
-        first.call("PUT", f"/life/{plan}", {"beneficiaries": [{"payee": {"member": n}, "percent": 2} for n in range(1, 51)]})
-
     assert first.call("GET", "/family/1/removal") == first.call("DELETE", "/family/1")
     for line in first.call("GET", "/statement")["life"]:
         assert line["needs_confirmation"] and sum(each["percent"] for each in line["beneficiaries"]) == 100
@@ -170,7 +191,7 @@ def largest_forms(health, life, forms=4):
 
 def death_in_later_years(years=2, forms=2):
     """Full forms list the same people in each later year, and one of those people dies in this one."""
-    children = [{"name": f"{n:02}" + "\U00020002" * 98, "birth_date": "2015-04-02"} for n in range(50)]
+    children = most_children("\U00020002")
     parents = [Employee(f"Early parent {n}") for n in range(forms)]
     first, later = parents[0], range(2028, 2028 + years)
     first.list(children[0], "child", [])
@@ -178,12 +199,7 @@ def death_in_later_years(years=2, forms=2):
         health, life = open_year(year)
         for parent in parents:
             parent.year = year
-            for plan in health:
-                parent.call("PUT", f"/health/{plan}", {"dependents": []})
-            for child in children:
-                parent.list(child, "child", health)
-        for plan in life:
-            first.call("PUT", f"/life/{plan}", {"beneficiaries": [{"payee": {"member": n}, "percent": 2} for n in range(1, 51)]})
+        fill_forms(parents, children, health, life)
 
     call(ADMIN, "POST", f"/years/2027/forms/{first.id}/events", {"kind": "death", "date": "2027-12-20", "member_id": 1})
     for year in later:
@@ -195,25 +211,17 @@ def death_in_later_years(years=2, forms=2):
 
 def busiest_year(health, life, forms=4):
     """Several full forms list the same people, and between them have an event on nearly every day."""
-    children = [{"name": f"{n:02}" + "\U00020001" * 98, "birth_date": "2015-04-02"} for n in range(50)]
+    children = most_children("\U00020001")
     parents = [Employee(f"Busy parent {n}") for n in range(forms)]
     date = lambda day: str(datetime.date(2027, 7, 1) + datetime.timedelta(day))
     spans = {(p, n): ((n * forms + p) % 182, 182 + (n * 37 + p * 50) % 184) for p in range(forms) for n in range(50)}
-    by_staff = lambda parent, method, path, body=None: call(ADMIN, method, f"/years/2027/forms/{parent.id}{path}", body)
-    for p, parent in enumerate(parents):
-        for plan in health:
-            parent.call("PUT", f"/health/{plan}", {"dependents": []})
-        for n, child in enumerate(children):
-            member = {**child, "relationship": "child", "health_plans": health}
-            by_staff(parent, "POST", "/events", {"kind": "new_child", "date": date(spans[p, n][0]), "member": member})
+    fill_forms(parents, children, health, life, starts_on=lambda p, n: date(spans[p, n][0]))
 
     first = parents[0]
-    for plan in life:
-        first.call("PUT", f"/life/{plan}", {"beneficiaries": [{"payee": {"member": n}, "percent": 2} for n in range(1, 51)]})
     for (p, n), (_, last) in spans.items():
-        by_staff(parents[p], "POST", "/events", {"kind": "death", "date": date(last), "member_id": n + 1})
+        parents[p].by_staff("POST", "/events", {"kind": "death", "date": date(last), "member_id": n + 1})
 
-    by_staff(first, "POST", "/events", {"kind": "hire", "date": date(0)})
+    first.by_staff("POST", "/events", {"kind": "hire", "date": date(0)})
     assert first.call("GET", "/family/1/removal")["consequences"]
     first.call("DELETE", f"/health/{health[0]}")
     first.call("PUT", f"/health/{health[0]}", {"dependents": list(range(1, 51))})
@@ -226,7 +234,7 @@ def busiest_year(health, life, forms=4):
         listed = sorted({n for (_, n), (start, last) in spans.items() if start <= day <= last})
         assert sorted(covered) == [(plan, children[n]["name"]) for plan in health for n in listed]
 
-    by_staff(first, "DELETE", f"/events/{call(ADMIN, 'GET', '/years/2027/events')['items'][0]['id']}")
+    first.by_staff("DELETE", f"/events/{call(ADMIN, 'GET', '/years/2027/events')['items'][0]['id']}")
 
 
 def popular_charity(health, donors=1000):
