@@ -191,11 +191,6 @@ fn health_line(form: FormDay, plan: HealthPlan) -> HealthLine? {
     }
   }
 
-  // Nobody pays for dependents that they don't cover, and no dependent goes unpaid for.
-  claim if result is some(line) {
-    (line.level is :employee_only) == line.covered_dependents.is_empty()
-  }
-
   coverage = try form.coverage(plan)
   HealthLine {
     plan_id: plan.id,
