@@ -89,8 +89,9 @@ pub fn settle(forms: [Form], rule: SharedChild, year: Period, since: Day? = none
   prove spans.has(Days { from: since })
     and every form in forms { form_day.has_spans_of(spans, form) }
   for done, period in periods {
-    // The days so far are settled, and nobody is covered yet on a later one.
     invariant differ_only_in_cover(forms, settled)
+
+    // The days so far are settled, and nobody is covered yet on a later one.
     invariant is_settled_through(forms, settled, year, since, days.end_of(periods[..done], year))
 
     prove is_steady(forms, period) by { uncut_days_are_alike(forms, spans, period) }
