@@ -15,6 +15,7 @@ import ./life_events { Dates, Event }
 import ./person { Employee, Person }
 import ./settle_year
 import ./shares { Portion, Share, Shares }
+import ./staff_choice
 
 data FormRow is Row { year: Int, employee_id: Int, revision: Int, last_member_id: Int }
 FormRow is tables.Shared { name = "form" }
@@ -251,7 +252,17 @@ pub fn save(
   year = to.year()
   var changed = List<Form>()
   for at, form in after {
-    if form != before[at] { changed.push(form) }
+    if form == before[at] { continue }
+
+    // A coworker's form may only have lost staff's choice, and a full one is slow to replace.
+    if staff_choice.ended_alone(before[at], form) is some(member_ids) {
+      tx.must_change("""
+        update {MemberRow.rows()} set assigned_at = null
+        where year = {year} and employee_id = {form.employee.id} and id = any({member_ids})
+        """)
+    } else {
+      changed.push(form)
+    }
   }
 
   rows = Rows.of(year, changed)

@@ -54,6 +54,20 @@ fn chosen_entries(
   found
 }
 
+// Returns the ids of the members whose choices have ended, or none if anything else is different.
+pub fn ended_alone(before: Form, after: Form) -> List<Int>? {
+  if after.revision != before.revision or after.family.size != before.family.size { return none }
+
+  var ended = List<Int>(), family = copy before.family
+  for m, edit member in family {
+    if member.chosen_at is none or after.family[m].chosen_at is not none { continue }
+    member.chosen_at = none
+    ended.push(member.id)
+  }
+
+  if ended.is_empty() or after != (Form { ..before, family }) { none } else { ended }
+}
+
 pub spec fn only_end_choices(before: [Form], after: [Form]) -> Bool {
   after.size == before.size and every f, form in after { only_ends_choices(before[f], form) }
 }

@@ -4,7 +4,9 @@ import random
 import sql
 import server/scenarios
 import ./form_rows
-import ./scene { Employee, Entry, admin, hire, kid, open_year, ppo, resolve, with_server }
+import ./scene {
+  Employee, Entry, admin, alone_on_ppo, hire, kid, open_year, ppo, resolve, with_server,
+}
 
 with scenarios
 
@@ -80,6 +82,22 @@ test "whatever happens later, cover is as it would be if the replaced choice had
         expect overturned.change(at, action) == plain.change(at, action)
       }
     }
+  })
+}
+
+test "a choice that had moved nobody is replaced too, and its form is otherwise as it was" {
+  with_server(() => {
+    open_year()
+    (ann, bo, tim) = (hire("Ann"), alone_on_ppo("Bo"), 1)
+    _ = (ann.choose(ppo, [ann.list(kid("Tim"))]), bo.list(kid("Tim")))
+    choose_between(bo, ann)
+    before = bo.statement_and_history()
+    choose_between(ann, bo)
+    expect bo.statement_and_history() == before
+
+    expect ann.correct(tim, `{"ssn":"219-09-3333"}`).status() == 200  // That ends her choice.
+    expect bo.choose(ppo, [tim]).status() == 200
+    expect ann.year_total() == "2400.00" and bo.year_total() == "1200.00"
   })
 }
 
