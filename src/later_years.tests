@@ -117,6 +117,15 @@ test "a coworker who was waiting takes over next year, and is told" {
   })
 }
 
+test "someone who has left can enroll for next year, and can't be rehired in this one" {
+  in_plan_year(() => {
+    (ann, next_year) = (alone_on_ppo("Ann"), open_another_year(2028, "2027-07-01"))
+    expect ann.by_staff().report("leave", "2026-09-15").status() == 201
+    expect refusal(ann.by_staff().report("hire", "2027-01-04")) == "409 bad_event"
+    expect ann.in_year(2028).choose(next_year.ppo).json_at("statement.year_total") == "1200.00"
+  })
+}
+
 test "a report that's refused changes no later form" {
   in_plan_year(() => {
     (ann, next) = married_in_both_years()

@@ -112,6 +112,21 @@ test "a newcomer has to fit the event, and is refused as any new member would be
   })
 }
 
+test "a marriage can't be to an `other`, and twins whose names match both need numbers" {
+  in_plan_year(() => {
+    (ann, date) = (alone_on_ppo("Ann"), "2026-12-20")
+    _ = ann.list(adult("Dan"), "other")
+    close_window()
+    expect refusal(ann.report("marriage", date, spouse_named("Dan"))) == "409 already_listed"
+
+    (first, twin) = (kid("Nguyễn An", date), kid("Nguyễn Ân", date, "219-09-2222"))
+    expect ann.report("new_child", date, newcomer(first, "child")).status() == 201
+    expect refusal(ann.report("new_child", date, newcomer(twin, "child"))) == "409 already_listed"
+    expect ann.correct(2, `{"ssn":"219-09-1111"}`).status() == 200
+    expect ann.report("new_child", date, newcomer(twin, "child")).status() == 201
+  })
+}
+
 test "a divorce ends cover after its date, and flags the shares without moving them" {
   in_plan_year(() => {
     ann = hire("Ann")
