@@ -5,7 +5,6 @@ import error
 import server/db { Tx }
 import ./access { FormAccess, Owner }
 import ./conflict_rows
-import ./conflicts
 import ./consequences { Consequence }
 import ./days { Day }
 import ./form { Form, Subject }

@@ -1,5 +1,5 @@
 import server/db
-import server/scenarios { Reply, move_clock }
+import server/scenarios { move_clock }
 import server/test_db
 import ./scene {
   admin, adult, hire, hmo, kid, married_couple, messages, open_year, ppo, share, spouse,

@@ -2,7 +2,7 @@
 import json
 import random
 import tasks
-import server/scenarios { Reply }
+import server/scenarios
 import ./scene {
   Employee, Entry, Plans, admin, adult, alone_on_ppo, close_window, event_id, hire, in_plan_year,
   kid, life, member, messages, newcomer, open_another_year, open_in_january, ppo, refusal, share,

@@ -1,5 +1,5 @@
 import tasks
-import server/scenarios { Reply }
+import server/scenarios
 import ./scene {
   Employee, admin, adult, alone_on_ppo, close_window, conflict_list, dental, event_id, events, hire,
   in_plan_year, kid, member, messages, newcomer, open_year, ppo, refusal, resolve, share,

@@ -319,11 +319,11 @@ fn add_to_member(edit member: Member, plan_ids: Set<Int>, days: Days) {
 
 // Settling forms that are already settled can move a child, but only under the birthday rule. That
 // rule gives an entry the place of the first match for it on the spouse's form, and a place depends
-// on who is covered now (`settle_day.rank`). If the spouse has two matches, or the one that lent
-// its place then loses, the next round goes in another order, and may end differently.
+// on who is covered now (`settle_day.rank`). Where entries are tangled, the match that lent its
+// place may itself lose, so the next round goes in another order, and may end differently.
 //
 // Every save settles the linked forms, even if its edit changed nothing, which is how staff repair
-// them after an upgrade. So each of the three changes that mustn't move anyone avoids that round:
+// them after an upgrade. Three changes mustn't move anyone, and so guard against that:
 // - A death or a divorce doesn't save a later form that it leaves as it was (`forms.part_with`).
 // - A late number that's sent again saves nothing (`enrollment.give_late_number`).
 // - An edit to an `other` has to be saved, so it's settled by the rule that this returns, which
